@@ -1,0 +1,36 @@
+# Notes
+
+## Open questions
+The brief is silent on these. Each says what the app does until the owner decides otherwise.
+
+1. **Can the customer change the limit after packing?** No. The basket is fixed by then, so a new limit could only be ignored or broken.
+2. **Can an item be more than one pack?** No. A list names each staple once and gets one pack of it, so two 1 kg packs never stand in for a sold-out 2 kg.
+3. **What if a high-ranked item is too dear, but a lower one fits?** The dear one is skipped, and the lower one is bought.
+4. **Is a price held from the moment of ordering?** No, only from packing. Until then a new price refigures the basket, as a sold-out pack does.
+5. **Can a packed order be canceled?** Only by a shopkeeper, as when nobody comes for it.
+
+## Rules that must always hold
+### The basket
+- A basket never costs more than its limit.
+- No item is upgraded while a skipped one could still be afforded, even by undoing every upgrade.
+- Items are covered in rank order. One is skipped only if the shop has no size that suits, or if the items above it leave too little.
+- What's left upgrades items in rank order, each to the largest size that it pays for.
+- Nobody gets a pack that's sold out, smaller than their smallest size, or larger than their preferred one.
+- Until it's packed, a basket follows the shelf as it is now.
+
+### An order
+- Only the customer can ever change their limit, their list or their note.
+- Once an order is packed, its contents and total are fixed.
+- What's packed is the basket that the list and the shelf give at that moment, and that the shopkeeper was looking at.
+- An order goes from waiting to packed to collected, or is canceled on the way. It never goes back, and is never erased.
+
+### Who may see and do what
+- **A visitor** can join or sign in.
+- **A customer** sees the shelf and their own orders, and nobody else's. They can send a list, and change or cancel it until it's packed.
+- **A shopkeeper** also sees every order, keeps the shelf, and marks orders packed, collected or canceled. Nobody else can.
+- **The owner** is a shopkeeper who also gives out roles and sets the shop's details. Nobody else can change the till number that customers pay.
+
+## Other rules
+- Prices and limits are whole shillings.
+- If the smallest size is sold out, a larger one up to the preferred size covers the item. If a larger pack costs no more than a smaller one, the larger is used.
+- A staple is taken off the shelf, and never erased. Whether it's sold by weight, by volume or by the piece never changes, since lists rely on that.
