@@ -11,3 +11,14 @@
 .sign-in-again::backdrop { background: var(--background) }
 fieldset[name=code] { display: contents }
 .short-form { max-width: 30rem }
+.back { display: inline-flex; align-items: center; gap: 0.25rem; justify-self: start; text-decoration: none }
+.back + * { margin-top: 0.5rem }
+
+:root {
+  --font-size: 15px;
+
+  /* Each thing that can happen to an item has one color, on every screen. */
+  --covered: var(--primary-text);
+  --upgraded: #e8a80c;
+  --skipped: var(--destructive);
+}

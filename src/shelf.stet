@@ -15,6 +15,11 @@ pub data Naming { name: StapleName, picture: Picture }
 
 export query list(_user: User, db: State) -> Shelf { db.shelf() }
 
+// This is `list` for the shopkeeper's screen, which a customer is then turned away from.
+export query manage(_: Staff, db: State) -> Shelf { db.shelf() }
+
+export query one(_: Staff, db: State, id: Text) -> Staple { saved_staple(db, id) }
+
 export mutation add_staple(
   _: Staff,
   edit db: State,

@@ -1,5 +1,5 @@
-import test_tabs
-import server/scenarios { TestClient, anonymous }
+import test_tabs { css }
+import server/scenarios { TestClient, anonymous, wait }
 import ./account { joined }
 import ./main { play }
 import ./people { invited }
@@ -94,8 +94,72 @@ test "a price isn't saved over another shopkeeper's" {
   })
 }
 
-test "a new shop's shelf is empty" with test_tabs {
+// ## Through the page
+
+test "a shopkeeper starts from the common staples, and marks a pack sold out" with test_tabs {
   play(() => {
-    expect joined("Amina").open_tab("/").is_visible("Nothing is on the shelf yet.")
+    (juma, _) = invited("Juma", :shopkeeper)
+    tab = juma.open_tab("/shelf")
+    tab.click("Add the common staples")
+    expect tab.count(css(".staple")) == 12
+    tab.type("Search the shelf", "rice")
+    tab.click("Rice 1 kg in stock")
+    expect tab.texts(css(".pack .size")) == ["500 g", "1 kg", "2 kg"]
+    expect tab.texts(css(".pack .price")) == ["KSh 90", "Sold out", "KSh 340"]
+    expect tab.is_visible("1 pack sold out")
+    expect packs_of(juma, "Rice")[1] == (1000, 175, true)
+    tab.click("Rice 1 kg in stock")
+    expect packs_of(juma, "Rice")[1] == (1000, 175, false)
+  })
+}
+
+test "a switch goes back if it can't be saved" with test_tabs {
+  play(() => {
+    tab = open_shop().open_tab("/shelf")
+    tab.set_network(:offline)
+    tab.click("Rice 1 kg in stock")
+    expect not tab.is_checked("Rice 1 kg in stock") and tab.is_checked("Rice 2 kg in stock")
+    wait(1m)
+    expect tab.is_checked("Rice 1 kg in stock")
+  })
+}
+
+test "a shopkeeper adds a staple with its packs, and then corrects them" with test_tabs {
+  play(() => {
+    juma = open_shop()
+    tab = juma.open_tab("/shelf")
+    tab.click("Add a staple")
+    tab.type("Name", "Parafin")
+    tab.type("Sold", "volume")
+    tab.click("Add it")
+    for (amount, price) in [("1.5", "240"), ("0.5", "85")] {
+      tab.type("New size", amount)
+      tab.type("Price in KSh", price)
+      tab.click("Add pack")
+    }
+
+    expect tab.texts(css(".price-form strong")) == ["500 ml", "1.5 L"]
+    tab.type("Price of 1.5 L", "0")
+    tab.click("Save the price of 1.5 L")
+    expect tab.is_visible("Enter a price from 1 to 100,000 whole shillings.")
+    tab.type("Price of 1.5 L", "250")
+    tab.click("Save the price of 1.5 L")
+    tab.click("Remove 500 ml")
+    tab.click("Remove")
+    tab.type("Name", "Paraffin")
+    tab.click("Save name and picture")
+    expect packs_of(juma, "Paraffin") == [(1500, 250, false)]
+
+    tab.click("Take off the shelf")
+    tab.visit("/shelf?search=paraffin")
+    expect tab.is_visible("Off the shelf. Customers can't order it.")
+  })
+}
+
+test "a customer is turned away from the shopkeeper's shelf" with test_tabs {
+  play(() => {
+    _ = open_shop()
+    tab = joined("Amina").open_tab("/shelf")
+    expect tab.is_visible("Back to the shop") and tab.count(css(".staple")) == 0
   })
 }

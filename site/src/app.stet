@@ -2,15 +2,18 @@
 // import that file here.
 import calls { CallError }
 import site
-import ./layout { Narrow }
+import ./layout { Narrow, Shell }
 import ./account_screen
 import ./people_screen
 import ./reset_screens
 import ./shelf_screen
 import ./sign_in { SignInForm }
+import ./staple_screen
 
 // The page's settings, which an ordinary app leaves as they are.
 const config = site.Config {}
+
+view Home() at "/" in Shell { <h1>"Karibu"</h1> }
 
 // This takes a screen's place if there's no such address, or if a query that the screen awaits is
 // refused.

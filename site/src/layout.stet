@@ -34,6 +34,11 @@ pub view Shell(children: view()) in Layout {
     <header>
       <a class="brand" href="/"><Icon name={icons.shopping_basket}/>"Last Shilling"</a>
       <nav>
+        if @me.is_shopkeeper {
+          <a href="/shelf" aria-current={current_at("shelf")}>
+            <Icon name={icons.shelving_unit}/>"Shelf"
+          </a>
+        }
         <a href="/account" aria-current={current_at("account")}>
           <Icon name={icons.user_round}/>"Account"
         </a>
@@ -49,6 +54,10 @@ pub view Shell(children: view()) in Layout {
 
 fn current_at(section: Str) -> Literal? {
   if router.segments().first() == section { "page" } else { none }
+}
+
+pub view BackLink(children: view(), ...a) {
+  <a class="back" ...><Icon name={icons.chevron_left}/>children()</a>
 }
 
 // An input and its label. If what's typed is refused, Stet puts the reason after the label, inside
