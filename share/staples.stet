@@ -65,6 +65,10 @@ fn is_smallest_first(packs: [Pack]) -> Bool {
   every i in 1..packs.size { packs[i - 1].size < packs[i].size }
 }
 
+pub fn Staple.on_sale(self) -> List<Pack> {
+  if @is_listed { @packs.filter(pack => not pack.is_sold_out) } else { [] }
+}
+
 // All of a staple is meant for customers to see, so the page is sent the saved row as it is.
 pub Staple is Json
 

@@ -1,0 +1,83 @@
+// A customer's list, and the basket that it gives from a shelf. The server and the page both figure
+// it with this code, so the basket that's previewed is the one that's ordered.
+import json { Json }
+import ./filling { Limit, Outcome, cost, cover_cost }
+import ./staples { Label, Measure, Pack, PackSize, Shelf }
+
+pub const max_wants = 30
+
+// Any size from `smallest` to `preferred` will do, even one that the shop adds later.
+pub data Want { key staple_id: Text, smallest: PackSize, preferred: PackSize }
+  where smallest <= preferred, "The smallest size can't be larger than the preferred one."
+
+// What became of one Want. It has its own copy of the label, so that a packed one never changes.
+pub data Line { want: Want, label: Label, measure: Measure, outcome: Outcome }
+
+pub Line is Json
+
+pub fn total(basket: [Line]) -> Int { basket.sum(line => cost(line.outcome)) }
+
+// What the basket would cost with none of its upgrades.
+pub fn covers_total(basket: [Line]) -> Int { basket.sum(line => cover_cost(line.outcome)) }
+
+// `wants` has the item that's needed most first, and the basket has a line for each.
+pub fn figure(shelf: Shelf, wants: [Want], limit: Limit) -> List<Line> {
+  claim result.map(line => line.want) == wants
+  claim result.map(line => line.outcome)
+    == filling.fill(wants.map(want => offers(shelf, want)), limit)
+  claim total(result) <= limit
+
+  // Whatever is bought is on sale at that price, in a size that the customer accepts.
+  claim every line in result {
+    if line.outcome is :bought(it) {
+      suits(shelf, line.want, Pack { size: it.size, price: it.price })
+    }
+  }
+
+  // No pack of a skipped item could be afforded, even with every upgrade undone.
+  claim every line in result {
+    line.outcome is :bought(_) or every pack: Pack {
+      if suits(shelf, line.want, pack) { covers_total(result) + pack.price > limit }
+    }
+  }
+
+  outcomes = filling.fill(wants.map(want => offers(shelf, want)), limit)
+  List.filled_by(wants.size, i => line_for(shelf, wants[i], outcomes[i]))
+}
+
+fn line_for(shelf: Shelf, want: Want, outcome: Outcome) -> Line {
+  if shelf.get(want.staple_id) is some(staple) {
+    return Line { want, label: staple.label, measure: staple.measure, outcome }
+  }
+
+  Line { want, label: Label { name: "Unknown item", picture: :other }, measure: :count, outcome }
+}
+
+pub fn offers(shelf: Shelf, want: Want) -> List<Pack> {
+  claim every pack: Pack { result.has(pack) == suits(shelf, want, pack) }
+
+  staple = shelf.get(want.staple_id) else return []
+  staple.on_sale().filter(pack => want.smallest <= pack.size <= want.preferred)
+}
+
+pub spec fn suits(shelf: Shelf, want: Want, pack: Pack) -> Bool {
+  shelf.get(want.staple_id) is some(staple)
+    and staple.is_listed
+    and staple.packs.has(pack)
+    and not pack.is_sold_out
+    and want.smallest <= pack.size <= want.preferred
+}
+
+// The lowest limit at which nothing is skipped for want of money.
+pub fn cost_to_cover(shelf: Shelf, wants: [Want]) -> Int {
+  wants
+    .filter_map(want => offers(shelf, want).min_by(pack => pack.price))
+    .sum(pack => Int(pack.price))
+}
+
+// The lowest limit at which every item has the largest pack that suits it.
+pub fn cost_in_full(shelf: Shelf, wants: [Want]) -> Int {
+  wants
+    .filter_map(want => offers(shelf, want).max_by(pack => pack.size))
+    .sum(pack => Int(pack.price))
+}
