@@ -10,6 +10,20 @@ pub const max_wants = 30
 pub data Want { key staple_id: Text, smallest: PackSize, preferred: PackSize }
   where smallest <= preferred, "The smallest size can't be larger than the preferred one."
 
+pub type Wants = List<Want>
+  where 1 <= it.size <= max_wants and names_each_once(it), "List from 1 to 30 different items."
+
+fn names_each_once(wants: [Want]) -> Bool {
+  wants.all(want => wants.count(other => other.staple_id == want.staple_id) == 1)
+}
+
+pub type Note = Text where it.char_count() <= 200, "Keep it to 200 characters."
+
+// All that a customer decides about an order.
+pub data ShoppingList { limit: Limit, wants: Wants, note: Note = "" }
+
+pub ShoppingList is Json
+
 // What became of one Want. It has its own copy of the label, so that a packed one never changes.
 pub data Line { want: Want, label: Label, measure: Measure, outcome: Outcome }
 

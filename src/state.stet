@@ -1,9 +1,12 @@
 // What the server saves, and the rules that it follows. Rows are held in memory, and each change is
 // synced to a log on disk before the reply is sent.
 import server/members
+import server/private_rows { Private }
 import server/saved_state
 import server/store
 import ../share/staples { Shelf, Staple }
+import ./order { Order, OrderIndexes }
+import ./order_rules
 import ./roles { Role }
 
 // A form shows the message that follows each `where`.
@@ -14,6 +17,9 @@ pub type State {
   // By user id. Show these to others, and not email addresses.
   pub names: store.Table<Text, UserName> = store.Table(),
   pub staples: store.Table<Text, Staple> = store.Table(),  // by id
+
+  // By id. Each belongs to its customer, and access.stet says who may look inside.
+  pub orders: store.Table<Text, Private<Order>, store.InMemory, OrderIndexes> = store.Table(),
 }
 
 pub State is store.Tables
@@ -38,7 +44,7 @@ pub State is saved_state.Stored {
   // This runs after every change, whichever mutation, job or sign-up made it. If a rule is broken,
   // nothing is saved. Each `proved require` has `stet prove` show that nothing can break its rule.
   fn rules(before: State, after: State, edit tx: saved_state.Tx) {
-    State { names, staples } = after
+    State { names, staples, orders } = after
     is_shopkeeper = tx.role >= Role.shopkeeper.rank()
 
     only_own_name = names.all_changes(before.names, (member_id, _, _) => member_id == tx.user_id)
@@ -54,7 +60,51 @@ pub State is saved_state.Stored {
 
     kept_staples = tx.keeps_rule("a staple is never erased, and keeps its measure", staples_last)
     proved require kept_staples
+
+    orders_last = orders.all_changes(before.orders, (_, was, now) => {
+      now?.owner == (was?.owner else tx.user_id)
+    })
+
+    kept_orders = tx.keeps_rule("an order is its sender's, and is never erased", orders_last)
+    proved require kept_orders
+
+    own_limits = orders.all_changes(before.orders, (_, was, now) => {
+      now?.owner == tx.user_id or contents(was)?.list == contents(now)?.list
+    })
+
+    kept_limits =
+      tx.keeps_rule("only the customer can change their limit or their list", own_limits)
+    proved require kept_limits
+
+    packed_is_fixed = orders.all_changes(before.orders, (_, was, now) => {
+      order_rules.keeps_what_is_packed(contents(was), contents(now))
+    })
+
+    kept_packed = tx.keeps_rule("a packed order's contents and total are fixed", packed_is_fixed)
+    proved require kept_packed
+
+    packed_as_figured = orders.all_changes(before.orders, (_, was, now) => {
+      order_rules.packs_what_is_figured(contents(was), contents(now), before.shelf())
+    })
+
+    kept_figured =
+      tx.keeps_rule("what's packed is the list's basket, within its limit", packed_as_figured)
+    proved require kept_figured
+
+    steps_in_order = orders.all_changes(before.orders, (_, was, now) => {
+      is_customer = now?.owner == tx.user_id
+      order_rules.may_move(contents(was)?.status, contents(now)?.status, is_customer, is_shopkeeper)
+    })
+
+    kept_steps = tx.keeps_rule("an order only moves on, and by the right hands", steps_in_order)
+    proved require kept_steps
   }
+}
+
+// The rules judge every order, whoever it belongs to.
+fn contents(row: Private<Order>?) -> Order? {
+  stored = try row
+  try stored.read(private_rows.read_as(stored.owner))
 }
 
 pub fn State.shelf(self) -> Shelf { @staples.all().to_map() }

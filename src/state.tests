@@ -1,6 +1,9 @@
 // These tests break each rule in `State.rules` on purpose. The mutations never do, so nothing else
 // would notice if a rule were weakened or removed.
+import ../share/basket { ShoppingList, Want }
+import ../share/filling { Limit }
 import ../share/staples { Label, Pack }
+import ./order { Status }
 
 fn flour() -> Staple {
   Staple {
@@ -40,4 +43,87 @@ test "a staple is never erased, and keeps its measure" {
   poured = Staple { ..flour(), measure: :volume }
   expect not is_allowed(stocked(), "juma", state => state.staples.put("flour", poured))
   expect not is_allowed(stocked(), "juma", state => state.staples.remove("flour"))
+}
+
+// ## Orders
+
+// Amina would like 2 kg of flour, and will take 1 kg.
+fn order_at(status: Status, limit: Limit = 100) -> Order {
+  list = ShoppingList {
+    limit,
+    wants: [Want { staple_id: "flour", smallest: 1000, preferred: 2000 }],
+  }
+
+  lines = basket.figure(stocked().shelf(), list.wants, limit)
+  packed = if status is :packed | :collected { some(copy lines) } else { none }
+  Order { list, quoted: lines, packed, status, placed_at: Moment.epoch(), moved_at: Moment.epoch() }
+}
+
+fn with_order(order: Order) -> State {
+  var state = stocked()
+  state.orders.insert("1", Private("amina", order))
+  state
+}
+
+fn may_change(user_id: Str, was: Order, now: Order) -> Bool {
+  is_allowed(with_order(was), user_id, state => state.orders.put("1", Private("amina", now)))
+}
+
+test "an order is its sender's, and is never erased" {
+  (waiting, someone) = (order_at(:waiting), each("amina", "baraka", "juma"))
+  placing =
+    is_allowed(stocked(), someone, state => state.orders.put("1", Private("amina", waiting)))
+  expect placing == (someone == "amina")
+  expect not is_allowed(with_order(waiting), someone, state => state.orders.remove("1"))
+  expect not is_allowed(with_order(waiting), "juma", state => {
+    state.orders.put("1", Private("juma", waiting))
+  })
+}
+
+test "only the customer can change their limit" {
+  expect may_change("amina", order_at(:waiting), order_at(:waiting, limit: 200))
+  raised = order_at(each(:waiting, :packed, :canceled), limit: 200)
+  expect not may_change(each("juma", "baraka"), order_at(:waiting), raised)
+}
+
+test "a packed order's contents and total are fixed" {
+  collected = order_at(:collected)
+  expect may_change("juma", order_at(:packed), collected)
+  expect not may_change("juma", order_at(:packed), Order { ..collected, packed: some([]) })
+  expect not may_change("juma", order_at(:packed), order_at(:canceled))
+}
+
+test "a packed order's limit is fixed, even for a shopkeeper who is its customer" {
+  var before = stocked()
+  before.orders.insert("1", Private("juma", order_at(:packed)))
+  lowered = Order { ..order_at(:collected), list: order_at(:waiting, limit: 50).list }
+  expect not is_allowed(before, "juma", state => state.orders.put("1", Private("juma", lowered)))
+}
+
+test "what's packed is the list's basket, within its limit" {
+  (waiting, packed) = (order_at(:waiting), order_at(:packed))
+  expect may_change("juma", waiting, packed)
+  expect not may_change("juma", waiting, Order {
+    ..packed,
+    packed: order_at(:packed, limit: 200).packed,
+  })
+
+  expect not may_change("juma", waiting, Order { ..packed, packed: some([]) })
+}
+
+test "an order only moves on, and by the right hands" {
+  (from, to, someone) = (each(Status.all), each(Status.all), each("amina", "baraka", "juma"))
+  was = order_at(from)
+  now = if to is :canceled { Order { ..was, status: to } } else { order_at(to) }
+  allowed = [
+    "amina: waiting to waiting",
+    "amina: waiting to canceled",
+    "juma: waiting to packed",
+    "juma: waiting to canceled",
+    "juma: packed to collected",
+    "juma: packed to canceled",
+  ]
+
+  is_listed = allowed.has("{someone}: {from.name} to {to.name}")
+  expect may_change(someone, was, Order { ..now, moved_at: Moment.epoch() + 1h }) == is_listed
 }

@@ -1,0 +1,45 @@
+// An order, as it's saved.
+import server/private_rows { Private }
+import server/store
+import ../share/basket { Line, Note, ShoppingList }
+import ../share/staples { Shelf }
+
+pub type Status = waiting | packed | collected | canceled
+
+pub data Order {
+  list: ShoppingList,
+
+  // The basket when the customer last saved their list, so that they can be told what has changed.
+  quoted: List<Line>,
+  packed: List<Line>? = none,
+  status: Status = :waiting,
+  placed_at: Moment,
+  moved_at: Moment,  // when it got its status
+  cancel_reason: Note? = none,  // Only the shop gives one.
+}
+  where status is :canceled or (status is :waiting) == (packed is none)
+
+// A basket that's waiting isn't saved, but figured from the shelf, so it can't be out of date.
+pub fn Order.basket(self, shelf: Shelf) -> List<Line> {
+  claim if @packed is some(lines) { result == lines }
+  claim if @status is :waiting { result == basket.figure(shelf, @list.wants, @list.limit) }
+
+  if @packed is some(lines) { return lines }
+  if @status is :canceled { @quoted } else { basket.figure(shelf, @list.wants, @list.limit) }
+}
+
+pub fn Order.is_open(self) -> Bool { @status is :waiting | :packed }
+
+pub data OrderIndexes {
+  customer: store.Index<Text>,
+  open: store.Index<Moment>,  // by when it was placed
+  closed: store.Index<Moment>,  // by when it was collected or canceled
+}
+
+pub OrderIndexes is store.Indexes<Text, Private<Order>> {
+  fn add_keys(edit self, _id: Text, stored: Private<Order>) {
+    @customer.add(stored.owner)
+    order = stored.read_for_index(@open)
+    if order.is_open() { @open.add(order.placed_at) } else { @closed.add(order.moved_at) }
+  }
+}

@@ -1,0 +1,26 @@
+// How an order may change, for `State.rules`. An order is none before it's placed.
+import ../share/basket
+import ../share/staples { Shelf }
+import ./order { Order, Status }
+
+pub fn keeps_what_is_packed(was: Order?, now: Order?) -> Bool {
+  was?.packed is none or (now?.packed == was?.packed and now?.list == was?.list)
+}
+
+pub fn packs_what_is_figured(was: Order?, now: Order?, shelf: Shelf) -> Bool {
+  order = now else return true
+  lines = order.packed else return true
+  if was?.packed is not none { return true }
+  order.status is :packed
+    and lines == basket.figure(shelf, order.list.wants, order.list.limit)
+    and basket.total(lines) <= order.list.limit
+}
+
+pub fn may_move(from: Status?, to: Status?, is_customer: Bool, is_shopkeeper: Bool) -> Bool {
+  match (from, to) {
+    (none | some(:waiting), some(:waiting)) => is_customer
+    (some(:waiting), some(:canceled)) => is_customer or is_shopkeeper
+    (some(:waiting), some(:packed)) | (some(:packed), some(:collected | :canceled)) => is_shopkeeper
+    else => false
+  }
+}
