@@ -1,15 +1,18 @@
 import server/access_test { Customer }
 import server/scenarios { anonymous }
 import server/two_worlds
+import ../share/basket { ShoppingList }
 import ./account { joined, signed_in }
 import ./main { play }
+import ./orders { weekly_list }
 import ./people { invited }
+import ./shelf { open_shop }
 
 // This fails if a user can see or change what's another's, or use what's only for staff. It finds
 // each export by itself. What's meant to be shared is listed here.
 test "each route keeps users apart" with scenarios {
   set_time_limit(5m)
-  access_test.run(play, set_up_users, [
+  access_test.run(play_with_stock, set_up_users, [
     :shared("/_calls/account/join"),
     :shared("/_calls/reset/*"),
     :shared("/_calls/shelf/list"),
@@ -31,6 +34,28 @@ test "only staff can tell what a member's email address is" with scenarios {
   })
 }
 
+test "another customer can't tell what someone's limit is" with scenarios {
+  set_time_limit(5m)
+  two_worlds.run(play, worlds => {
+    (_, amina, baraka) = (open_shop(), joined("Amina"), joined("Baraka"))
+    (low, high) = (weekly_list(amina, 300), weekly_list(amina, 700))
+    _ = baraka.send(Server.orders.place(weekly_list(baraka, 420)))
+    _ = worlds.secretly_either(
+      owner: amina,
+      outsiders: [baraka, anonymous()],
+      () => amina.post_call(Server.orders.place(low)),
+      () => amina.post_call(Server.orders.place(high)),
+    )
+  })
+}
+
+fn play_with_stock(scene: fn()) {
+  play(() => {
+    signed_in("admin").send(Server.shelf.add_common_staples())
+    scene()
+  })
+}
+
 // List what a lower role may use after `except`, so that a route that's added later is refused too.
 const only_for_admins = """
   /_calls/people/* except /_calls/people/list /_calls/people/invite /_calls/people/withdraw
@@ -44,6 +69,7 @@ fn set_up_users(name: Str) -> Customer {
   expect signed_out.post("/_calls/sign_out", "").status() == 204
   ((clerk, _), (leaver, leaver_id)) =
     (invited("clerk-{name}", :shopkeeper), invited("left-{name}", :shopkeeper))
+  _ = user.send(Server.orders.place(ShoppingList { ..weekly_list(user, 420), note: "For {name}" }))
   Customer {
     people: [user],
     staff: [copy admin, copy clerk],  // They may see every user's data.

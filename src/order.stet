@@ -14,10 +14,9 @@ pub data Order {
   packed: List<Line>? = none,
   status: Status = :waiting,
   placed_at: Moment,
-  moved_at: Moment,  // when it got its status
+  moved_at: Moment,             // when it got its status
   cancel_reason: Note? = none,  // Only the shop gives one.
-}
-  where status is :canceled or (status is :waiting) == (packed is none)
+} where status is :canceled or (status is :waiting) == (packed is none)
 
 // A basket that's waiting isn't saved, but figured from the shelf, so it can't be out of date.
 pub fn Order.basket(self, shelf: Shelf) -> List<Line> {
@@ -32,7 +31,8 @@ pub fn Order.is_open(self) -> Bool { @status is :waiting | :packed }
 
 pub data OrderIndexes {
   customer: store.Index<Text>,
-  open: store.Index<Moment>,  // by when it was placed
+  waiting: store.Index<Text>,   // by customer
+  open: store.Index<Moment>,    // by when it was placed
   closed: store.Index<Moment>,  // by when it was collected or canceled
 }
 
@@ -40,6 +40,7 @@ pub OrderIndexes is store.Indexes<Text, Private<Order>> {
   fn add_keys(edit self, _id: Text, stored: Private<Order>) {
     @customer.add(stored.owner)
     order = stored.read_for_index(@open)
+    if order.status is :waiting { @waiting.add(stored.owner) }
     if order.is_open() { @open.add(order.placed_at) } else { @closed.add(order.moved_at) }
   }
 }

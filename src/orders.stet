@@ -1,0 +1,88 @@
+// What a customer does with their own orders.
+import calls { Edit }
+import server/backend { Tx, User }
+import server/private_rows { Private }
+import ../share/basket { Line, ShoppingList }
+import ./access
+import ./order { Order }
+import ./shown_order { ShownOrder }
+import ./state { State }
+
+// Anyone can join, so this keeps one person from burying the counter.
+const max_waiting = 3
+const page_size = 20
+
+// `next` is what to pass as `before` for the following page, if there is one.
+pub data OrderPage { orders: List<ShownOrder>, next: Text? }
+
+// Gives the newest first.
+export query mine(user: User, db: State, before: Text?) -> OrderPage {
+  newest_first = db.orders.all_with_key(it => it.customer, user.id).reversed()
+  page = newest_first.page(before else "", page_size, (id, _) => some(copy id))
+  shelf = db.shelf()
+  orders = page.items.map(id => shown_order.show(db, shelf, access.own_order(db, user, id)))
+  OrderPage { orders, next: page.next }
+}
+
+export query one(user: User, db: State, id: Text) -> ShownOrder {
+  shown_order.show(db, db.shelf(), access.own_order(db, user, id))
+}
+
+export mutation place(user: User, edit db: State, edit tx: Tx, list: ShoppingList) -> Text {
+  if db.orders.count_by(it => it.waiting, user.id) >= max_waiting {
+    fail calls.invalid(
+      "You already have {max_waiting} orders waiting. Change one of those instead."
+    )
+  }
+
+  quoted = quote(db, list)
+  if basket.total(quoted) == 0 {
+    fail calls.invalid("Nothing on your list is in stock within that limit.")
+  }
+
+  id = tx.new_id()
+  db.orders.insert(id, Private(user.id, Order {
+    list,
+    quoted,
+    placed_at: tx.now,
+    moved_at: tx.now,
+  }))
+
+  id
+}
+
+// This accepts a list whose basket is empty, so that a customer can always lower their limit.
+export mutation change(
+  user: User,
+  edit db: State,
+  id: Text,
+  edited: Edit<ShoppingList>,
+) -> ShoppingList {
+  saved = still_waiting(db, user, id)
+  list = edited.over(saved.list)
+  db.orders.put(id, Private(user.id, Order { ..saved, list, quoted: quote(db, list) }))
+  list
+}
+
+export mutation cancel(user: User, edit db: State, edit tx: Tx, id: Text) {
+  saved = still_waiting(db, user, id)
+  db.orders.put(id, Private(user.id, Order { ..saved, status: :canceled, moved_at: tx.now }))
+}
+
+fn still_waiting(db: State, user: User, id: Str) -> Order {
+  saved = access.own_order(db, user, id).order
+  match saved.status {
+    :waiting => saved
+    :packed => fail calls.invalid("The shop has already packed this order, so it can't be changed.")
+    :collected => fail calls.invalid("This order has already been collected.")
+    :canceled => fail calls.invalid("This order has been canceled.")
+  }
+}
+
+fn quote(db: State, list: ShoppingList) -> List<Line> {
+  if not list.wants.all(want => db.staples.has(want.staple_id)) {
+    fail calls.invalid("Something on your list isn't sold here.")
+  }
+
+  basket.figure(db.shelf(), list.wants, list.limit)
+}

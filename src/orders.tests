@@ -1,0 +1,148 @@
+import server/scenarios { TestClient, anonymous, kill, start }
+import ../share/basket { Want }
+import ../share/filling { Limit }
+import ../share/wording { size_text }
+import ./account { joined }
+import ./main { play }
+import ./shelf { id_of, open_shop, reprice, sell_out }
+
+with scenarios
+
+// Flour is 85 or 160, oil is 90, 170 or 320, and sugar is 85 or 165. So it takes 260 to cover them
+// all, and 645 to have them in full.
+pub fn weekly_list(client: TestClient, limit: Limit) -> ShoppingList {
+  wants = [
+    Want { staple_id: id_of(client, "Maize flour"), smallest: 1000, preferred: 2000 },
+    Want { staple_id: id_of(client, "Cooking oil"), smallest: 250, preferred: 1000 },
+    Want { staple_id: id_of(client, "Sugar"), smallest: 500, preferred: 1000 },
+  ]
+
+  ShoppingList { limit, wants: wants[..] }
+}
+
+pub fn place_weekly(customer: TestClient, limit: Limit) -> Text {
+  customer.send(Server.orders.place(weekly_list(customer, limit)))
+}
+
+pub fn set_limit(client: TestClient, id: Str, was: Limit, now: Limit) {
+  edited = Edit.of(weekly_list(client, was), weekly_list(client, now))
+  _ = client.send(Server.orders.change(id, edited))
+}
+
+// Returns each item's size, and then the total.
+pub fn contents(customer: TestClient, id: Str) -> Text {
+  lines = customer.send(Server.orders.one(id)).basket
+  sizes = lines.map(line => {
+    if line.outcome is :bought(it) { size_text(it.size, line.measure) } else { "none" }
+  })
+
+  "{sizes.join(", ")} = {basket.total(lines)}"
+}
+
+test "a waiting basket follows the shelf, and stays within its limit" {
+  play(() => {
+    (juma, amina) = (open_shop(), joined("Amina"))
+    id = place_weekly(amina, 420)
+    expect contents(amina, id) == "2 kg, 500 ml, 500 g = 415"
+    sell_out(juma, "Cooking oil", 500)
+    expect contents(amina, id) == "2 kg, 250 ml, 1 kg = 415"
+    sell_out(juma, "Cooking oil", 250)
+    expect contents(amina, id) == "1 kg, 1 L, none = 405"
+    reprice(juma, "Cooking oil", 1000, 320, 340)
+    expect contents(amina, id) == "2 kg, none, 1 kg = 325"
+    sell_out(juma, "Cooking oil", 500, is_sold_out: false)
+    expect contents(amina, id) == "2 kg, 500 ml, 500 g = 415"
+    juma.send(Server.shelf.set_listed(id_of(juma, "Maize flour"), false))
+    expect contents(amina, id) == "none, 500 ml, 1 kg = 335"
+  })
+}
+
+test "only the customer can change their limit or cancel as them, and a stranger sees nothing" {
+  play(() => {
+    (juma, amina, baraka) = (open_shop(), joined("Amina"), joined("Baraka"))
+    id = place_weekly(amina, 420)
+    for other in [juma, copy baraka] {
+      expect set_limit(other, id, 420, 900) fails e and e.kind is :not_found
+      expect other.send(Server.orders.cancel(id)) fails e and e.kind is :not_found
+      expect other.send(Server.orders.mine(none)).orders.is_empty()
+    }
+
+    expect baraka.send(Server.orders.one(id)) fails e and e.kind is :not_found
+    expect anonymous().send(Server.orders.one(id)) fails e and e.kind is :signed_out
+    set_limit(amina, id, 420, 260)
+    expect contents(amina, id) == "1 kg, 250 ml, 500 g = 260"
+  })
+}
+
+test "a limit isn't saved over one that was set on another phone" {
+  play(() => {
+    (_, amina) = (open_shop(), joined("Amina"))
+    id = place_weekly(amina, 420)
+    set_limit(amina, id, 420, 260)
+    expect set_limit(amina, id, 420, 700) fails e and e.code == "changed_elsewhere"
+  })
+}
+
+test "a list that buys nothing isn't sent, but a limit can be lowered that far" {
+  play(() => {
+    (_, amina) = (open_shop(), joined("Amina"))
+    expect place_weekly(amina, 84) fails e
+      and e.message == "Nothing on your list is in stock within that limit."
+    id = place_weekly(amina, 85)
+    set_limit(amina, id, 85, 84)
+    expect contents(amina, id) == "none, none, none = 0"
+  })
+}
+
+test "a list can't name what isn't sold" {
+  play(() => {
+    (_, amina) = (open_shop(), joined("Amina"))
+    list = ShoppingList {
+      limit: 500,
+      wants: [Want { staple_id: "gold", smallest: 1, preferred: 1 }],
+    }
+
+    expect amina.send(Server.orders.place(list)) fails e
+      and e.message == "Something on your list isn't sold here."
+  })
+}
+
+test "a customer can have three orders waiting, and canceling one makes room" {
+  play(() => {
+    (_, amina) = (open_shop(), joined("Amina"))
+    ids = List.filled_by(3, _ => place_weekly(amina, 420))
+    expect place_weekly(amina, 420) fails e and e.message.contains("3 orders waiting")
+    _ = place_weekly(joined("Baraka"), 420)
+    amina.send(Server.orders.cancel(ids[0]))
+    expect set_limit(amina, ids[0], 420, 500) fails e
+      and e.message == "This order has been canceled."
+    _ = place_weekly(amina, 420)
+  })
+}
+
+test "the second page of orders starts where the first one ends" {
+  play(() => {
+    (_, amina) = (open_shop(), joined("Amina"))
+    for number in 1..=22 {
+      amina.send(Server.orders.cancel(place_weekly(amina, 300 + number)))
+    }
+
+    first = amina.send(Server.orders.mine(none))
+    expect first.orders.size == 20 and first.orders[0].list.limit == 322
+    second = amina.send(Server.orders.mine(first.next))
+    expect second.orders.map(it => Int(it.list.limit)) == [302, 301] and second.next is none
+  })
+}
+
+test "an order is placed once, even if it's sent again after the server is killed" {
+  play(() => {
+    (_, amina) = (open_shop(), joined("Amina"))
+    (same_call, list) = (amina.with_header("idempotency-key", "k1"), weekly_list(amina, 420))
+    id = same_call.send(Server.orders.place(list))
+    kill()
+    start([])
+    expect same_call.send(Server.orders.place(list)) == id
+    expect amina.send(Server.orders.mine(none)).orders.size == 1
+    expect contents(amina, id) == "2 kg, 500 ml, 500 g = 415"
+  })
+}

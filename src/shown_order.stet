@@ -1,0 +1,39 @@
+// An order as the page gets it, whether for its customer or for a shopkeeper.
+import ../share/basket { Line, Note, ShoppingList }
+import ../share/staples { Shelf }
+import ./access { Opened }
+import ./account
+import ./order { Status }
+import ./state { State }
+
+pub data ShownOrder {
+  key id: Text,
+  code: Text,
+  customer: Text,
+  status: Status,
+  list: ShoppingList,
+  basket: List<Line>,
+  quoted: List<Line>,
+  placed_at: Moment,
+  moved_at: Moment,
+  cancel_reason: Note?,
+}
+
+pub fn show(db: State, shelf: Shelf, opened: Opened) -> ShownOrder {
+  Opened { id, customer_id, order: saved } = opened
+  ShownOrder {
+    id,
+    code: pickup_code(id),
+    customer: account.name_of(db, customer_id),
+    status: saved.status,
+    list: saved.list,
+    basket: saved.basket(shelf),
+    quoted: saved.quoted,
+    placed_at: saved.placed_at,
+    moved_at: saved.moved_at,
+    cancel_reason: saved.cancel_reason,
+  }
+}
+
+// What's written on the bag, beside the customer's name. It's the random end of the order's id.
+pub fn pickup_code(id: Str) -> Text { id[max(0, id.size - 4)..].upper_ascii() }
