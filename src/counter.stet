@@ -1,0 +1,77 @@
+// What a shopkeeper does with orders: packs them, hands them over and cancels them.
+import calls { Seen }
+import server/backend { Staff, Tx, User }
+import server/private_rows { Private }
+import ../share/basket { Note }
+import ../share/packing { Packing }
+import ./access { Opened }
+import ./order { Order, Status }
+import ./shown_order { ShownOrder }
+import ./state { State }
+
+pub type Reason = Note where not it.is_blank(), "Tell the customer why."
+
+// The orders that are waiting or packed, oldest first.
+export query open_orders(staff: Staff, db: State) -> List<ShownOrder> {
+  shelf = db.shelf()
+  ids = db.orders.all_by(it => it.open).keys()
+  ids.map(id => shown_order.show(db, shelf, any_order(db, staff, id)))
+}
+
+export query one(staff: Staff, db: State, id: Text) -> ShownOrder {
+  shown_order.show(db, db.shelf(), any_order(db, staff, id))
+}
+
+export mutation pack(staff: Staff, edit db: State, edit tx: Tx, seen: Seen<Packing>) {
+  Opened { id, customer_id, order: saved } = any_order(db, staff, seen.value.order_id)
+  if saved.status is not :waiting { fail wrong_step(saved.status) }
+  lines = saved.basket(db.shelf())
+  seen.check_unchanged(
+    Packing(id, saved.list.note, lines),
+    message: "This basket has just changed. Check the bag against it, and then mark it packed.",
+  )
+
+  if basket.total(lines) == 0 {
+    fail calls.invalid("There's nothing in this basket to pack.")
+  }
+
+  packed = Order { ..saved, packed: lines, status: :packed, moved_at: tx.now }
+  db.orders.put(id, Private(customer_id, packed))
+}
+
+// The customer pays by phone, outside this app. A packed total can't change, so an id is enough.
+export mutation hand_over(staff: Staff, edit db: State, edit tx: Tx, id: Text) {
+  Opened { customer_id, order: saved, .. } = any_order(db, staff, id)
+  if saved.status is not :packed { fail wrong_step(saved.status) }
+  db.orders.put(id, Private(customer_id, Order { ..saved, status: :collected, moved_at: tx.now }))
+}
+
+// `seen` is the status that they saw, so that a bag which a colleague has just packed isn't
+// forgotten.
+export mutation cancel(
+  staff: Staff,
+  edit db: State,
+  edit tx: Tx,
+  id: Text,
+  seen: Seen<Status>,
+  reason: Reason,
+) {
+  Opened { customer_id, order: saved, .. } = any_order(db, staff, id)
+  if not saved.is_open() { fail wrong_step(saved.status) }
+  seen.check_unchanged(saved.status, message: "This order has just been packed.")
+  canceled = Order { ..saved, status: :canceled, moved_at: tx.now, cancel_reason: reason }
+  db.orders.put(id, Private(customer_id, canceled))
+}
+
+fn any_order(db: State, staff: Staff, id: Str) -> Opened {
+  access.order(db, User.of_staff(staff), id)
+}
+
+fn wrong_step(status: Status) -> calls.CallError {
+  match status {
+    :waiting => calls.invalid("This order hasn't been packed yet.")
+    :packed => calls.invalid("This order has already been packed.")
+    :collected => calls.invalid("This order has already been collected.")
+    :canceled => calls.invalid("This order has been canceled.")
+  }
+}
