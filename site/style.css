@@ -22,3 +22,10 @@ fieldset[name=code] { display: contents }
   --upgraded: #e8a80c;
   --skipped: var(--destructive);
 }
+
+/* A main column with a basket beside it, or below it on a phone. */
+.with-basket { display: grid; grid-template-columns: minmax(0, 1fr); align-items: start; gap: 2rem; max-width: none }
+
+@media (width >= 60rem) {
+  .with-basket { grid-template-columns: minmax(0, 1fr) 23rem }
+}

@@ -4,6 +4,7 @@ import calls { CallError }
 import site
 import ./layout { Narrow, Shell }
 import ./account_screen
+import ./list_screens
 import ./people_screen
 import ./reset_screens
 import ./shelf_screen

@@ -1,4 +1,5 @@
 // What the screens share.
+import drafts
 import icons { Icon }
 import router
 import widgets/dialog
@@ -39,6 +40,9 @@ pub view Shell(children: view()) in Layout {
             <Icon name={icons.shelving_unit}/>"Shelf"
           </a>
         }
+        <a href="/list" aria-current={current_at("list")}>
+          <Icon name={icons.list_ordered}/>"New list"
+        </a>
         <a href="/account" aria-current={current_at("account")}>
           <Icon name={icons.user_round}/>"Account"
         </a>
@@ -48,7 +52,7 @@ pub view Shell(children: view()) in Layout {
         <button class="ghost small" on.click={Server.sign_out("/")}>"Sign out"</button>
       </div>
     </header>
-    <main class="flow">children()</main>
+    <main class="flow">children() <drafts.UnsavedDrafts/></main>
   </div>
 }
 

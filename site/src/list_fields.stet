@@ -1,0 +1,102 @@
+// The fields of a shopping list, beside the basket that they give. The basket is figured here as
+// the customer types, so trying a limit costs no airtime.
+import editing { Draft }
+import ../../share/basket { ShoppingList, Want, max_wants }
+import ../../share/filling { Limit }
+import ../../share/staples { Shelf }
+import ../../share/wording { shillings }
+import ./ranked_list { RankedList }
+import ./receipt { Receipt }
+import ./staple_tiles { StapleTiles }
+
+const usual_limits: List<Limit> = [200, 500, 1000, 2000]
+
+// `children` are the form's buttons.
+pub view ListFields(edit draft: Draft<ShoppingList>, shelf: Shelf, children: view()) {
+  live wants = @draft.wants.filter_map(want => want.value())
+  live limit = @draft.limit.value()
+  live lines = basket.figure(shelf, @wants, @limit else 1)
+
+  <div class="steps">
+    <section>
+      <h2><span class="step">"1"</span>"How much can you spend?"</h2>
+      <div class="row limit">
+        <div>
+          <span class="input">
+            <span>"KSh"</span>
+            <input
+              aria-label="Spending limit"
+              inputmode="numeric"
+              autocomplete="off"
+              value={edit @draft.limit}
+              required
+            />
+          </span>
+        </div>
+        <div class="row">
+          for usual in usual_limits {
+            <button type="button" aria-pressed={@limit == usual} on.click={@draft.limit.set(usual)}>
+              {usual.with_commas()}
+            </button>
+          }
+        </div>
+      </div>
+    </section>
+    <section>
+      <h2><span class="step">"2"</span>"What do you need most?"</h2>
+      if @wants.is_empty() {
+        <p class="muted">
+          "Tap the staples that you need, starting with the one you can't do without."
+        </p>
+      } else {
+        <p class="muted">
+          "The top of your list is covered first. Drag an item by its handle to move it."
+        </p>
+        <RankedList
+          wants={edit @draft.wants}
+          lines={@lines}
+          shelf={shelf}
+          has_limit={@limit is not none}
+        />
+      }
+      if @wants.size < max_wants {
+        <StapleTiles shelf={shelf} chosen={@wants} on.add={@draft.wants.push(Draft.of(value))}/>
+      } else {
+        <p class="muted">"A list can have up to {max_wants} items."</p>
+      }
+    </section>
+    if @limit is some(limit) and not @wants.is_empty() {
+      <a class="running-total" href="#basket">
+        <span>"{shillings(basket.total(@lines))} of {limit.with_commas()}"</span>
+        <span>"See basket"</span>
+      </a>
+    }
+  </div>
+  <aside class="card stack basket" id="basket">
+    <h2><span class="step">"3"</span>"Your basket"</h2>
+    if @limit is some(limit) and not @wants.is_empty() {
+      <Receipt lines={@lines} limit={limit}/>
+    } else {
+      <p class="muted">
+        "Give a limit and add some items, and you'll see here what your money buys."
+      </p>
+    }
+    <Advice shelf={shelf} wants={@wants} limit={@limit else 0}/>
+    <label>
+      "Note for the shop"
+      <input value={edit @draft.note} placeholder="When you'll come, or your phone number"/>
+    </label>
+    children()
+  </aside>
+}
+
+// Says what the next step up would take, and leaves the limit to the customer.
+view Advice(shelf: Shelf, wants: [Want], limit: Int) {
+  (to_cover, in_full) = (basket.cost_to_cover(shelf, wants), basket.cost_in_full(shelf, wants))
+
+  if limit < to_cover {
+    <p class="advice">"A limit of {shillings(to_cover)} would cover every item that's in stock."</p>
+  } else if limit < in_full {
+    <p class="advice">"A limit of {shillings(in_full)} would pay for every upgrade."</p>
+  }
+}

@@ -1,0 +1,51 @@
+// Writing a shopping list.
+import drafts
+import editing { Draft }
+import router
+import ../../share/basket { ShoppingList }
+import ../../share/staples { Shelf }
+import ../../src/orders
+import ../../src/shelf
+import ./layout { Shell }
+import ./list_fields { ListFields }
+
+view NewListScreen() at "/list" in Shell {
+  live stock = await Server.shelf.list()
+
+  <NewList stock={@stock} start={none}/>
+}
+
+view NewList(stock: Shelf, start: ShoppingList?) {
+  var draft =
+    Draft<ShoppingList>.blank().preset((edit new) => if start is some(list) { new.set(list) })
+
+  <title>"New list"</title>
+  <hgroup>
+    <h1>"Shop to the last shilling"</h1>
+    <p>
+      "Your basket shrinks to smaller packs before it drops anything, and never goes over your limit."
+    </p>
+  </hgroup>
+  if stock.all((_, staple) => not staple.is_listed or staple.packs.is_empty()) {
+    <p class="empty">"The shop hasn't put anything on its shelf yet. Please look again later."</p>
+  } else {
+    <form
+      class="with-basket"
+      edits={edit @draft}
+      key={1}
+      on.submit={
+        id = await Server.orders.place(form)
+        form.reset()
+        router.push("/orders/{id}")
+      }
+    >
+      <ListFields draft={edit @draft} shelf={stock}>
+        <button class="primary" disabled={@draft.wants.is_empty()}>"Send to the shop"</button>
+        <small class="muted">
+          "You pay by phone at pickup, and can change this until it's packed."
+        </small>
+      </ListFields>
+      <drafts.Autosave name="new list"/>
+    </form>
+  }
+}

@@ -1,0 +1,32 @@
+.ranked { counter-reset: rank; container-type: inline-size }
+
+.want {
+  display: grid;
+  flex: 1;
+  grid-template-columns: auto auto minmax(0, 1fr) auto auto;
+  align-items: center;
+  gap: 0.5rem 0.75rem;
+  min-width: 0;
+}
+
+.want::before {
+  counter-increment: rank;
+  content: counter(rank);
+  min-width: 1ch;
+  color: var(--muted-foreground);
+  font-weight: 700;
+}
+
+.title { display: grid; overflow-wrap: anywhere }
+.result { color: var(--covered); font-size: 0.85rem; font-weight: 500 }
+.result.smaller { color: var(--warning) }
+.result.skipped { color: var(--skipped) }
+
+.sizes { display: grid; grid-template-columns: 10rem 10rem; gap: 0.5rem }
+.sizes label { gap: 0.1rem; color: var(--muted-foreground); font-size: 0.75rem; font-weight: 400 }
+.sizes select { width: 100%; min-width: 0; font-size: 0.875rem }
+
+@container (max-width: 38rem) {
+  .want { grid-template-columns: auto auto minmax(0, 1fr) auto }
+  .sizes { grid-area: 2 / 1 / 3 / -1; grid-template-columns: 1fr 1fr }
+}

@@ -1,0 +1,52 @@
+// A basket, drawn as a till receipt with a bar that shows where the limit goes.
+import ../../share/basket { Line }
+import ../../share/filling { Limit }
+import ../../share/wording { shillings, size_text }
+
+pub view Receipt(lines: [Line], limit: Limit) {
+  live total = basket.total(lines)
+
+  <ol class="lines">
+    for line in lines key line.want.staple_id {
+      <li class.skipped={line.outcome is not :bought(_)}>
+        <span class="item">{line.label.name}</span>
+        if line.outcome is :bought(it) {
+          <span class="size">{size_text(it.size, line.measure)}</span>
+          <span class="amount number">{shillings(it.price)}</span>
+        } else {
+          <span class="amount">{verdict(line)}</span>
+        }
+      </li>
+    }
+  </ol>
+  <p class="total"><span>"Total"</span><strong class="number">{shillings(@total)}</strong></p>
+  <LimitBar lines={lines} limit={limit}/>
+}
+
+view LimitBar(lines: [Line], limit: Limit) {
+  live covers = basket.covers_total(lines)
+  live upgrades = basket.total(lines) - @covers
+  live left = limit - basket.total(lines)
+
+  <div class="limit-bar" aria-hidden="true">
+    <span class="covers" style.width="{percent_of(@covers, limit)}%"></span>
+    <span class="upgrades" style.width="{percent_of(@upgrades, limit)}%"></span>
+  </div>
+  <dl class="legend">
+    <div><dt class="covers">"Smallest sizes"</dt><dd>{shillings(@covers)}</dd></div>
+    <div><dt class="upgrades">"Upgrades"</dt><dd>{shillings(@upgrades)}</dd></div>
+    <div><dt class="left">"Left of {limit.with_commas()}"</dt><dd>{shillings(@left)}</dd></div>
+  </dl>
+}
+
+fn percent_of(amount: Int, limit: Limit) -> F64 { F64(amount) * 100.0 / F64(limit) }
+
+// Says in a few words how an item has fared.
+pub fn verdict(line: Line) -> Text {
+  match line.outcome {
+    :bought(it) if it.size == line.want.preferred => "Preferred size"
+    :bought(_) => "Smaller pack"
+    :too_dear(_) => "Doesn't fit"
+    :unavailable => "Sold out"
+  }
+}

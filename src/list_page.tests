@@ -1,0 +1,122 @@
+// The page where a customer writes their list. Every figure here was worked out by hand.
+import test_tabs { BrowserTab, css }
+import server/scenarios { TestClient, becomes_true, wait }
+import ./account { joined }
+import ./main { play }
+import ./orders { contents }
+import ./shelf { id_of, open_shop, sell_out }
+
+with scenarios, test_tabs
+
+// This is `weekly_list`, as someone would enter it.
+fn write_list(customer: TestClient, limit: Str) -> BrowserTab {
+  tab = customer.open_tab("/list")
+  tab.type("Spending limit", limit)
+  for name in ["Maize flour", "Cooking oil", "Sugar"] { tab.click("Add {name}") }
+  tab.type("Smallest size of Maize flour", "1000")
+  tab.type("Smallest size of Sugar", "500")
+  tab
+}
+
+// Returns the receipt's lines, and then its total.
+pub fn receipt(tab: BrowserTab) -> Text {
+  "{tab.texts(css(".lines span")).join(", ")} = {tab.texts(css(".total strong")).join("")}"
+}
+
+test "the basket shrinks as the limit is lowered, and says where the money goes" {
+  play(() => {
+    _ = open_shop()
+    tab = write_list(joined("Amina"), "500")
+    expect receipt(tab)
+      == "Maize flour, 2 kg, KSh 160, Cooking oil, 500 ml, KSh 170, Sugar, 1 kg, KSh 165 = KSh 495"
+    expect tab.texts(css(".result"))
+      == ["Preferred size: 2 kg", "Smaller pack: 500 ml", "Preferred size: 1 kg"]
+    expect tab.texts(css(".legend dd")) == ["KSh 260", "KSh 235", "KSh 5"]
+    expect (tab.attribute(css(".limit-bar .covers"), "style") else "").contains("52%")
+    expect (tab.attribute(css(".limit-bar .upgrades"), "style") else "").contains("47%")
+    expect tab.is_visible("A limit of KSh 645 would pay for every upgrade.")
+
+    tab.click("200")
+    expect receipt(tab)
+      == "Maize flour, 1 kg, KSh 85, Cooking oil, 250 ml, KSh 90, Sugar, Doesn't fit = KSh 175"
+    expect tab.is_visible("Doesn't fit: from KSh 85")
+    expect tab.is_visible("A limit of KSh 260 would cover every item that's in stock.")
+    tab.resize(390, 800)
+    expect tab.is_visible("KSh 175 of 200")
+
+    tab.type("Spending limit", "645")
+    expect tab.count(css(".advice")) == 0
+  })
+}
+
+test "moving an item up covers it first, and removing one frees its money" {
+  play(() => {
+    _ = open_shop()
+    tab = write_list(joined("Amina"), "200")
+    tab.click("Move Sugar")
+    tab.press("arrowup")
+    tab.press("enter")
+    expect receipt(tab)
+      == "Maize flour, 1 kg, KSh 85, Sugar, 500 g, KSh 85, Cooking oil, Doesn't fit = KSh 170"
+    tab.click("Remove Maize flour")
+    expect receipt(tab) == "Sugar, 500 g, KSh 85, Cooking oil, 250 ml, KSh 90 = KSh 175"
+    expect tab.is_visible("Add Maize flour") and not tab.is_visible("Add Sugar")
+  })
+}
+
+test "the smallest and preferred sizes can't cross" {
+  play(() => {
+    _ = open_shop()
+    tab = write_list(joined("Amina"), "1000")
+    tab.type("Smallest size of Maize flour", "5000")
+    expect tab.value("Preferred size of Maize flour") == "5000"
+    tab.type("Preferred size of Maize flour", "500")
+    expect tab.value("Smallest size of Maize flour") == "500"
+  })
+}
+
+test "a list that's being written follows the shelf, and lasts through a reload" {
+  play(() => {
+    juma = open_shop()
+    tab = write_list(joined("Amina"), "420")
+    sell_out(juma, "Maize flour", 2000)
+    juma.send(Server.shelf.set_listed(id_of(juma, "Sugar"), false))
+    refigured = "Maize flour, 1 kg, KSh 85, Cooking oil, 1 L, KSh 320, Sugar, Sold out = KSh 405"
+    expect becomes_true(15s, () => receipt(tab) == refigured)
+    tab.reload()
+    expect receipt(tab) == refigured
+  })
+}
+
+test "a mistake is explained, and the list stays" {
+  play(() => {
+    _ = open_shop()
+    tab = write_list(joined("Amina"), "0")
+    tab.click("Send to the shop")
+    expect tab.is_visible("Enter a limit from 1 to 100,000 whole shillings.")
+    tab.type("Spending limit", "50")
+    tab.click("Send to the shop")
+    expect tab.is_visible("Nothing on your list is in stock within that limit.")
+    expect tab.count(css(".want")) == 3
+  })
+}
+
+test "a list is sent once, whatever the network does" {
+  play(() => {
+    (_, amina) = (open_shop(), joined("Amina"))
+    tab = write_list(amina, "420")
+    tab.set_network(each(:ok, :lost_request(1), :lost_reply(1), :repeat(5s)))
+    tab.click("Send to the shop")
+    wait(45s)
+    [sent] = amina.send(Server.orders.mine(none)).orders else panic("there should be just one")
+    expect contents(amina, sent.id) == "2 kg, 500 ml, 500 g = 415"
+    expect tab.address() == "/orders/{sent.id}"
+  })
+}
+
+test "an empty shop says so" {
+  play(() => {
+    tab = joined("Amina").open_tab("/list")
+    expect tab.is_visible("The shop hasn't put anything on its shelf yet. Please look again later.")
+  })
+}
