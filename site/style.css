@@ -29,3 +29,4 @@ fieldset[name=code] { display: contents }
 @media (width >= 60rem) {
   .with-basket { grid-template-columns: minmax(0, 1fr) 23rem }
 }
+.order-links { display: grid; grid-template-columns: minmax(0, 1fr); gap: 0.6rem }

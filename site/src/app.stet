@@ -5,6 +5,7 @@ import site
 import ./layout { Narrow, Shell }
 import ./account_screen
 import ./list_screens
+import ./order_screens
 import ./people_screen
 import ./reset_screens
 import ./shelf_screen

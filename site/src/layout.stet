@@ -43,6 +43,9 @@ pub view Shell(children: view()) in Layout {
         <a href="/list" aria-current={current_at("list")}>
           <Icon name={icons.list_ordered}/>"New list"
         </a>
+        <a href="/orders" aria-current={current_at("orders")}>
+          <Icon name={icons.receipt_text}/>"My orders"
+        </a>
         <a href="/account" aria-current={current_at("account")}>
           <Icon name={icons.user_round}/>"Account"
         </a>

@@ -1,4 +1,4 @@
-// Writing a shopping list.
+// Writing a shopping list, and changing one that has been sent.
 import drafts
 import editing { Draft }
 import router
@@ -6,13 +6,20 @@ import ../../share/basket { ShoppingList }
 import ../../share/staples { Shelf }
 import ../../src/orders
 import ../../src/shelf
-import ./layout { Shell }
+import ./layout { BackLink, Shell }
 import ./list_fields { ListFields }
 
 view NewListScreen() at "/list" in Shell {
   live stock = await Server.shelf.list()
 
   <NewList stock={@stock} start={none}/>
+}
+
+view RepeatListScreen(id: Text) at "/orders/{id}/again" in Shell {
+  live stock = await Server.shelf.list()
+  live earlier = await Server.orders.one(id)
+
+  <NewList stock={@stock} start={ShoppingList { ..@earlier.list, note: "" }}/>
 }
 
 view NewList(stock: Shelf, start: ShoppingList?) {
@@ -47,5 +54,37 @@ view NewList(stock: Shelf, start: ShoppingList?) {
       </ListFields>
       <drafts.Autosave name="new list"/>
     </form>
+  }
+}
+
+view ChangeListScreen(id: Text) at "/orders/{id}/change" in Shell {
+  live stock = await Server.shelf.list()
+  live order = await Server.orders.one(id)
+  var draft = Draft.of(@order.list)
+
+  <title>"Change order {@order.code}"</title>
+  <BackLink href="/orders/{id}">"Order {@order.code}"</BackLink>
+  <h1>"Change your list"</h1>
+  if @order.status is :waiting {
+    <form
+      class="with-basket"
+      edits={edit @draft}
+      key={id}
+      on.submit={
+        await Server.orders.change(id, form)
+        router.push("/orders/{id}")
+      }
+    >
+      <ListFields draft={edit @draft} shelf={@stock}>
+        <button class="primary" disabled={@draft.wants.is_empty()}>"Save changes"</button>
+        <button type="button" class="ghost" on.click={router.push("/orders/{id}")}>
+          "Leave it as it was"
+        </button>
+      </ListFields>
+    </form>
+  } else {
+    <p class="alert warning" role="status">
+      "This order has been {@order.status.name}, so it can't be changed any more."
+    </p>
   }
 }

@@ -1,0 +1,28 @@
+import ./basket { Want }
+import ./staples { Label, PackSize, Price }
+
+fn sugar(outcome: Outcome) -> Line {
+  want = Want { staple_id: "sugar", smallest: 500, preferred: 1000 }
+  Line { want, label: Label { name: "Sugar", picture: :sugar }, measure: :weight, outcome }
+}
+
+fn bought(size: PackSize, price: Price, cover_price: Price = 85) -> Outcome {
+  :bought(Purchase { size, price, cover_price })
+}
+
+fn news(was: Outcome, now: Outcome) -> Text { describe([sugar(was)], [sugar(now)]).join("") }
+
+test "each change to what's in the bag, or to its price, is described" {
+  expect news(bought(1000, 165), bought(500, 85))
+    == "Sugar is now 500 g for KSh 85, instead of 1 kg for KSh 165."
+  expect news(bought(500, 85), bought(500, 90))
+    == "Sugar is now 500 g for KSh 90, instead of 500 g for KSh 85."
+  expect news(bought(500, 85), :too_dear(165)) == "Sugar no longer fits the limit."
+  expect news(bought(500, 85), :unavailable) == "Sugar has sold out in the sizes on the list."
+  expect news(:unavailable, bought(500, 85)) == "Sugar is now in the basket: 500 g for KSh 85."
+}
+
+test "a change that makes no difference to the bag isn't mentioned" {
+  expect news(bought(1000, 165), bought(1000, 165, cover_price: 165)) == ""
+  expect news(:too_dear(85), :unavailable) == ""
+}
