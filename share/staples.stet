@@ -65,6 +65,9 @@ fn is_smallest_first(packs: [Pack]) -> Bool {
   every i in 1..packs.size { packs[i - 1].size < packs[i].size }
 }
 
+// Whether it can go on a list, even if it's sold out for now.
+pub fn Staple.is_offered(self) -> Bool { @is_listed and not @packs.is_empty() }
+
 pub fn Staple.on_sale(self) -> List<Pack> {
   if @is_listed { @packs.filter(pack => not pack.is_sold_out) } else { [] }
 }

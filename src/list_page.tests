@@ -12,7 +12,7 @@ with scenarios, test_tabs
 fn write_list(customer: TestClient, limit: Str) -> BrowserTab {
   tab = customer.open_tab("/list")
   tab.type("Spending limit", limit)
-  for name in ["Maize flour", "Cooking oil", "Sugar"] { tab.click("Add {name}") }
+  for name in ["Maize flour", "Cooking oil", "Sugar"] { tab.click(name) }
   tab.type("Smallest size of Maize flour", "1000")
   tab.type("Smallest size of Sugar", "500")
   tab
@@ -60,7 +60,12 @@ test "moving an item up covers it first, and removing one frees its money" {
       == "Maize flour, 1 kg, KSh 85, Sugar, 500 g, KSh 85, Cooking oil, Doesn't fit = KSh 170"
     tab.click("Remove Maize flour")
     expect receipt(tab) == "Sugar, 500 g, KSh 85, Cooking oil, 250 ml, KSh 90 = KSh 175"
-    expect tab.is_visible("Add Maize flour") and not tab.is_visible("Add Sugar")
+    expect tab.texts(css(".rank")) == ["1", "2"]
+
+    // The tiles are in the shelf's order, which has oil before sugar.
+    expect tab.texts(css(".tile .chosen")) == ["2", "1"]
+    tab.click("Sugar")
+    expect receipt(tab) == "Cooking oil, 500 ml, KSh 170 = KSh 170"
   })
 }
 
@@ -83,6 +88,7 @@ test "a list that's being written follows the shelf, and lasts through a reload"
     juma.send(Server.shelf.set_listed(id_of(juma, "Sugar"), false))
     refigured = "Maize flour, 1 kg, KSh 85, Cooking oil, 1 L, KSh 320, Sugar, Sold out = KSh 405"
     expect becomes_true(15s, () => receipt(tab) == refigured)
+    expect tab.texts(css(".tile small"))[..3] == ["From KSh 45", "From KSh 90", "From KSh 90"]
     tab.reload()
     expect receipt(tab) == refigured
   })

@@ -1,5 +1,6 @@
 .steps { display: grid; gap: 2rem; min-width: 0 }
 .steps section { display: grid; gap: 0.75rem }
+.steps p { margin: 0 }
 h2 { display: flex; align-items: center; gap: 0.6rem; font-size: 1.15rem }
 
 .step {
@@ -20,6 +21,7 @@ h2 { display: flex; align-items: center; gap: 0.6rem; font-size: 1.15rem }
 .limit button { border-radius: 2rem }
 
 .basket { --gap: 0.9rem; scroll-margin-top: 4.5rem }
+.basket > :global(button) { width: 100%; min-height: 2.75rem }
 .advice { padding: 0.6rem 0.75rem; border-radius: var(--radius); background: var(--muted); font-size: 0.9rem }
 
 /* On a phone the basket is below the list, so this keeps its total in view. */

@@ -1,7 +1,7 @@
 // The fields of a shopping list, beside the basket that they give. The basket is figured here as
 // the customer types, so trying a limit costs no airtime.
 import editing { Draft }
-import ../../share/basket { ShoppingList, Want, max_wants }
+import ../../share/basket { ShoppingList, Want }
 import ../../share/filling { Limit }
 import ../../share/staples { Shelf }
 import ../../share/wording { shillings }
@@ -43,10 +43,19 @@ pub view ListFields(edit draft: Draft<ShoppingList>, shelf: Shelf, children: vie
       </div>
     </section>
     <section>
-      <h2><span class="step">"2"</span>"What do you need most?"</h2>
+      <h2><span class="step">"2"</span>"What do you need?"</h2>
+      <StapleTiles
+        shelf={shelf}
+        chosen={@wants}
+        on.add={@draft.wants.push(Draft.of(value))}
+        on.remove={@draft.wants.retain(want => want.staple_id.text() != value)}
+      />
+    </section>
+    <section>
+      <h2><span class="step">"3"</span>"What comes first?"</h2>
       if @wants.is_empty() {
-        <p class="muted">
-          "Tap the staples that you need, starting with the one you can't do without."
+        <p class="empty">
+          "Tap the staples above, starting with the one that you can't do without."
         </p>
       } else {
         <p class="muted">
@@ -59,11 +68,6 @@ pub view ListFields(edit draft: Draft<ShoppingList>, shelf: Shelf, children: vie
           has_limit={@limit is not none}
         />
       }
-      if @wants.size < max_wants {
-        <StapleTiles shelf={shelf} chosen={@wants} on.add={@draft.wants.push(Draft.of(value))}/>
-      } else {
-        <p class="muted">"A list can have up to {max_wants} items."</p>
-      }
     </section>
     if @limit is some(limit) and not @wants.is_empty() {
       <a class="running-total" href="#basket">
@@ -73,7 +77,7 @@ pub view ListFields(edit draft: Draft<ShoppingList>, shelf: Shelf, children: vie
     }
   </div>
   <aside class="card stack basket" id="basket">
-    <h2><span class="step">"3"</span>"Your basket"</h2>
+    <h2>"Your basket"</h2>
     if @limit is some(limit) and not @wants.is_empty() {
       <Receipt lines={@lines} limit={limit}/>
     } else {

@@ -33,7 +33,7 @@ view NewList(stock: Shelf, start: ShoppingList?) {
       "Your basket shrinks to smaller packs before it drops anything, and never goes over your limit."
     </p>
   </hgroup>
-  if stock.all((_, staple) => not staple.is_listed or staple.packs.is_empty()) {
+  if not stock.any((_, staple) => staple.is_offered()) {
     <p class="empty">"The shop hasn't put anything on its shelf yet. Please look again later."</p>
   } else {
     <form

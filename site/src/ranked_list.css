@@ -1,4 +1,4 @@
-.ranked { counter-reset: rank; container-type: inline-size }
+.ranked { container-type: inline-size }
 
 .want {
   display: grid;
@@ -7,15 +7,10 @@
   align-items: center;
   gap: 0.5rem 0.75rem;
   min-width: 0;
+  padding-block: 0.4rem;
 }
 
-.want::before {
-  counter-increment: rank;
-  content: counter(rank);
-  min-width: 1ch;
-  color: var(--muted-foreground);
-  font-weight: 700;
-}
+.rank { min-width: 1ch; color: var(--muted-foreground); font-weight: 700 }
 
 .title { display: grid; overflow-wrap: anywhere }
 .result { color: var(--covered); font-size: 0.85rem; font-weight: 500 }

@@ -10,6 +10,8 @@ import ./receipt { verdict }
 
 // `lines` has one line for each of `wants`. Its outcomes are only shown if there's a limit.
 pub view RankedList(edit wants: Draft<Wants>, lines: [Line], shelf: Shelf, has_limit: Bool) {
+  fn rank_of(line: Line) -> Int { (lines.find(line) else 0) + 1 }
+
   fn replace_want(want: Want) {
     at = @wants.find_where(it => it.staple_id.text() == want.staple_id) else return
     @wants[at].set(want)
@@ -29,6 +31,7 @@ pub view RankedList(edit wants: Draft<Wants>, lines: [Line], shelf: Shelf, has_l
   >
     view row(line) {
       <div class="want">
+        <span class="rank">"{rank_of(line)}"</span>
         <StaplePicture picture={line.label.picture}/>
         <div class="title">
           <strong>{line.label.name}</strong>

@@ -1,6 +1,7 @@
-.tiles { display: grid; grid-template-columns: repeat(auto-fill, minmax(10rem, 1fr)); gap: 0.5rem }
+.tiles { display: grid; grid-template-columns: repeat(auto-fill, minmax(10.5rem, 1fr)); gap: 0.6rem }
 
 .tile {
+  position: relative;
   display: flex;
   align-items: center;
   gap: 0.6rem;
@@ -12,10 +13,19 @@
 }
 
 .tile:hover { border-color: var(--primary-text) }
-.tile > :global(svg) { flex: none; color: var(--primary-text) }
+.tile[aria-pressed="true"] { border-color: var(--primary-text); background: var(--selected) }
 .words { display: grid; flex: 1; min-width: 0; line-height: 1.25; overflow-wrap: anywhere }
 .words small { color: var(--muted-foreground) }
 
-@media (width < 40rem) {
-  .tile > :global(svg) { display: none }
+.chosen {
+  position: absolute;
+  inset: -0.4rem -0.3rem auto auto;
+  min-width: 1.3rem;
+  border-radius: 1rem;
+  background: var(--primary);
+  color: var(--primary-foreground);
+  font-size: 0.75rem;
+  font-weight: 700;
+  line-height: 1.3rem;
+  text-align: center;
 }

@@ -1,7 +1,7 @@
-// The staples that a customer can add to their list.
-import icons { Icon }
+// The staples that a customer can choose from. A tile stays where it is once it's chosen, so that
+// the next tap lands where it was aimed.
 import text_search
-import ../../share/basket { Want }
+import ../../share/basket { Want, max_wants }
 import ../../share/staples { Shelf, Staple }
 import ../../share/wording { shillings }
 import ./pictures { StaplePicture }
@@ -9,15 +9,12 @@ import ./pictures { StaplePicture }
 // A shelf that's no longer than this is quicker to look through than to search.
 const few_staples = 16
 
-pub view StapleTiles(shelf: Shelf, chosen: [Want], on.add: Want) {
+pub view StapleTiles(shelf: Shelf, chosen: [Want], on.add: Want, on.remove: Text) {
   var search = ""
-  live offered = shelf.keys().filter(id => {
-    shelf[id].is_listed and not shelf[id].packs.is_empty() and chosen.all(it => it.staple_id != id)
-  })
-
+  live offered = shelf.keys().filter(id => shelf[id].is_offered())
   live found = @offered.filter(id => text_search.contains(shelf[id].label.name, @search))
 
-  if shelf.size > few_staples {
+  if @offered.size > few_staples {
     <input
       type="search"
       aria-label="Search the shelf"
@@ -26,28 +23,36 @@ pub view StapleTiles(shelf: Shelf, chosen: [Want], on.add: Want) {
       on.keydown.enter={event.prevent_default()}
     />
   }
-  if @offered.is_empty() {
-    <p class="muted">"Everything that the shop sells is on your list."</p>
-  } else if @found.is_empty() {
-    <p class="muted">"Nothing else on the shelf has that name."</p>
-  }
+  if @found.is_empty() { <p class="muted">"Nothing on the shelf has that name."</p> }
   <div class="tiles">
     for id in @found {
       staple = shelf.get(id) else continue
+      position = chosen.find_where(want => want.staple_id == id)
       <button
         type="button"
         class="plain tile"
-        aria-label="Add {staple.label.name}"
-        on.click={if first_want(id, staple) is some(want) { on.add(want) }}
+        aria-label={staple.label.name}
+        aria-pressed={position is not none}
+        disabled={position is none and chosen.size >= max_wants}
+        on.click={
+          if position is not none {
+            on.remove(id)
+          } else if first_want(id, staple) is some(want) {
+            on.add(want)
+          }
+        }
       >
         <StaplePicture picture={staple.label.picture}/>
         <span class="words">
           <strong>{staple.label.name}</strong><small>{lowest_price(staple)}</small>
         </span>
-        <Icon name={icons.plus}/>
+        if position is some(at) { <span class="chosen">"{at + 1}"</span> }
       </button>
     }
   </div>
+  if chosen.size >= max_wants {
+    <p class="muted">"A list can have up to {max_wants} items."</p>
+  }
 }
 
 // An item starts out accepting the smallest pack, and preferring a middling one. If only larger
