@@ -1,11 +1,16 @@
 // The page. Each screen is a view with an address. To add one, write it in a file of its own and
 // import that file here.
 import calls { CallError }
+import router
 import site
+import ../../src/account
+import ../../src/orders
 import ./layout { Narrow, Shell }
 import ./account_screen
+import ./counter_screen
 import ./list_screens
 import ./order_screens
+import ./packing_screen
 import ./people_screen
 import ./reset_screens
 import ./shelf_screen
@@ -15,7 +20,21 @@ import ./staple_screen
 // The page's settings, which an ordinary app leaves as they are.
 const config = site.Config {}
 
-view Home() at "/" in Shell { <h1>"Karibu"</h1> }
+// Takes each person to the screen that they most likely came for.
+view Home() at "/" in Shell {
+  live me = await Server.account.me()
+  live latest = await Server.orders.mine(none)
+
+  task move_on {
+    if @me.is_shopkeeper {
+      router.replace("/counter")
+    } else if @latest.orders.any(it => it.status is :waiting | :packed) {
+      router.replace("/orders")
+    } else {
+      router.replace("/list")
+    }
+  }
+}
 
 // This takes a screen's place if there's no such address, or if a query that the screen awaits is
 // refused.

@@ -36,6 +36,9 @@ pub view Shell(children: view()) in Layout {
       <a class="brand" href="/"><Icon name={icons.shopping_basket}/>"Last Shilling"</a>
       <nav>
         if @me.is_shopkeeper {
+          <a href="/counter" aria-current={current_at("counter")}>
+            <Icon name={icons.store}/>"Counter"
+          </a>
           <a href="/shelf" aria-current={current_at("shelf")}>
             <Icon name={icons.shelving_unit}/>"Shelf"
           </a>
