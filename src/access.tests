@@ -76,6 +76,7 @@ fn set_up_users(name: Str) -> Customer {
     staff_only: [
       "/_calls/counter/*",
       "/_calls/people/*",
+      "/_calls/takings/*",
       "/_calls/shelf/* except /_calls/shelf/list",
     ],
     refused: [(signed_out, "/_calls/account/me"), (clerk, only_for_admins)],

@@ -11,6 +11,7 @@ import ./counter_screen
 import ./list_screens
 import ./order_screens
 import ./packing_screen
+import ./past_orders_screen
 import ./people_screen
 import ./reset_screens
 import ./shelf_screen

@@ -4,23 +4,31 @@ import ../../share/basket
 import ../../share/wording { shillings }
 import ../../src/counter
 import ../../src/shown_order { ShownOrder }
+import ../../src/takings
 import ./layout { Shell }
 import ./order_parts { OrderLink, is_refigured }
 
 view CounterScreen(edit search: Text = "") at "/counter" in Shell {
   live orders = await Server.counter.open_orders()
+  live today = await Server.takings.today()
   live waiting = @orders.filter(order => order.status is :waiting)
   live packed = @orders.filter(order => order.status is :packed)
 
   <title>"Counter"</title>
   <header>
     <h1>"Counter"</h1>
+    <a class="button" href="/counter/past">"Past orders"</a>
   </header>
   <dl class="stats">
     <div><dt>"To pack"</dt><dd>"{@waiting.size}"</dd></div>
     <div>
       <dt>"Packed, not yet paid"</dt>
       <dd>{shillings(@packed.sum(order => basket.total(order.basket)))}</dd>
+    </div>
+    <div>
+      <dt>"Taken today"</dt>
+      <dd>{shillings(@today.shillings)}</dd>
+      <dd>{@today.orders.with_noun("order", "orders")}</dd>
     </div>
   </dl>
   <input
