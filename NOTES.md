@@ -25,7 +25,7 @@ The brief is silent on these. Each says what the app does until the owner decide
 - An order goes from waiting to packed to collected, or is canceled on the way. It never goes back, and is never erased.
 
 ### Who may see and do what
-- **A visitor** can join or sign in.
+- **A visitor** sees the shop's details, and can join or sign in.
 - **A customer** sees the shelf and their own orders, and nobody else's. They can send a list, and change or cancel it until it's packed.
 - **A shopkeeper** also sees every order, keeps the shelf, and marks orders packed, collected or canceled. Nobody else can.
 - **The owner** is a shopkeeper who also gives out roles and sets the shop's details. Nobody else can change the till number that customers pay.

@@ -10,7 +10,8 @@
 .sign-in-again > .row { order: -1 }
 .sign-in-again::backdrop { background: var(--background) }
 fieldset[name=code] { display: contents }
-.short-form { max-width: 30rem }
+.short-form, .forms > form { max-width: 30rem }
+.forms { align-items: start }
 .back { display: inline-flex; align-items: center; gap: 0.25rem; justify-self: start; text-decoration: none }
 .back + * { margin-top: 0.5rem }
 

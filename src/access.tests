@@ -16,6 +16,7 @@ test "each route keeps users apart" with scenarios {
     :shared("/_calls/account/join"),
     :shared("/_calls/reset/*"),
     :shared("/_calls/shelf/list"),
+    :shared("/_calls/shop/details"),
   ])
 }
 
@@ -57,8 +58,8 @@ fn play_with_stock(scene: fn()) {
 }
 
 // List what a lower role may use after `except`, so that a route that's added later is refused too.
-const only_for_admins = """
-  /_calls/people/* except /_calls/people/list /_calls/people/invite /_calls/people/withdraw
+const only_for_owners = """
+  /_calls/shop/set_details /_calls/people/* except /_calls/people/list /_calls/people/invite /_calls/people/withdraw
   /_calls/people/set_disabled
   """
 
@@ -76,10 +77,11 @@ fn set_up_users(name: Str) -> Customer {
     staff_only: [
       "/_calls/counter/*",
       "/_calls/people/*",
+      "/_calls/shop/set_details",
       "/_calls/takings/*",
       "/_calls/shelf/* except /_calls/shelf/list",
     ],
-    refused: [(signed_out, "/_calls/account/me"), (clerk, only_for_admins)],
+    refused: [(signed_out, "/_calls/account/me"), (clerk, only_for_owners)],
     leavers: [(leaver, admin.new_call(Server.people.set_disabled(leaver_id, true)))],
   }
 }

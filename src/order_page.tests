@@ -30,7 +30,7 @@ test "a customer watches their basket be refigured, packed and collected" {
     expect becomes_true(15s, () => tab.is_visible("Ready for pickup"))
     expect receipt(tab)
       == "Maize flour, 1 kg, KSh 85, Cooking oil, 500 ml, KSh 170, Sugar, 500 g, KSh 85 = KSh 340"
-    expect tab.has_text(css(".next-step"), "pay KSh 340 by phone")
+    expect tab.texts(css(".pickup dd")) == ["KSh 340"]
     expect not tab.is_visible("Change list or limit") and not tab.is_visible("Cancel order")
 
     juma.send(Server.counter.hand_over(id))

@@ -8,6 +8,7 @@ import ./orders
 import ./people
 import ./reset
 import ./shelf
+import ./shop
 import ./state { database }
 import ./takings
 
@@ -26,6 +27,7 @@ pub fn add(edit router: backend.Router) {
   people.add_routes(edit router)
   reset.add_routes(edit router)
   shelf.add_routes(edit router)
+  shop.add_routes(edit router)
   takings.add_routes(edit router)
   backend.add_sign_out(edit router, database)
   router.background(() => account_mail.send_codes(database))

@@ -2,12 +2,12 @@
 import calls { Edit }
 import unicode
 import server/backend { Staff, Tx, User }
+import ../share/common_staples
 import ../share/staples {
   Amount, Label, Measure, Pack, PackSize, Picture, Price, Shelf, Staple, StapleName, Unit,
   max_packs,
 }
 import ../share/wording { size_text }
-import ./common_staples
 import ./state { State }
 
 // This is apart from the saved Label, so that a field that's added there can't be set from a page.

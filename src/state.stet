@@ -4,6 +4,7 @@ import server/members
 import server/private_rows { Private }
 import server/saved_state
 import server/store
+import ../share/basket { Note }
 import ../share/staples { Shelf, Staple }
 import ./order { Order, OrderIndexes }
 import ./order_rules
@@ -13,7 +14,17 @@ import ./roles { Role }
 pub type UserName = Text
   where not it.is_blank() and it.char_count() <= 100, "Enter a name of up to 100 characters."
 
+pub type ShopName = Text
+  where not it.is_blank() and it.char_count() <= 40, "Enter a name of up to 40 characters."
+
+pub type TillNumber = Text
+  where 5 <= it.size <= 10 and it.bytes.all(c => c.is_digit()), "Enter the till's 5 to 10 digits."
+
+pub data Shop { name: ShopName = "Last Shilling", pickup: Note = "", till: TillNumber? = none }
+
 pub type State {
+  pub shop: Shop = Shop {},
+
   // By user id. Show these to others, and not email addresses.
   pub names: store.Table<Text, UserName> = store.Table(),
   pub staples: store.Table<Text, Staple> = store.Table(),  // by id
@@ -44,11 +55,15 @@ pub State is saved_state.Stored {
   // This runs after every change, whichever mutation, job or sign-up made it. If a rule is broken,
   // nothing is saved. Each `proved require` has `stet prove` show that nothing can break its rule.
   fn rules(before: State, after: State, edit tx: saved_state.Tx) {
-    State { names, staples, orders } = after
+    State { shop, names, staples, orders } = after
     is_shopkeeper = tx.role >= Role.shopkeeper.rank()
 
     only_own_name = names.all_changes(before.names, (member_id, _, _) => member_id == tx.user_id)
     tx.guard_rule("only a shopkeeper can set someone else's name", only_own_name or is_shopkeeper)
+
+    shop_is_guarded = shop == before.shop or tx.role >= Role.owner.rank()
+    kept_shop = tx.keeps_rule("only the owner can change the shop's details", shop_is_guarded)
+    proved require kept_shop
 
     shelf_is_guarded = staples.all_changes(before.staples, (_, _, _) => is_shopkeeper)
     kept_shelf = tx.keeps_rule("only a shopkeeper can change the shelf", shelf_is_guarded)

@@ -19,10 +19,15 @@ fn stocked() -> State {
   state
 }
 
-// Juma is a shopkeeper, and everyone else is a customer.
+table role_of(user_id: Str) -> Role {
+  "njeri" => :owner
+  "juma"  => :shopkeeper
+  else    => :customer
+}
+
 fn is_allowed(before: State, user_id: Str, make_edit: fn(edit State)) -> Bool {
-  role: Role = if user_id == "juma" { :shopkeeper } else { :customer }
-  var after = copy before, tx = saved_state.fake_tx(user_id, Moment.epoch(), role.rank())
+  var after = copy before
+  var tx = saved_state.fake_tx(user_id, Moment.epoch(), role_of(user_id).rank())
   make_edit(edit after)
   saved_state.run_rules(before, after, edit tx)
   tx.broken_rule is none
@@ -31,6 +36,11 @@ fn is_allowed(before: State, user_id: Str, make_edit: fn(edit State)) -> Bool {
 test "only a shopkeeper can set someone else's name" {
   expect is_allowed(stocked(), each("amina", "juma"), state => state.names.put("amina", "Amina"))
   expect not is_allowed(stocked(), "baraka", state => state.names.put("amina", "Amina"))
+}
+
+test "only the owner can change the shop's details" {
+  expect is_allowed(stocked(), "njeri", state => state.shop.till = "123456")
+  expect not is_allowed(stocked(), each("juma", "amina"), state => state.shop.till = "123456")
 }
 
 test "only a shopkeeper can change the shelf" {

@@ -1,18 +1,29 @@
-// A user's own account.
+// A user's own account, and for the owner, the shop's details.
 import ../../src/account
+import ../../src/shop
 import ./layout { Field, Shell }
+import ./shop_details { ShopForm }
 
 view AccountScreen() at "/account" in Shell {
   live me = await Server.account.me()
-  var is_changed = false
+  live details = await Server.shop.details()
 
   <title>"Your account"</title>
   <header>
     <hgroup><h1>"Your account"</h1><p>"Signed in as {@me.name}"</p></hgroup>
     if @me.is_shopkeeper { <a class="button" href="/people">"People"</a> }
   </header>
+  <div class="columns forms">
+    if @me.is_owner { <ShopForm details={@details}/> }
+    <PasswordForm/>
+  </div>
+}
+
+view PasswordForm() {
+  var is_changed = false
+
   <form
-    class="card short-form"
+    class="card"
     on.submit={
       @is_changed = false
       await Server.account.change_password(form)
@@ -20,6 +31,7 @@ view AccountScreen() at "/account" in Shell {
       @is_changed = true
     }
   >
+    <h2>"Your password"</h2>
     <Field
       label="Current password"
       name="old_password"
@@ -34,7 +46,7 @@ view AccountScreen() at "/account" in Shell {
       required
       autocomplete="new-password"
     />
-    <button class="primary">"Change password"</button>
+    <button>"Change password"</button>
     <p role="status">
       if @is_changed { "Your password has been changed." }
     </p>

@@ -5,7 +5,7 @@ import router
 import site
 import ../../src/account
 import ../../src/orders
-import ./layout { Narrow, Shell }
+import ./layout { Layout, Shell }
 import ./account_screen
 import ./counter_screen
 import ./list_screens
@@ -15,8 +15,8 @@ import ./past_orders_screen
 import ./people_screen
 import ./reset_screens
 import ./shelf_screen
-import ./sign_in { SignInForm }
 import ./staple_screen
+import ./welcome { Welcome }
 
 // The page's settings, which an ordinary app leaves as they are.
 const config = site.Config {}
@@ -39,12 +39,14 @@ view Home() at "/" in Shell {
 
 // This takes a screen's place if there's no such address, or if a query that the screen awaits is
 // refused.
-view ErrorPage(error: CallError) at else in Narrow {
+view ErrorPage(error: CallError) at else in Layout {
   // If a session has just ended, the layout is already offering a sign-in.
   if error.kind is :signed_out and not Server.session_ended {
-    <SignInForm/>
+    <main class="flow"><Welcome/></main>
   } else {
-    <h1>{error.message}</h1>
-    <a href="/">"Back to the shop"</a>
+    <main class="flow narrow">
+      <h1>{error.message}</h1>
+      <a href="/">"Back to the shop"</a>
+    </main>
   }
 }

@@ -5,10 +5,11 @@ import router
 import widgets/dialog
 import widgets/toasts
 import ../../src/account
+import ../../src/shop
 import ./sign_in { SignInAgain }
 
 // Goes around every screen.
-view Layout(children: view()) {
+pub view Layout(children: view()) {
   <title>"Last Shilling"</title>
   if Server.session_ended { <SignInAgain/> }
 
@@ -27,13 +28,14 @@ pub view Narrow(children: view()) in Layout { <main class="flow narrow">children
 // Goes around the screens that need an account.
 pub view Shell(children: view()) in Layout {
   live me = await Server.account.me()
+  live details = await Server.shop.details()
 
   // Shows a sold-out pack, a new order or a packed one as soon as it happens.
   task live { await Server.follow_changes() }
 
   <div class="shell">
     <header>
-      <a class="brand" href="/"><Icon name={icons.shopping_basket}/>"Last Shilling"</a>
+      <a class="brand" href="/"><Icon name={icons.shopping_basket}/>{@details.name}</a>
       <nav>
         if @me.is_shopkeeper {
           <a href="/counter" aria-current={current_at("counter")}>

@@ -5,11 +5,13 @@ import widgets/dialog
 import ../../share/basket
 import ../../share/wording { shillings }
 import ../../src/orders
+import ../../src/shop { Details }
 import ../../src/shown_order { ShownOrder }
 import ./layout { BackLink, Shell }
 import ./order_parts { Changes, OrderLink, StatusBadge, is_refigured, sizes_asked }
 import ./pictures { StaplePicture }
 import ./receipt { Receipt, verdict }
+import ./shop_details { PickupDetails }
 
 view MyOrdersScreen(before: Text? = none) at "/orders" in Shell {
   live page = await Server.orders.mine(before)
@@ -40,6 +42,7 @@ view MyOrdersScreen(before: Text? = none) at "/orders" in Shell {
 
 view OrderScreen(id: Text) at "/orders/{id}" in Shell {
   live order = await Server.orders.one(id)
+  live details = await Server.shop.details()
 
   <title>"Order {@order.code}"</title>
   <BackLink href="/orders">"My orders"</BackLink>
@@ -47,7 +50,7 @@ view OrderScreen(id: Text) at "/orders/{id}" in Shell {
   <div class="with-basket">
     <div class="stack">
       <section class="card stack next-step {@order.status.name}">
-        <NextStep order={@order}/>
+        <NextStep order={@order} details={@details}/>
       </section>
       <Changes order={@order}/>
       <section class="card stack asked">
@@ -73,7 +76,7 @@ view OrderScreen(id: Text) at "/orders/{id}" in Shell {
   </div>
 }
 
-view NextStep(order: ShownOrder) {
+view NextStep(order: ShownOrder, details: Details) {
   live total = shillings(basket.total(order.basket))
 
   match order.status {
@@ -103,8 +106,9 @@ view NextStep(order: ShownOrder) {
     :packed => {
       <h2><Icon name={icons.package_check}/>"Ready for pickup"</h2>
       <p>
-        "Ask for order {order.code} at the counter, and pay {@total} by phone. That total is now fixed."
+        "Ask for order {order.code} at the counter, and pay by phone there. The total is now fixed."
       </p>
+      <PickupDetails details={details} amount={@total}/>
     }
     :collected => {
       <h2><Icon name={icons.circle_check}/>"Collected. Asante!"</h2>

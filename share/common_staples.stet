@@ -1,5 +1,6 @@
-// What most Nairobi minimarts stock, at typical prices, for a new shop to start from.
-import ../share/staples { Label, Measure, Pack, PackSize, Picture, Price, Staple, StapleName }
+// What most Nairobi minimarts stock, at typical prices, for a new shop to start from and for
+// a visitor to try.
+import ./staples { Label, Measure, Pack, PackSize, Picture, Price, Staple, StapleName }
 
 pub fn all() -> List<Staple> {
   [
