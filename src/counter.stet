@@ -6,6 +6,7 @@ import ../share/basket { Note }
 import ../share/packing { Packing }
 import ./access { Opened }
 import ./order { Order, Status }
+import ./order_mail
 import ./shown_order { ShownOrder }
 import ./state { State }
 
@@ -37,6 +38,7 @@ export mutation pack(staff: Staff, edit db: State, edit tx: Tx, seen: Seen<Packi
 
   packed = Order { ..saved, packed: lines, status: :packed, moved_at: tx.now }
   db.orders.put(id, Private(customer_id, packed))
+  order_mail.say_packed(edit tx, customer_id, id, lines)
 }
 
 // The customer pays by phone, outside this app. A packed total can't change, so an id is enough.
@@ -61,6 +63,7 @@ export mutation cancel(
   seen.check_unchanged(saved.status, message: "This order has just been packed.")
   canceled = Order { ..saved, status: :canceled, moved_at: tx.now, cancel_reason: reason }
   db.orders.put(id, Private(customer_id, canceled))
+  order_mail.say_canceled(edit tx, customer_id, id, reason)
 }
 
 fn any_order(db: State, staff: Staff, id: Str) -> Opened {

@@ -83,7 +83,7 @@ view NextStep(order: ShownOrder, details: Details) {
     :waiting => {
       <h2><Icon name={icons.hourglass}/>"Waiting to be packed"</h2>
       <p>
-        "If a pack sells out or a price changes first, your basket is refigured. It won't go over {shillings(order.list.limit)}."
+        "If a pack sells out or a price changes first, your basket is refigured. It won't go over {shillings(order.list.limit)}. We'll email you when it's ready."
       </p>
       <div class="row">
         <a class="button primary" href="/orders/{order.id}/change">"Change list or limit"</a>

@@ -1,0 +1,72 @@
+// Tells a customer by email when their bag is ready, or when the shop has canceled their order.
+import error
+import json { Json }
+import smtp
+import server/backend { Tx }
+import server/jobs
+import server/mail
+import ../share/basket { Line }
+import ../share/wording { shillings, size_text }
+import ./mail_settings { Mailer }
+import ./shown_order { pickup_code }
+import ./state { database }
+
+// The text is written in the change that causes it, so sending it needs no look inside an order.
+data Letter { customer_id: Text, order_id: Text, subject: Text, text: Text }
+Letter is Json { is_saved = true }
+
+data Letters {}
+
+Letters is jobs.Queue {
+  name = "order_letters"
+  Value = Letter
+}
+
+pub fn say_packed(edit tx: Tx, customer_id: Str, order_id: Str, lines: [Line]) {
+  total = shillings(basket.total(lines))
+  Letters {}.add(edit tx, customer_id, Letter {
+    customer_id,
+    order_id,
+    subject: "Order {pickup_code(order_id)} is ready for pickup",
+    text: "{lines.map(line_text).join("\n")}\n\nThe total is {total}, to pay by phone at the counter.",
+  })
+}
+
+pub fn say_canceled(edit tx: Tx, customer_id: Str, order_id: Str, reason: Str) {
+  Letters {}.add(edit tx, customer_id, Letter {
+    customer_id,
+    order_id,
+    subject: "Order {pickup_code(order_id)} has been canceled",
+    text: "The shop canceled your order: {reason}",
+  })
+}
+
+fn line_text(line: Line) -> Text {
+  :bought(it) = line.outcome else return "{line.label.name}: left out"
+  "{line.label.name}, {size_text(it.size, line.measure)}: {shillings(it.price)}"
+}
+
+// Sends the letters until the server stops. account_mail logs what's wrong with the settings.
+pub fn send_letters() {
+  (mailer, site_url) = (mail_settings.mailer(), mail_settings.site_url()) catch _ { return }
+  Letters {}.run_calls(database, :one_peer, job => send(mailer, site_url, job))
+}
+
+// If this fails, it's called again later.
+fn send(mailer: Mailer, site_url: Href, job: jobs.Job<Letter>) {
+  letter = job.value
+  email = database.members().get(letter.customer_id)?.name else return
+  address =
+    smtp.Address.parse_international(email) else fail jobs.give_up(error.other("bad address"))
+  link: Href = "{site_url}/orders/{letter.order_id}"
+  message = smtp.Mail {
+    sender: smtp.Mailbox { name: "", address: mailer.sender },
+    to: [smtp.Mailbox { name: "", address }],
+    subject: letter.subject,
+    text: "{letter.text}\n\n{link}\n",
+  }
+
+  with mail.Transport = mailer.relay {
+    jobs.require_sent(mail.try_send(job.idempotency_key, message))
+  }
+}

@@ -1,0 +1,44 @@
+import calls { Seen }
+import server/scenarios { Checkpoint, checkpoint, last_as_reply, wait }
+import ./account { joined }
+import ./counter { mark_packed }
+import ./main { play }
+import ./orders { place_weekly }
+import ./shelf { open_shop }
+
+with scenarios
+
+fn only_mail_to_amina(since: Checkpoint) -> List<Text> {
+  wait(1m)
+  sent = since.outgoing_calls("MAIL amina@example.com")
+  expect sent.size == 1
+  last_as_reply(sent).body.lines().map(line => Text(line))
+}
+
+test "a customer is mailed what was packed, and what it costs" {
+  play(() => {
+    (juma, amina) = (open_shop(), joined("Amina"))
+    since = checkpoint()
+    id = place_weekly(amina, 200)
+    mark_packed(juma, id)
+    expect only_mail_to_amina(since) == [
+      "Maize flour, 1 kg: KSh 85",
+      "Cooking oil, 250 ml: KSh 90",
+      "Sugar: left out",
+      "",
+      "The total is KSh 175, to pay by phone at the counter.",
+      "",
+      "https://app.example/orders/{id}",
+    ]
+  })
+}
+
+test "a customer is mailed if the shop cancels their order, but not if they do" {
+  play(() => {
+    (juma, amina) = (open_shop(), joined("Amina"))
+    since = checkpoint()
+    amina.send(Server.orders.cancel(place_weekly(amina, 200)))
+    juma.send(Server.counter.cancel(place_weekly(amina, 200), Seen.of(:waiting), "We're closed."))
+    expect only_mail_to_amina(since)[0] == "The shop canceled your order: We're closed."
+  })
+}
