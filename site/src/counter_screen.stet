@@ -22,7 +22,7 @@ view CounterScreen(edit search: Text = "") at "/counter" in Shell {
   <dl class="stats">
     <div><dt>"To pack"</dt><dd>"{@waiting.size}"</dd></div>
     <div>
-      <dt>"Packed, not yet paid"</dt>
+      <dt>"Packed, unpaid"</dt>
       <dd>{shillings(@packed.sum(order => basket.total(order.basket)))}</dd>
     </div>
     <div>
@@ -38,7 +38,7 @@ view CounterScreen(edit search: Text = "") at "/counter" in Shell {
     placeholder="Find by name or code"
     value={edit @search}
   />
-  <div class="columns">
+  <div class="queues">
     <section class="stack to-pack">
       <h2>"To pack, oldest first"</h2>
       <Queue

@@ -1,6 +1,6 @@
 .steps { display: grid; gap: 2rem; min-width: 0 }
 .steps section { display: grid; gap: 0.75rem }
-.steps p { margin: 0 }
+.steps h2, .steps p { margin: 0 }
 h2 { display: flex; align-items: center; gap: 0.6rem; font-size: 1.15rem }
 
 .step {

@@ -28,7 +28,7 @@ pub view OrderLink(order: ShownOrder, children: view(), ...a) {
   <a class="card order-link" ...>
     <span class="code">{order.code}</span>
     <span class="about">
-      <span class="row">children()</span>
+      <span class="heading">children()</span>
       <span class="muted items">{items_text(order.basket)}</span>
     </span>
     <span class="figures">

@@ -6,6 +6,6 @@
 /* On a phone, the basket matters more than the list that it came from. */
 @media (width < 60rem) {
   .with-basket { gap: 1rem }
-  .with-basket > .stack { display: contents }
+  .with-basket > div { display: contents }
   .asked { order: 1 }
 }

@@ -20,15 +20,10 @@ view PackingScreen(id: Text) at "/counter/{id}" in Shell {
 
   <title>"{@order.code} for {@order.customer}"</title>
   <BackLink href="/counter">"Counter"</BackLink>
-  <header>
-    <hgroup>
-      <h1>"{@order.code} for {@order.customer}"</h1>
-      <p><StatusBadge status={@order.status}/>" Sent {locale.date_time(@order.placed_at)}"</p>
-    </hgroup>
-    if @order.status is :waiting | :packed {
-      <button class="ghost" on.click={@is_canceling = true}>"Cancel order"</button>
-    }
-  </header>
+  <hgroup>
+    <h1>"{@order.code} for {@order.customer}"</h1>
+    <p><StatusBadge status={@order.status}/>" Sent {locale.date_time(@order.placed_at)}"</p>
+  </hgroup>
   <div class="with-basket">
     <div class="stack">
       if not @order.list.note.is_blank() {
@@ -43,6 +38,9 @@ view PackingScreen(id: Text) at "/counter/{id}" in Shell {
         :canceled => <p class="card ending">{cancel_text(@order)}</p>
       }
       <Changes order={@order}/>
+      if @order.status is :waiting | :packed {
+        <div><button on.click={@is_canceling = true}>"Cancel order"</button></div>
+      }
     </div>
     <aside class="card stack">
       <h2>"Basket"</h2>

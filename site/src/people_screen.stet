@@ -3,14 +3,14 @@
 import ../../src/account
 import ../../src/people { Person }
 import ../../src/roles { Role }
-import ./layout { Field, Shell }
+import ./layout { BackLink, Field, Shell }
 
 view PeopleScreen() at "/people" in Shell {
   live everyone = await Server.people.list()
   live me = await Server.account.me()
 
   <title>"People"</title>
-  <nav><a href="/account">"Back"</a></nav>
+  <BackLink href="/account">"Account"</BackLink>
   <h1>"People"</h1>
   <ul class="list">
     for person in @everyone { <PersonRow person={person} is_owner={@me.is_owner}/> }

@@ -17,7 +17,7 @@
 .result.smaller { color: var(--warning) }
 .result.skipped { color: var(--skipped) }
 
-.sizes { display: grid; grid-template-columns: 10rem 10rem; gap: 0.5rem }
+.sizes { display: grid; grid-template-columns: 9.5rem 9.5rem; gap: 0.5rem }
 .sizes label { gap: 0.1rem; color: var(--muted-foreground); font-size: 0.75rem; font-weight: 400 }
 .sizes select { width: 100%; min-width: 0; font-size: 0.875rem }
 

@@ -107,13 +107,18 @@ view SizeOptions(line: Line, shelf: Shelf) {
   }
 }
 
-// A size that's on the list stays an option even if the shop has stopped selling it.
+// A size that's on the list stays an option even if the shop has stopped selling it. Prices are
+// written as on a shelf's label, which fits a phone.
 fn size_options(want: Want, shelf: Shelf) -> List<(PackSize, Text)> {
   var options = Map<PackSize, Text>()
   for size in [want.smallest, want.preferred] { options[size] = "not sold" }
   if shelf.get(want.staple_id) is some(staple) and staple.is_listed {
     for pack in staple.packs {
-      options[pack.size] = if pack.is_sold_out { "sold out" } else { shillings(pack.price) }
+      options[pack.size] = if pack.is_sold_out {
+        "sold out"
+      } else {
+        "{pack.price.with_commas()}/-"
+      }
     }
   }
 

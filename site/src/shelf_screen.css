@@ -1,5 +1,3 @@
-.search { max-width: 18rem }
-
 .staples {
   display: grid;
   grid-template-columns: repeat(auto-fill, minmax(min(16rem, 100%), 1fr));

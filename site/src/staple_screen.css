@@ -1,6 +1,6 @@
 .columns { align-items: start }
 .price-form { flex-wrap: nowrap }
-.price-form strong { flex: 1; align-self: center; white-space: nowrap }
+.price-form strong { flex: 1 0 4rem; align-self: center; white-space: nowrap }
 .price-form > div { flex: 0 1 9rem; min-width: 0 }
 
 .new-pack {

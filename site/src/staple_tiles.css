@@ -1,4 +1,4 @@
-.tiles { display: grid; grid-template-columns: repeat(auto-fill, minmax(10.5rem, 1fr)); gap: 0.6rem }
+.tiles { display: grid; grid-template-columns: repeat(auto-fill, minmax(min(10.5rem, 45%), 1fr)); gap: 0.6rem }
 
 .tile {
   position: relative;
@@ -28,4 +28,8 @@
   font-weight: 700;
   line-height: 1.3rem;
   text-align: center;
+}
+
+@media (width < 40rem) {
+  .tile { gap: 0.45rem; padding: 0.45rem; font-size: 0.95rem }
 }
