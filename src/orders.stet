@@ -8,8 +8,11 @@ import ./order { Order }
 import ./shown_order { ShownOrder }
 import ./state { State }
 
-// Anyone can join, so this keeps one person from burying the counter.
+// Anyone can join, and no order is erased. These keep one person from burying the counter, or
+// filling the server with canceled orders.
 const max_waiting = 3
+const max_in_a_day = 10
+
 const page_size = 20
 
 // `next` is what to pass as `before` for the following page, if there is one.
@@ -29,12 +32,7 @@ export query one(user: User, db: State, id: Text) -> ShownOrder {
 }
 
 export mutation place(user: User, edit db: State, edit tx: Tx, list: ShoppingList) -> Text {
-  if db.orders.count_by(it => it.waiting, user.id) >= max_waiting {
-    fail calls.invalid(
-      "You already have {max_waiting} orders waiting. Change one of those instead."
-    )
-  }
-
+  check_room_for_another(db, user, tx.now)
   quoted = quote(db, list)
   if basket.total(quoted) == 0 {
     fail calls.invalid("Nothing on your list is in stock within that limit.")
@@ -67,6 +65,20 @@ export mutation change(
 export mutation cancel(user: User, edit db: State, edit tx: Tx, id: Text) {
   saved = still_waiting(db, user, id)
   db.orders.put(id, Private(user.id, Order { ..saved, status: :canceled, moved_at: tx.now }))
+}
+
+fn check_room_for_another(db: State, user: User, now: Moment) {
+  if db.orders.count_by(it => it.waiting, user.id) >= max_waiting {
+    fail calls.invalid(
+      "You already have {max_waiting} orders waiting. Change one of those instead."
+    )
+  }
+
+  latest = db.orders.all_with_key(it => it.customer, user.id).reversed().limit(max_in_a_day).keys()
+  if latest.count(id => access.own_order(db, user, id).order.placed_at > now - 24h)
+      >= max_in_a_day {
+    fail calls.invalid("You've sent {max_in_a_day} orders in a day. Please try again tomorrow.")
+  }
 }
 
 fn still_waiting(db: State, user: User, id: Str) -> Order {

@@ -1,4 +1,4 @@
-import server/scenarios { TestClient, anonymous, kill, start }
+import server/scenarios { TestClient, anonymous, kill, start, wait }
 import ../share/basket { Want }
 import ../share/filling { Limit }
 import ../share/wording { size_text }
@@ -120,11 +120,23 @@ test "a customer can have three orders waiting, and canceling one makes room" {
   })
 }
 
+test "a customer can send ten orders in a day, however many they cancel" {
+  play(() => {
+    (_, amina) = (open_shop(), joined("Amina"))
+    for _ in 0..10 { amina.send(Server.orders.cancel(place_weekly(amina, 420))) }
+    wait(23h)
+    expect place_weekly(amina, 420) fails e and e.message.contains("10 orders in a day")
+    wait(61m)
+    _ = place_weekly(amina, 420)
+  })
+}
+
 test "the second page of orders starts where the first one ends" {
   play(() => {
     (_, amina) = (open_shop(), joined("Amina"))
     for number in 1..=22 {
       amina.send(Server.orders.cancel(place_weekly(amina, 300 + number)))
+      if number % 10 == 0 { wait(25h) }
     }
 
     first = amina.send(Server.orders.mine(none))
