@@ -46,3 +46,9 @@ test "the costs to cover a list and to have it in full leave out what's sold out
   expect cost_in_full(shelf_without([2000]), [flour]) == 85
   expect cost_in_full(shelf_without([1000, 2000]), [flour]) == 0
 }
+
+test "a list has from 1 to 30 items" {
+  count = each(0, 1, 30, 31)
+  wants = List.filled_by(count, i => Want { ..flour, staple_id: "{i}" })
+  expect (Wants.of(wants) is not none) == (count is 1 | 30)
+}

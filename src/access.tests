@@ -4,7 +4,7 @@ import server/two_worlds
 import ../share/basket { ShoppingList }
 import ./account { joined, signed_in }
 import ./main { play }
-import ./orders { weekly_list }
+import ./orders { place_weekly, set_limit, weekly_list }
 import ./people { invited }
 import ./shelf { open_shop }
 
@@ -40,13 +40,14 @@ test "another customer can't tell what someone's limit is" with scenarios {
   two_worlds.run(play, worlds => {
     (_, amina, baraka) = (open_shop(), joined("Amina"), joined("Baraka"))
     (low, high) = (weekly_list(amina, 300), weekly_list(amina, 700))
-    _ = baraka.send(Server.orders.place(weekly_list(baraka, 420)))
     _ = worlds.secretly_either(
       owner: amina,
       outsiders: [baraka, anonymous()],
       () => amina.post_call(Server.orders.place(low)),
       () => amina.post_call(Server.orders.place(high)),
     )
+
+    set_limit(baraka, place_weekly(baraka, 420), 420, 500)
   })
 }
 

@@ -4,7 +4,7 @@ import server/scenarios { TestClient, becomes_true, wait }
 import ./account { joined }
 import ./main { play }
 import ./orders { contents }
-import ./shelf { id_of, open_shop, sell_out }
+import ./shelf { Naming, id_of, open_shop, sell_out }
 
 with scenarios, test_tabs
 
@@ -124,5 +124,26 @@ test "an empty shop says so" {
   play(() => {
     tab = joined("Amina").open_tab("/list")
     expect tab.is_visible("The shop hasn't put anything on its shelf yet. Please look again later.")
+  })
+}
+
+test "a long shelf can be searched, and a list stops at thirty items" {
+  set_time_limit(2m)
+  play(() => {
+    (juma, amina) = (open_shop(), joined("Amina"))
+    names = List.filled_by(30, i => Text("Spice {i + 1}"))
+    for name in names {
+      id = juma.send(Server.shelf.add_staple(Naming { name, picture: :other }, :weight))
+      juma.send(Server.shelf.add_pack(id, 50, :grams, 20))
+    }
+
+    tab = amina.open_tab("/list")
+    tab.type("Spending limit", "590")
+    for name in names { tab.click(name) }
+    tab.type("Search the shelf", "flour")
+    expect tab.texts(css(".tile strong")) == ["Maize flour", "Wheat flour"]
+    expect tab.is_disabled("Maize flour") and tab.is_visible("A list can have up to 30 items.")
+    tab.click("Send to the shop")
+    expect receipt(tab).ends_with("Spice 29, 50 g, KSh 20, Spice 30, Doesn't fit = KSh 580")
   })
 }

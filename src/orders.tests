@@ -1,4 +1,4 @@
-import server/scenarios { TestClient, anonymous, kill, start, wait }
+import server/scenarios { Reply, TestClient, anonymous, kill, start, wait }
 import ../share/basket { Want }
 import ../share/filling { Limit }
 import ../share/wording { size_text }
@@ -105,6 +105,29 @@ test "a list can't name what isn't sold" {
     expect amina.send(Server.orders.place(list)) fails e
       and e.message == "Something on your list isn't sold here."
   })
+}
+
+test "the server refuses a list that the page could never make" {
+  play(() => {
+    (_, amina) = (open_shop(), joined("Amina"))
+    want =
+      `{"staple_id":"RICE","smallest":500,"preferred":1000}`.replace("RICE", id_of(amina, "Rice"))
+    backwards = want.replace(":500,", ":2000,")
+    expect post_list(amina, "500", want).status() == 200
+    for limit in ["0", "-500", "100001", "99.5"] {
+      expect post_list(amina, limit, want).status() == 400
+    }
+
+    for wants in ["", "{want},{want}", backwards] {
+      expect post_list(amina, "500", wants).status() == 400
+    }
+
+    expect amina.send(Server.orders.mine(none)).orders.size == 1
+  })
+}
+
+fn post_list(customer: TestClient, limit: Str, wants: Str) -> Reply {
+  customer.post("/_calls/orders/place", "\{\"list\":\{\"limit\":{limit},\"wants\":[{wants}]}}")
 }
 
 test "a customer can have three orders waiting, and canceling one makes room" {
