@@ -1,12 +1,15 @@
+import calls { Edit }
 import server/access_test { Customer }
 import server/scenarios { anonymous }
 import server/two_worlds
 import ../share/basket { ShoppingList }
+import ../share/staples { Unit }
 import ./account { joined, signed_in }
 import ./main { play }
 import ./orders { place_weekly, set_limit, weekly_list }
 import ./people { invited }
-import ./shelf { open_shop }
+import ./shelf { Naming, open_shop }
+import ./shop { Details }
 
 // This fails if a user can see or change what's another's, or use what's only for staff. It finds
 // each export by itself. What's meant to be shared is listed here.
@@ -24,7 +27,7 @@ test "each route keeps users apart" with scenarios {
 // a secret, and fails if any route then sends an outsider something different.
 test "only staff can tell what a member's email address is" with scenarios {
   set_time_limit(5m)
-  two_worlds.run(play, worlds => {
+  two_worlds.run(play_with_stock, worlds => {
     (admin, (bo, _)) = (signed_in("admin"), invited("bo"))
     _ = worlds.secretly_either(
       owner: admin,
@@ -32,6 +35,8 @@ test "only staff can tell what a member's email address is" with scenarios {
       () => admin.post_call(Server.people.invite("Ann", "ann@example.com", :customer)),
       () => admin.post_call(Server.people.invite("Ann", "amy@example.com", :customer)),
     )
+
+    set_limit(bo, place_weekly(bo, 420), 420, 500)
   })
 }
 
@@ -72,6 +77,14 @@ fn set_up_users(name: Str) -> Customer {
   ((clerk, _), (leaver, leaver_id)) =
     (invited("clerk-{name}", :shopkeeper), invited("left-{name}", :shopkeeper))
   _ = user.send(Server.orders.place(ShoppingList { ..weekly_list(user, 420), note: "For {name}" }))
+  for unit in Unit.all {
+    naming = Naming { name: "{name} {unit.symbol}", picture: :other }
+    id = clerk.send(Server.shelf.add_staple(naming, unit.measure))
+    clerk.send(Server.shelf.add_pack(id, 2, unit, 50))
+  }
+
+  details = admin.send(Server.shop.details())
+  _ = admin.send(Server.shop.set_details(Edit.of(details, Details { ..details, till: "552310" })))
   Customer {
     people: [user],
     staff: [copy admin, copy clerk],  // They may see every user's data.
