@@ -1,12 +1,13 @@
 // The shopkeeper's counter and packing screen. Every figure here was worked out by hand.
 import test_tabs { css }
 import server/scenarios { becomes_true }
+import ../share/basket { ShoppingList }
 import ./account { joined }
 import ./counter { mark_packed }
 import ./list_page { receipt }
 import ./main { play }
-import ./orders { contents, place_weekly, set_limit }
-import ./shelf { open_shop }
+import ./orders { contents, place_weekly, set_limit, weekly_list }
+import ./shelf { open_shop, sell_out }
 
 with scenarios, test_tabs
 
@@ -61,6 +62,29 @@ test "a shopkeeper finds a pack sold out halfway through a bag, and then hands i
     tab.click("Yes, it's paid")
     expect tab.address() == "/counter" and tab.count(css(".order-link")) == 0
     expect amina.send(Server.orders.one(id)).status is :collected
+  })
+}
+
+test "the counter shows the refigured total, and not the one that was first quoted" {
+  play(() => {
+    (juma, amina) = (open_shop(), joined("Amina"))
+    id = amina.send(Server.orders.place(ShoppingList {
+      ..weekly_list(amina, 420),
+      note: "After 6",
+    }))
+
+    _ = place_weekly(joined("Baraka"), 260)
+    sell_out(juma, "Maize flour", 2000)
+    tab = juma.open_tab("/counter")
+    expect tab.texts(css(".to-pack .number")) == ["KSh 420", "KSh 260"]
+    expect tab.texts(css(".to-pack .badge")) == ["Refigured"]
+    expect tab.texts(css(".order-link"))[0].contains("Refigured")
+
+    tab.visit("/counter/{id}")
+    expect tab.is_visible("Amina says: After 6")
+    expect tab.is_visible("That fixes the basket at KSh 420, and can't be undone.")
+    tab.click("Mark packed")
+    expect tab.texts(css(".due")) == ["KSh 420"]
   })
 }
 

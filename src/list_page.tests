@@ -94,6 +94,19 @@ test "a list that's being written follows the shelf, and lasts through a reload"
   })
 }
 
+test "the tiles and the sizes show what's on sale now" {
+  play(() => {
+    juma = open_shop()
+    sell_out(juma, "Maize flour", 500)
+    for size in [250, 500, 1000, 2000] { sell_out(juma, "Cooking oil", size) }
+    tab = joined("Amina").open_tab("/list")
+    expect tab.texts(css(".tile small"))[..3] == ["From KSh 85", "Sold out", "From KSh 45"]
+    tab.click("Maize flour")
+    expect tab.texts(css(".sizes option"))[..4]
+      == ["500 g · sold out", "1 kg · 85/-", "2 kg · 160/-", "5 kg · 390/-"]
+  })
+}
+
 test "a mistake is explained, and the list stays" {
   play(() => {
     _ = open_shop()
