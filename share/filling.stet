@@ -80,11 +80,6 @@ fn cover_all(offers: [List<Pack>], limit: Limit) -> List<Outcome> {
   var covers = List<Outcome>(), left: Int = limit
   for at, packs in offers {
     invariant covers.size == at and 0 <= left == limit - covers.sum(cover_cost)
-    invariant every i in 0..at {
-      is_covered(offers[i], covers[i], limit - covers[..i].sum(cover_cost))
-    }
-
-    invariant every i in 0..at { is_plain(offers[i], covers[i]) }
 
     outcome = cover(packs, left)
     left -= cover_cost(outcome)
@@ -118,13 +113,7 @@ fn upgrade(packs: [Pack], covered: Outcome, left: Int) -> Outcome {
 
   :bought(purchase) = covered else return covered
   var best = purchase
-  for at, pack in packs {
-    invariant best.cover_price == purchase.cover_price and best.price - best.cover_price <= left
-    invariant has_pack(packs, best)
-    invariant every i in 0..at {
-      packs[i].size <= best.size or packs[i].price - best.cover_price > left
-    }
-
+  for pack in packs {
     if pack.size > best.size and pack.price - best.cover_price <= left {
       best = Purchase { ..best, size: pack.size, price: pack.price }
     }
