@@ -6,7 +6,7 @@ import ./account { joined }
 import ./main { play }
 import ./orders { contents, place_weekly, set_limit, weekly_list }
 import ./people { invited }
-import ./shelf { id_of, open_shop, reprice, sell_out }
+import ./shelf { Naming, id_of, open_shop, reprice, sell_out }
 
 with scenarios
 
@@ -59,6 +59,22 @@ test "a basket isn't packed if it has changed since the shopkeeper saw it" {
 
     expect juma.send(as_seen) fails e and e.message.starts_with("This basket has just changed.")
     mark_packed(juma, id)
+  })
+}
+
+test "a bag of sugar isn't packed under a name that the shopkeeper never saw" {
+  play(() => {
+    (juma, amina) = (open_shop(), joined("Amina"))
+    id = place_weekly(amina, 420)
+    as_seen = packing(juma, id)
+    (white, brown) =
+      (Naming { name: "Sugar", picture: :sugar }, Naming { name: "Brown sugar", picture: :sugar })
+    _ = juma.send(Server.shelf.rename(id_of(juma, "Sugar"), Edit.of(white, brown)))
+    expect juma.send(as_seen) fails e and e.message.starts_with("This basket has just changed.")
+
+    mark_packed(juma, id)
+    _ = juma.send(Server.shelf.rename(id_of(juma, "Brown sugar"), Edit.of(brown, white)))
+    expect amina.send(Server.orders.one(id)).basket[2].label.name == "Brown sugar"
   })
 }
 
