@@ -41,6 +41,13 @@ pub fn figure(shelf: Shelf, wants: [Want], limit: Limit) -> List<Line> {
     == filling.fill(wants.map(want => offers(shelf, want)), limit)
   claim total(result) <= limit
 
+  // Each line has its own staple's name, picture and measure, which the packer goes by.
+  claim every line in result {
+    if shelf.get(line.want.staple_id) is some(staple) {
+      line.label == staple.label and line.measure == staple.measure
+    }
+  }
+
   // Whatever is bought is on sale at that price, in a size that the customer accepts.
   claim every line in result {
     if line.outcome is :bought(it) {

@@ -52,3 +52,11 @@ test "a list has from 1 to 30 items" {
   wants = List.filled_by(count, i => Want { ..flour, staple_id: "{i}" })
   expect (Wants.of(wants) is not none) == (count is 1 | 30)
 }
+
+test "each line has its own staple's label and measure, whatever the ranking" {
+  var shelf = shelf_without([])
+  shelf["oil"] = Staple { label: Label { name: "Oil", picture: :oil }, measure: :volume }
+  lines = figure(shelf, [Want { ..flour, staple_id: "oil" }, flour], 100)
+  expect lines.map(line => "{line.label.name} {line.label.picture.name} {line.measure.name}")
+    == ["Oil oil volume", "Flour flour weight"]
+}

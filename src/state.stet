@@ -122,4 +122,8 @@ fn contents(row: Private<Order>?) -> Order? {
   try stored.read(private_rows.read_as(stored.owner))
 }
 
-pub fn State.shelf(self) -> Shelf { @staples.all().to_map() }
+pub fn State.shelf(self) -> Shelf {
+  claim every id: Text { result.get(id) == @staples.row(id) }
+
+  @staples.all().to_map()
+}
