@@ -88,17 +88,3 @@ pub spec fn suits(shelf: Shelf, want: Want, pack: Pack) -> Bool {
     and not pack.is_sold_out
     and want.smallest <= pack.size <= want.preferred
 }
-
-// The lowest limit at which nothing is skipped for want of money.
-pub fn cost_to_cover(shelf: Shelf, wants: [Want]) -> Int {
-  wants
-    .filter_map(want => offers(shelf, want).min_by(pack => pack.price))
-    .sum(pack => Int(pack.price))
-}
-
-// The lowest limit at which every item has the largest pack that suits it.
-pub fn cost_in_full(shelf: Shelf, wants: [Want]) -> Int {
-  wants
-    .filter_map(want => offers(shelf, want).max_by(pack => pack.size))
-    .sum(pack => Int(pack.price))
-}

@@ -1,6 +1,6 @@
 import ./staples { Staple }
 
-fn shelf_without(sold_out: [PackSize]) -> Shelf {
+pub fn shelf_without(sold_out: [PackSize]) -> Shelf {
   prices: List<(PackSize, staples.Price)> = [(500, 45), (1000, 85), (2000, 160), (5000, 390)]
   packs = prices.map(((size, price)) => Pack { size, price, is_sold_out: sold_out.has(size) })
   var shelf = Map<Text, Staple>()
@@ -13,7 +13,7 @@ fn shelf_without(sold_out: [PackSize]) -> Shelf {
   shelf
 }
 
-const flour = Want { staple_id: "flour", smallest: 1000, preferred: 2000 }
+pub const flour = Want { staple_id: "flour", smallest: 1000, preferred: 2000 }
 
 fn outcome(shelf: Shelf, limit: Limit) -> Outcome { figure(shelf, [flour], limit)[0].outcome }
 
@@ -37,14 +37,6 @@ test "a staple that's off the shelf, or was never on it, is left out" {
   var shelf = shelf_without([])
   shelf["flour"].is_listed = false
   expect outcome(shelf, 1000) == :unavailable and outcome(Map(), 1000) == :unavailable
-}
-
-test "the costs to cover a list and to have it in full leave out what's sold out" {
-  expect cost_to_cover(shelf_without([]), [flour]) == 85
-  expect cost_in_full(shelf_without([]), [flour]) == 160
-  expect cost_to_cover(shelf_without([1000]), [flour]) == 160
-  expect cost_in_full(shelf_without([2000]), [flour]) == 85
-  expect cost_in_full(shelf_without([1000, 2000]), [flour]) == 0
 }
 
 test "a list has from 1 to 30 items" {

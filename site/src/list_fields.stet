@@ -1,6 +1,7 @@
 // The fields of a shopping list, beside the basket that they give. The basket is figured here as
 // the customer types, so trying a limit costs no airtime.
 import editing { Draft }
+import ../../share/advice
 import ../../share/basket { ShoppingList, Want }
 import ../../share/filling { Limit }
 import ../../share/staples { Shelf }
@@ -96,7 +97,7 @@ pub view ListFields(edit draft: Draft<ShoppingList>, shelf: Shelf, children: vie
 
 // Says what the next step up would take, and leaves the limit to the customer.
 view Advice(shelf: Shelf, wants: [Want], limit: Int) {
-  (to_cover, in_full) = (basket.cost_to_cover(shelf, wants), basket.cost_in_full(shelf, wants))
+  (to_cover, in_full) = (advice.cost_to_cover(shelf, wants), advice.cost_in_full(shelf, wants))
 
   if limit < to_cover {
     <p class="advice">"A limit of {shillings(to_cover)} would cover every item that's in stock."</p>
