@@ -3,8 +3,31 @@ import ./basket { Line, Want, figure, offers, suits }
 import ./filling { Limit, Outcome, cost, cover_cost, fill }
 import ./staples { Pack, Shelf }
 
+pub type Step = cover_all(Limit) | upgrade_all(Limit)
+
+// The next limit that's worth having, unless it's more than a limit can be. `current` is 0 until
+// the customer has given one.
+pub fn next_step(shelf: Shelf, wants: [Want], current: Int) -> Step? {
+  claim if result is some(:cover_all(advised)) {
+    advised > current and every limit: Limit {
+      covers_all(figure(shelf, wants, limit)) == (limit >= advised)
+    }
+  }
+
+  claim if result is some(:upgrade_all(advised)) {
+    advised > current and every limit: Limit {
+      is_in_full(shelf, figure(shelf, wants, limit)) == (limit >= advised)
+    }
+  }
+
+  to_cover = cost_to_cover(shelf, wants)
+  if current < to_cover { return Step.cover_all(try Limit.of(to_cover)) }
+  in_full = cost_in_full(shelf, wants)
+  if current < in_full { Step.upgrade_all(try Limit.of(in_full)) } else { none }
+}
+
 // The lowest limit at which nothing is skipped for want of money.
-pub fn cost_to_cover(shelf: Shelf, wants: [Want]) -> Int {
+fn cost_to_cover(shelf: Shelf, wants: [Want]) -> Int {
   claim every limit: Limit { covers_all(figure(shelf, wants, limit)) == (limit >= result) }
 
   choices = wants.map(want => offers(shelf, want))
@@ -17,7 +40,7 @@ pub fn cost_to_cover(shelf: Shelf, wants: [Want]) -> Int {
 }
 
 // The lowest limit at which every item has the largest pack that suits it.
-pub fn cost_in_full(shelf: Shelf, wants: [Want]) -> Int {
+fn cost_in_full(shelf: Shelf, wants: [Want]) -> Int {
   claim every limit: Limit {
     is_in_full(shelf, figure(shelf, wants, limit)) == (limit >= result)
   }

@@ -7,3 +7,17 @@ test "the costs to cover a list and to have it in full leave out what's sold out
   expect cost_in_full(shelf_without([2000]), [flour]) == 85
   expect cost_in_full(shelf_without([1000, 2000]), [flour]) == 0
 }
+
+test "the advice is to cover the list, then to upgrade it, and then nothing" {
+  shelf = shelf_without([])
+  expect next_step(shelf, [flour], each(0, 84)) == some(:cover_all(85))
+  expect next_step(shelf, [flour], each(85, 159)) == some(:upgrade_all(160))
+  expect next_step(shelf, [flour], 160) is none and next_step(shelf, [], 0) is none
+}
+
+test "a list that no limit can cover gets no advice" {
+  var shelf = shelf_without([2000])
+  shelf["flour"].packs[1].price = 50_001
+  shelf["more"] = shelf["flour"]
+  expect next_step(shelf, [flour, Want { ..flour, staple_id: "more" }], 500) is none
+}

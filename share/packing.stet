@@ -9,7 +9,13 @@ pub data Item { staple_id: Text, label: Label, measure: Measure, size: PackSize,
 pub fn Packing.new(order_id: Str, note: Str, lines: [Line]) -> Packing {
   items = lines.filter_map(line => {
     :bought(it) = line.outcome else return none
-    Item { staple_id: line.want.staple_id, label: line.label, measure: line.measure, size: it.size, price: it.price }
+    Item {
+      staple_id: line.want.staple_id,
+      label: line.label,
+      measure: line.measure,
+      size: it.size,
+      price: it.price,
+    }
   })
 
   Packing { order_id, note, items }

@@ -4,7 +4,7 @@ import server/scenarios { TestClient, becomes_true, wait }
 import ./account { joined }
 import ./main { play }
 import ./orders { contents }
-import ./shelf { Naming, id_of, open_shop, sell_out }
+import ./shelf { Naming, id_of, open_shop, reprice, sell_out }
 
 with scenarios, test_tabs
 
@@ -46,6 +46,17 @@ test "the basket shrinks as the limit is lowered, and says where the money goes"
 
     tab.type("Spending limit", "645")
     expect tab.count(css(".advice")) == 0
+  })
+}
+
+test "a customer is never advised of a limit that they can't enter" {
+  play(() => {
+    juma = open_shop()
+    reprice(juma, "Maize flour", 2000, 160, 99_515)
+    tab = write_list(joined("Amina"), "500")
+    expect tab.is_visible("A limit of KSh 100,000 would pay for every upgrade.")
+    reprice(juma, "Maize flour", 2000, 99_515, 99_516)
+    expect becomes_true(15s, () => tab.count(css(".advice")) == 0)
   })
 }
 

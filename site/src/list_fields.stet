@@ -97,11 +97,12 @@ pub view ListFields(edit draft: Draft<ShoppingList>, shelf: Shelf, children: vie
 
 // Says what the next step up would take, and leaves the limit to the customer.
 view Advice(shelf: Shelf, wants: [Want], limit: Int) {
-  (to_cover, in_full) = (advice.cost_to_cover(shelf, wants), advice.cost_in_full(shelf, wants))
+  step = advice.next_step(shelf, wants, limit) else return
 
-  if limit < to_cover {
-    <p class="advice">"A limit of {shillings(to_cover)} would cover every item that's in stock."</p>
-  } else if limit < in_full {
-    <p class="advice">"A limit of {shillings(in_full)} would pay for every upgrade."</p>
-  }
+  <p class="advice">
+    match step {
+      :cover_all(it) => "A limit of {shillings(it)} would cover every item that's in stock."
+      :upgrade_all(it) => "A limit of {shillings(it)} would pay for every upgrade."
+    }
+  </p>
 }
