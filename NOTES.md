@@ -22,6 +22,7 @@ The brief is silent on these. Each says what the app does until the owner decide
 - Only the customer can ever change their limit, their list or their note.
 - Once an order is packed, its contents and total are fixed.
 - What's packed is the basket that the list and the shelf give at that moment, and that the shopkeeper was looking at.
+- An order's quote, which "refigured" is told from, is the basket that its list gave when the customer last saved it. Nothing else changes it.
 - An order goes from waiting to packed to collected, or is canceled on the way. It never goes back, and is never erased.
 
 ### Who may see and do what
@@ -34,6 +35,7 @@ The brief is silent on these. Each says what the app does until the owner decide
 - Prices and limits are whole shillings.
 - If the smallest size is sold out, a larger one up to the preferred size covers the item. If a larger pack costs no more than a smaller one, the larger is used.
 - A customer can have three orders waiting, each of up to 30 items, and can send ten in any 24 hours. A new order has to buy something, but a waiting one may be left with an empty basket.
+- An order that's canceled before it's packed shows its quote.
 - The page advises the limit that would cover a list, or pay for every upgrade, only if that's a limit that can be set, which is up to KSh 100,000.
 - The day's takings run from midnight in Nairobi, and count an order when it's collected.
 - A customer is emailed when their order is packed or the shop cancels it. A refigured basket shows on their screen, and sends no email.

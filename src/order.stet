@@ -22,9 +22,17 @@ pub data Order {
 pub fn Order.basket(self, shelf: Shelf) -> List<Line> {
   claim if @packed is some(lines) { result == lines }
   claim if @status is :waiting { result == basket.figure(shelf, @list.wants, @list.limit) }
+  claim if @status is :canceled and @packed is none { result == @quoted }
+  claim if @is_within_limit() { basket.total(result) <= @list.limit }
 
   if @packed is some(lines) { return lines }
   if @status is :canceled { @quoted } else { basket.figure(shelf, @list.wants, @list.limit) }
+}
+
+// `State.invariants` says that this is true of every saved order.
+pub fn Order.is_within_limit(self) -> Bool {
+  basket.total(@quoted) <= @list.limit
+    and (@packed is not some(lines) or basket.total(lines) <= @list.limit)
 }
 
 pub fn Order.is_open(self) -> Bool { @status is :waiting | :packed }

@@ -16,6 +16,14 @@ pub fn packs_what_is_figured(was: Order?, now: Order?, shelf: Shelf) -> Bool {
     and basket.total(lines) <= order.list.limit
 }
 
+// A quote changes only as a waiting order's list is saved, and is then that list's basket.
+pub fn quotes_what_is_figured(was: Order?, now: Order?, shelf: Shelf) -> Bool {
+  order = now else return true
+  if was?.quoted == order.quoted and was?.list == order.list { return true }
+  order.status is :waiting
+    and order.quoted == basket.figure(shelf, order.list.wants, order.list.limit)
+}
+
 pub fn may_move(from: Status?, to: Status?, is_customer: Bool, is_shopkeeper: Bool) -> Bool {
   match (from, to) {
     (none | some(:waiting), some(:waiting)) => is_customer

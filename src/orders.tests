@@ -57,6 +57,18 @@ test "a waiting basket follows the shelf, and stays within its limit" {
   })
 }
 
+test "an order that's canceled while waiting shows its last quote, whatever the shelf does" {
+  play(() => {
+    (juma, amina) = (open_shop(), joined("Amina"))
+    id = place_weekly(amina, 420)
+    set_limit(amina, id, 420, 260)
+    sell_out(juma, "Cooking oil", 250)
+    amina.send(Server.orders.cancel(id))
+    reprice(juma, "Sugar", 500, 85, 300)
+    expect contents(amina, id) == "1 kg, 250 ml, 500 g = 260"
+  })
+}
+
 test "only the customer can change their limit or cancel as them, and a stranger sees nothing" {
   play(() => {
     (juma, amina, baraka) = (open_shop(), joined("Amina"), joined("Baraka"))

@@ -106,6 +106,14 @@ pub State is saved_state.Stored {
       tx.keeps_rule("what's packed is the list's basket, within its limit", packed_as_figured)
     proved require kept_figured
 
+    quoted_as_figured = orders.all_changes(before.orders, (_, was, now) => {
+      order_rules.quotes_what_is_figured(contents(was), contents(now), before.shelf())
+    })
+
+    kept_quotes =
+      tx.keeps_rule("a quote is the basket that its list gave when it was saved", quoted_as_figured)
+    proved require kept_quotes
+
     steps_in_order = orders.all_changes(before.orders, (_, was, now) => {
       is_customer = now?.owner == tx.user_id
       order_rules.may_move(contents(was)?.status, contents(now)?.status, is_customer, is_shopkeeper)
@@ -113,6 +121,16 @@ pub State is saved_state.Stored {
 
     kept_steps = tx.keeps_rule("an order only moves on, and by the right hands", steps_in_order)
     proved require kept_steps
+  }
+
+  // This also runs on the orders that another release saved, each as if it were new.
+  fn invariants(before: State, after: State, edit checks: saved_state.Checks) {
+    within_limits = after.orders.all_changes(before.orders, (_, was, now) => {
+      contents(now)?.is_within_limit() != false or contents(was)?.is_within_limit() == false
+    })
+
+    kept_within = checks.keeps_rule("no saved basket costs more than its limit", within_limits)
+    proved require kept_within
   }
 }
 

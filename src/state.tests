@@ -121,6 +121,32 @@ test "what's packed is the list's basket, within its limit" {
   expect not may_change("juma", waiting, Order { ..packed, packed: some([]) })
 }
 
+test "a quote is the basket that its list gave when it was saved" {
+  (small, large) = (order_at(:waiting), order_at(:waiting, limit: 200))
+  expect not may_change("amina", small, Order { ..large, quoted: small.quoted })
+  expect not may_change("amina", large, Order { ..large, quoted: small.quoted })
+  expect not is_allowed(stocked(), "amina", state => {
+    state.orders.put("1", Private("amina", Order { ..small, quoted: [] }))
+  })
+}
+
+test "a quote stays as it is when its order is packed or canceled" {
+  // Amina was quoted 1 kg, before the price of 2 kg came within her limit.
+  (user_id, status) = each(("juma", Status.packed), ("juma", :canceled), ("amina", :canceled))
+  quoted = order_at(:waiting).quoted
+  (was, requoted) =
+    (Order { ..order_at(:waiting, limit: 200), quoted }, order_at(status, limit: 200))
+  expect may_change(user_id, was, Order { ..requoted, quoted })
+  expect not may_change(user_id, was, requoted)
+}
+
+test "an order is over its limit if its quote is, or if what's packed is" {
+  (small, large) = (order_at(:packed, limit: 90), order_at(:packed, limit: 170))
+  expect small.is_within_limit() and large.is_within_limit()
+  expect not Order { ..small, quoted: large.quoted }.is_within_limit()
+  expect not Order { ..small, packed: large.packed }.is_within_limit()
+}
+
 test "an order only moves on, and by the right hands" {
   (from, to, someone) = (each(Status.all), each(Status.all), each("amina", "baraka", "juma"))
   was = order_at(from)
