@@ -13,6 +13,10 @@ pub fn is_owner(user: User) -> Bool { user.role >= Role.owner.rank() }
 // An order that someone has been allowed to see.
 pub data Opened { id: Text, customer_id: Text, order: Order }
 
+pub spec fn Opened.is_saved_in(self, db: State) -> Bool {
+  identical(db.order(@id), some(@order)) and db.customer_of(@id) == @customer_id
+}
+
 // This is the only way for an export to look inside an order, as main.stet claims.
 pub fn look_inside(user: User, stored: Private<Order>) -> read Order? {
   from stored

@@ -14,12 +14,32 @@ pub type Reason = Note where not it.is_blank(), "Tell the customer why."
 
 // The orders that are waiting or packed, oldest first.
 export query open_orders(staff: Staff, db: State) -> List<ShownOrder> {
+  claim if succeeds {
+    every shown in result { shown.is_true_to(db) and shown.status is :waiting | :packed }
+  }
+
+  // No order is forgotten.
+  claim if succeeds {
+    every id: Text {
+      if db.order(id)?.status is some(:waiting | :packed) {
+        any shown in result { shown.id == id }
+      }
+    }
+  }
+
   shelf = db.shelf()
   ids = db.orders.all_by(it => it.open).keys()
+  prove every id in ids { db.order(id)?.status is some(:waiting | :packed) }
+  prove every id: Text {
+    if db.order(id)?.status is some(:waiting | :packed) { ids.has(id) }
+  }
+
   ids.map(id => shown_order.show(db, shelf, any_order(db, staff, id)))
 }
 
 export query one(staff: Staff, db: State, id: Text) -> ShownOrder {
+  claim if succeeds { result.id == id and result.is_true_to(db) }
+
   shown_order.show(db, db.shelf(), any_order(db, staff, id))
 }
 

@@ -20,6 +20,10 @@ pub data OrderPage { orders: List<ShownOrder>, next: Text? }
 
 // Gives the newest first.
 export query mine(user: User, db: State, before: Text?) -> OrderPage {
+  claim if succeeds {
+    every shown in result.orders { shown.is_true_to(db) and db.customer_of(shown.id) == user.id }
+  }
+
   newest_first = db.orders.all_with_key(it => it.customer, user.id).reversed()
   page = newest_first.page(before else "", page_size, (id, _) => some(copy id))
   shelf = db.shelf()
@@ -28,6 +32,9 @@ export query mine(user: User, db: State, before: Text?) -> OrderPage {
 }
 
 export query one(user: User, db: State, id: Text) -> ShownOrder {
+  claim succeeds == (db.customer_of(id) == user.id)
+  claim if succeeds { result.id == id and result.is_true_to(db) }
+
   shown_order.show(db, db.shelf(), access.own_order(db, user, id))
 }
 

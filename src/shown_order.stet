@@ -19,7 +19,28 @@ pub data ShownOrder {
   cancel_reason: Note?,
 }
 
+// Whether this is what's saved under its id, with the basket that it has now.
+pub spec fn ShownOrder.is_true_to(self, db: State) -> Bool {
+  saved = db.order(@id) else return false
+  due = saved.packed
+    else if saved.status is :waiting {
+      basket.figure(db.shelf(), saved.list.wants, saved.list.limit)
+    } else {
+      saved.quoted
+    }
+
+  @basket == due
+    and @status == saved.status
+    and @list == saved.list
+    and @quoted == saved.quoted
+    and if saved.is_within_limit() { basket.total(@basket) <= @list.limit }
+}
+
+// `shelf` is passed in so that a list of orders only reads it once.
 pub fn show(db: State, shelf: Shelf, opened: Opened) -> ShownOrder {
+  proved require identical(shelf, db.shelf()) and opened.is_saved_in(db)
+  claim result.id == opened.id and result.is_true_to(db)
+
   Opened { id, customer_id, order: saved } = opened
   ShownOrder {
     id,

@@ -145,3 +145,8 @@ pub fn State.shelf(self) -> Shelf {
 
   @staples.all().to_map()
 }
+
+// The saved order with this id, whoever it belongs to. This is only for claims, so it's never
+// built.
+pub spec fn State.order(self, id: Str) -> Order? { contents(@orders.row(id)) }
+pub spec fn State.customer_of(self, id: Str) -> Text? { @orders.row(id)?.owner }
