@@ -7,6 +7,8 @@ pub data Packing { order_id: Text, note: Text, items: List<Item> }
 pub data Item { staple_id: Text, label: Label, measure: Measure, size: PackSize, price: Price }
 
 pub fn Packing.new(order_id: Str, note: Str, lines: [Line]) -> Packing {
+  claim result.order_id == order_id and result.note == note and result.describes(lines)
+
   items = lines.filter_map(line => {
     :bought(it) = line.outcome else return none
     Item {
@@ -19,4 +21,21 @@ pub fn Packing.new(order_id: Str, note: Str, lines: [Line]) -> Packing {
   })
 
   Packing { order_id, note, items }
+}
+
+// Whether the items are just what's bought in `lines`, so that they make the same bag.
+pub spec fn Packing.describes(self, lines: [Line]) -> Bool {
+  (every line in lines {
+    line.outcome is not :bought(_) or any item in @items { item.is_for(line) }
+  })
+    and (every item in @items {
+      any line in lines { item.is_for(line) }
+    })
+    and @items.sum(item => item.price) == basket.total(lines)
+}
+
+spec fn Item.is_for(self, line: Line) -> Bool {
+  line.outcome is :bought(it)
+    and (@staple_id, @label, @measure) == (line.want.staple_id, line.label, line.measure)
+    and (@size, @price) == (it.size, it.price)
 }

@@ -7,6 +7,7 @@ import ../share/packing { Packing }
 import ./access { Opened }
 import ./order { Order, Status }
 import ./order_mail
+import ./roles { Role }
 import ./shown_order { ShownOrder }
 import ./state { State }
 
@@ -44,6 +45,27 @@ export query one(staff: Staff, db: State, id: Text) -> ShownOrder {
 }
 
 export mutation pack(staff: Staff, edit db: State, edit tx: Tx, seen: Seen<Packing>) {
+  // What's packed is what the shopkeeper was looking at.
+  claim if succeeds {
+    db.order(seen.value.order_id) is some(saved)
+      and saved.status is :packed
+      and saved.list.note == seen.value.note
+      and saved.packed is some(lines)
+      and seen.value.describes(lines)
+  }
+
+  claim db.orders.differs_only_at(old db.orders, seen.value.order_id)
+
+  // It isn't refused if they're looking at the basket as it is now, and there's something in it.
+  claim if staff.role >= Role.shopkeeper.rank()
+      and (old db).order(seen.value.order_id) is some(saved)
+      and saved.status is :waiting {
+    lines = basket.figure((old db).shelf(), saved.list.wants, saved.list.limit)
+    succeeds
+      == (seen.value == Packing(seen.value.order_id, saved.list.note, lines)
+        and basket.total(lines) > 0)
+  }
+
   Opened { id, customer_id, order: saved } = any_order(db, staff, seen.value.order_id)
   if saved.status is not :waiting { fail wrong_step(saved.status) }
   lines = saved.basket(db.shelf())
