@@ -66,6 +66,14 @@ export mutation pack(staff: Staff, edit db: State, edit tx: Tx, seen: Seen<Packi
         and basket.total(lines) > 0)
   }
 
+  // The order's own customer is mailed once, with the basket that was saved.
+  claim order_mail.say_packed.calls.size == if succeeds { 1 } else { 0 }
+  claim every order_mail.say_packed(_, customer_id, order_id, lines) returned _ {
+    order_id == seen.value.order_id
+      and db.customer_of(order_id) == customer_id
+      and db.order(order_id)?.packed == lines
+  }
+
   Opened { id, customer_id, order: saved } = any_order(db, staff, seen.value.order_id)
   if saved.status is not :waiting { fail wrong_step(saved.status) }
   lines = saved.basket(db.shelf())
@@ -100,6 +108,10 @@ export mutation cancel(
   seen: Seen<Status>,
   reason: Reason,
 ) {
+  claim every order_mail.say_canceled(_, customer_id, order_id, _) returned _ {
+    db.customer_of(order_id) == customer_id and db.order(order_id)?.status is some(:canceled)
+  }
+
   Opened { customer_id, order: saved, .. } = any_order(db, staff, id)
   if not saved.is_open() { fail wrong_step(saved.status) }
   seen.check_unchanged(saved.status, message: "This order has just been packed.")

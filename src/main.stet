@@ -13,6 +13,8 @@ import server/http
 import server/private_rows
 import server/saved_state
 import ./access
+import ./counter
+import ./order_mail
 import ./people
 import ./routes
 import ./state { database }
@@ -23,6 +25,10 @@ claim never uses private_rows.read_as except [
   state.State.rules,
   state.State.invariants,
 ]
+
+// These say in their claims whom they mail, and what about.
+claim never uses order_mail.say_packed except [counter.pack]
+claim never uses order_mail.say_canceled except [counter.cancel]
 
 fn main() {
   system.private_file_modes()  // so that this machine's other users can't read what it saves

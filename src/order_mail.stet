@@ -23,8 +23,17 @@ Letters is jobs.Queue {
 }
 
 pub fn say_packed(edit tx: Tx, customer_id: Str, order_id: Str, lines: [Line]) {
+  claim post.calls.size == 1
+  claim before post(_, letter) {
+    letter.customer_id == customer_id
+      and letter.text.starts_with(lines.map(line_text).join("\n"))
+      and letter.text.ends_with(
+        "The total is {shillings(basket.total(lines))}, to pay by phone at the counter."
+      )
+  }
+
   total = shillings(basket.total(lines))
-  Letters {}.add(edit tx, customer_id, Letter {
+  post(edit tx, Letter {
     customer_id,
     order_id,
     subject: "Order {pickup_code(order_id)} is ready for pickup",
@@ -33,13 +42,17 @@ pub fn say_packed(edit tx: Tx, customer_id: Str, order_id: Str, lines: [Line]) {
 }
 
 pub fn say_canceled(edit tx: Tx, customer_id: Str, order_id: Str, reason: Str) {
-  Letters {}.add(edit tx, customer_id, Letter {
+  claim before post(_, letter) { letter.customer_id == customer_id }
+
+  post(edit tx, Letter {
     customer_id,
     order_id,
     subject: "Order {pickup_code(order_id)} has been canceled",
     text: "The shop canceled your order: {reason}",
   })
 }
+
+fn post(edit tx: Tx, letter: Letter) { Letters {}.add(edit tx, letter.customer_id, letter) }
 
 fn line_text(line: Line) -> Text {
   :bought(it) = line.outcome else return "{line.label.name}: left out"
