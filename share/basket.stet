@@ -29,7 +29,11 @@ pub data Line { want: Want, label: Label, measure: Measure, outcome: Outcome }
 
 pub Line is Json
 
-pub fn total(basket: [Line]) -> Int { basket.sum(line => cost(line.outcome)) }
+pub fn total(basket: [Line]) -> Int {
+  claim result == basket.sum(line => if line.outcome is :bought(it) { it.price } else { 0 })
+
+  basket.sum(line => cost(line.outcome))
+}
 
 // What the basket would cost with none of its upgrades.
 pub fn covers_total(basket: [Line]) -> Int { basket.sum(line => cover_cost(line.outcome)) }

@@ -54,7 +54,21 @@ export mutation pack(staff: Staff, edit db: State, edit tx: Tx, seen: Seen<Packi
       and seen.value.describes(lines)
   }
 
+  // Nothing else about it changes, and nor does any other order.
   claim db.orders.differs_only_at(old db.orders, seen.value.order_id)
+  claim if succeeds {
+    (old db).order(seen.value.order_id) is some(was)
+      and was.status is :waiting
+      and identical(
+        db.order(seen.value.order_id),
+        some(Order {
+          ..was,
+          packed: basket.figure((old db).shelf(), was.list.wants, was.list.limit),
+          status: :packed,
+          moved_at: tx.now,
+        }),
+      )
+  }
 
   // It isn't refused if they're looking at the basket as it is now, and there's something in it.
   claim if staff.role >= Role.shopkeeper.rank()

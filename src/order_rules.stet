@@ -24,6 +24,14 @@ pub fn quotes_what_is_figured(was: Order?, now: Order?, shelf: Shelf) -> Bool {
     and order.quoted == basket.figure(shelf, order.list.wants, order.list.limit)
 }
 
+// The takings go by when an order was collected, and the daily cap by when it was placed.
+pub fn has_true_times(was: Order?, now: Order?, time: Moment) -> Bool {
+  order = now else return true
+  earlier = was else return order.placed_at == time and order.moved_at == time
+  order.placed_at == earlier.placed_at
+    and order.moved_at == if order.status == earlier.status { earlier.moved_at } else { time }
+}
+
 pub fn may_move(from: Status?, to: Status?, is_customer: Bool, is_shopkeeper: Bool) -> Bool {
   match (from, to) {
     (none | some(:waiting), some(:waiting)) => is_customer

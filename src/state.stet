@@ -121,6 +121,14 @@ pub State is saved_state.Stored {
 
     kept_steps = tx.keeps_rule("an order only moves on, and by the right hands", steps_in_order)
     proved require kept_steps
+
+    times_are_true = orders.all_changes(before.orders, (_, was, now) => {
+      order_rules.has_true_times(contents(was), contents(now), tx.now)
+    })
+
+    kept_times =
+      tx.keeps_rule("an order says when it was placed, and when it got its status", times_are_true)
+    proved require kept_times
   }
 
   // This also runs on the orders that another release saved, each as if it were new.

@@ -161,5 +161,25 @@ test "an order only moves on, and by the right hands" {
   ]
 
   is_listed = allowed.has("{someone}: {from.name} to {to.name}")
-  expect may_change(someone, was, Order { ..now, moved_at: Moment.epoch() + 1h }) == is_listed
+
+  // The reason makes it a change, even if the status is the same.
+  expect may_change(someone, was, Order { ..now, cancel_reason: "Closed" }) == is_listed
+}
+
+test "an order says when it was placed, and when it got its status" {
+  (time, earlier) = (Moment.epoch(), Moment.epoch() - 24h)
+  was = Order { ..order_at(:packed), placed_at: earlier, moved_at: earlier }
+  collected = Order { ..was, status: :collected, moved_at: time }
+  expect may_change("juma", was, collected)
+  expect not may_change("juma", was, Order { ..collected, moved_at: each(earlier, time + 1h) })
+  expect not may_change("juma", was, Order { ..collected, placed_at: time })
+
+  waiting = order_at(:waiting)
+  backdated = each(Order { ..waiting, placed_at: earlier }, Order { ..waiting, moved_at: earlier })
+  expect not may_change("amina", waiting, backdated)
+  expect not is_allowed(
+    stocked(),
+    "amina",
+    state => state.orders.put("1", Private("amina", backdated)),
+  )
 }
