@@ -107,6 +107,12 @@ export mutation pack(staff: Staff, edit db: State, edit tx: Tx, seen: Seen<Packi
 
 // The customer pays by phone, outside this app. A packed total can't change, so an id is enough.
 export mutation hand_over(staff: Staff, edit db: State, edit tx: Tx, id: Text) {
+  claim if staff.role >= Role.shopkeeper.rank() {
+    succeeds == (old db.order(id)?.status is some(:packed))
+  }
+
+  claim if succeeds { db.order(id)?.status is some(:collected) }
+
   Opened { customer_id, order: saved, .. } = any_order(db, staff, id)
   if saved.status is not :packed { fail wrong_step(saved.status) }
   db.orders.put(id, Private(customer_id, Order { ..saved, status: :collected, moved_at: tx.now }))

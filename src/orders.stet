@@ -39,6 +39,13 @@ export query one(user: User, db: State, id: Text) -> ShownOrder {
 }
 
 export mutation place(user: User, edit db: State, edit tx: Tx, list: ShoppingList) -> Text {
+  claim if succeeds {
+    db.customer_of(result) == user.id
+      and db.order(result) is some(saved)
+      and saved.list == list
+      and saved.status is :waiting
+  }
+
   check_room_for_another(db, user, tx.now)
   quoted = quote(db, list)
   if basket.total(quoted) == 0 {
@@ -63,6 +70,10 @@ export mutation change(
   id: Text,
   edited: Edit<ShoppingList>,
 ) -> ShoppingList {
+  claim if succeeds {
+    (old db).order(id) is some(was) and db.order(id)?.list == edited.over(was.list)
+  }
+
   saved = still_waiting(db, user, id)
   list = edited.over(saved.list)
   db.orders.put(id, Private(user.id, Order { ..saved, list, quoted: quote(db, list) }))
@@ -70,6 +81,10 @@ export mutation change(
 }
 
 export mutation cancel(user: User, edit db: State, edit tx: Tx, id: Text) {
+  claim succeeds
+    == (old db.customer_of(id) == user.id and old db.order(id)?.status is some(:waiting))
+  claim if succeeds { db.order(id)?.status is some(:canceled) }
+
   saved = still_waiting(db, user, id)
   db.orders.put(id, Private(user.id, Order { ..saved, status: :canceled, moved_at: tx.now }))
 }

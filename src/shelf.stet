@@ -2,6 +2,7 @@
 import calls { Edit }
 import unicode
 import server/backend { Staff, Tx, User }
+import ../share/basket { Want }
 import ../share/common_staples
 import ../share/staples {
   Amount, Label, Measure, Pack, PackSize, Picture, Price, Shelf, Staple, StapleName, Unit,
@@ -105,6 +106,29 @@ export mutation set_sold_out(
   size: PackSize,
   is_sold_out: Bool,
 ) {
+  claim succeeds
+    == (old db.staples.row(id) is some(was) and was.packs.any(pack => pack.size == size))
+  claim db.staples.differs_only_at(old db.staples, id)
+  claim if succeeds {
+    old db.staples.row(id) is some(was)
+      and db.staples.row(id) is some(now)
+      and now.is_listed == was.is_listed
+      and now.packs == was.packs.map(pack => if pack.size == size {
+        Pack { ..pack, is_sold_out }
+      } else {
+        pack
+      })
+  }
+
+  // Once it's marked sold out, no list's basket has that pack.
+  claim if succeeds and is_sold_out {
+    every want: Want {
+      every pack: Pack {
+        not (want.staple_id == id and pack.size == size and basket.suits(db.shelf(), want, pack))
+      }
+    }
+  }
+
   put_pack(edit db, id, Pack { ..saved_pack(db, id, size), is_sold_out })
 }
 
