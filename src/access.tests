@@ -5,6 +5,7 @@ import server/two_worlds
 import ../share/basket { ShoppingList }
 import ../share/staples { Unit }
 import ./account { joined, signed_in }
+import ./counter { mark_packed }
 import ./main { play }
 import ./orders { place_weekly, set_limit, weekly_list }
 import ./people { invited }
@@ -51,6 +52,22 @@ test "another customer can't tell what someone's limit is" with scenarios {
       () => amina.post_call(Server.orders.place(low)),
       () => amina.post_call(Server.orders.place(high)),
     )
+
+    set_limit(baraka, place_weekly(baraka, 420), 420, 500)
+  })
+}
+
+test "another customer can't tell that someone has an order, or that it's been packed"
+    with scenarios {
+  set_time_limit(5m)
+  two_worlds.run(play, worlds => {
+    (juma, amina, baraka) = (open_shop(), joined("Amina"), joined("Baraka"))
+    list = weekly_list(amina, 300)
+    _ = worlds.secretly(owner: amina, outsiders: [baraka, anonymous()], () => {
+      placed = amina.post_call(Server.orders.place(list))
+      mark_packed(juma, amina.send(Server.orders.mine(none)).orders[0].id)
+      placed
+    })
 
     set_limit(baraka, place_weekly(baraka, 420), 420, 500)
   })

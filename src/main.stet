@@ -14,8 +14,10 @@ import server/private_rows
 import server/saved_state
 import ./access
 import ./counter
+import ./order
 import ./order_mail
 import ./people
+import ./privacy
 import ./routes
 import ./state { database }
 
@@ -25,6 +27,8 @@ claim never uses private_rows.read_as except [
   state.State.rules,
   state.State.invariants,
 ]
+
+claim never uses private_rows.Private.read_for_index except [order.OrderIndexes.add_keys]
 
 // These say in their claims whom they mail, and what about.
 claim never uses order_mail.say_packed except [counter.pack]
