@@ -10,6 +10,7 @@ import server/compression
 import server/config
 import server/earlier_pages
 import server/http
+import server/members
 import server/private_rows
 import server/saved_state
 import ./access
@@ -33,6 +34,9 @@ claim never uses private_rows.Private.read_for_index except [order.OrderIndexes.
 // These say in their claims whom they mail, and what about.
 claim never uses order_mail.say_packed except [counter.pack]
 claim never uses order_mail.say_canceled except [counter.cancel]
+
+// These say in their claims that only an owner can make someone a shopkeeper or an owner.
+claim never uses members.set_role except [people.set_role, people.Invitation.save]
 
 fn main() {
   system.private_file_modes()  // so that this machine's other users can't read what it saves

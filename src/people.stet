@@ -61,6 +61,10 @@ data Invitation { name: UserName, email: Text, role: Role }
 
 Invitation is backend.Change {
   fn save(self, staff: Staff, edit db: State, edit tx: Tx) {
+    claim before members.set_role(_, _, rank) {
+      rank == Role.customer.rank() or staff.role >= Role.owner.rank()
+    }
+
     if @role is not :customer { roles.check_at_least(staff.role, :owner) }
     member = password_reset.invite(edit tx, @email, members.as_staff(staff), database)
     members.set_role(edit tx, member.id, @role.rank(), members.as_staff(staff), database)
@@ -75,6 +79,8 @@ export mutation withdraw(staff: Staff, edit db: State, edit tx: Tx, id: Text) {
 }
 
 export mutation set_role(staff: Staff, edit _db: State, edit tx: Tx, id: Text, role: Role) {
+  claim before members.set_role(_) { staff.role >= Role.owner.rank() }
+
   roles.check_at_least(staff.role, :owner)
   members.set_role(edit tx, id, role.rank(), members.as_staff(staff), database)
 }

@@ -59,3 +59,14 @@ test "an admin can disable another, even the first, but not themselves" with sce
     expect ann.send(Server.people.set_disabled(ann_id, true)) fails e and e.kind is :forbidden
   })
 }
+
+test "a shopkeeper can't take away a role by inviting its holder again" with scenarios {
+  play(() => {
+    ((juma, _), admin) = (invited("juma", :shopkeeper), signed_in("admin"))
+    role = each(Role.shopkeeper, :owner)
+    admin.send(Server.people.invite("cy", "cy@example.com", role))
+    expect juma.send(Server.people.invite("Not cy", "cy@example.com", :customer)) fails _
+    expect juma.send(Server.people.withdraw(id_of(juma, "cy"))) fails e and e.kind is :forbidden
+    expect admin.send(Server.people.list()).any(it => it.name == "cy" and it.role == role)
+  })
+}

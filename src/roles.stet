@@ -11,6 +11,9 @@ pub table Role.rank(self) -> Int {
   :owner      => 5
 }
 
+// The rules and the checks both go by these ranks. Whoever joins by themselves has rank 0.
+claim 0 == Role.customer.rank() < Role.shopkeeper.rank() < Role.owner.rank()
+
 pub fn with_rank(rank: Int) -> Role {
   Role.all.filter(role => role.rank() <= rank).max_by(role => role.rank()) else :customer
 }
