@@ -11,7 +11,7 @@ import ./shelf { Naming, id_of, open_shop, reprice, sell_out }
 with scenarios
 
 // The call that "Mark packed" would make, for the basket as it is now.
-fn packing(shopkeeper: TestClient, id: Str) -> ExportCall<()> {
+pub fn packing(shopkeeper: TestClient, id: Str) -> ExportCall<()> {
   shown = shopkeeper.send(Server.counter.one(id))
   Server.counter.pack(Seen.of(Packing(id, shown.list.note, shown.basket)))
 }
