@@ -7,6 +7,7 @@ import ./main { play }
 import ./orders { contents, place_weekly, set_limit, weekly_list }
 import ./people { invited }
 import ./shelf { Naming, id_of, open_shop, reprice, sell_out }
+import ./takings
 
 with scenarios
 
@@ -145,6 +146,44 @@ test "when two shopkeepers pack as the customer lowers their limit, just one of 
       is_lowered = statuses[0] == 200
       expect amina.send(Server.orders.one(id)).status == if is_lowered { :waiting } else { :packed }
       expect contents(amina, id).ends_with(if is_lowered { "= 260" } else { "= 415" })
+    })
+  })
+}
+
+test "when a pack sells out as its bag is marked packed, the bag is as it was seen, or is refigured" {
+  play(() => {
+    (juma, amina) = (open_shop(), joined("Amina"))
+    id = place_weekly(amina, 420)
+    calls = [packing(juma, id), Server.shelf.set_sold_out(id_of(juma, "Maize flour"), 2000, true)]
+    simulate(only: [], () => {
+      statuses = tasks.map(calls, call => juma.post_call(call).status())
+      expect statuses[1] == 200
+      shown = (amina.send(Server.orders.one(id)).status, contents(amina, id))
+      if statuses[0] == 200 {
+        expect shown == (:packed, "2 kg, 500 ml, 500 g = 415")
+      } else {
+        expect shown == (:waiting, "1 kg, 500 ml, 1 kg = 420")
+      }
+    })
+  })
+}
+
+test "when a bag is handed over as it's canceled, it's counted in the takings or canceled, and not both" {
+  play(() => {
+    (juma, amina) = (open_shop(), joined("Amina"))
+    id = place_weekly(amina, 420)
+    mark_packed(juma, id)
+    calls = [Server.counter.hand_over(id), canceling(id, :packed)]
+    simulate(only: [], () => {
+      statuses = tasks.map(calls, call => juma.post_call(call).status())
+      expect statuses.count(status => status == 200) == 1
+      shown =
+        (amina.send(Server.orders.one(id)).status, juma.send(Server.takings.today()).shillings)
+      if statuses[0] == 200 {
+        expect shown == (:collected, 415)
+      } else {
+        expect shown == (:canceled, 0)
+      }
     })
   })
 }

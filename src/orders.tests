@@ -1,3 +1,4 @@
+import tasks
 import server/scenarios { Reply, TestClient, anonymous, kill, start, wait }
 import ../share/basket { Want }
 import ../share/filling { Limit }
@@ -152,6 +153,20 @@ test "a customer can have three orders waiting, and canceling one makes room" {
     expect set_limit(amina, ids[0], 420, 500) fails e
       and e.message == "This order has been canceled."
     _ = place_weekly(amina, 420)
+  })
+}
+
+test "two lists that are sent at once can't both take a customer's last place" {
+  play(() => {
+    (_, amina) = (open_shop(), joined("Amina"))
+    for _ in 0..2 { _ = place_weekly(amina, 420) }
+    lists = [weekly_list(amina, 300), weekly_list(amina, 700)]
+    simulate(only: [], () => {
+      statuses = tasks.map(lists, list => amina.post_call(Server.orders.place(list)).status())
+      expect statuses.count(status => status == 200) == 1
+      limits = amina.send(Server.orders.mine(none)).orders.map(it => Int(it.list.limit))
+      expect limits == [if statuses[0] == 200 { 300 } else { 700 }, 420, 420]
+    })
   })
 }
 
