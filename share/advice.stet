@@ -104,15 +104,7 @@ proof fn largest_packs_fill(choices: [List<Pack>], limit: Limit) {
   // A smaller pack is only kept if the largest costs more.
   prove every i in 0..choices.size { cost(outcomes[i]) <= price_of_largest(choices[i]) }
   sums_compare(outcomes, cost, choices, price_of_largest)
-  prove every i in 0..choices.size { cover_cost(outcomes[i]) <= price_of_largest(choices[i]) }
   sums_compare(outcomes, cover_cost, choices, price_of_largest)
-  prove every i in 0..choices.size {
-    if has_largest(choices[i], outcomes[i]) {
-      cost(outcomes[i]) == price_of_largest(choices[i])
-    } else {
-      limit < choices.sum(price_of_largest)
-    }
-  }
 }
 
 // If no item costs more than its `most`, then neither do all of them, nor all but one.

@@ -70,8 +70,22 @@ export mutation change(
   id: Text,
   edited: Edit<ShoppingList>,
 ) -> ShoppingList {
+  // The list that was sent is saved, with its quote, and nothing else changes.
+  claim db.orders.differs_only_at(old db.orders, id)
   claim if succeeds {
-    (old db).order(id) is some(was) and db.order(id)?.list == edited.over(was.list)
+    (old db).order(id) is some(was)
+      and was.status is :waiting
+      and (old db).customer_of(id) == user.id
+      and db.customer_of(id) == user.id
+      and result == edited.over(was.list)
+      and identical(
+        db.order(id),
+        some(Order {
+          ..was,
+          list: result,
+          quoted: basket.figure((old db).shelf(), result.wants, result.limit),
+        }),
+      )
   }
 
   saved = still_waiting(db, user, id)

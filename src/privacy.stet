@@ -1,6 +1,6 @@
 // Proves that a customer can't learn of another's order from these calls, even by a refusal.
 // Nothing runs this code. The calls that walk an index are left to src/access.tests.
-import calls { CallError, Edit }
+import calls { Edit }
 import server/backend { Tx, User }
 import server/private_rows { Private }
 import ../share/basket { ShoppingList }
@@ -65,7 +65,6 @@ pub fn canceling_tells_nothing(
   // allow(lost-edit): Only the replies are compared.
   if not change_hidden_order(edit other, user, id, row) { return proof_only(true) }
   before = reply(() => orders.cancel(user, edit db, edit tx, asked_id))
-
   after = reply(() => orders.cancel(user, edit other, edit tx, asked_id))
   proof_only(identical(before, after))
 }
@@ -85,7 +84,6 @@ pub fn changing_tells_nothing(
   // allow(lost-edit): Only the replies are compared.
   if not change_hidden_order(edit other, user, id, row) { return proof_only(true) }
   before = reply(() => orders.change(user, edit db, asked_id, edited))
-
   after = reply(() => orders.change(user, edit other, asked_id, edited))
   proof_only(identical(before, after))
 }
