@@ -13,26 +13,46 @@ Open http://127.0.0.1:8081 and sign in with those, as the owner. On **Shelf**, a
     stet test --thorough --scripts    # This also needs Python 3, and Chromium.
 
 ## What's proved
-For every shelf, list and limit (share/filling.stet and share/basket.stet):
+For every shelf, list and limit (share/):
 - A basket never costs more than its limit.
 - No pack of a skipped item could be afforded, even with every upgrade undone.
 - Items are covered in rank order, each by its cheapest suitable pack, and one is skipped only if it has none or the items above leave too little.
 - What's left upgrades them in rank order, and the change never would have bought a larger suitable pack.
-- Whatever is bought is in stock, at its shelf price, and between the customer's two sizes.
+- Whatever is bought is in stock, at its shelf price, and between the customer's two sizes. Its line has that staple's name, picture and measure.
+- A limit that's advised is the lowest that would cover every item in stock, or the lowest that would buy each one's largest suitable pack. That advice is given at all is only tested.
+- There's a "refigured" notice to give if, and only if, an item's pack or price differs from its quote. Its words are only tested.
 
 For every change that the server can make (src/state.stet), where each is also checked as it's saved:
 - Only the customer can change their limit, list or note.
-- What's packed is that basket, figured from the shelf at that moment. After that, its contents, total and limit never change.
-- An order is never erased or moved back. Only a shopkeeper can pack it, hand it over, or cancel it once it's packed.
-- Only a shopkeeper can change the shelf, and only an owner can change the till number.
+- A quote is the basket that the list gave when it was saved. Packing and canceling leave it alone.
+- What's packed is that list's basket, figured from the shelf at that moment. After that, its contents, total and limit never change.
+- No quote or packed basket is over its limit. Orders that an earlier release saved are checked for this as the server starts, and for none of the other rules.
+- An order is never erased or moved back, and its times are true. Only a shopkeeper can pack it, hand it over, or cancel it once it's packed.
+- Only a shopkeeper can change the shelf, and only an owner can change the till number. A staple is never erased, and keeps its measure.
 
-The one function through which a call can look inside a saved order admits just its customer and the shopkeepers (src/access.stet). The proofs trust Stet's store and its sign-in.
+For each of today's calls, up to what it saves or returns. A new call needs claims of its own:
+- An order that's sent to a customer or to the counter has its packed basket if it has one, the basket from today's shelf if it's waiting, and otherwise its quote. So by the rules above, none is over its limit. The counter's list misses no open order.
+- What's packed has just the names, measures, sizes and prices, and the note, that "Mark packed" sent as seen. If they're current and the bag isn't empty, it isn't refused. That the page sends what it drew is only tested.
+- Packing queues one letter to the order's customer, with a line for each of the packed basket's, and its total. The wording of the lines and of amounts, and the sending, are only tested.
+- The day's takings count each order collected since midnight in Nairobi once, at its packed total, and no other. A past order shows that total if it was collected, and otherwise nothing.
+- Sending or changing a list saves that list. A customer can always cancel a waiting order, and a shopkeeper can always hand over a packed one.
+- Once a pack is marked sold out, no waiting basket has it.
+- The two calls that set a role can only make someone a shopkeeper or an owner if an owner asks.
+
+About privacy (src/access.stet and src/privacy.stet):
+- The one function through which a call can look inside a saved order admits just its customer and the shopkeepers, and "My orders" has only the caller's.
+- Another customer's order makes no difference to the reply or the refusal when someone opens, changes or cancels an order, or reads the shelf, the shop's details or their account. This says nothing of how long a reply takes.
+
+The proofs trust Stet's store and its sign-in, which says who is calling. They say nothing of a call that panics.
+
+## What's checked at run time
+- That only a shopkeeper can set someone else's name is checked as each change is saved, and isn't proved.
 
 ## What's only tested
-- Everything that the page shows, and the emails. Page tests compare its figures with ones worked out by hand.
-- That each call passes the real caller and the current shelf to the proved code, saves the list that was sent, and tells nobody about another's order.
-- That a bag isn't marked packed if its basket has changed since the shopkeeper saw it.
-- The day's takings, the advice on what a higher limit would buy, and the limits on how many orders one customer can send.
+- Everything that the page shows. Page tests compare its figures with ones worked out by hand.
+- That a valid list is accepted, the limits on how many orders one customer can send, and which orders are in "My orders" and "Past orders", and in what order. src/shop_model.tests runs generated days on the server and on a plain model, and compares every basket and the takings after each step.
+- That no other call tells a customer about another's order, and that only staff can use the counter, the takings and the people's list.
+- The rest of keeping the shelf, and of inviting and disabling people.
 - People acting at once, lost replies, crashes and restarts.
 
 ## Where things are
