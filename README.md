@@ -31,9 +31,9 @@ For every change that the server can make (src/state.stet), where each is also c
 - Only a shopkeeper can change the shelf, and only an owner can change the till number. A staple is never erased, and keeps its measure.
 
 For each of today's calls, up to what it saves or returns. A new call needs claims of its own:
-- An order that's sent to a customer or to the counter has its packed basket if it has one, the basket from today's shelf if it's waiting, and otherwise its quote. So by the rules above, none is over its limit. The counter's list misses no open order.
+- An order that's sent to a customer or to the counter has its packed basket if it has one, the basket from the shelf as it is now if it's waiting, and otherwise its quote. So by the rules above, none is over its limit. The counter's list misses no open order.
 - What's packed has just the names, measures, sizes and prices, and the note, that "Mark packed" sent as seen. If they're current and the bag isn't empty, it isn't refused. That the page sends what it drew is only tested.
-- Packing queues one letter to the order's customer, with a line for each of the packed basket's, and its total. The wording of the lines and of amounts, and the sending, are only tested.
+- Packing writes one letter to the order's customer, with a line for each of the packed basket's, and its total. The wording of the lines and of amounts, and its queueing and sending, are only tested.
 - The day's takings count each order collected since midnight in Nairobi once, at its packed total, and no other. A past order shows that total if it was collected, and otherwise nothing.
 - Sending or changing a list saves that list. A customer can always cancel a waiting order, and a shopkeeper can always hand over a packed one.
 - Once a pack is marked sold out, no waiting basket has it.
@@ -41,7 +41,7 @@ For each of today's calls, up to what it saves or returns. A new call needs clai
 
 About privacy (src/access.stet and src/privacy.stet):
 - The one function through which a call can look inside a saved order admits just its customer and the shopkeepers, and "My orders" has only the caller's.
-- Another customer's order makes no difference to the reply or the refusal when someone opens, changes or cancels an order, or reads the shelf, the shop's details or their account. This says nothing of how long a reply takes.
+- Another customer's order makes no difference to the reply or the refusal when a customer opens, changes or cancels an order, or reads the shelf, the shop's details or their account. This says nothing of how long a reply takes.
 
 The proofs trust Stet's store and its sign-in, which says who is calling. They say nothing of a call that panics.
 
