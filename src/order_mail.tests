@@ -1,5 +1,5 @@
 import calls { Seen }
-import server/scenarios { Checkpoint, checkpoint, last_as_reply, wait }
+import server/scenarios { Checkpoint, checkpoint, last_as_reply, set_peer, wait }
 import ./account { joined }
 import ./counter { mark_packed }
 import ./main { play }
@@ -39,6 +39,20 @@ test "a customer is mailed if the shop cancels their order, but not if they do" 
     since = checkpoint()
     amina.send(Server.orders.cancel(place_weekly(amina, 200)))
     juma.send(Server.counter.cancel(place_weekly(amina, 200), Seen.of(:waiting), "We're closed."))
+    expect only_mail_to_amina(since)[0] == "The shop canceled your order: We're closed."
+  })
+}
+
+test "a customer isn't called to pick up an order after they've been told that it's canceled" {
+  play(() => {
+    (juma, amina) = (open_shop(), joined("Amina"))
+    (id, since) = (place_weekly(amina, 200), checkpoint())
+    set_peer("smtp", :down)
+    mark_packed(juma, id)
+    wait(20m)
+    set_peer("smtp", :ok)
+    juma.send(Server.counter.cancel(id, Seen.of(:packed), "We're closed."))
+    wait(20m)
     expect only_mail_to_amina(since)[0] == "The shop canceled your order: We're closed."
   })
 }
