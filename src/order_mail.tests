@@ -1,8 +1,9 @@
 import calls { Seen }
-import server/scenarios { Checkpoint, checkpoint, last_as_reply, set_peer, wait }
+import server/scenarios { Checkpoint, checkpoint, kill, last_as_reply, set_peer, start, wait }
 import ./account { joined }
 import ./counter { mark_packed }
 import ./main { play }
+import ./order { Status }
 import ./orders { place_weekly }
 import ./shelf { open_shop }
 
@@ -54,5 +55,38 @@ test "a customer isn't called to pick up an order after they've been told that i
     juma.send(Server.counter.cancel(id, Seen.of(:packed), "We're closed."))
     wait(20m)
     expect only_mail_to_amina(since)[0] == "The shop canceled your order: We're closed."
+  })
+}
+
+// What the letters since then have said of this order.
+fn news_of(id: Str, since: Checkpoint) -> List<Status> {
+  letters = since.outgoing_calls("MAIL amina@example.com").filter(letter => letter.contains(id))
+  letters.map(letter => if letter.contains("ready for pickup") { :packed } else { :canceled })
+}
+
+test "a letter that an outage held up is sent if it's still true, and only then" {
+  set_time_limit(5m)
+  play(() => {
+    (juma, amina) = (open_shop(), joined("Amina"))
+    (id, other_id, since) = (place_weekly(amina, 200), place_weekly(amina, 420), checkpoint())
+    set_peer("smtp", :down)
+    for it in [copy id, copy other_id] { mark_packed(juma, it) }
+    wait(each(1s, 20m))
+
+    status = each(Status.packed, :collected, :canceled)
+    if status is :collected { juma.send(Server.counter.hand_over(id)) }
+    if status is :canceled {
+      juma.send(Server.counter.cancel(id, Seen.of(:packed), "Closed."))
+    }
+
+    if each(false, true) {
+      kill()
+      start([])
+    }
+
+    set_peer("smtp", :ok)
+    wait(20m)
+    expected: List<Status> = if status is :collected { [] } else { [status] }
+    expect news_of(id, since) == expected and news_of(other_id, since) == [:packed]
   })
 }
