@@ -116,6 +116,7 @@ export mutation hand_over(staff: Staff, edit db: State, edit tx: Tx, id: Text) {
   Opened { customer_id, order: saved, .. } = any_order(db, staff, id)
   if saved.status is not :packed { fail wrong_step(saved.status) }
   db.orders.put(id, Private(customer_id, Order { ..saved, status: :collected, moved_at: tx.now }))
+  order_mail.drop_unsent(edit tx, id)
 }
 
 // `seen` is the status that they saw, so that a bag which a colleague has just packed isn't
@@ -137,6 +138,7 @@ export mutation cancel(
   seen.check_unchanged(saved.status, message: "This order has just been packed.")
   canceled = Order { ..saved, status: :canceled, moved_at: tx.now, cancel_reason: reason }
   db.orders.put(id, Private(customer_id, canceled))
+  order_mail.drop_unsent(edit tx, id)
   order_mail.say_canceled(edit tx, customer_id, id, reason)
 }
 

@@ -52,7 +52,10 @@ pub fn say_canceled(edit tx: Tx, customer_id: Str, order_id: Str, reason: Str) {
   })
 }
 
-fn post(edit tx: Tx, letter: Letter) { Letters {}.add(edit tx, letter.customer_id, letter) }
+// Letters are sent in any order, and may be hours late. So call this as a packed order ends.
+pub fn drop_unsent(edit tx: Tx, order_id: Str) { Letters {}.remove_for(edit tx, order_id) }
+
+fn post(edit tx: Tx, letter: Letter) { Letters {}.add(edit tx, letter.order_id, letter) }
 
 fn line_text(line: Line) -> Text {
   :bought(it) = line.outcome else return "{line.label.name}: left out"
