@@ -1,6 +1,9 @@
 import tasks
+import server/backend { fake_user }
+import server/saved_state
 import server/scenarios { Reply, TestClient, anonymous, kill, start, wait }
 import ../share/basket { Want }
+import ../share/common_staples
 import ../share/filling { Limit }
 import ../share/wording { size_text }
 import ./account { joined }
@@ -207,4 +210,23 @@ test "an order is placed once, even if it's sent again after the server is kille
     expect amina.send(Server.orders.mine(none)).orders.size == 1
     expect contents(amina, id) == "2 kg, 500 ml, 500 g = 415"
   })
+}
+
+test "no two orders at the counter have the same code, even if there are very many" {
+  set_time_limit(2m)
+  var db = State {}, codes = Set<Text>()
+  db.staples.insert("flour", common_staples.all()[0])
+  list = ShoppingList {
+    limit: 100,
+    wants: [Want { staple_id: "flour", smallest: 500, preferred: 1000 }],
+  }
+
+  for number in 1..=1500 {
+    var tx = saved_state.fake_tx("{number}", Moment.epoch() + 1s * number)
+    user = fake_user("{number}")
+    id = place(user, edit db, edit tx, list)
+    codes.add(one(user, db, id).code)
+  }
+
+  expect codes.size == 1500
 }
