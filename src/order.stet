@@ -37,18 +37,23 @@ pub fn Order.is_within_limit(self) -> Bool {
 
 pub fn Order.is_open(self) -> Bool { @status is :waiting | :packed }
 
+// What's written on the bag. It's the random end of the order's id.
+pub fn pickup_code(id: Str) -> Text { id[max(0, id.size - 4)..].upper_ascii() }
+
 pub data OrderIndexes {
   customer: store.Index<Text>,
   waiting: store.Index<Text>,   // by customer
   open: store.Index<Moment>,    // by when it was placed
+  open_code: store.Index<Text>,  // Older orders may share one, so it isn't a unique index.
   closed: store.Index<Moment>,  // by when it was collected or canceled
 }
 
 pub OrderIndexes is store.Indexes<Text, Private<Order>> {
-  fn add_keys(edit self, _id: Text, stored: Private<Order>) {
+  fn add_keys(edit self, id: Text, stored: Private<Order>) {
     @customer.add(stored.owner)
     order = stored.read_for_index(@open)
     if order.status is :waiting { @waiting.add(stored.owner) }
     if order.is_open() { @open.add(order.placed_at) } else { @closed.add(order.moved_at) }
+    if order.is_open() { @open_code.add(pickup_code(id)) }
   }
 }

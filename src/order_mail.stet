@@ -8,7 +8,7 @@ import server/mail
 import ../share/basket { Line }
 import ../share/wording { shillings, size_text }
 import ./mail_settings { Mailer }
-import ./shown_order { pickup_code }
+import ./order { pickup_code }
 import ./state { database }
 
 // The text is written in the change that causes it, so sending it needs no look inside an order.

@@ -3,7 +3,7 @@ import ../share/basket { Line, Note, ShoppingList }
 import ../share/staples { Shelf }
 import ./access { Opened }
 import ./account
-import ./order { Status }
+import ./order { Status, pickup_code }
 import ./state { State }
 
 pub data ShownOrder {
@@ -55,6 +55,3 @@ pub fn show(db: State, shelf: Shelf, opened: Opened) -> ShownOrder {
     cancel_reason: saved.cancel_reason,
   }
 }
-
-// What's written on the bag, beside the customer's name. It's the random end of the order's id.
-pub fn pickup_code(id: Str) -> Text { id[max(0, id.size - 4)..].upper_ascii() }

@@ -6,7 +6,7 @@ import server/saved_state
 import server/store
 import ../share/basket { Note }
 import ../share/staples { Shelf, Staple }
-import ./order { Order, OrderIndexes }
+import ./order { Order, OrderIndexes, pickup_code }
 import ./order_rules
 import ./roles { Role }
 
@@ -129,6 +129,13 @@ pub State is saved_state.Stored {
     kept_times =
       tx.keeps_rule("an order says when it was placed, and when it got its status", times_are_true)
     proved require kept_times
+
+    codes_are_free = orders.all_changes(before.orders, (id, was, _) => {
+      was is not none or orders.count_by(it => it.open_code, pickup_code(id)) == 1
+    })
+
+    kept_codes = tx.keeps_rule("a new order's code isn't another open order's", codes_are_free)
+    proved require kept_codes
   }
 
   // This also runs on the orders that another release saved, each as if it were new.

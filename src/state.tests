@@ -183,3 +183,26 @@ test "an order says when it was placed, and when it got its status" {
     state => state.orders.put("1", Private("amina", backdated)),
   )
 }
+
+test "a new order's code isn't another open order's" {
+  status = each(Status.all)
+  var before = stocked()
+  before.orders.insert("first-7a3f", Private("baraka", order_at(status)))
+  id = each("second-7a3f", "second-7a30")
+  placing = is_allowed(before, "amina", state => {
+    state.orders.put(id, Private("amina", order_at(:waiting)))
+  })
+
+  expect placing == (id == "second-7a30" or status is :collected | :canceled)
+}
+
+test "older orders that share a code can still be packed" {
+  var before = stocked()
+  for id in ["first-7a3f", "second-7a3f"] {
+    before.orders.insert(id, Private("amina", order_at(:waiting)))
+  }
+
+  expect is_allowed(before, "juma", state => {
+    state.orders.put("first-7a3f", Private("amina", order_at(:packed)))
+  })
+}

@@ -4,8 +4,7 @@ import server/backend { Now, Staff, User }
 import ../share/basket
 import ./access
 import ./account
-import ./order { Status }
-import ./shown_order { pickup_code }
+import ./order { Status, pickup_code }
 import ./state { State }
 
 // The page gets these all at once, to search and sort by itself.
