@@ -24,6 +24,7 @@ The brief is silent on these. Each says what the app does until the owner decide
 - What's packed is the basket that the list and the shelf give at that moment, and that the shopkeeper was looking at, down to each item's name.
 - An order's quote, which "refigured" is told from, is the basket that its list gave when the customer last saved it. Nothing else changes it.
 - An order goes from waiting to packed to collected, or is canceled on the way. It never goes back, and is never erased.
+- A new order's code, which goes on its bag, isn't that of any other that's waiting or packed.
 - An order's times are when it was really placed, and when it really got its status.
 
 ### Who may see and do what

@@ -28,6 +28,7 @@ For every change that the server can make (src/state.stet), where each is also c
 - What's packed is that list's basket, figured from the shelf at that moment. After that, its contents, total and limit never change.
 - No quote or packed basket is over its limit. Orders that an earlier release saved are checked for this as the server starts, and for none of the other rules.
 - An order is never erased or moved back, and its times are true. Only a shopkeeper can pack it, hand it over, or cancel it once it's packed.
+- A new order's code isn't that of another that's waiting or packed.
 - Only a shopkeeper can change the shelf, and only an owner can change the till number. A staple is never erased, and keeps its measure.
 
 For each of today's calls, up to what it saves or returns. A new call needs claims of its own:

@@ -4,7 +4,7 @@ import server/backend { Tx, User }
 import server/private_rows { Private }
 import ../share/basket { Line, ShoppingList }
 import ./access
-import ./order { Order }
+import ./order { Order, pickup_code }
 import ./shown_order { ShownOrder }
 import ./state { State }
 
@@ -46,13 +46,20 @@ export mutation place(user: User, edit db: State, edit tx: Tx, list: ShoppingLis
       and saved.status is :waiting
   }
 
+  // It has a code of its own, and no other order changes.
+  claim if succeeds {
+    db.open_with_code(pickup_code(result)) <= 1
+      and db.orders.differs_only_at(old db.orders, result)
+      and (old db).order(result) is none
+  }
+
   check_room_for_another(db, user, tx.now)
   quoted = quote(db, list)
   if basket.total(quoted) == 0 {
     fail calls.invalid("Nothing on your list is in stock within that limit.")
   }
 
-  id = tx.new_id()
+  id = id_with_free_code(db, edit tx)
   db.orders.insert(id, Private(user.id, Order {
     list,
     quoted,
@@ -115,6 +122,18 @@ fn check_room_for_another(db: State, user: User, now: Moment) {
       >= max_in_a_day {
     fail calls.invalid("You've sent {max_in_a_day} orders in a day. Please try again tomorrow.")
   }
+}
+
+// There are only 65,536 codes, so two bags would otherwise share one now and then.
+fn id_with_free_code(db: State, edit tx: Tx) -> Text {
+  claim if succeeds { db.open_with_code(pickup_code(result)) == 0 }
+
+  for _ in 0..100 {
+    id = tx.new_id()
+    if db.open_with_code(pickup_code(id)) == 0 { return id }
+  }
+
+  fail calls.invalid("The shop has too many orders open. Please try again later.")
 }
 
 fn still_waiting(db: State, user: User, id: Str) -> Order {

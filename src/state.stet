@@ -131,7 +131,7 @@ pub State is saved_state.Stored {
     proved require kept_times
 
     codes_are_free = orders.all_changes(before.orders, (id, was, _) => {
-      was is not none or orders.count_by(it => it.open_code, pickup_code(id)) == 1
+      was is not none or after.open_with_code(pickup_code(id)) <= 1
     })
 
     kept_codes = tx.keeps_rule("a new order's code isn't another open order's", codes_are_free)
@@ -160,6 +160,9 @@ pub fn State.shelf(self) -> Shelf {
 
   @staples.all().to_map()
 }
+
+// How many of the orders that are waiting or packed have this code.
+pub fn State.open_with_code(self, code: Text) -> Int { @orders.count_by(it => it.open_code, code) }
 
 // The saved order with this id, whoever it belongs to. This is only for claims, so it's never
 // built.
