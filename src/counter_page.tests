@@ -1,12 +1,13 @@
 // The shopkeeper's counter and packing screen. Every figure here was worked out by hand.
 import test_tabs { css }
-import server/scenarios { becomes_true }
+import server/scenarios { becomes_true, wait }
 import ../share/basket { ShoppingList }
 import ./account { joined }
 import ./counter { mark_packed }
 import ./list_page { receipt }
 import ./main { play }
 import ./orders { contents, place_weekly, set_limit, weekly_list }
+import ./people { invited }
 import ./shelf { open_shop, sell_out }
 
 with scenarios, test_tabs
@@ -127,5 +128,19 @@ test "a shopkeeper cancels an order, and the customer reads why" {
     tab.click("Cancel it")
     why = "The shop canceled this order: We're closed today."
     expect tab.is_visible(why) and amina.open_tab("/orders/{id}").is_visible(why)
+  })
+}
+
+test "a bag that a colleague has just packed isn't canceled unnoticed" {
+  play(() => {
+    (juma, (wairimu, _), amina) = (open_shop(), invited("Wairimu", :shopkeeper), joined("Amina"))
+    id = place_weekly(amina, 420)
+    tab = juma.open_tab("/counter/{id}")
+    mark_packed(wairimu, id)
+    wait(3s)
+    tab.click("Cancel order")
+    tab.type("Reason, which the customer will see", "We're closed today.")
+    tab.click("Cancel it")
+    expect amina.send(Server.orders.one(id)).status is :packed
   })
 }
