@@ -144,3 +144,32 @@ test "a bag that a colleague has just packed isn't canceled unnoticed" {
     expect amina.send(Server.orders.one(id)).status is :packed
   })
 }
+
+type Packer = nobody | himself | colleague_before_dialog | colleague_in_dialog | colleague_in_flight
+
+test "canceling stops once if someone else has packed the bag, whenever that was, and only then" {
+  play(() => {
+    (juma, (wairimu, _), amina) = (open_shop(), invited("Wairimu", :shopkeeper), joined("Amina"))
+    (id, packer) = (place_weekly(amina, 420), each(Packer.all))
+    tab = juma.open_tab("/counter/{id}")
+    if packer is :himself { tab.click("Mark packed") }
+    if packer is :colleague_before_dialog { mark_packed(wairimu, id) }
+    wait(3s)
+    tab.click("Cancel order")
+    tab.type("Reason, which the customer will see", "We're closed today.")
+    if packer is :colleague_in_dialog { mark_packed(wairimu, id) }
+    wait(3s)
+    if packer is :colleague_in_flight { tab.set_network(:late_request(1s)) }
+    tab.click("Cancel it")
+    if packer is :colleague_in_flight { mark_packed(wairimu, id) }
+    wait(10s)
+
+    if packer is not :nobody | :himself {
+      expect amina.send(Server.orders.one(id)).status is :packed
+      tab.set_network(:ok)
+      tab.click("Cancel it")
+    }
+
+    expect tab.is_visible("The shop canceled this order: We're closed today.")
+  })
+}
