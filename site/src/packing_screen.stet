@@ -1,5 +1,5 @@
 // One order at the counter, where a shopkeeper packs it and later hands it over.
-import calls
+import calls { Seen }
 import locale
 import router
 import widgets/dialog
@@ -8,6 +8,7 @@ import ../../share/basket
 import ../../share/packing { Packing }
 import ../../share/wording { shillings }
 import ../../src/counter
+import ../../src/order { Status }
 import ../../src/shown_order { ShownOrder }
 import ./checklist { Checklist }
 import ./layout { BackLink, Field, Shell }
@@ -17,6 +18,9 @@ import ./receipt { Receipt }
 view PackingScreen(id: Text) at "/counter/{id}" in Shell {
   live order = await Server.counter.one(id)
   var is_canceling = false
+
+  // This is here and not in the dialog, so that it notices a packing from before that opened.
+  live canceling = calls.deciding_on(@order.status)
 
   <title>"{@order.code} for {@order.customer}"</title>
   <BackLink href="/counter">"Counter"</BackLink>
@@ -48,7 +52,7 @@ view PackingScreen(id: Text) at "/counter/{id}" in Shell {
     </aside>
   </div>
   if @is_canceling {
-    <CancelDialog order={@order} on.close={@is_canceling = false}/>
+    <CancelDialog order={@order} seen={@canceling.seen} on.close={@is_canceling = false}/>
   }
 }
 
@@ -107,14 +111,12 @@ view HandOverStep(order: ShownOrder) {
   </section>
 }
 
-view CancelDialog(order: ShownOrder, on.close) {
-  live decision = calls.deciding_on(order.status)
-
+view CancelDialog(order: ShownOrder, seen: Seen<Status>, on.close) {
   <dialog.Dialog aria-label="Cancel this order" on.close={on.close()}>
     <h2>"Cancel {order.code} for {order.customer}?"</h2>
     <form
       on.submit={
-        await Server.counter.cancel(order.id, @decision.seen, form)
+        await Server.counter.cancel(order.id, seen, form)
         on.close()
       }
     >
