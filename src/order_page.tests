@@ -101,3 +101,19 @@ test "another customer has no orders, and can't open this one" {
     expect tab.is_visible("We can't find that order.")
   })
 }
+
+test "changes to a sent list last through a reload" {
+  play(() => {
+    (_, amina) = (open_shop(), joined("Amina"))
+    id = place_weekly(amina, 420)
+    tab = amina.open_tab("/orders/{id}/change")
+    tab.type("Spending limit", "300")
+    tab.click("Remove Cooking oil")
+    tab.click("Salt")
+    tab.reload()
+    expect receipt(tab)
+      == "Maize flour, 2 kg, KSh 160, Sugar, 500 g, KSh 85, Salt, 500 g, KSh 25 = KSh 270"
+    tab.click("Save changes")
+    expect contents(amina, id) == "2 kg, 500 g, 500 g = 270"
+  })
+}
