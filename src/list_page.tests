@@ -3,7 +3,7 @@ import test_tabs { BrowserTab, css }
 import server/scenarios { TestClient, becomes_true, wait }
 import ./account { joined }
 import ./main { play }
-import ./orders { contents }
+import ./orders { contents, place_weekly }
 import ./shelf { Naming, id_of, open_shop, reprice, sell_out }
 
 with scenarios, test_tabs
@@ -102,6 +102,64 @@ test "a list that's being written follows the shelf, and lasts through a reload"
     expect tab.texts(css(".tile small"))[..3] == ["From KSh 45", "From KSh 90", "From KSh 90"]
     tab.reload()
     expect receipt(tab) == refigured
+  })
+}
+
+type ListEdit = limit | note | addition | removal | size | rank
+
+fn make_edit(tab: BrowserTab, kind: ListEdit) {
+  match kind {
+    :limit => tab.click("200")
+    :note => tab.type("Note for the shop", "After 6")
+    :addition => tab.click("Salt")
+    :removal => tab.click("Remove Cooking oil")
+    :size => tab.type("Smallest size of Sugar", "1000")
+    :rank => {
+      tab.click("Move Sugar")
+      tab.press("arrowup")
+      tab.press("enter")
+    }
+  }
+}
+
+fn list_shown(tab: BrowserTab) -> List<Text> {
+  fields = ["Spending limit", "Note for the shop", "Smallest size of Sugar"]
+  fields.map(field => tab.value(field)) + [receipt(tab)]
+}
+
+test "on each screen with a list, every kind of edit lasts through a reload and a look elsewhere" {
+  set_time_limit(5m)
+  play(() => {
+    (_, amina) = (open_shop(), joined("Amina"))
+    id = place_weekly(amina, 420)
+    tab = match each("new", "again", "change") {
+      "new" => write_list(amina, "420")
+      screen => amina.open_tab("/orders/{id}/{screen}")
+    }
+
+    for kind in ListEdit.all {
+      unedited = list_shown(tab)
+      make_edit(tab, kind)
+      edited = list_shown(tab)
+      expect edited != unedited
+      tab.reload()
+      expect list_shown(tab) == edited
+      tab.click("My orders")
+      tab.back()
+      expect list_shown(tab) == edited
+    }
+  })
+}
+
+test "changes that are left as they were don't come back" {
+  play(() => {
+    (_, amina) = (open_shop(), joined("Amina"))
+    tab = amina.open_tab("/orders/{place_weekly(amina, 420)}/change")
+    saved = list_shown(tab)
+    for kind in [ListEdit.limit, :removal] { make_edit(tab, kind) }
+    tab.click("Leave it as it was")
+    tab.click("Change list or limit")
+    expect list_shown(tab) == saved
   })
 }
 
