@@ -1,9 +1,11 @@
 // The page where a customer writes their list. Every figure here was worked out by hand.
+import calls { Edit }
 import test_tabs { BrowserTab, css }
 import server/scenarios { TestClient, becomes_true, wait }
+import ../share/basket { ShoppingList, Want }
 import ./account { joined }
 import ./main { play }
-import ./orders { contents, place_weekly }
+import ./orders { contents, place_weekly, weekly_list }
 import ./shelf { Naming, id_of, open_shop, reprice, sell_out }
 
 with scenarios, test_tabs
@@ -160,6 +162,21 @@ test "changes that are left as they were don't come back" {
     tab.click("Leave it as it was")
     tab.click("Change list or limit")
     expect list_shown(tab) == saved
+  })
+}
+
+test "an item stays on the list if two phones' changes make its sizes cross" {
+  play(() => {
+    (_, amina) = (open_shop(), joined("Amina"))
+    (id, was) = (place_weekly(amina, 420), weekly_list(amina, 420))
+    tab = amina.open_tab("/orders/{id}/change")
+    tab.type("Smallest size of Maize flour", "2000")
+    wants = [Want { ..was.wants[0], preferred: 1000 }] + was.wants[1..]
+    _ = amina.send(Server.orders.change(id, Edit.of(was, ShoppingList { ..was, wants })))
+    wait(5s)
+    expect tab.texts(css(".want strong")) == ["Maize flour", "Cooking oil", "Sugar"]
+    expect tab.value("Smallest size of Maize flour") == "2000"
+    expect tab.value("Preferred size of Maize flour") == "1000"
   })
 }
 
