@@ -3,7 +3,7 @@ import calls { Edit }
 import test_tabs { BrowserTab, css }
 import server/scenarios { TestClient, becomes_true, wait }
 import ../share/basket { ShoppingList, Want }
-import ./account { joined }
+import ./account { joined, signed_in }
 import ./main { play }
 import ./orders { contents, place_weekly, weekly_list }
 import ./shelf { Naming, id_of, open_shop, reprice, sell_out }
@@ -177,6 +177,39 @@ test "an item stays on the list if two phones' changes make its sizes cross" {
     expect tab.texts(css(".want strong")) == ["Maize flour", "Cooking oil", "Sugar"]
     expect tab.value("Smallest size of Maize flour") == "2000"
     expect tab.value("Preferred size of Maize flour") == "1000"
+  })
+}
+
+test "whatever two phones do to a list at once, each item shows once, and what's shown is saved" {
+  set_time_limit(5m)
+  play(() => {
+    (_, amina) = (open_shop(), joined("Amina"))
+    id = place_weekly(amina, 645)
+    here = amina.open_tab("/orders/{id}/change")
+    there = signed_in("Amina").open_tab("/orders/{id}/change", browser: "phone")
+    for tab in [here, there] {
+      match each(0..4) {
+        0 => tab.type("Smallest size of Sugar", "1000")
+        1 => tab.type("Preferred size of Sugar", "500")
+        2 => tab.click("Salt")
+        else => tab.click("Remove Cooking oil")
+      }
+    }
+
+    there.click("Save changes")
+    wait(5s)
+    names = here.texts(css(".want strong"))
+    expect names.all(name => names.count(it => it == name) == 1)
+    expect names.has("Maize flour") and names.has("Sugar")
+
+    // This settles sizes that cross. The first Save may stop to point out the other's change.
+    here.type("Preferred size of Sugar", "2000")
+    shown = receipt(here)
+    for _ in 0..2 {
+      if here.is_visible("Save changes") { here.click("Save changes") }
+    }
+
+    expect here.address() == "/orders/{id}" and receipt(here) == shown
   })
 }
 
