@@ -202,11 +202,11 @@ test "whatever two phones do to a list at once, each item shows once, and what's
     expect names.all(name => names.count(it => it == name) == 1)
     expect names.has("Maize flour") and names.has("Sugar")
 
-    // This settles sizes that cross. The first Save may stop to point out the other's change.
+    // This settles sizes that cross. The first Save may stop, to ask about the other's change.
     here.type("Preferred size of Sugar", "2000")
     shown = receipt(here)
-    for _ in 0..2 {
-      if here.is_visible("Save changes") { here.click("Save changes") }
+    for button in ["Save changes", "Keep mine", "Save changes"] {
+      if here.is_visible(button) { here.click(button) }
     }
 
     expect here.address() == "/orders/{id}" and receipt(here) == shown

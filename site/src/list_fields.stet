@@ -14,7 +14,7 @@ const usual_limits: List<Limit> = [200, 500, 1000, 2000]
 
 // `children` are the form's buttons.
 pub view ListFields(edit draft: Draft<ShoppingList>, shelf: Shelf, children: view()) {
-  live wants = @draft.wants.filter_map(want => want.value())
+  live wants = @draft.wants.filter_map(previewed)
   live limit = @draft.limit.value()
   live lines = basket.figure(shelf, @wants, @limit else 1)
 
@@ -93,6 +93,17 @@ pub view ListFields(edit draft: Draft<ShoppingList>, shelf: Shelf, children: vie
     </label>
     children()
   </aside>
+}
+
+// Two phones' changes can merge into sizes that cross. The form isn't sent until that's settled,
+// so the item has to stay in view.
+fn previewed(want: Draft<Want>) -> Want? {
+  (smallest, preferred) = (try want.smallest.value(), try want.preferred.value())
+  Want {
+    staple_id: want.staple_id.text(),
+    smallest: min(smallest, preferred),
+    preferred: max(smallest, preferred),
+  }
 }
 
 // Says what the next step up would take, and leaves the limit to the customer.

@@ -37,7 +37,9 @@ pub view RankedList(edit wants: Draft<Wants>, lines: [Line], shelf: Shelf, has_l
           <strong>{line.label.name}</strong>
           if has_limit { <Result line={line}/> }
         </div>
-        <SizeChoices line={line} shelf={shelf} on.change={replace_want(value)}/>
+        if @wants.first_where(it => it.staple_id.text() == line.want.staple_id) is some(chosen) {
+          <SizeChoices chosen={chosen} line={line} shelf={shelf} on.change={replace_want(value)}/>
+        }
         <button
           type="button"
           class="ghost icon remove"
@@ -66,19 +68,20 @@ view Result(line: Line) {
 }
 
 // Moving one size past the other takes the other along, so they can't be the wrong way round.
-view SizeChoices(line: Line, shelf: Shelf, on.change: Want) {
-  live want = line.want
+view SizeChoices(chosen: Draft<Want>, line: Line, shelf: Shelf, on.change: Want) {
+  smallest = chosen.smallest.value() else return
+  preferred = chosen.preferred.value() else return
 
   <div class="sizes">
     <label>
       "Smallest"
       <select
         aria-label="Smallest size of {line.label.name}"
-        value={@want.smallest}
+        value={smallest}
         on.change={on.change(Want {
-          ..@want,
+          ..line.want,
           smallest: value,
-          preferred: max(value, @want.preferred),
+          preferred: max(value, preferred),
         })}
       >
         <SizeOptions line={line} shelf={shelf}/>
@@ -88,10 +91,10 @@ view SizeChoices(line: Line, shelf: Shelf, on.change: Want) {
       "Preferred"
       <select
         aria-label="Preferred size of {line.label.name}"
-        value={@want.preferred}
+        value={preferred}
         on.change={on.change(Want {
-          ..@want,
-          smallest: min(value, @want.smallest),
+          ..line.want,
+          smallest: min(value, smallest),
           preferred: value,
         })}
       >
