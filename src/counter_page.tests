@@ -66,6 +66,18 @@ test "a shopkeeper finds a pack sold out halfway through a bag, and then hands i
   })
 }
 
+test "a shopkeeper who sells a pack out from the shelf is told what to take out of the bag" {
+  play(() => {
+    (juma, amina) = (open_shop(), joined("Amina"))
+    tab = juma.open_tab("/counter/{place_weekly(amina, 420)}")
+    tab.click("Sugar 500 g")
+    tab.click("Shelf")
+    tab.click("Cooking oil 500 ml in stock")
+    tab.back()
+    expect tab.texts(css(".take-out span")) == ["Take Sugar 500 g out of the bag."]
+  })
+}
+
 test "the counter shows the refigured total, and not the one that was first quoted" {
   play(() => {
     (juma, amina) = (open_shop(), joined("Amina"))
