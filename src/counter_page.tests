@@ -1,5 +1,5 @@
 // The shopkeeper's counter and packing screen. Every figure here was worked out by hand.
-import test_tabs { css }
+import test_tabs { BrowserTab, css }
 import server/scenarios { becomes_true, wait }
 import ../share/basket { ShoppingList }
 import ./account { joined }
@@ -76,6 +76,37 @@ test "a shopkeeper who sells a pack out from the shelf is told what to take out 
     tab.back()
     expect tab.texts(css(".take-out span")) == ["Take Sugar 500 g out of the bag."]
   })
+}
+
+test "each bag keeps its own ticks, however the shopkeeper leaves it and comes back" {
+  play(() => {
+    (juma, amina) = (open_shop(), joined("Amina"))
+    (id, other_id) = (place_weekly(amina, 420), place_weekly(amina, 420))
+    var tab = juma.open_tab("/counter/{id}")
+    for title in ["Maize flour 2 kg", "Cooking oil 500 ml", "Sugar 500 g", "Maize flour 2 kg"] {
+      tab.click(title)
+    }
+
+    match each(0..3) {
+      0 => tab.reload()
+      1 => {
+        tab.close()
+        tab = juma.open_tab("/counter/{id}")
+      }
+      else => {
+        tab.visit("/counter/{other_id}")
+        expect ticks(tab) == [false, false, false]
+        tab.click("Maize flour 2 kg")
+        tab.back()
+      }
+    }
+
+    expect ticks(tab) == [false, true, true]
+  })
+}
+
+fn ticks(tab: BrowserTab) -> List<Bool> {
+  tab.texts(css(".checklist strong")).map(title => tab.is_checked(title))
 }
 
 test "the counter shows the refigured total, and not the one that was first quoted" {
