@@ -41,4 +41,5 @@ The brief is silent on these. Each says what the app does until the owner decide
 - The page advises the limit that would cover a list, or pay for every upgrade, only if that's a limit that can be set, which is up to KSh 100,000.
 - The day's takings run from midnight in Nairobi, and count an order when it's collected.
 - A customer is emailed when their order is packed or the shop cancels it. If "ready for pickup" hasn't gone by the time that the order is collected or canceled, it's dropped. A refigured basket shows on their screen, and sends no email.
+- A packer's ticks are kept on their own device, until they sign out. A colleague doesn't see them.
 - A staple is taken off the shelf, and never erased. Whether it's sold by weight, by volume or by the piece never changes, since lists rely on that.

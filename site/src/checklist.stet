@@ -1,4 +1,6 @@
-// What goes in a bag. The ticks are only a help while packing, and aren't saved.
+// What goes in a bag. The ticks are kept on this device, and the server doesn't know of them.
+import json { Json }
+import storage
 import widgets/toasts
 import ../../share/basket { Line }
 import ../../share/staples { PackSize, Picture }
@@ -7,17 +9,38 @@ import ../../src/shelf
 import ./pictures { StaplePicture }
 
 // A tick belongs to one size of a staple, so it doesn't carry over to the pack that replaces it.
-data Entry { staple_id: Text, size: PackSize, title: Text, picture: Picture }
+data Entry { order_id: Text, staple_id: Text, size: PackSize, title: Text, picture: Picture }
 
-fn entry_for(line: Line) -> Entry? {
+// Every bag's, oldest first.
+data Ticks { entries: List<Entry> = [] }
+Ticks is Json
+
+// That's ten of the fullest bags at once. Older ticks are for bags that have long been packed.
+const max_ticks = 300
+
+fn entry_for(order_id: Str, line: Line) -> Entry? {
   :bought(it) = line.outcome else return none
-  title: Text = "{line.label.name} {size_text(it.size, line.measure)}"
-  Entry { staple_id: line.want.staple_id, size: it.size, title, picture: line.label.picture }
+  Entry {
+    order_id,
+    staple_id: line.want.staple_id,
+    size: it.size,
+    title: "{line.label.name} {size_text(it.size, line.measure)}",
+    picture: line.label.picture,
+  }
 }
 
-pub view Checklist(lines: [Line]) {
-  var ticked: List<Entry> = []
-  live entries = lines.filter_map(entry_for)
+fn Ticks.set(edit self, entry: Entry, is_ticked: Bool) {
+  @entries.retain(it => it != entry)
+  if is_ticked { @entries.push(entry) }
+  if @entries.size > max_ticks { _ = @entries.remove(0) }
+}
+
+pub view Checklist(order_id: Text, lines: [Line]) {
+  live ticks = storage.slot("ticks", Ticks {})
+  live ticked = @ticks.value.entries.filter(entry => entry.order_id == order_id)
+  live entries = lines.filter_map(line => entry_for(order_id, line))
+
+  fn set_tick(entry: Entry, is_ticked: Bool) { @ticks.change(it => it.set(entry, is_ticked)) }
 
   action sell_out(entry: Entry) {
     overlap if running
@@ -28,13 +51,13 @@ pub view Checklist(lines: [Line]) {
     }
   }
 
-  for entry in @ticked if not @entries.has(entry) key (entry.staple_id, entry.size) {
+  for entry in @ticked if not @entries.has(entry) key entry {
     <div class="alert warning row take-out" role="alert">
       <span>"Take {entry.title} out of the bag."</span>
       <button
         class="small end"
         aria-label="I've taken out {entry.title}"
-        on.click={@ticked.retain(it => it != entry)}
+        on.click={set_tick(entry, false)}
       >
         "Done"
       </button>
@@ -50,9 +73,7 @@ pub view Checklist(lines: [Line]) {
           <input
             type="checkbox"
             checked={@ticked.has(entry)}
-            on.change={
-              if checked { @ticked.push(entry) } else { @ticked.retain(it => it != entry) }
-            }
+            on.change={set_tick(entry, checked)}
           />
           <StaplePicture picture={entry.picture}/>
           <strong>{entry.title}</strong>

@@ -67,7 +67,7 @@ view PackStep(order: ShownOrder) {
 
   <section class="card stack step">
     <h2>"Pack the bag"</h2>
-    <Checklist lines={order.basket}/>
+    <Checklist order_id={order.id} lines={order.basket}/>
     <button
       class="primary"
       disabled={@total == 0}
