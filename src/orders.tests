@@ -184,6 +184,26 @@ test "a customer can send ten orders in a day, however many they cancel" {
   })
 }
 
+// The server keeps the reply to each call that has a key for a day, in memory.
+test "one customer can't fill the server by changing a list over and over" {
+  set_time_limit(5m)
+  play(() => {
+    (_, amina) = (open_shop(), joined("Amina"))
+    (id, list) = (place_weekly(amina, 420), weekly_list(amina, 420))
+    changing = Server.orders.change(id, Edit.of(list, list))
+    statuses = List.filled_by(
+      5001,
+      i => amina.with_header("idempotency-key", "k{i}").post_call(changing).status(),
+    )
+    expect statuses.last() == 429 and statuses.count(status => status == 200) == 5000
+
+    // Nobody else is held up, and neither is she for long.
+    _ = joined("Baraka").with_header("idempotency-key", "first").send(Server.orders.place(list))
+    wait(25h)
+    amina.with_header("idempotency-key", "next day").send(Server.orders.cancel(id))
+  })
+}
+
 test "the second page of orders starts where the first one ends" {
   play(() => {
     (_, amina) = (open_shop(), joined("Amina"))
