@@ -37,6 +37,7 @@ The brief is silent on these. Each says what the app does until the owner decide
 - Prices and limits are whole shillings.
 - If the smallest size is sold out, a larger one up to the preferred size covers the item. If a larger pack costs no more than a smaller one, the larger is used.
 - A customer can have three orders waiting, each of up to 30 items, and can send ten in any 24 hours. A new order has to buy something, but a waiting one may be left with an empty basket.
+- An account can save 5,000 changes of any kind in a day.
 - An order that's canceled before it's packed shows its quote.
 - The page advises the limit that would cover a list, or pay for every upgrade, only if that's a limit that can be set, which is up to KSh 100,000.
 - The day's takings run from midnight in Nairobi, and count an order when it's collected.

@@ -192,15 +192,18 @@ test "one customer can't fill the server by changing a list over and over" {
     (id, list) = (place_weekly(amina, 420), weekly_list(amina, 420))
     changing = Server.orders.change(id, Edit.of(list, list))
     statuses = List.filled_by(
-      5001,
+      5000,
       i => amina.with_header("idempotency-key", "k{i}").post_call(changing).status(),
     )
-    expect statuses.last() == 429 and statuses.count(status => status == 200) == 5000
+
+    // Placing the order was her first save.
+    expect statuses.last() == 429 and statuses.count(status => status == 200) == 4999
 
     // Nobody else is held up, and neither is she for long.
-    _ = joined("Baraka").with_header("idempotency-key", "first").send(Server.orders.place(list))
+    _ = place_weekly(joined("Baraka"), 420)
+    expect amina.post_call(Server.orders.cancel(id)).status() == 429
     wait(25h)
-    amina.with_header("idempotency-key", "next day").send(Server.orders.cancel(id))
+    amina.send(Server.orders.cancel(id))
   })
 }
 

@@ -45,6 +45,10 @@ pub const store_options: saved_state.Options = saved_state.Options {
     // So that an owner who leaves can be removed by another.
     top_role: Role.owner.rank(),
   },
+
+  // Each save's reply is kept in memory for a day, and anyone can join. This is enough for one
+  // shopkeeper to put 500 staples on the shelf in four sizes, and serve 1,000 orders.
+  max_idempotency_keys_per_caller: 5000,
 }
 
 pub State is saved_state.Stored {
