@@ -42,10 +42,10 @@ pub fn pickup_code(id: Str) -> Text { id[max(0, id.size - 4)..].upper_ascii() }
 
 pub data OrderIndexes {
   customer: store.Index<Text>,
-  waiting: store.Index<Text>,   // by customer
-  open: store.Index<Moment>,    // by when it was placed
+  waiting: store.Index<Text>,    // by customer
+  open: store.Index<Moment>,     // by when it was placed
   open_code: store.Index<Text>,  // Older orders may share one, so it isn't a unique index.
-  closed: store.Index<Moment>,  // by when it was collected or canceled
+  closed: store.Index<Moment>,   // by when it was collected or canceled
 }
 
 pub OrderIndexes is store.Indexes<Text, Private<Order>> {

@@ -70,11 +70,7 @@ pub view Checklist(order_id: Text, lines: [Line]) {
     for entry in @entries key (entry.staple_id, entry.size) {
       <li>
         <label>
-          <input
-            type="checkbox"
-            checked={@ticked.has(entry)}
-            on.change={set_tick(entry, checked)}
-          />
+          <input type="checkbox" checked={@ticked.has(entry)} on.change={set_tick(entry, checked)}/>
           <StaplePicture picture={entry.picture}/>
           <strong>{entry.title}</strong>
         </label>

@@ -77,10 +77,14 @@ view ChangeListScreen(id: Text) at "/orders/{id}/change" in Shell {
     >
       <ListFields draft={edit @draft} shelf={@stock}>
         <button class="primary" disabled={@draft.wants.is_empty()}>"Save changes"</button>
-        <button type="button" class="ghost" on.click={
-          form.reset()
-          router.push("/orders/{id}")
-        }>
+        <button
+          type="button"
+          class="ghost"
+          on.click={
+            form.reset()
+            router.push("/orders/{id}")
+          }
+        >
           "Leave it as it was"
         </button>
       </ListFields>
