@@ -36,7 +36,8 @@ For each of today's calls, up to what it saves or returns. A new call needs clai
 - What's packed has just the names, measures, sizes and prices, and the note, that "Mark packed" sent as seen. If they're current and the bag isn't empty, it isn't refused. That the page sends what it drew is only tested.
 - Packing writes one letter to the order's customer, with a line for each of the packed basket's, and its total. The wording of the lines and of amounts, and its queueing and sending, are only tested.
 - The day's takings count each order collected since midnight in Nairobi once, at its packed total, and no other. A past order shows that total if it was collected, and otherwise nothing.
-- Sending or changing a list saves that list. A customer can always cancel a waiting order, and a shopkeeper can always hand over a packed one.
+- Sending or changing a list saves that list. A customer can always cancel a waiting order. A shopkeeper can always hand over a packed one, and cancel one that's still as they saw it.
+- A call about one order changes no other. An order that the shop cancels has its reason, which one letter gives to its customer, and a customer's own canceling adds none.
 - Once a pack is marked sold out, no waiting basket has it.
 - The two calls that set a role can only make someone a shopkeeper or an owner if an owner asks.
 

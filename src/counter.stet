@@ -111,7 +111,11 @@ export mutation hand_over(staff: Staff, edit db: State, edit tx: Tx, id: Text) {
     succeeds == (old db.order(id)?.status is some(:packed))
   }
 
-  claim if succeeds { db.order(id)?.status is some(:collected) }
+  claim db.orders.differs_only_at(old db.orders, id)
+  claim if succeeds {
+    (old db).order(id) is some(was)
+      and identical(db.order(id), some(Order { ..was, status: :collected, moved_at: tx.now }))
+  }
 
   Opened { customer_id, order: saved, .. } = any_order(db, staff, id)
   if saved.status is not :packed { fail wrong_step(saved.status) }
@@ -129,8 +133,24 @@ export mutation cancel(
   seen: Seen<Status>,
   reason: Reason,
 ) {
-  claim every order_mail.say_canceled(_, customer_id, order_id, _) returned _ {
-    db.customer_of(order_id) == customer_id and db.order(order_id)?.status is some(:canceled)
+  claim if staff.role >= Role.shopkeeper.rank() {
+    succeeds == (old db.order(id)?.status == seen.value and seen.value is :waiting | :packed)
+  }
+
+  // The reason is how the page knows that it wasn't the customer who canceled.
+  claim db.orders.differs_only_at(old db.orders, id)
+  claim if succeeds {
+    (old db).order(id) is some(was)
+      and identical(
+        db.order(id),
+        some(Order { ..was, status: :canceled, moved_at: tx.now, cancel_reason: reason }),
+      )
+  }
+
+  // The order's own customer is mailed once, with the reason.
+  claim order_mail.say_canceled.calls.size == if succeeds { 1 } else { 0 }
+  claim every order_mail.say_canceled(_, customer_id, order_id, told) returned _ {
+    order_id == id and db.customer_of(id) == customer_id and told == reason
   }
 
   Opened { customer_id, order: saved, .. } = any_order(db, staff, id)

@@ -42,7 +42,10 @@ pub fn say_packed(edit tx: Tx, customer_id: Str, order_id: Str, lines: [Line]) {
 }
 
 pub fn say_canceled(edit tx: Tx, customer_id: Str, order_id: Str, reason: Str) {
-  claim before post(_, letter) { letter.customer_id == customer_id }
+  claim post.calls.size == 1
+  claim before post(_, letter) {
+    letter.customer_id == customer_id and letter.text.ends_with(reason)
+  }
 
   post(edit tx, Letter {
     customer_id,

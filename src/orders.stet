@@ -104,7 +104,12 @@ export mutation change(
 export mutation cancel(user: User, edit db: State, edit tx: Tx, id: Text) {
   claim succeeds
     == (old db.customer_of(id) == user.id and old db.order(id)?.status is some(:waiting))
-  claim if succeeds { db.order(id)?.status is some(:canceled) }
+  claim db.orders.differs_only_at(old db.orders, id)
+  claim if succeeds {
+    (old db).order(id) is some(was)
+      and db.customer_of(id) == user.id
+      and identical(db.order(id), some(Order { ..was, status: :canceled, moved_at: tx.now }))
+  }
 
   saved = still_waiting(db, user, id)
   db.orders.put(id, Private(user.id, Order { ..saved, status: :canceled, moved_at: tx.now }))
