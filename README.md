@@ -38,7 +38,7 @@ For each of today's calls, up to what it saves or returns. A new call needs clai
 - The day's takings count each order collected since midnight in Nairobi once, at its packed total, and no other. A past order shows that total if it was collected, and otherwise nothing.
 - Sending or changing a list saves that list. A customer can always cancel a waiting order. A shopkeeper can always hand over a packed one, and cancel one that's still as they saw it.
 - A call about one order changes no other. An order that the shop cancels has its reason, which one letter gives to its customer, and a customer's own canceling adds none.
-- Once a pack is marked sold out, no waiting basket has it.
+- Once a pack is marked sold out, no waiting basket has it. Changing a price, a name or a staple's sizes, or putting it back on the shelf, leaves that pack sold out for as long as it's there.
 - The two calls that set a role can only make someone a shopkeeper or an owner if an owner asks.
 
 About privacy (src/access.stet and src/privacy.stet):

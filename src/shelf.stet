@@ -40,6 +40,8 @@ export mutation add_common_staples(_: Staff, edit db: State, edit tx: Tx) {
 }
 
 export mutation rename(_: Staff, edit db: State, id: Text, change: Edit<Naming>) -> Naming {
+  claim stays_sold_out(old db, db)
+
   staple = saved_staple(db, id)
   naming = change.over(Naming { name: staple.label.name, picture: staple.label.picture })
   db.staples.put(id, Staple { ..staple, label: unique_label(db, id, naming) })
@@ -47,6 +49,8 @@ export mutation rename(_: Staff, edit db: State, id: Text, change: Edit<Naming>)
 }
 
 export mutation set_listed(_: Staff, edit db: State, id: Text, is_listed: Bool) {
+  claim stays_sold_out(old db, db)
+
   db.staples.put(id, Staple { ..saved_staple(db, id), is_listed })
 }
 
@@ -58,6 +62,8 @@ export mutation add_pack(
   unit: Unit,
   price: Price,
 ) {
+  claim stays_sold_out(old db, db)
+
   staple = saved_staple(db, id)
   if unit.measure != staple.measure {
     fail calls.invalid("{staple.label.name} isn't sold in {unit.symbol}.", field: "unit")
@@ -81,6 +87,8 @@ export mutation add_pack(
 }
 
 export mutation remove_pack(_: Staff, edit db: State, id: Text, size: PackSize) {
+  claim stays_sold_out(old db, db)
+
   staple = saved_staple(db, id)
   db.staples.put(id, Staple { ..staple, packs: staple.packs.filter(pack => pack.size != size) })
 }
@@ -92,6 +100,8 @@ export mutation set_price(
   size: PackSize,
   change: Edit<Price>,
 ) -> Price {
+  claim stays_sold_out(old db, db)
+
   pack = saved_pack(db, id, size)
   price = change.over(pack.price)
   put_pack(edit db, id, Pack { ..pack, price })
@@ -130,6 +140,19 @@ export mutation set_sold_out(
   }
 
   put_pack(edit db, id, Pack { ..saved_pack(db, id, size), is_sold_out })
+}
+
+// No pack that was sold out has come back on sale.
+spec fn stays_sold_out(before: State, after: State) -> Bool {
+  every id: Text {
+    if before.staples.row(id) is some(was) and after.staples.row(id) is some(now) {
+      every earlier in was.packs {
+        every pack in now.packs {
+          if earlier.is_sold_out and pack.size == earlier.size { pack.is_sold_out }
+        }
+      }
+    }
+  }
 }
 
 fn saved_staple(db: State, id: Str) -> Staple {
