@@ -36,7 +36,11 @@ pub fn total(basket: [Line]) -> Int {
 }
 
 // What the basket would cost with none of its upgrades.
-pub fn covers_total(basket: [Line]) -> Int { basket.sum(line => cover_cost(line.outcome)) }
+pub fn covers_total(basket: [Line]) -> Int {
+  claim result == basket.sum(line => if line.outcome is :bought(it) { it.cover_price } else { 0 })
+
+  basket.sum(line => cover_cost(line.outcome))
+}
 
 // `wants` has the item that's needed most first, and the basket has a line for each.
 pub fn figure(shelf: Shelf, wants: [Want], limit: Limit) -> List<Line> {
