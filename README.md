@@ -32,7 +32,7 @@ For every change that the server can make (src/state.stet), where each is also c
 - Only a shopkeeper can change the shelf, and only an owner can change the till number. A staple is never erased, and keeps its measure.
 
 For each of today's calls, up to what it saves or returns. A new call needs claims of its own:
-- An order that's sent to a customer or to the counter has its packed basket if it has one, the basket from the shelf as it is now if it's waiting, and otherwise its quote. So by the rules above, none is over its limit. The counter's list misses no open order.
+- An order that's sent to a customer or to the counter has its packed basket if it has one, the basket from the shelf as it is now if it's waiting, and otherwise its quote. So by the rules above, none is over its limit. It has its own code, customer's name and reason for being canceled. The counter's list misses no open order.
 - What's packed has just the names, measures, sizes and prices, and the note, that "Mark packed" sent as seen. If they're current and the bag isn't empty, it isn't refused. That the page sends what it drew is only tested.
 - Packing writes one letter to the order's customer, with a line for each of the packed basket's, and its total. The wording of the lines and of amounts, and its queueing and sending, are only tested.
 - The day's takings count each order collected since midnight in Nairobi once, at its packed total, and no other. A past order shows that total if it was collected, and otherwise nothing.

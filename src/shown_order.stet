@@ -33,6 +33,9 @@ pub spec fn ShownOrder.is_true_to(self, db: State) -> Bool {
     and @status == saved.status
     and @list == saved.list
     and @quoted == saved.quoted
+    and @cancel_reason == saved.cancel_reason
+    and @code == pickup_code(@id)
+    and @customer == account.name_of(db, db.customer_of(@id) else "")
     and if saved.is_within_limit() { basket.total(@basket) <= @list.limit }
 }
 
