@@ -74,7 +74,8 @@ pub fn send_letters() {
 // If this fails, it's called again later.
 fn send(mailer: Mailer, site_url: Href, job: jobs.Job<Letter>) {
   letter = job.value
-  email = database.members().get(letter.customer_id)?.name else return
+  email = database.members().get(letter.customer_id)?.name
+    else fail jobs.give_up(error.other("no such customer"))
   address =
     smtp.Address.parse_international(email) else fail jobs.give_up(error.other("bad address"))
   link: Href = "{site_url}/orders/{letter.order_id}"

@@ -98,7 +98,7 @@ fn past_order(db: State, staff: Staff, id: Str) -> PastOrder {
     customer: account.name_of(db, opened.customer_id),
     status: opened.order.status,
     total: if opened.order.status is :collected {
-      basket.total(opened.order.packed else [])
+      basket.total(opened.order.packed else panic("a collected order was packed"))
     } else {
       0
     },
