@@ -8,6 +8,11 @@ The brief is silent on these. Each says what the app does until the owner decide
 3. **What if a high-ranked item is too dear, but a lower one fits?** The dear one is skipped, and the lower one is bought.
 4. **Is a price held from the moment of ordering?** No, only from packing. Until then a new price refigures the basket, as a sold-out pack does.
 5. **Can a packed order be canceled?** Only by a shopkeeper, as when nobody comes for it.
+6. **Should a customer be told that an item on their waiting list was renamed?** They aren't, since that's usually a spelling. So if "Sugar" is renamed "Brown sugar", they get brown sugar with no notice. It could count as refiguring.
+7. **Should a customer be told if the shelf changes as they press Send?** They aren't. The order's screen shows the basket that was saved, which may lack an item that the preview had, with no "refigured" notice. Sending could stop once instead, as "Mark packed" does.
+8. **Should a customer be emailed when their basket is refigured, or left empty?** They aren't. An empty one can't be packed, and waits until stock returns or someone cancels it.
+9. **Should anyone be able to join?** They can, and the caps are per account. So one person with many addresses, such as a+1@ and a+2@, can put 1,800 orders an hour on the counter, and in time fill the server. Disabling an account leaves its orders, which have to be canceled one by one. Setting `anyone_may_join` to false has staff invite each customer instead.
+10. **How far back should the shop see its sales?** It sees today's takings, and the latest 500 orders that ended, including those that customers canceled. Older ones are kept, but no list at the counter has them.
 
 ## Rules that must always hold
 ### The basket
@@ -30,7 +35,7 @@ The brief is silent on these. Each says what the app does until the owner decide
 ### Who may see and do what
 - **A visitor** sees the shop's details, and can join or sign in.
 - **A customer** sees the shelf and their own orders, and nobody else's. They can send a list, and change or cancel it until it's packed.
-- **A shopkeeper** also sees every order, keeps the shelf, and marks orders packed, collected or canceled. Nobody else can.
+- **A shopkeeper** also sees every order, keeps the shelf, and marks orders packed, collected or canceled. They see everyone's email address, and can invite and disable customers. Nobody else can.
 - **The owner** is a shopkeeper who also gives out roles and sets the shop's details. Nobody else can change the till number that customers pay.
 
 ## Other rules

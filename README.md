@@ -54,8 +54,10 @@ The proofs trust Stet's store and its sign-in, which says who is calling. They s
 - Everything that the page shows. Page tests compare its figures with ones worked out by hand.
 - That a valid list is accepted, the limits on how many orders one customer can send, and which orders are in "My orders" and "Past orders", and in what order. src/shop_model.tests runs generated days on the server and on a plain model, and compares every basket and the takings after each step.
 - That no other call tells a customer about another's order, and that only staff can use the counter, the takings and the people's list.
+- That a "ready for pickup" letter which is still unsent is dropped when its order ends. One that the relay is already taking may still arrive after that.
+- The limit on how much one account can save in a day.
 - The rest of keeping the shelf, and of inviting and disabling people.
-- People acting at once, lost replies, crashes and restarts.
+- People acting at once, two phones on one list, lost replies, crashes and restarts.
 
 ## Where things are
 - share/ figures the basket. The server and the page both use it, so a customer's preview needs no network.

@@ -1,5 +1,6 @@
 // A customer's list, and the basket that it gives from a shelf. The server and the page both figure
-// it with this code, so the basket that's previewed is the one that's ordered.
+// it with this code, so a preview is the basket that's ordered, unless the shelf changes in
+// between.
 import json { Json }
 import ./filling { Limit, Outcome, cost, cover_cost }
 import ./staples { Label, Measure, Pack, PackSize, Shelf }
