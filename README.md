@@ -28,7 +28,7 @@ For every change that the server can make (src/state.stet), where each is also c
 - What's packed is that list's basket, figured from the shelf at that moment. After that, its contents, total and limit never change.
 - No quote or packed basket is over its limit. Orders that an earlier release saved are checked for this as the server starts, and for none of the other rules.
 - An order is never erased or moved back, and its times are true. Only a shopkeeper can pack it, hand it over, or cancel it once it's packed.
-- A new order's code isn't that of another that's waiting or packed.
+- A new order's code isn't that of another that's waiting or packed. Finding those by their code is only tested.
 - Only a shopkeeper can change the shelf, and only an owner can change the till number. A staple is never erased, and keeps its measure.
 
 For each of today's calls, up to what it saves or returns. A new call needs claims of its own:
@@ -36,7 +36,7 @@ For each of today's calls, up to what it saves or returns. A new call needs clai
 - What's packed has just the names, measures, sizes and prices, and the note, that "Mark packed" sent as seen. If they're current and the bag isn't empty, it isn't refused. That the page sends what it drew is only tested.
 - Packing writes one letter to the order's customer, with a line for each of the packed basket's, and its total. The wording of the lines and of amounts, and its queueing and sending, are only tested.
 - The day's takings count each order collected since midnight in Nairobi once, at its packed total, and no other. A past order shows that total if it was collected, and otherwise nothing.
-- Sending or changing a list saves that list. A customer can always cancel a waiting order. A shopkeeper can always hand over a packed one, and cancel one that's still as they saw it.
+- Sending or changing a list saves that list. A customer can always cancel a waiting order. A shopkeeper can always hand over a packed one, and cancel an open one whose status is still what they saw.
 - A call about one order changes no other. An order that the shop cancels has its reason, which one letter gives to its customer, and a customer's own canceling adds none.
 - Once a pack is marked sold out, no waiting basket has it. Changing a price, a name or a staple's sizes, or putting it back on the shelf, leaves that pack sold out for as long as it's there.
 - The two calls that set a role can only make someone a shopkeeper or an owner if an owner asks.
