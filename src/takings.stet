@@ -4,14 +4,12 @@ import server/backend { Now, Staff, User }
 import ../share/basket
 import ./access
 import ./account
+import ./nairobi { midnight_before }
 import ./order { Status, pickup_code }
 import ./state { State }
 
 // The page gets these all at once, to search and sort by itself.
 const max_past_orders = 500
-
-// Kenya keeps the same time all year.
-const nairobi_offset = 3h
 
 pub data PastOrder {
   id: Text,
@@ -104,13 +102,6 @@ fn past_order(db: State, staff: Staff, id: Str) -> PastOrder {
     },
     closed_at: opened.order.moved_at,
   }
-}
-
-fn midnight_before(now: Now) -> Moment {
-  claim result <= now < result + 24h
-  claim result.micros().floor_mod(24 * 3600 * 1_000_000) == 21 * 3600 * 1_000_000  // 21:00 UTC
-
-  (now + nairobi_offset).round_down(24h) - nairobi_offset
 }
 
 // ## For the claims

@@ -27,13 +27,6 @@ test "the day's takings start again at midnight in Nairobi" {
   })
 }
 
-test "midnight is on the stroke, even if the clock gives parts of a millisecond" {
-  midnight = Moment.epoch() + 21h
-  now = Moment.checked_from_micros(midnight.micros() + 1) else panic("it's in range")
-  expect midnight_before(each(midnight, now, now + 23h + 59m)) == midnight
-  expect midnight_before(midnight - 1ms) == midnight - 24h
-}
-
 test "takings and past orders count only what was paid, at the prices that were packed"
     with test_tabs {
   play(() => {
