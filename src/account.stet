@@ -1,9 +1,11 @@
 // Joining, signing in, and a user's own account.
 import calls
-import server/backend { Password, Session, User }
+import error
+import server/backend { Now, Password, Session, User }
 import ../share/joining { anyone_may_join }
 import ./access
 import ./account_mail
+import ./nairobi { midnight_before }
 import ./state { database, State }
 
 pub type UserName = state.UserName
@@ -26,6 +28,7 @@ export query me(user: User, db: State) -> Me {
 // save rows.
 export mutation join(
   edit session: Session,
+  now: Now,
   name: UserName,
   email: Text,
   password: Password,
@@ -34,10 +37,26 @@ export mutation join(
   safe to repeat
 
   if not anyone_may_join { fail calls.forbidden("You need an invitation to join.") }
+  check_for_a_place(database.state(), now)  // so that no code is mailed in vain
   account_mail.check_can_send()
   backend.sign_up_with_code(edit session, email, password, code, database, (draft, user) => {
+    take_a_place(edit draft.state, draft.tx.now)
     draft.state.names.insert(user.id, name)
   })
+}
+
+// Several people may have passed the first check, but their transactions run one at a time.
+fn take_a_place(edit db: State, now: Now) {
+  check_for_a_place(db, now)
+  db.joins.put(midnight_before(now), db.joined_today(now) + 1)
+}
+
+fn check_for_a_place(db: State, now: Now) {
+  if db.joined_today(now) >= db.shop.daily_places {
+    fail error.forbidden(
+      "We can't take more new customers today. Ask at the counter for an invitation."
+    )
+  }
 }
 
 export mutation sign_in(edit session: Session, email: Text, password: Password) by anyone {

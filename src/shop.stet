@@ -22,6 +22,6 @@ export mutation set_details(
 ) -> Details {
   roles.check_at_least(tx.role, :owner)
   Details { name, pickup, till } = change.over(Details(db.shop))
-  db.shop = Shop { name, pickup, till }
+  db.shop = Shop { ..db.shop, name, pickup, till }
   Details(db.shop)
 }

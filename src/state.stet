@@ -1,11 +1,13 @@
 // What the server saves, and the rules that it follows. Rows are held in memory, and each change is
 // synced to a log on disk before the reply is sent.
+import server/backend { Now }
 import server/members
 import server/private_rows { Private }
 import server/saved_state
 import server/store
 import ../share/basket { Note }
 import ../share/staples { Shelf, Staple }
+import ./nairobi { midnight_before }
 import ./order { Order, OrderIndexes, pickup_code }
 import ./order_rules
 import ./roles { Role }
@@ -20,7 +22,14 @@ pub type ShopName = Text
 pub type TillNumber = Text
   where 5 <= it.size <= 10 and it.bytes.all(c => c.is_digit()), "Enter the till's 5 to 10 digits."
 
-pub data Shop { name: ShopName = "Last Shilling", pickup: Note = "", till: TillNumber? = none }
+pub type DailyPlaces = Int where 0 <= it <= 1000, "Enter a whole number from 0 to 1,000."
+
+pub data Shop {
+  name: ShopName = "Last Shilling",
+  pickup: Note = "",
+  till: TillNumber? = none,
+  daily_places: DailyPlaces = 50,  // the most people who can join by themselves in a day
+}
 
 pub type State {
   pub shop: Shop = Shop {},
@@ -31,6 +40,9 @@ pub type State {
 
   // By id. Each belongs to its customer, and access.stet says who may look inside.
   pub orders: store.Table<Text, Private<Order>, store.InMemory, OrderIndexes> = store.Table(),
+
+  // How many people have joined by themselves, by the midnight that began the day.
+  pub joins: store.Table<Moment, Int> = store.Table(),
 }
 
 pub State is store.Tables
@@ -59,7 +71,7 @@ pub State is saved_state.Stored {
   // This runs after every change, whichever mutation, job or sign-up made it. If a rule is broken,
   // nothing is saved. Each `proved require` has `stet prove` show that nothing can break its rule.
   fn rules(before: State, after: State, edit tx: saved_state.Tx) {
-    State { shop, names, staples, orders } = after
+    State { shop, names, staples, orders, joins } = after
     is_shopkeeper = tx.role >= Role.shopkeeper.rank()
 
     only_own_name = names.all_changes(before.names, (member_id, _, _) => member_id == tx.user_id)
@@ -68,6 +80,15 @@ pub State is saved_state.Stored {
     shop_is_guarded = shop == before.shop or tx.role >= Role.owner.rank()
     kept_shop = tx.keeps_rule("only the owner can change the shop's details", shop_is_guarded)
     proved require kept_shop
+
+    joins_fit = joins.all_changes(before.joins, (day, was, now) => {
+      day == midnight_before(tx.now)
+        and (was else 0) < before.shop.daily_places
+        and now == (was else 0) + 1
+    })
+
+    kept_joins = tx.keeps_rule("today's joins go up one at a time, to the shop's number", joins_fit)
+    proved require kept_joins
 
     shelf_is_guarded = staples.all_changes(before.staples, (_, _, _) => is_shopkeeper)
     kept_shelf = tx.keeps_rule("only a shopkeeper can change the shelf", shelf_is_guarded)
@@ -164,6 +185,8 @@ pub fn State.shelf(self) -> Shelf {
 
   @staples.all().to_map()
 }
+
+pub fn State.joined_today(self, now: Now) -> Int { @joins.get(midnight_before(now)) else 0 }
 
 // How many of the orders that are waiting or packed have this code.
 pub fn State.open_with_code(self, code: Text) -> Int { @orders.count_by(it => it.open_code, code) }

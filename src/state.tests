@@ -43,6 +43,25 @@ test "only the owner can change the shop's details" {
   expect not is_allowed(stocked(), each("juma", "amina"), state => state.shop.till = "123456")
 }
 
+test "only the owner can change the number of new customers a day" {
+  someone = each("njeri", "juma", "amina")
+  expect is_allowed(stocked(), someone, state => state.shop.daily_places = 51)
+    == (someone == "njeri")
+}
+
+test "today's joins go up one at a time, to the shop's number" {
+  (today, joined, next) = (Moment.epoch() - 3h, each(1, 49, 50, 51), each(0, 1, 2, 3, 50, 51, 52))
+  var before = stocked()
+  before.joins.put(today, joined)
+  is_a_join = (joined, next) == (1, 2) or (joined, next) == (49, 50)
+  if next != joined {
+    expect is_allowed(before, "amina", state => state.joins.put(today, next)) == is_a_join
+  }
+
+  expect not is_allowed(before, "njeri", state => state.joins.remove(today))
+  expect not is_allowed(before, "amina", state => state.joins.put(today + 24h, 1))
+}
+
 test "only a shopkeeper can change the shelf" {
   (id, cheap) = (each("flour", "new"), Staple { ..flour(), packs: [Pack { size: 1000, price: 1 }] })
   expect is_allowed(stocked(), "juma", state => state.staples.put(id, cheap))
