@@ -10,7 +10,7 @@ import ./main { play }
 import ./orders { place_weekly, set_limit, weekly_list }
 import ./people { invited }
 import ./shelf { Naming, open_shop }
-import ./shop { Details }
+import ./shop { Settings }
 
 // This fails if a user can see or change what's another's, or use what's only for staff. It finds
 // each export by itself. What's meant to be shared is listed here.
@@ -82,8 +82,8 @@ fn play_with_stock(scene: fn()) {
 
 // List what a lower role may use after `except`, so that a route that's added later is refused too.
 const only_for_owners = """
-  /_calls/shop/set_details /_calls/people/* except /_calls/people/list /_calls/people/invite /_calls/people/withdraw
-  /_calls/people/set_disabled
+  /_calls/shop/* /_calls/people/* except /_calls/people/list /_calls/people/invite /_calls/people/withdraw
+  /_calls/people/set_disabled /_calls/shop/details
   """
 
 // This is called for each of two users, on one server. If the test can't make an export work, it
@@ -100,15 +100,15 @@ fn set_up_users(name: Str) -> Customer {
     clerk.send(Server.shelf.add_pack(id, 2, unit, 50))
   }
 
-  details = admin.send(Server.shop.details())
-  _ = admin.send(Server.shop.set_details(Edit.of(details, Details { ..details, till: "552310" })))
+  was = admin.send(Server.shop.overview()).settings
+  _ = admin.send(Server.shop.set_details(Edit.of(was, Settings { ..was, till: "552310" })))
   Customer {
     people: [user],
     staff: [copy admin, copy clerk],  // They may see every user's data.
     staff_only: [
       "/_calls/counter/*",
       "/_calls/people/*",
-      "/_calls/shop/set_details",
+      "/_calls/shop/* except /_calls/shop/details",
       "/_calls/takings/*",
       "/_calls/shelf/* except /_calls/shelf/list",
     ],

@@ -41,13 +41,18 @@ pub fn join_by_form(tab: BrowserTab, name: Str) {
     return sign_in_by_form(tab, name, "a-password")
   }
 
+  since = checkpoint()
+  ask_by_form(tab, name)
+  tab.type("Code", mailed_code(name, since))
+  tab.click("Join")
+}
+
+// Goes as far as asking for a code.
+pub fn ask_by_form(tab: BrowserTab, name: Str) {
   tab.click("Create an account")
   tab.type("Email", "{name.lower_ascii()}@example.com")
   tab.type("Name", name)
   tab.type("Password", "a-password")
-  since = checkpoint()
-  tab.click("Join")
-  tab.type("Code", mailed_code(name, since))
   tab.click("Join")
 }
 

@@ -1,10 +1,16 @@
 // The number of new customers a day.
-import server/scenarios { TestClient, anonymous, checkpoint, kill, start, wait }
-import ./account { joined, signed_in }
+import calls { Edit }
+import tasks
+import test_tabs { BrowserTab, css, open_tab }
+import server/scenarios { TestClient, anonymous, becomes_true, checkpoint, kill, start, wait }
+import ./account { ask_by_form, joined, mailed_code, post_join, signed_in }
 import ./main { play }
-import ./people
+import ./people { id_of, invited }
+import ./reset
+import ./shop { Settings }
+import ./state { DailyPlaces }
 
-with scenarios
+with scenarios, test_tabs
 
 const day_is_full = "We can't take more new customers today. Ask at the counter for an invitation."
 
@@ -16,6 +22,35 @@ fn refusal(name: Str, code: Text? = none) -> Text {
   }
 
   ""
+}
+
+// Asks to join, and returns the code that they're mailed.
+fn code_for(name: Str) -> Text {
+  since = checkpoint()
+  expect refusal(name) == ""
+  mailed_code(name, since)
+}
+
+fn set_places(client: TestClient, daily_places: DailyPlaces) {
+  was = signed_in("admin").send(Server.shop.overview()).settings
+  _ = client.send(Server.shop.set_details(Edit.of(was, Settings { ..was, daily_places })))
+}
+
+// Returns the owner.
+fn shop_with_places(places: DailyPlaces) -> TestClient {
+  owner = signed_in("admin")
+  set_places(owner, places)
+  owner
+}
+
+fn joined_today(owner: TestClient) -> Int { owner.send(Server.shop.overview()).joined_today }
+
+fn shown_count(office: BrowserTab) -> Text {
+  Text(office.texts(css("#joined-today"))[0].cut('.').0)
+}
+
+fn customers(owner: TestClient) -> List<Text> {
+  owner.send(Server.people.list()).filter(it => it.role is :customer).map(it => copy it.name)
 }
 
 test "a stranger with many addresses gets 50 accounts in a day, and is mailed no more codes" {
@@ -30,4 +65,161 @@ test "a stranger with many addresses gets 50 accounts in a day, and is mailed no
     expect since.outgoing_calls("MAIL").is_empty()
     expect signed_in("admin").send(Server.people.list()).size == 51
   })
+}
+
+test "the owner takes two new customers a day, and a shopkeeper invites a third" {
+  play(() => {
+    ((juma, _), office) = (invited("Juma", :shopkeeper), signed_in("admin").open_tab("/account"))
+    expect office.value("New customers a day") == "50"
+    expect shown_count(office) == "0 have joined today"
+    office.type("New customers a day", "2")
+    office.click("Save shop details")
+    _ = joined("Amina")
+    expect becomes_true(15s, () => shown_count(office) == "1 has joined today")
+    _ = joined("Baraka")
+    expect becomes_true(15s, () => shown_count(office) == "2 have joined today")
+
+    (tab, since) = (open_tab("/", browser: "Chebet's"), checkpoint())
+    ask_by_form(tab, "Chebet")
+    expect tab.is_visible(day_is_full) and not tab.is_visible("Code")
+    kill()
+    start([])
+    expect refusal("Chebet") == day_is_full
+    wait(1m)
+    expect since.outgoing_calls("MAIL").is_empty()
+
+    juma.send(Server.people.invite("Chebet", "chebet@example.com", :customer))
+    anonymous().send(Server.reset.set_password(mailed_code("Chebet", since), "a-password"))
+    expect signed_in("Chebet").send(Server.account.me()).name == "Chebet"
+    office.reload()
+    expect office.value("New customers a day") == "2"
+    expect shown_count(office) == "2 have joined today"
+  })
+}
+
+test "a code holds no place" {
+  play(() => {
+    owner = shop_with_places(1)
+    (aminas, barakas) = (code_for("Amina"), code_for("Baraka"))
+    expect joined_today(owner) == 0
+    expect refusal("Amina", aminas) == ""
+    expect refusal("Baraka", barakas) == day_is_full
+    expect customers(owner) == ["Amina"]
+  })
+}
+
+test "when several enter their codes at once, just as many join as there are places" {
+  play(() => {
+    (places, names) = (each(DailyPlaces(1), 2), ["Amina", "Baraka", "Chebet"])
+    owner = shop_with_places(places)
+    codes = names.map(name => code_for(name))
+    simulate(only: [], () => {
+      refusals = tasks.map_index(3, i => refusal(names[i], codes[i]))
+      expect refusals.count(it => it == day_is_full) == 3 - places
+      expect customers(owner).sorted()
+        == [0, 1, 2].filter(i => refusals[i] == "").map(i => Text(names[i]))
+      expect customers(owner).size == places and joined_today(owner) == places
+    })
+  })
+}
+
+test "an account and its place are saved together, even if the server crashes or its disk fails" {
+  play(() => {
+    owner = shop_with_places(1)
+    (aminas, barakas) = (code_for("Amina"), code_for("Baraka"))
+    _ = simulate(() => post_join("Amina", aminas))
+    has_joined = customers(owner) == ["Amina"]
+    expect refusal("Baraka", barakas) == if has_joined { day_is_full } else { "" }
+    expect customers(owner).size == 1 and joined_today(owner) == 1
+  })
+}
+
+test "the places come back at midnight in Nairobi, and not when someone is disabled" {
+  play(() => {
+    owner = shop_with_places(1)
+    wait(11h + 58m)  // A scene starts at noon there.
+    _ = joined("Amina")
+    expect refusal("Baraka") == day_is_full
+    wait(3m)
+    expect joined_today(owner) == 0
+    _ = joined("Baraka")
+    owner.send(Server.people.set_disabled(id_of(owner, "Baraka"), true))
+    expect refusal("Chebet") == day_is_full
+    wait(3h)  // It's now past midnight in UTC too.
+    expect refusal("Chebet") == day_is_full
+    set_places(owner, 2)
+    _ = joined("Chebet")
+    expect joined_today(owner) == 2
+
+    set_places(owner, 1)
+    expect refusal("Daudi") == day_is_full
+    expect signed_in("Chebet").send(Server.account.me()).name == "Chebet"
+  })
+}
+
+test "a join that fails for another reason takes no place" {
+  play(() => {
+    (owner, _) = (shop_with_places(2), joined("Amina"))
+    owner.send(Server.people.invite("Baraka", "baraka@example.com", :customer))
+    wait(1m)
+    expect refusal("Amina", code_for("Amina")).contains("already has an account")
+    expect refusal("Baraka", code_for("Baraka")).contains("invit")
+    expect refusal("Chebet", "aaaa-bbbb-cccc").starts_with("That code is wrong")
+    expect joined_today(owner) == 1
+  })
+}
+
+test "whoever takes the last place isn't turned away because the reply was lost" {
+  play(() => {
+    (owner, tab, since) = (shop_with_places(1), open_tab("/"), checkpoint())
+    ask_by_form(tab, "Amina")
+    tab.type("Code", mailed_code("Amina", since))
+    tab.set_network(:lost_reply(1))
+    tab.click("Join")
+    wait(1m)
+    expect tab.is_visible("Your account may have been created. If you can't sign in, try again.")
+    expect customers(owner) == ["Amina"] and joined_today(owner) == 1
+  })
+}
+
+test "only an owner can see or change the number" {
+  play(() => {
+    ((juma, _), amina) = (invited("Juma", :shopkeeper), joined("Amina"))
+    for other in [juma, amina] {
+      expect set_places(other, 51) fails e and e.kind is :forbidden
+      expect other.send(Server.shop.overview()) fails e and e.kind is :forbidden
+      expect not other.open_tab("/account").is_visible("New customers a day")
+    }
+
+    expect signed_in("admin").send(Server.shop.overview()).settings.daily_places == 50
+  })
+}
+
+test "the number is a whole one from 0 to 1,000, whether it's typed or sent straight to the server" {
+  play(() => {
+    owner = signed_in("admin")
+    office = owner.open_tab("/account")
+    for (typed, message) in [
+      ("-1", "Enter a whole number from 0 to 1,000."),
+      ("2.5", "Enter a whole number."),
+      ("1,001", "Enter a whole number from 0 to 1,000."),
+      ("", "This is required."),
+    ] {
+      office.type("New customers a day", typed)
+      office.click("Save shop details")
+      expect office.texts(css(".field-error")) == [message]
+    }
+
+    for number in ["-1", "2.5", "1001"] { expect post_places(owner, number) == 400 }
+    expect owner.send(Server.shop.overview()).settings.daily_places == 50
+    expect post_places(owner, "1000") == 200
+    expect owner.send(Server.shop.overview()).settings.daily_places == 1000
+  })
+}
+
+// The page's types can't hold a number that's out of range, so this writes the call by hand.
+fn post_places(owner: TestClient, number: Str) -> Int {
+  start = `{"name": "Last Shilling", "pickup": "", "daily_places": `
+  body = `{"change": {"was": ` + start + `50}, "now": ` + start + number + `}}}`
+  owner.post("/_calls/shop/set_details", body).status()
 }

@@ -1,27 +1,44 @@
 // The shop's name, where to find it and how to pay it. These are on its signboard, so anyone may
-// see them.
+// see them. Only an owner sees how many new customers it takes.
 import calls { Edit }
-import server/backend { Staff, Tx, User }
+import server/backend { Now, Staff, Tx, User }
 import ../share/basket { Note }
 import ./roles
-import ./state { Shop, ShopName, State, TillNumber }
+import ./state { DailyPlaces, Shop, ShopName, State, TillNumber }
 
 pub data Details { name: ShopName, pickup: Note, till: TillNumber? }
 
-fn Details.new(shop: Shop) -> Details {
-  Details { name: shop.name, pickup: shop.pickup, till: shop.till }
+export query details(_user: User?, db: State) -> Details by anyone {
+  Details { name: db.shop.name, pickup: db.shop.pickup, till: db.shop.till }
 }
 
-export query details(_user: User?, db: State) -> Details by anyone { Details(db.shop) }
+// What the owner sets.
+pub data Settings { name: ShopName, pickup: Note, till: TillNumber?, daily_places: DailyPlaces }
+
+fn Settings.new(shop: Shop) -> Settings {
+  Settings {
+    name: shop.name,
+    pickup: shop.pickup,
+    till: shop.till,
+    daily_places: shop.daily_places,
+  }
+}
+
+pub data Overview { settings: Settings, joined_today: Int }
+
+export query overview(staff: Staff, db: State, now: Now) -> Overview {
+  roles.check_at_least(staff.role, :owner)
+  Overview { settings: Settings(db.shop), joined_today: db.joined_today(now) }
+}
 
 export mutation set_details(
   _: Staff,
   edit db: State,
   edit tx: Tx,
-  change: Edit<Details>,
-) -> Details {
+  change: Edit<Settings>,
+) -> Settings {
   roles.check_at_least(tx.role, :owner)
-  Details { name, pickup, till } = change.over(Details(db.shop))
-  db.shop = Shop { ..db.shop, name, pickup, till }
-  Details(db.shop)
+  Settings { name, pickup, till, daily_places } = change.over(Settings(db.shop))
+  db.shop = Shop { name, pickup, till, daily_places }
+  Settings(db.shop)
 }

@@ -32,8 +32,8 @@ test "a shopkeeper can't point the customers at another till" {
   play(() => {
     juma = open_shop()
     expect not juma.open_tab("/account").is_visible("Save shop details")
-    was = juma.send(Server.shop.details())
-    expect juma.send(Server.shop.set_details(Edit.of(was, Details {
+    was = signed_in("admin").send(Server.shop.overview()).settings
+    expect juma.send(Server.shop.set_details(Edit.of(was, Settings {
       ..was,
       till: "999999",
     }))) fails e and e.kind is :forbidden

@@ -1,12 +1,10 @@
 // A user's own account, and for the owner, the shop's details.
 import ../../src/account
-import ../../src/shop
 import ./layout { Field, Shell }
-import ./shop_details { ShopForm }
+import ./shop_details { ShopSettings }
 
 view AccountScreen() at "/account" in Shell {
   live me = await Server.account.me()
-  live details = await Server.shop.details()
 
   <title>"Your account"</title>
   <header>
@@ -14,7 +12,7 @@ view AccountScreen() at "/account" in Shell {
     if @me.is_shopkeeper { <a class="button" href="/people">"People"</a> }
   </header>
   <div class="columns forms">
-    if @me.is_owner { <ShopForm details={@details}/> }
+    if @me.is_owner { <ShopSettings/> }
     <PasswordForm/>
   </div>
 }

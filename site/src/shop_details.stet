@@ -1,11 +1,20 @@
 // The shop's details: the owner's form for them, and how a customer is shown them.
 import editing { Draft }
 import widgets/toasts
-import ../../src/shop { Details }
+import ../../src/shop { Details, Settings }
 import ./layout { Field }
 
-pub view ShopForm(details: Details) {
-  var draft = Draft.of(details)
+// The query is refused for anyone but an owner, so the screen can't await it.
+pub view ShopSettings() {
+  live overview = Server.shop.overview()
+
+  if @overview is some(overview) {
+    <ShopForm settings={overview.settings} joined_today={overview.joined_today}/>
+  }
+}
+
+view ShopForm(settings: Settings, joined_today: Int) {
+  var draft = Draft.of(settings)
 
   <form
     class="card"
@@ -24,6 +33,18 @@ pub view ShopForm(details: Details) {
       placeholder="Opposite the stage, 7 am to 9 pm"
     />
     <Field label="M-Pesa till number" inputmode="numeric" value={edit @draft.till}/>
+    <div>
+      <Field
+        label="New customers a day"
+        inputmode="numeric"
+        aria-describedby="joined-today"
+        value={edit @draft.daily_places}
+        required
+      />
+      <small id="joined-today" class="muted">
+        "{joined_today.with_noun("has", "have")} joined today. People you invite don't count."
+      </small>
+    </div>
     <button class="primary">"Save shop details"</button>
   </form>
 }
