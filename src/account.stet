@@ -1,8 +1,7 @@
 // Joining, signing in, and a user's own account.
-import calls
 import error
 import server/backend { Now, Password, Session, User }
-import ../share/joining { anyone_may_join }
+import ../share/joining { ask_for_invitation }
 import ./access
 import ./account_mail
 import ./nairobi { midnight_before }
@@ -36,7 +35,6 @@ export mutation join(
 ) by anyone {
   safe to repeat
 
-  if not anyone_may_join { fail calls.forbidden("You need an invitation to join.") }
   check_for_a_place(database.state(), now)  // so that no code is mailed in vain
   account_mail.check_can_send()
   backend.sign_up_with_code(edit session, email, password, code, database, (draft, user) => {
@@ -52,10 +50,9 @@ fn take_a_place(edit db: State, now: Now) {
 }
 
 fn check_for_a_place(db: State, now: Now) {
+  if db.shop.daily_places == 0 { fail error.forbidden("{ask_for_invitation}") }
   if db.joined_today(now) >= db.shop.daily_places {
-    fail error.forbidden(
-      "We can't take more new customers today. Ask at the counter for an invitation."
-    )
+    fail error.forbidden("We can't take more new customers today. {ask_for_invitation}")
   }
 }
 

@@ -3,16 +3,19 @@ import calls { Edit }
 import tasks
 import test_tabs { BrowserTab, css, open_tab }
 import server/scenarios { TestClient, anonymous, becomes_true, checkpoint, kill, start, wait }
-import ./account { ask_by_form, joined, mailed_code, post_join, signed_in }
+import ./account { ask_by_form, joined, mailed_code, post_join, sign_in_by_form, signed_in }
 import ./main { play }
+import ./orders { place_weekly }
 import ./people { id_of, invited }
 import ./reset
+import ./shelf { open_shop }
 import ./shop { Settings }
 import ./state { DailyPlaces }
 
 with scenarios, test_tabs
 
 const day_is_full = "We can't take more new customers today. Ask at the counter for an invitation."
+const no_joining = "Ask at the counter for an invitation."
 
 // Returns why they were refused, or "" if they weren't.
 fn refusal(name: Str, code: Text? = none) -> Text {
@@ -179,6 +182,48 @@ test "whoever takes the last place isn't turned away because the reply was lost"
     wait(1m)
     expect tab.is_visible("Your account may have been created. If you can't sign in, try again.")
     expect customers(owner) == ["Amina"] and joined_today(owner) == 1
+  })
+}
+
+test "at 0 nobody is offered an account or given one, and everything else goes on" {
+  play(() => {
+    (_, _, barakas) = (open_shop(), joined("Amina"), code_for("Baraka"))
+    (_, tab, since) = (shop_with_places(0), open_tab("/"), checkpoint())
+    expect tab.is_visible(no_joining) and not tab.is_visible("Create an account")
+    expect refusal("Chebet") == no_joining and refusal("Baraka", barakas) == no_joining
+    wait(1m)
+    expect since.outgoing_calls("MAIL").is_empty()
+
+    _ = place_weekly(signed_in("Amina"), 420)
+    _ = invited("Chebet")
+    anonymous().send(Server.reset.send_link("amina@example.com"))
+    anonymous().send(Server.reset.set_password(mailed_code("Amina", since), "another-password"))
+    sign_in_by_form(tab, "Amina", "another-password")
+    expect tab.address() == "/orders"
+  })
+}
+
+test "someone who is joining as the number goes to 0 is told, and can go back to signing in" {
+  play(() => {
+    tab = open_tab("/")
+    expect not tab.is_visible(no_joining)
+    _ = shop_with_places(0)
+    ask_by_form(tab, "Amina")
+    expect tab.is_visible(no_joining)
+    tab.click("Back")
+    expect tab.is_visible("Sign in")
+  })
+}
+
+test "the form for a session that has ended follows the number too" {
+  play(() => {
+    (tab, places) = (joined("Amina").open_tab("/orders"), each(DailyPlaces(0), 1))
+    owner = shop_with_places(places)
+    owner.send(Server.people.set_disabled(id_of(owner, "Amina"), true))
+    expect becomes_true(1m, () => tab.is_visible("Your session has ended."))
+    wait(1s)
+    expect tab.is_visible("Create an account") == (places == 1)
+    expect tab.is_visible(no_joining) == (places == 0)
   })
 }
 

@@ -6,10 +6,11 @@ import ../share/basket { Note }
 import ./roles
 import ./state { DailyPlaces, Shop, ShopName, State, TillNumber }
 
-pub data Details { name: ShopName, pickup: Note, till: TillNumber? }
+pub data Details { name: ShopName, pickup: Note, till: TillNumber?, offers_joining: Bool }
 
 export query details(_user: User?, db: State) -> Details by anyone {
-  Details { name: db.shop.name, pickup: db.shop.pickup, till: db.shop.till }
+  Shop { name, pickup, till, daily_places } = db.shop
+  Details { name, pickup, till, offers_joining: daily_places > 0 }
 }
 
 // What the owner sets.

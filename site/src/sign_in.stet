@@ -1,11 +1,13 @@
 // Signing in and joining. Either one loads the page afresh, at the same address.
 import calls
-import ../../share/joining { anyone_may_join }
+import ../../share/joining { ask_for_invitation }
 import ../../src/account
+import ../../src/shop
 import ./layout { Field }
 
 pub view SignInForm() {
   var is_joining = false
+  live details = Server.shop.details()
 
   <div class="card stack sign-in">
     <h2>"Karibu"</h2>
@@ -26,10 +28,12 @@ pub view SignInForm() {
         <a href="/forgot-password" rel="external">"Forgot your password?"</a>
       </form>
     }
-    if anyone_may_join {
+    if @is_joining or @details?.offers_joining == true {
       <button on.click={@is_joining = not @is_joining}>
         if @is_joining { "Back" } else { "Create an account" }
       </button>
+    } else if @details is not none {
+      <p class="muted">{ask_for_invitation}</p>
     }
   </div>
 }
