@@ -4,12 +4,14 @@
 //
 // Nothing here sets a password or an address, since whoever can do that can sign in as anyone, and
 // read what's private to them. People choose their own passwords, by a link that's mailed to them.
+import calls { Seen }
 import server/backend { After, Staff, Tx }
 import server/members
 import server/password_reset
 import ./account
 import ./account { UserName }
 import ./account_mail
+import ./counter
 import ./roles
 import ./roles { Role }
 import ./state { database, State }
@@ -85,17 +87,32 @@ export mutation set_role(staff: Staff, edit _db: State, edit tx: Tx, id: Text, r
   members.set_role(edit tx, id, role.rank(), members.as_staff(staff), database)
 }
 
-// For someone who has left. They're signed out and can't sign in, and their rows stay.
+// Someone who is disabled is signed out and can't sign in, and their waiting orders are canceled.
+// The store refuses any order of theirs that's still on its way.
 export mutation set_disabled(
   staff: Staff,
-  edit _db: State,
+  edit db: State,
   edit tx: Tx,
   id: Text,
   is_disabled: Bool,
 ) {
   if is_disabled {
     members.disable(edit tx, id, members.as_staff(staff), database)
+    cancel_waiting_orders(staff, edit db, edit tx, id)
   } else {
     members.enable(edit tx, id, members.as_staff(staff), database)
+  }
+}
+
+fn cancel_waiting_orders(staff: Staff, edit db: State, edit tx: Tx, customer_id: Text) {
+  for id in db.orders.all_with_key(it => it.waiting, customer_id).keys() {
+    counter.cancel(
+      staff,
+      edit db,
+      edit tx,
+      id,
+      Seen.of(:waiting),
+      "Your account has been disabled.",
+    )
   }
 }

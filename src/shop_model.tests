@@ -5,11 +5,12 @@ import server/scenarios { TestClient, kill, start, wait }
 import ../share/basket { Line }
 import ../share/filling { Limit }
 import ../share/staples { PackSize, Price }
-import ./account { joined }
+import ./account { joined, signed_in }
 import ./counter { packing }
 import ./main { play }
 import ./order { Status }
 import ./orders { place_weekly, set_limit }
+import ./people { id_of }
 import ./shelf { open_shop, reprice, sell_out }
 import ./takings
 
@@ -96,6 +97,7 @@ type Step =
   | look_and_pack(order: u8)
   | hand_over(order: u8)
   | cancel_at_counter(order: u8)
+  | disable_and_enable(customer: u8)
   | next_day
   | crash
 
@@ -104,7 +106,8 @@ type Steps = List<Step> where it.size <= 30
 test "the server agrees with a plain model of the shop" (steps: Steps) with scenarios {
   set_time_limit(5m)
   play(() => {
-    (juma, customers) = (open_shop(), [joined("Amina"), joined("Baraka")])
+    (juma, names) = (open_shop(), ["Amina", "Baraka"])
+    var customers = names.map(name => joined(name))
     var shelf = first_shelf, orders = List<ModelOrder>(), taken = 0, sent_today = [0, 0]
     for customer, limit in [Limit(420), 260] {
       id = place_weekly(customers[customer], limit)
@@ -183,6 +186,17 @@ test "the server agrees with a plain model of the shop" (steps: Steps) with scen
           is_canceled = is_accepted(() => juma.send(call))
           expect is_canceled == (order.status is :waiting | :packed)
           if is_canceled { order.status = :canceled }
+        }
+        :disable_and_enable(who) => {
+          customer = Int(who % 2)
+          for is_disabled in [true, false] {
+            juma.send(Server.people.set_disabled(id_of(juma, names[customer]), is_disabled))
+          }
+
+          customers[customer] = signed_in(names[customer])
+          for edit order in orders {
+            if order.customer == customer and order.status is :waiting { order.status = :canceled }
+          }
         }
         :next_day => {
           wait(24h)
