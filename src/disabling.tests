@@ -1,6 +1,8 @@
 // What disabling an account does to its orders.
 import tasks
+import test_tabs { css }
 import server/scenarios { Checkpoint, TestClient, checkpoint, wait }
+import ../share/basket { ShoppingList, Want }
 import ../share/filling { Limit }
 import ./account { joined, signed_in }
 import ./counter { mark_packed, packing }
@@ -141,5 +143,80 @@ test "the disabling and the canceling are saved together, even if the server or 
     _ = simulate(() => juma.post_call(disabling))
     is_disabled = juma.send(Server.people.list()).any(it => it.is_disabled)
     expect open_ids(juma) == if is_disabled { [] } else { ids[..] }
+  })
+}
+
+// ## The page
+
+test "a shopkeeper is asked first, Otieno's bag stays, and he sees why once he's back"
+    with test_tabs {
+  play(() => {
+    (juma, otieno, amina) = (open_shop(), joined("Otieno"), joined("Amina"))
+    sugar = Want { staple_id: shelf.id_of(juma, "Sugar"), smallest: 1000, preferred: 1000 }
+    bag = otieno.send(Server.orders.place(ShoppingList { limit: 200, wants: [sugar] }))
+    mark_packed(juma, bag)
+    waiting = [Limit(260), 420].map(limit => place_weekly(otieno, limit))
+    _ = place_weekly(amina, 420)
+    wait(1m)
+
+    (tab, since) = (juma.open_tab("/people"), checkpoint())
+    tab.click("Disable otieno@example.com")
+    expect tab.is_visible("Disable Otieno and cancel 2 waiting orders?")
+    tab.click("Go back")
+    expect otieno.send(Server.orders.mine(none)).orders.map(it => it.status)
+      == [:waiting, :waiting, :packed]
+    tab.visit("/counter")
+    expect tab.texts(css(".stats dd"))[..3] == ["3", "KSh 165", "KSh 0"]
+
+    tab.visit("/people")
+    tab.click("Disable otieno@example.com")
+    tab.click("Disable")
+    tab.visit("/counter")
+    expect tab.texts(css(".stats dd"))[..3] == ["1", "KSh 165", "KSh 0"]
+    expect tab.texts(css(".to-pack .customer")) == ["Amina"]
+    tab.click("Past orders")
+    expect tab.texts(css(".row-link")) == ["Otieno", "Otieno"]
+    expect tab.texts(css("td .badge")) == ["Canceled", "Canceled"]
+    expect told_of("Otieno", since) == waiting
+
+    tab.visit("/counter/{bag}")
+    tab.click("Paid and collected")
+    tab.click("Yes, it's paid")
+    expect tab.texts(css(".stats dd"))[..3] == ["1", "KSh 0", "KSh 165"]
+
+    tab.visit("/people")
+    tab.click("Enable otieno@example.com")
+    back = signed_in("Otieno")
+    for id in waiting {
+      expect back.open_tab("/orders/{id}").is_visible("The shop canceled this order: {reason}")
+    }
+
+    expect back.send(Server.orders.one(place_weekly(back, 420))).status is :waiting
+  })
+}
+
+test "the page doesn't ask if they have only a packed order" with test_tabs {
+  play(() => {
+    (juma, otieno) = (open_shop(), joined("Otieno"))
+    id = place_weekly(otieno, 420)
+    mark_packed(juma, id)
+    tab = juma.open_tab("/people")
+    tab.click("Disable otieno@example.com")
+    expect tab.is_visible("Enable otieno@example.com") and open_ids(juma) == [id]
+  })
+}
+
+test "the page asks about an order that has only just come, and a later one doesn't stop it"
+    with test_tabs {
+  play(() => {
+    (juma, otieno) = (open_shop(), joined("Otieno"))
+    tab = juma.open_tab("/people")
+    _ = place_weekly(otieno, 420)
+    tab.click("Disable otieno@example.com")
+    expect tab.is_visible("Disable Otieno and cancel 1 waiting order?")
+    _ = place_weekly(otieno, 260)
+    wait(each(0s, 20s))
+    tab.click("Disable")
+    expect tab.is_visible("Enable otieno@example.com") and open_ids(juma).is_empty()
   })
 }

@@ -87,6 +87,11 @@ export mutation set_role(staff: Staff, edit _db: State, edit tx: Tx, id: Text, r
   members.set_role(edit tx, id, role.rank(), members.as_staff(staff), database)
 }
 
+// How many orders disabling them would cancel.
+export query waiting_orders(_: Staff, db: State, id: Text) -> Int {
+  db.orders.count_by(it => it.waiting, id)
+}
+
 // Someone who is disabled is signed out and can't sign in, and their waiting orders are canceled.
 // The store refuses any order of theirs that's still on its way.
 export mutation set_disabled(

@@ -1,5 +1,6 @@
 // The shopkeepers' list of accounts. For anyone else the query is refused, and they get the error
 // page.
+import widgets/dialog
 import ../../src/account
 import ../../src/people { Person }
 import ../../src/roles { Role }
@@ -41,6 +42,26 @@ view PeopleScreen() at "/people" in Shell {
 }
 
 view PersonRow(person: Person, is_owner: Bool) {
+  // The count is read at the press, since the list may be behind. It isn't sent back as seen, or
+  // someone could hold off their disabling by sending and canceling orders.
+  fn disable() {
+    waiting = await Server.people.waiting_orders(person.id)
+    if waiting > 0 {
+      orders = waiting.with_noun("waiting order", "waiting orders")
+      question = "Disable {person.name} and cancel {orders}?"
+      if not await dialog.confirm(
+        question,
+        accept: "Disable",
+        decline: "Go back",
+        is_destructive: true,
+      ) {
+        return
+      }
+    }
+
+    await Server.people.set_disabled(person.id, true)
+  }
+
   <li tabindex="-1">
     <div>
       "{person.name} ({person.email})"
@@ -61,7 +82,13 @@ view PersonRow(person: Person, is_owner: Bool) {
       verb = if person.is_disabled { "Enable" } else { "Disable" }
       <button
         aria-label="{verb} {person.email}"
-        on.click={await Server.people.set_disabled(person.id, not person.is_disabled)}
+        on.click={
+          if person.is_disabled {
+            await Server.people.set_disabled(person.id, false)
+          } else {
+            await disable()
+          }
+        }
       >
         {verb}
       </button>
