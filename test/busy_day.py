@@ -1,49 +1,9 @@
 #!/usr/bin/env python3
 """Sends the built server the longest lists that it allows, and checks them across a restart."""
-import json, os, re, subprocess, time, urllib.request
+import json, re
+from built_server import PASSWORD, join, new_client, start, wait_for_log
 
-PASSWORD = "a-long-password"
 STAPLES, SIZES, CUSTOMERS, ORDERS_EACH = 30, 8, 5, 3
-
-
-def start():
-    settings = {"ADMIN_EMAIL": "owner@example.com", "ADMIN_PASSWORD": PASSWORD, "SMTP": "log"}
-    with open("log", "w") as log:
-        return subprocess.Popen(
-            [os.environ["PROGRAM"]], env=os.environ | settings, stdout=log, stderr=log
-        )
-
-
-def wait_for_log(pattern):
-    for _ in range(600):
-        with open("log") as log:
-            if found := re.search(pattern, log.read(), re.S):
-                return found
-        time.sleep(0.05)
-    raise TimeoutError(f"the log never showed {pattern}")
-
-
-def new_client():
-    opener = urllib.request.build_opener(urllib.request.HTTPCookieProcessor())
-
-    def call(export, **arguments):
-        request = urllib.request.Request(
-            f"{os.environ['URL']}/_calls/{export}",
-            json.dumps(arguments).encode(),
-            {"content-type": "application/json"},
-        )
-        with opener.open(request, timeout=30) as reply:
-            return json.loads(reply.read() or "null")
-
-    return call
-
-
-def join(name):
-    customer, email = new_client(), f"{name}@example.com"
-    customer("account/join", name=name, email=email, password=PASSWORD)
-    code = wait_for_log(re.escape(email) + r'": "Your code to join"\n.*?mail: +(\S+)\n')[1]
-    customer("account/join", name=name, email=email, password=PASSWORD, code=code)
-    return customer
 
 
 def stock(owner, number):
@@ -85,6 +45,13 @@ try:
     server = start()
     wait_for_log("ready")
     assert totals(owner) == [min(limit - 5, 10 * STAPLES) for limit in limits], totals(owner)
+
+    # Disabling a customer cancels all three of their orders, and nobody else's.
+    people = [it for it in owner("people/list") if it["role"] == "customer"]
+    for done, person in enumerate(people, 1):
+        owner("people/set_disabled", id=person["id"], is_disabled=True)
+        assert len(totals(owner)) == (CUSTOMERS - done) * ORDERS_EACH
+    assert totals(owner) == []
 finally:
     server.kill()
     server.wait()

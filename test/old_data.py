@@ -1,0 +1,28 @@
+#!/usr/bin/env python3
+"""Opens data from the last release that had no number of new customers a day.
+
+In it, the owner set the shop's name and till. Otieno then joined, sent an order and was disabled.
+"""
+import os, pathlib, tarfile
+from built_server import PASSWORD, join, new_client, start, wait_for_log
+
+os.mkdir("data", 0o700)
+with tarfile.open(pathlib.Path(__file__).with_name("before_daily_places.tar.gz")) as archive:
+    archive.extractall("data")
+
+server = start()
+try:
+    wait_for_log("ready")
+    owner = new_client()
+    owner("account/sign_in", email="owner@example.com", password=PASSWORD)
+    settings = {"name": "Baraka Minimart", "pickup": "", "till": "552310", "daily_places": 50}
+    assert owner("shop/overview") == {"settings": settings, "joined_today": 0}
+    assert [it["name"] for it in owner("people/list") if it["is_disabled"]] == ["otieno"]
+    orders = owner("counter/open_orders")
+    assert [(it["customer"], it["status"]) for it in orders] == [("otieno", "waiting")], orders
+
+    join("amina")
+    assert owner("shop/overview")["joined_today"] == 1
+finally:
+    server.kill()
+    server.wait()
