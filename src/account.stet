@@ -38,6 +38,8 @@ export mutation join(
   check_for_a_place(database.state(), now)  // so that no code is mailed in vain
   account_mail.check_can_send()
   backend.sign_up_with_code(edit session, email, password, code, database, (draft, user) => {
+    claim if succeeds { take_a_place.calls.size == 1 and take_a_place never failed }
+
     take_a_place(edit draft.state, draft.tx.now)
     draft.state.names.insert(user.id, name)
   })
@@ -45,6 +47,10 @@ export mutation join(
 
 // Several people may have passed the first check, but their transactions run one at a time.
 fn take_a_place(edit db: State, now: Now) {
+  spec taken = (old db).joins.row(midnight_before(now)) else 0
+  claim succeeds == (taken < old db.shop.daily_places)
+  claim if succeeds { db.joins.row(midnight_before(now)) == taken + 1 }
+
   check_for_a_place(db, now)
   db.joins.put(midnight_before(now), db.joined_today(now) + 1)
 }

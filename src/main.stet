@@ -14,6 +14,7 @@ import server/members
 import server/private_rows
 import server/saved_state
 import ./access
+import ./account
 import ./counter
 import ./order
 import ./order_mail
@@ -34,6 +35,14 @@ claim never uses private_rows.Private.read_for_index except [order.OrderIndexes.
 // These say in their claims whom they mail, and what about.
 claim never uses order_mail.say_packed except [counter.pack]
 claim never uses order_mail.say_canceled except [counter.cancel]
+
+// This is the only way to join by oneself, and it takes one of the day's places.
+claim never uses backend.sign_up_with_code except [account.join]
+claim never uses members.sign_up_and_log_in except [account.join]
+claim never uses members.sign_up
+
+// This says in its claims that it leaves them no waiting order.
+claim never uses members.disable except [people.set_disabled]
 
 // These say in their claims that only an owner can make someone a shopkeeper or an owner.
 claim never uses members.set_role except [people.set_role, people.Invitation.save]

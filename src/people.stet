@@ -12,6 +12,7 @@ import ./account
 import ./account { UserName }
 import ./account_mail
 import ./counter
+import ./order { Order }
 import ./roles
 import ./roles { Role }
 import ./state { database, State }
@@ -89,6 +90,10 @@ export mutation set_role(staff: Staff, edit _db: State, edit tx: Tx, id: Text, r
 
 // How many orders disabling them would cancel.
 export query waiting_orders(_: Staff, db: State, id: Text) -> Int {
+  claim if succeeds {
+    result == min(db.orders.rows_with(it => it.waiting, id).size(), 1 << 50)
+  }
+
   db.orders.count_by(it => it.waiting, id)
 }
 
@@ -101,6 +106,29 @@ export mutation set_disabled(
   id: Text,
   is_disabled: Bool,
 ) {
+  // Each of their waiting orders is canceled by the shop, and no other order changes.
+  claim if succeeds {
+    every order_id: Text {
+      if is_disabled and is_waiting_for(old db, order_id, id) {
+        is_canceled_since(db, old db, order_id, tx.now)
+      } else {
+        identical(db.orders.row(order_id), (old db).orders.row(order_id))
+      }
+    }
+  }
+
+  // Nothing of theirs is left to pack, and nobody's bag is lost.
+  claim if succeeds {
+    every order_id: Text {
+      (if is_disabled { not is_waiting_for(db, order_id, id) })
+        and if (old db).order(order_id)?.status is some(:packed) {
+          identical(db.order(order_id), (old db).order(order_id))
+        }
+    }
+  }
+
+  claim before counter.cancel(_) { members.disable(_, id) returned _ }
+
   if is_disabled {
     members.disable(edit tx, id, members.as_staff(staff), database)
     cancel_waiting_orders(staff, edit db, edit tx, id)
@@ -110,7 +138,28 @@ export mutation set_disabled(
 }
 
 fn cancel_waiting_orders(staff: Staff, edit db: State, edit tx: Tx, customer_id: Text) {
-  for id in db.orders.all_with_key(it => it.waiting, customer_id).keys() {
+  claim if succeeds {
+    every id: Text {
+      if is_waiting_for(old db, id, customer_id) {
+        is_canceled_since(db, old db, id, old tx.now)
+      } else {
+        identical(db.orders.row(id), (old db).orders.row(id))
+      }
+    }
+  }
+
+  ids = db.orders.all_with_key(it => it.waiting, customer_id).keys()
+  prove every id: Text { ids.has(id) == is_waiting_for(db, id, customer_id) }
+  for done, id in ids {
+    invariant tx.now == old tx.now
+    invariant every other: Text {
+      if ids[..done].has(other) {
+        is_canceled_since(db, old db, other, tx.now)
+      } else {
+        identical(db.orders.row(other), (old db).orders.row(other))
+      }
+    }
+
     counter.cancel(
       staff,
       edit db,
@@ -120,4 +169,20 @@ fn cancel_waiting_orders(staff: Staff, edit db: State, edit tx: Tx, customer_id:
       "Your account has been disabled.",
     )
   }
+}
+
+// ## For the claims
+
+spec fn is_waiting_for(db: State, order_id: Str, customer_id: Str) -> Bool {
+  db.customer_of(order_id) == customer_id and db.order(order_id)?.status is some(:waiting)
+}
+
+spec fn is_canceled_since(db: State, before: State, id: Str, now: Moment) -> Bool {
+  was = before.order(id) else return false
+  if db.customer_of(id) != before.customer_of(id) { return false }
+  reason = "Your account has been disabled."
+  identical(
+    db.order(id),
+    some(Order { ..was, status: :canceled, moved_at: now, cancel_reason: reason }),
+  )
 }

@@ -3,7 +3,8 @@
 import calls { Edit }
 import server/backend { Now, Staff, Tx, User }
 import ../share/basket { Note }
-import ./roles
+import ./nairobi
+import ./roles { Role }
 import ./state { DailyPlaces, Shop, ShopName, State, TillNumber }
 
 pub data Details { name: ShopName, pickup: Note, till: TillNumber?, offers_joining: Bool }
@@ -28,6 +29,12 @@ fn Settings.new(shop: Shop) -> Settings {
 pub data Overview { settings: Settings, joined_today: Int }
 
 export query overview(staff: Staff, db: State, now: Now) -> Overview {
+  claim succeeds == (staff.role >= Role.owner.rank())
+  claim if succeeds {
+    result.settings.daily_places == db.shop.daily_places
+      and result.joined_today == (db.joins.row(nairobi.midnight_before(now)) else 0)
+  }
+
   roles.check_at_least(staff.role, :owner)
   Overview { settings: Settings(db.shop), joined_today: db.joined_today(now) }
 }
@@ -38,6 +45,10 @@ export mutation set_details(
   edit tx: Tx,
   change: Edit<Settings>,
 ) -> Settings {
+  claim if succeeds {
+    result == change.over(Settings(old db.shop)) and db.shop.daily_places == result.daily_places
+  }
+
   roles.check_at_least(tx.role, :owner)
   Settings { name, pickup, till, daily_places } = change.over(Settings(db.shop))
   db.shop = Shop { name, pickup, till, daily_places }

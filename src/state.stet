@@ -42,7 +42,7 @@ pub type State {
   pub orders: store.Table<Text, Private<Order>, store.InMemory, OrderIndexes> = store.Table(),
 
   // How many people have joined by themselves, by the midnight that began the day.
-  pub joins: store.Table<Moment, Int> = store.Table(),
+  pub joins: store.Table<Moment, Size> = store.Table(),
 }
 
 pub State is store.Tables
