@@ -2,15 +2,21 @@
 
 A minimart's order page. A customer gives a spending limit and a ranked list, with a smallest and a preferred size for each staple. The basket covers the smallest sizes in rank order, and upgrades them with what's left. If a pack sells out, every waiting basket is refigured. The shopkeeper packs the bag, which fixes it, and the customer pays by phone at pickup. The app takes no payments itself.
 
-NOTES.md has the rules, and the questions that the brief leaves open.
+NOTES.md has the rules.
 
 ## Starting it
     ADMIN_EMAIL=you@example.com ADMIN_PASSWORD=a-long-password stet run --watch
 
-Open http://127.0.0.1:8081 and sign in with those, as the owner. On **Shelf**, add the twelve common staples or your own. On **Account**, set the shop's name and M-Pesa till, and invite shopkeepers from **People**. Any owner can demote or disable another. Customers join by themselves, with a mailed code, which `stet run` prints instead of sending. It needs Node 22.15 or later.
+Open http://127.0.0.1:8081 and sign in with those, as the owner. On **Shelf**, add the twelve common staples or your own. On **Account**, set the shop's name, its M-Pesa till and how many new customers it takes a day, and invite shopkeepers from **People**. Any owner can demote or disable another. Customers join by themselves, with a mailed code, which `stet run` prints instead of sending. It needs Node 22.15 or later.
 
     stet prove --thorough
     stet test --thorough --scripts    # This also needs Python 3, and Chromium.
+
+## If a stranger floods the shop
+A stranger with many addresses, such as a+1@ and a+2@, can still use up a day's places, and keep three orders waiting on each account. They can do it again the next day, and keep the accounts that they have. Real newcomers are then told to ask at the counter, and those who already have an account can go on ordering. The shop can:
+- **Invite real customers** from **People**. An invitation needs no place.
+- **Disable the stranger's accounts** there, one at a time. That cancels their waiting orders, but doesn't give the places back.
+- **Change "New customers a day"** on **Account**, which only an owner can. At 0 everyone needs an invitation. A higher number makes room today, for the stranger too.
 
 ## What's proved
 For every shelf, list and limit (share/):
@@ -29,7 +35,8 @@ For every change that the server can make (src/state.stet), where each is also c
 - No quote or packed basket is over its limit. Orders that an earlier release saved are checked for this as the server starts, and for none of the other rules.
 - An order is never erased or moved back, and its times are true. Only a shopkeeper can pack it, hand it over, or cancel it once it's packed.
 - A new order's code isn't that of another that's waiting or packed. Finding those by their code is only tested.
-- Only a shopkeeper can change the shelf, and only an owner can change the till number. A staple is never erased, and keeps its measure.
+- Only a shopkeeper can change the shelf, and only an owner can change the till number or the number of new customers a day. A staple is never erased, and keeps its measure.
+- A day's count of joins changes only on that day in Nairobi, only goes up by one, and only while it's under the owner's number.
 
 For each of today's calls, up to what it saves or returns. A new call needs claims of its own:
 - An order that's sent to a customer or to the counter has its packed basket if it has one, the basket from the shelf as it is now if it's waiting, and otherwise its quote. So by the rules above, none is over its limit. It has its own code, customer's name and reason for being canceled. The counter's list misses no open order.
@@ -39,6 +46,8 @@ For each of today's calls, up to what it saves or returns. A new call needs clai
 - Sending or changing a list saves that list. A customer can always cancel a waiting order. A shopkeeper can always hand over a packed one, and cancel an open one whose status is still what they saw.
 - A call about one order changes no other. An order that the shop cancels has its reason, which one letter gives to its customer, and a customer's own canceling adds none.
 - Once a pack is marked sold out, no waiting basket has it. Changing a price, a name or a staple's sizes, or putting it back on the shelf, leaves that pack sold out for as long as it's there.
+- The step that Stet's sign-up runs as it makes an account succeeds only by adding one to today's count, and there's a place for it if, and only if, that count is under the number. The owner is sent that count and number. That the account and the count are saved together is only tested.
+- Disabling someone cancels each of their waiting orders, with the reason "Your account has been disabled.", and changes no other order. Nothing is canceled unless the disabling was accepted, and enabling changes no order. That it isn't refused, and that a letter goes for each order, are only tested.
 - The two calls that set a role can only make someone a shopkeeper or an owner if an owner asks.
 
 About privacy (src/access.stet and src/privacy.stet):
@@ -56,6 +65,9 @@ The proofs trust Stet's store and its sign-in, which says who is calling. They s
 - That no other call tells a customer about another's order, and that only staff can use the counter, the takings and the people's list.
 - That a "ready for pickup" letter which is still unsent is dropped when its order ends. One that the relay is already taking may still arrive after that.
 - The limit on how much one account can save in a day.
+- That no code is mailed once the day is full, the words of the refusals, and that invitations, signing in and resetting a password are never stopped or counted.
+- That an order which is on its way as its customer is disabled is refused. Stet's store does that.
+- That data from before there was a number of new customers opens as it was (test/old_data.py).
 - The rest of keeping the shelf, and of inviting and disabling people.
 - People acting at once, two phones on one list, lost replies, crashes and restarts.
 
@@ -75,3 +87,5 @@ For a hosting service, run `stet release --verify --target x86_64-linux-gnu` and
 - DATA is the folder that it saves in, which has to be on a disk that lasts. After the first start, set DATA_THERE=1, so that it won't start empty if that disk is missing. Back it up with `out/backup --from FOLDER --to NEW_FOLDER`, and never with cp.
 - ADMIN_EMAIL and ADMIN_PASSWORD add the owner. Use an address that's yours, since its mail can reset the password. If no owner can sign in, a new address adds another.
 - SMTP is the mail relay's HOST:PORT, and SMTP_LOGIN is user:password@HOST if it needs a login. MAIL_FROM is the sender's address, and SITE_URL is where a mail's links lead. Without them nobody can join, and no customer is emailed.
+
+A release from before "New customers a day" may refuse to start on data that this one has saved, and does once someone has joined. So back up before you upgrade (`stet doc STORE-MIGRATIONS.back`).
