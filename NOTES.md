@@ -5,17 +5,19 @@ None.
 
 ## Rules that must always hold
 ### The basket
+A *choice* is one to six packs of a staple, in at most two sizes, none sold out. Its amount and price are the sums of its packs'. It *suits* an item if its amount is from the smallest to the preferred, and, with "One pack only" on, if it's a single pack.
 - A basket never costs more than its limit.
-- No item is upgraded while a skipped one could still be afforded, even by undoing every upgrade.
-- Items are covered in rank order. One is skipped only if the shop has no size that suits, or if the items above it leave too little.
-- What's left upgrades items in rank order, each to the largest size that it pays for.
-- Nobody gets a pack that's sold out, smaller than their smallest size, or larger than their preferred one.
+- No item is upgraded while any choice that suits a skipped one could be afforded, even by undoing every upgrade.
+- Items are covered in rank order, each by its cheapest choice that suits. One is skipped only if it has none, or if the items above it leave too little.
+- What's left upgrades items in rank order, each to the largest amount that suits and that it pays for.
+- Nobody overpays for an item: no other choice that suits gives as much or more for less money.
+- Nobody gets anything but a choice that suits.
 - Until it's packed, a basket follows the shelf as it is now.
 
 ### An order
-- Only the customer can ever change their limit, their list or their note.
-- Once an order is packed, its contents, total and limit are fixed, and only a shopkeeper can cancel it.
-- What's packed is the basket that the list and the shelf give at that moment, and that the shopkeeper was looking at, down to each item's name.
+- Only the customer can ever change their limit, their note or their list, including "One pack only".
+- Once an order is packed, its sizes, counts, total and limit are fixed, and only a shopkeeper can cancel it.
+- What's packed is the basket that the list and the shelf give at that moment, and that the shopkeeper was looking at, down to each item's name, sizes and counts.
 - An order's quote, which "refigured" is told from, is the basket that its list gave when the customer last saved it. Nothing else changes it.
 - An order goes from waiting to packed to collected, or is canceled on the way. It never goes back, and is never erased.
 - A new order's code, which goes on its bag, isn't that of any other that's waiting or packed.
@@ -33,12 +35,18 @@ None.
 
 ## Other rules
 - Prices and limits are whole shillings.
-- A list names each staple once and gets one pack of it, so two 1 kg packs never stand in for a sold-out 2 kg.
+- A list names each staple once, and each is one line with one price.
+- Of the choices with the same amount, an item gets the cheapest, then the one with the fewest packs, then the one with the larger packs, comparing from the largest down.
+- "One pack only" starts off for a newly added item, and switching it leaves the two amounts alone. It's on for every item in a list from before there was a switch, also under "Use this list again".
+- The amounts on offer are one to six times each pack size, up to 1,000 kg, 1,000 L or a million pieces, and the two that are already on the list. Each has the price of the cheapest choice that makes exactly that, or else "sold out". With "One pack only" on, they're the pack sizes, and an amount on the list that isn't one reads "not sold".
+- Packs are written largest first, as in "2 kg + 3 × 500 g". Text never wraps inside "3 × 500 g" or "500 g", on a page or in a letter.
+- An item reads "Preferred size" if it gets its preferred amount, and "Smaller amount" if it gets less.
+- The "refigured" notice is given whenever an item's packs or its price differ from its quote, even if its amount is the same.
 - If an item is too dear but a lower one fits, the dear one is skipped and the lower one is bought.
 - A price is held only from packing. Until then a new price refigures the basket, as a sold-out pack does.
 - Renaming a staple renames it in waiting baskets, with no "refigured" notice.
 - If the shelf changes as a customer presses Send, they aren't stopped or told. The order's screen shows the basket that was saved.
-- If the smallest size is sold out, a larger one up to the preferred size covers the item. If a larger pack costs no more than a smaller one, the larger is used.
+- If no choice makes the smallest amount, a larger one up to the preferred covers the item. If a larger amount costs no more than a smaller one, the larger is used.
 - A customer can have three orders waiting, each of up to 30 items, and can send ten in any 24 hours. A new order has to buy something, but a waiting one may be left with an empty basket. That can't be packed, and waits until stock returns or someone cancels it.
 - An account can save 5,000 changes of any kind in a day.
 - An order that's canceled before it's packed shows its quote.
@@ -46,6 +54,7 @@ None.
 - The day's takings run from midnight in Nairobi, and count an order when it's collected.
 - The shop sees today's takings, and the latest 500 orders that ended, including those that customers canceled. Older ones are kept, but no list at the counter has them.
 - A customer is emailed when their order is packed or the shop cancels it. If "ready for pickup" hasn't gone by the time that the order is collected or canceled, it's dropped. A basket that's refigured or left empty shows on their screen, and sends no email.
+- The checklist has a row for each size, and a tick means that that many are in the bag. If the basket then needs more, the row shows unticked. If it needs fewer, the row stays ticked, and the packer is told to take out the difference. Unticking a row means that none are in the bag.
 - A packer's ticks are kept on their own device, until they sign out. A colleague doesn't see them.
 - A staple is taken off the shelf, and never erased. Whether it's sold by weight, by volume or by the piece never changes, since lists rely on that.
 
