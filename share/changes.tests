@@ -1,5 +1,6 @@
 import ./basket { Want }
 import ./staples { Label, PackSize, Price }
+import ./wording { plain_spaces }
 
 fn sugar(outcome: Outcome) -> Line {
   want = Want { staple_id: "sugar", smallest: 500, preferred: 1000 }
@@ -10,7 +11,9 @@ fn bought(size: PackSize, price: Price, cover_price: Price = 85) -> Outcome {
   :bought(Purchase { size, price, cover_price })
 }
 
-fn news(was: Outcome, now: Outcome) -> Text { describe([sugar(was)], [sugar(now)]).join("") }
+fn news(was: Outcome, now: Outcome) -> Text {
+  plain_spaces(describe([sugar(was)], [sugar(now)]).join(""))
+}
 
 test "each change to what's in the bag, or to its price, is described" {
   expect news(bought(1000, 165), bought(500, 85))

@@ -3,7 +3,15 @@ import ./staples { Measure, PackSize }
 
 pub fn shillings(amount: Int) -> Text { "KSh {amount.with_commas()}" }
 
-pub fn size_text(size: PackSize, measure: Measure) -> Text {
+pub fn size_text(size: PackSize, measure: Measure) -> Text { unbroken(in_units(size, measure)) }
+
+// No-break spaces keep text on one line wherever it goes, even in a letter.
+fn unbroken(text: Str) -> Text { text.replace(" ", "\u{a0}") }
+
+// For a control's name, which is spoken and not drawn.
+pub fn plain_spaces(text: Str) -> Text { text.replace("\u{a0}", " ") }
+
+fn in_units(size: PackSize, measure: Measure) -> Text {
   match measure {
     :weight => if size < 1000 { "{size} g" } else { "{in_thousands(size)} kg" }
     :volume => if size < 1000 { "{size} ml" } else { "{in_thousands(size)} L" }
@@ -20,7 +28,8 @@ fn in_thousands(size: PackSize) -> Text {
 }
 
 expect shillings(1250) == "KSh 1,250"
-expect size_text(999, :weight) == "999 g" and size_text(1000, :weight) == "1 kg"
-expect size_text(500, :volume) == "500 ml" and size_text(1500, :volume) == "1.5 L"
-expect size_text(2050, :weight) == "2.05 kg" and size_text(1005, :volume) == "1.005 L"
-expect size_text(1, :count) == "1 piece" and size_text(30, :count) == "30 pieces"
+expect in_units(999, :weight) == "999 g" and in_units(1000, :weight) == "1 kg"
+expect in_units(500, :volume) == "500 ml" and in_units(1500, :volume) == "1.5 L"
+expect in_units(2050, :weight) == "2.05 kg" and in_units(1005, :volume) == "1.005 L"
+expect in_units(1, :count) == "1 piece" and in_units(30, :count) == "30 pieces"
+expect size_text(500, :weight) == "500\u{a0}g" and size_text(30, :count) == "30\u{a0}pieces"

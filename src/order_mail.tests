@@ -1,5 +1,6 @@
 import calls { Seen }
 import server/scenarios { Checkpoint, checkpoint, kill, last_as_reply, set_peer, start, wait }
+import ../share/wording { plain_spaces }
 import ./account { joined }
 import ./counter { mark_packed }
 import ./main { play }
@@ -13,7 +14,7 @@ fn only_mail_to_amina(since: Checkpoint) -> List<Text> {
   wait(1m)
   sent = since.outgoing_calls("MAIL amina@example.com")
   expect sent.size == 1
-  last_as_reply(sent).body.lines().map(line => Text(line))
+  last_as_reply(sent).body.lines().map(line => plain_spaces(line))
 }
 
 test "a customer is mailed what was packed, and what it costs" {

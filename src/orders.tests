@@ -5,7 +5,7 @@ import server/scenarios { Reply, TestClient, anonymous, kill, start, wait }
 import ../share/basket { Want }
 import ../share/common_staples
 import ../share/filling { Limit }
-import ../share/wording { size_text }
+import ../share/wording { plain_spaces, size_text }
 import ./account { joined }
 import ./main { play }
 import ./shelf { id_of, open_shop, reprice, sell_out }
@@ -40,7 +40,7 @@ pub fn contents(customer: TestClient, id: Str) -> Text {
     if line.outcome is :bought(it) { size_text(it.size, line.measure) } else { "none" }
   })
 
-  "{sizes.join(", ")} = {basket.total(lines)}"
+  "{plain_spaces(sizes.join(", "))} = {basket.total(lines)}"
 }
 
 test "a waiting basket follows the shelf, and stays within its limit" {

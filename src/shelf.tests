@@ -58,7 +58,7 @@ test "a pack is refused if its size is taken, is in the wrong unit or is one too
     juma = open_shop()
     rice = id_of(juma, "Rice")
     expect juma.send(Server.shelf.add_pack(rice, 1, :kilograms, 50)) fails e
-      and e.message == "There's already a pack of 1 kg."
+      and e.message == "There's already a pack of 1\u{a0}kg."
     expect juma.send(Server.shelf.add_pack(rice, 3, :liters, 50)) fails e
       and e.message == "Rice isn't sold in L."
     expect juma.send(Server.shelf.add_pack(rice, 0, :grams, 50)) fails e and e.kind is :invalid

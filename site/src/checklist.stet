@@ -4,7 +4,7 @@ import storage
 import widgets/toasts
 import ../../share/basket { Line }
 import ../../share/staples { PackSize, Picture }
-import ../../share/wording { size_text }
+import ../../share/wording { plain_spaces, size_text }
 import ../../src/shelf
 import ./pictures { StaplePicture }
 
@@ -24,7 +24,7 @@ fn entry_for(order_id: Str, line: Line) -> Entry? {
     order_id,
     staple_id: line.want.staple_id,
     size: it.size,
-    title: "{line.label.name} {size_text(it.size, line.measure)}",
+    title: "{line.label.name} {plain_spaces(size_text(it.size, line.measure))}",
     picture: line.label.picture,
   }
 }

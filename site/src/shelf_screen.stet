@@ -4,7 +4,7 @@ import router
 import text_search
 import widgets/dialog
 import ../../share/staples { Measure, Pack, Picture, Staple }
-import ../../share/wording { shillings, size_text }
+import ../../share/wording { plain_spaces, shillings, size_text }
 import ../../src/shelf
 import ./layout { Field, Shell }
 import ./pictures { StaplePicture }
@@ -92,7 +92,7 @@ view StockSwitch(id: Text, staple: Staple, pack: Pack) {
     <input
       type="checkbox"
       role="switch"
-      aria-label="{staple.label.name} {@size} in stock"
+      aria-label="{staple.label.name} {plain_spaces(@size)} in stock"
       checked={not @is_sold_out}
       on.change={Server.shelf.set_sold_out(id, pack.size, not checked)}
     />

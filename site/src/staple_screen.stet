@@ -4,7 +4,7 @@ import icons { Icon }
 import widgets/dialog
 import widgets/toasts
 import ../../share/staples { Pack, Picture, Staple, Unit }
-import ../../share/wording { size_text }
+import ../../share/wording { plain_spaces, size_text }
 import ../../src/shelf { Naming }
 import ./layout { BackLink, Field, Shell }
 import ./pictures { StaplePicture }
@@ -59,14 +59,19 @@ view PriceForm(id: Text, size: Text, pack: Pack) {
     <div>
       <span class="input">
         <span>"KSh"</span>
-        <input aria-label="Price of {size}" inputmode="numeric" value={edit @draft} required/>
+        <input
+          aria-label="Price of {plain_spaces(size)}"
+          inputmode="numeric"
+          value={edit @draft}
+          required
+        />
       </span>
     </div>
-    <button aria-label="Save the price of {size}">"Save"</button>
+    <button aria-label="Save the price of {plain_spaces(size)}">"Save"</button>
     <button
       type="button"
       class="ghost icon"
-      aria-label="Remove {size}"
+      aria-label="Remove {plain_spaces(size)}"
       on.click={
         if await dialog.confirm(
           "Stop selling the {size} pack?",
