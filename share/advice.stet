@@ -1,7 +1,8 @@
 // What a higher limit would buy, which a customer is told as they write their list.
 import ./basket { Line, Want, figure, offers, suits }
+import ./choices { Choice }
 import ./filling { Limit, Outcome, cost, cover_cost, fill }
-import ./staples { Pack, Shelf }
+import ./staples { Shelf }
 
 pub type Step = cover_all(Limit) | upgrade_all(Limit)
 
@@ -30,34 +31,37 @@ pub fn next_step(shelf: Shelf, wants: [Want], current: Int) -> Step? {
 fn cost_to_cover(shelf: Shelf, wants: [Want]) -> Int {
   claim every limit: Limit { covers_all(figure(shelf, wants, limit)) == (limit >= result) }
 
-  choices = wants.map(want => offers(shelf, want))
-  needed = choices.sum(lowest_price)
+  by_item = wants.map(want => offers(shelf, want))
+  needed = by_item.sum(lowest_price)
   prove every limit: Limit { covers_all(figure(shelf, wants, limit)) == (limit >= needed) } by {
-    cheapest_packs_cover(choices, limit)
+    cheapest_choices_cover(by_item, limit)
   }
 
   needed
 }
 
-// The lowest limit at which every item has the largest pack that suits it.
+// The lowest limit at which every item has the largest amount that suits it.
 fn cost_in_full(shelf: Shelf, wants: [Want]) -> Int {
   claim every limit: Limit {
     is_in_full(shelf, figure(shelf, wants, limit)) == (limit >= result)
   }
 
-  choices = wants.map(want => offers(shelf, want))
-  needed = choices.sum(price_of_largest)
+  by_item = wants.map(want => offers(shelf, want))
+  needed = by_item.sum(price_of_largest)
   prove every limit: Limit {
     is_in_full(shelf, figure(shelf, wants, limit)) == (limit >= needed)
   } by {
-    largest_packs_fill(choices, limit)
+    largest_choices_fill(by_item, limit)
   }
 
   needed
 }
 
-fn lowest_price(packs: [Pack]) -> Int { packs.min_by(pack => pack.price)?.price else 0 }
-fn price_of_largest(packs: [Pack]) -> Int { packs.max_by(pack => pack.size)?.price else 0 }
+fn lowest_price(offered: [Choice]) -> Int { offered.min_by(choice => choice.price)?.price else 0 }
+
+fn price_of_largest(offered: [Choice]) -> Int {
+  offered.max_by(choice => choice.merit())?.price else 0
+}
 
 spec fn covers_all(lines: [Line]) -> Bool {
   every line in lines { line.outcome is not :too_dear(_) }
@@ -65,67 +69,65 @@ spec fn covers_all(lines: [Line]) -> Bool {
 
 spec fn is_in_full(shelf: Shelf, lines: [Line]) -> Bool {
   every line in lines {
-    every pack: Pack {
-      if suits(shelf, line.want, pack) { line.outcome is :bought(it) and it.size >= pack.size }
+    every choice: Choice {
+      if suits(shelf, line.want, choice) {
+        line.outcome is :bought(it) and it.packs.amount() >= choice.packs.amount()
+      }
     }
   }
 }
 
 // ## Proofs
 
-spec fn has_largest(packs: [Pack], outcome: Outcome) -> Bool {
-  every pack in packs { outcome is :bought(it) and it.size >= pack.size }
+spec fn has_largest(offered: [Choice], outcome: Outcome) -> Bool {
+  every choice in offered {
+    outcome is :bought(it) and it.packs.amount() >= choice.packs.amount()
+  }
 }
 
-proof fn cheapest_packs_cover(choices: [List<Pack>], limit: Limit) {
-  spec outcomes = fill(choices, limit)
+proof fn cheapest_choices_cover(by_item: [List<Choice>], limit: Limit) {
+  spec outcomes = fill(by_item, limit)
   claim (every outcome in outcomes { outcome is not :too_dear(_) })
-    == (limit >= choices.sum(lowest_price))
+    == (limit >= by_item.sum(lowest_price))
 
-  prove every i in 0..choices.size { cover_cost(outcomes[i]) <= lowest_price(choices[i]) }
-  sums_compare(outcomes, cover_cost, choices, lowest_price)
+  prove every i in 0..by_item.size { cover_cost(outcomes[i]) <= lowest_price(by_item[i]) }
+  sums_compare(outcomes, cover_cost, by_item, lowest_price)
   if every outcome in outcomes { outcome is not :too_dear(_) } {
-    prove every i in 0..choices.size { cover_cost(outcomes[i]) == lowest_price(choices[i]) }
+    prove every i in 0..by_item.size { cover_cost(outcomes[i]) == lowest_price(by_item[i]) }
     prove outcomes.sum(cover_cost) <= limit
   }
 }
 
-proof fn largest_packs_fill(choices: [List<Pack>], limit: Limit) {
-  require every packs in choices {
-    every a in packs {
-      every b in packs { a.size != b.size or a == b }
-    }
-  }
+proof fn largest_choices_fill(by_item: [List<Choice>], limit: Limit) {
+  spec outcomes = fill(by_item, limit)
+  claim (every i in 0..by_item.size { has_largest(by_item[i], outcomes[i]) })
+    == (limit >= by_item.sum(price_of_largest))
 
-  spec outcomes = fill(choices, limit)
-  claim (every i in 0..choices.size { has_largest(choices[i], outcomes[i]) })
-    == (limit >= choices.sum(price_of_largest))
-
-  // A smaller pack is only kept if the largest costs more.
-  prove every i in 0..choices.size { cost(outcomes[i]) <= price_of_largest(choices[i]) }
-  sums_compare(outcomes, cost, choices, price_of_largest)
-  sums_compare(outcomes, cover_cost, choices, price_of_largest)
+  // A smaller amount is only kept if the largest costs more.
+  prove every i in 0..by_item.size { cost(outcomes[i]) <= price_of_largest(by_item[i]) }
+  sums_compare(outcomes, cost, by_item, price_of_largest)
+  sums_compare(outcomes, cover_cost, by_item, price_of_largest)
 }
 
 // If no item costs more than its `most`, then neither do all of them, nor all but one.
 proof fn sums_compare(
   outcomes: [Outcome],
   paid: fn(Outcome) -> Int,
-  choices: [List<Pack>],
-  most: fn(List<Pack>) -> Int,
+  by_item: [List<Choice>],
+  most: fn(List<Choice>) -> Int,
 ) {
-  require outcomes.size == choices.size
-  require every i in 0..choices.size { paid(outcomes[i]) <= most(choices[i]) }
-  claim outcomes.sum(paid) <= choices.sum(most)
-  claim every i in 0..choices.size {
-    outcomes.sum(paid) - paid(outcomes[i]) <= choices.sum(most) - most(choices[i])
+  require outcomes.size == by_item.size
+  require every i in 0..by_item.size { paid(outcomes[i]) <= most(by_item[i]) }
+  claim outcomes.sum(paid) <= by_item.sum(most)
+  claim every i in 0..by_item.size {
+    outcomes.sum(paid) - paid(outcomes[i]) <= by_item.sum(most) - most(by_item[i])
   }
 
-  claim if every i in 0..choices.size { paid(outcomes[i]) == most(choices[i]) } {
-    outcomes.sum(paid) == choices.sum(most)
+  claim if every i in 0..by_item.size { paid(outcomes[i]) == most(by_item[i]) } {
+    outcomes.sum(paid) == by_item.sum(most)
   }
 
-  if choices.size > 0 {
-    sums_compare(outcomes[..outcomes.size - 1], paid, choices[..choices.size - 1], most)
+  if by_item.size > 0 {
+    sums_compare(outcomes[..outcomes.size - 1], paid, by_item[..by_item.size - 1], most)
   }
 }

@@ -2,8 +2,9 @@
 // it with this code, so a preview is the basket that's ordered, unless the shelf changes in
 // between.
 import json { Json }
+import ./choices { Choice, Packs }
 import ./filling { Limit, Outcome, cost, cover_cost }
-import ./staples { Label, Measure, Pack, PackSize, Shelf }
+import ./staples { Label, Measure, PackSize, Shelf }
 
 pub const max_wants = 30
 
@@ -57,17 +58,15 @@ pub fn figure(shelf: Shelf, wants: [Want], limit: Limit) -> List<Line> {
     }
   }
 
-  // Whatever is bought is on sale at that price, in a size that the customer accepts.
+  // Whatever is bought is on sale at that price, in an amount that the customer accepts.
   claim every line in result {
-    if line.outcome is :bought(it) {
-      suits(shelf, line.want, Pack { size: it.size, price: it.price })
-    }
+    if line.outcome is :bought(it) { suits(shelf, line.want, it.choice()) }
   }
 
-  // No pack of a skipped item could be afforded, even with every upgrade undone.
+  // No choice for a skipped item could be afforded, even with every upgrade undone.
   claim every line in result {
-    line.outcome is :bought(_) or every pack: Pack {
-      if suits(shelf, line.want, pack) { covers_total(result) + pack.price > limit }
+    line.outcome is :bought(_) or every choice: Choice {
+      if suits(shelf, line.want, choice) { covers_total(result) + choice.price > limit }
     }
   }
 
@@ -83,17 +82,22 @@ fn line_for(shelf: Shelf, want: Want, outcome: Outcome) -> Line {
   Line { want, label: Label { name: "Unknown item", picture: :other }, measure: :count, outcome }
 }
 
-pub fn offers(shelf: Shelf, want: Want) -> List<Pack> {
-  claim every pack: Pack { result.has(pack) == suits(shelf, want, pack) }
+pub fn offers(shelf: Shelf, want: Want) -> List<Choice> {
+  claim every choice: Choice { result.has(choice) == suits(shelf, want, choice) }
 
   staple = shelf.get(want.staple_id) else return []
-  staple.on_sale().filter(pack => want.smallest <= pack.size <= want.preferred)
+  staple.on_sale()
+    .filter(pack => want.smallest <= pack.size <= want.preferred)
+    .map(pack => Choice { packs: Packs.single(pack.size), price: pack.price })
 }
 
-pub spec fn suits(shelf: Shelf, want: Want, pack: Pack) -> Bool {
+pub spec fn suits(shelf: Shelf, want: Want, choice: Choice) -> Bool {
   shelf.get(want.staple_id) is some(staple)
     and staple.is_listed
-    and staple.packs.has(pack)
-    and not pack.is_sold_out
-    and want.smallest <= pack.size <= want.preferred
+    and want.smallest <= choice.packs.amount() <= want.preferred
+    and any pack in staple.packs {
+      not pack.is_sold_out
+        and choice.packs == Packs.single(pack.size)
+        and choice.price == pack.price
+    }
 }

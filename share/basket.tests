@@ -1,4 +1,4 @@
-import ./staples { Staple }
+import ./staples { Pack, Staple }
 
 pub fn shelf_without(sold_out: [PackSize]) -> Shelf {
   prices: List<(PackSize, staples.Price)> = [(500, 45), (1000, 85), (2000, 160), (5000, 390)]
@@ -18,7 +18,7 @@ pub const flour = Want { staple_id: "flour", smallest: 1000, preferred: 2000 }
 fn outcome(shelf: Shelf, limit: Limit) -> Outcome { figure(shelf, [flour], limit)[0].outcome }
 
 fn size_bought(shelf: Shelf, limit: Limit) -> Int {
-  if outcome(shelf, limit) is :bought(it) { it.size } else { 0 }
+  if outcome(shelf, limit) is :bought(it) { it.packs.amount() } else { 0 }
 }
 
 test "a size is never below the smallest or above the preferred" {

@@ -1,14 +1,14 @@
 // Tells a customer how their basket has changed since they saved their list.
 import ./basket { Line }
 import ./filling { Outcome, Purchase }
-import ./wording { shillings, size_text }
+import ./wording { packs_text, shillings }
 
 pub fn describe(quoted: [Line], current: [Line]) -> List<Text> {
-  // They're told if, and only if, some item's pack or price differs. A list names each staple once.
+  // They're told if, and only if, some item's packs or price differ. A list names each staple once.
   claim if quoted.all_distinct(line => line.want.staple_id) {
     result.is_empty() == every now in current {
       every was in quoted {
-        was.want.staple_id != now.want.staple_id or is_same_pack(was.outcome, now.outcome)
+        was.want.staple_id != now.want.staple_id or is_same_purchase(was.outcome, now.outcome)
       }
     }
   }
@@ -22,21 +22,21 @@ pub fn describe(quoted: [Line], current: [Line]) -> List<Text> {
 fn describe_line(earlier: Outcome, line: Line) -> Text? {
   name = line.label.name
   match (earlier, line.outcome) {
-    (:bought(was), :bought(now)) if was.size == now.size and was.price == now.price => none
+    (:bought(was), :bought(now)) if was.packs == now.packs and was.price == now.price => none
     (:bought(was), :bought(now)) =>
-      "{name} is now {pack_text(now, line)}, instead of {pack_text(was, line)}."
+      "{name} is now {purchase_text(now, line)}, instead of {purchase_text(was, line)}."
     (:bought(_), :too_dear(_)) => "{name} no longer fits the limit."
     (:bought(_), :unavailable) => "{name} has sold out in the sizes on the list."
-    (_, :bought(now)) => "{name} is now in the basket: {pack_text(now, line)}."
+    (_, :bought(now)) => "{name} is now in the basket: {purchase_text(now, line)}."
     else => none
   }
 }
 
-fn pack_text(purchase: Purchase, line: Line) -> Text {
-  "{size_text(purchase.size, line.measure)} for {shillings(purchase.price)}"
+fn purchase_text(purchase: Purchase, line: Line) -> Text {
+  "{packs_text(purchase.packs, line.measure)} for {shillings(purchase.price)}"
 }
 
-spec fn is_same_pack(earlier: Outcome, later: Outcome) -> Bool {
+spec fn is_same_purchase(earlier: Outcome, later: Outcome) -> Bool {
   :bought(was) = earlier else return later is not :bought(_)
-  later is :bought(now) and now.size == was.size and now.price == was.price
+  later is :bought(now) and now.packs == was.packs and now.price == was.price
 }

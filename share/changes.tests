@@ -1,4 +1,5 @@
 import ./basket { Want }
+import ./choices { Packs }
 import ./staples { Label, PackSize, Price }
 import ./wording { plain_spaces }
 
@@ -8,7 +9,7 @@ fn sugar(outcome: Outcome) -> Line {
 }
 
 fn bought(size: PackSize, price: Price, cover_price: Price = 85) -> Outcome {
-  :bought(Purchase { size, price, cover_price })
+  :bought(Purchase { packs: Packs.single(size), price, cover_price })
 }
 
 fn news(was: Outcome, now: Outcome) -> Text {

@@ -1,13 +1,29 @@
-// Shares a spending limit among ranked items. It first covers each with its cheapest pack, and then
-// upgrades them with what's left. This knows only packs and money, and basket.stet supplies those.
-import ./staples { Pack, PackSize, Price }
+// Shares a spending limit among ranked items. It first covers each with its cheapest choice, and
+// then upgrades them with what's left. This knows only choices and money, which basket.stet
+// supplies.
+import bytes { Bytes }
+import ./choices { Choice, ChoicePrice, Packs }
+import ./staples { PackSize, Price }
 
 pub type Limit = Int where 1 <= it <= 100_000, "Enter a limit from 1 to 100,000 whole shillings."
 
 // `cover_price` is what the item would have cost if it hadn't been upgraded.
-pub data Purchase { size: PackSize, price: Price, cover_price: Price }
+pub data Purchase { packs: Packs, price: ChoicePrice, cover_price: ChoicePrice }
 
-pub type Outcome = bought(Purchase) | too_dear(cheapest: Price) | unavailable
+pub fn Purchase.choice(self) -> Choice { Choice { packs: @packs, price: @price } }
+
+pub Purchase is Bytes<bytes.InStore> {
+  version = 2
+  fn upgrade(take old: PurchaseV1) -> Purchase {
+    Purchase { packs: Packs.single(old.size), price: old.price, cover_price: old.cover_price }
+  }
+}
+
+// As it was saved when an item only ever got one pack.
+data PurchaseV1 { size: PackSize, price: Price, cover_price: Price }
+pub PurchaseV1 is Bytes<bytes.InStore>
+
+pub type Outcome = bought(Purchase) | too_dear(cheapest: ChoicePrice) | unavailable
 
 pub fn cost(outcome: Outcome) -> Int {
   if outcome is :bought(it) { it.price } else { 0 }
@@ -17,8 +33,8 @@ pub fn cover_cost(outcome: Outcome) -> Int {
   if outcome is :bought(it) { it.cover_price } else { 0 }
 }
 
-// `offers` has the packs that would suit each item, with the item that's needed most first.
-pub fn fill(offers: [List<Pack>], limit: Limit) -> List<Outcome> {
+// `offers` has the choices that would suit each item, with the item that's needed most first.
+pub fn fill(offers: [List<Choice>], limit: Limit) -> List<Outcome> {
   claim result.size == offers.size
   claim result.sum(cost) <= limit
 
@@ -35,10 +51,10 @@ pub fn fill(offers: [List<Pack>], limit: Limit) -> List<Outcome> {
   // Nobody goes without an item that they could have had by giving up their upgrades.
   claim every i in 0..offers.size {
     result[i] is :bought(_)
-      or every pack in offers[i] { result.sum(cover_cost) + pack.price > limit }
+      or every choice in offers[i] { result.sum(cover_cost) + choice.price > limit }
   }
 
-  // Nobody is left with change that would have bought a larger pack.
+  // Nobody is left with change that would have bought a larger amount.
   claim every i in 0..offers.size { is_maxed(offers[i], result[i], limit - result.sum(cost)) }
 
   covers = cover_all(offers, limit)
@@ -69,7 +85,7 @@ pub fn fill(offers: [List<Pack>], limit: Limit) -> List<Outcome> {
   outcomes
 }
 
-fn cover_all(offers: [List<Pack>], limit: Limit) -> List<Outcome> {
+fn cover_all(offers: [List<Choice>], limit: Limit) -> List<Outcome> {
   claim result.size == offers.size and result.sum(cover_cost) <= limit
   claim every i in 0..offers.size {
     is_covered(offers[i], result[i], limit - result[..i].sum(cover_cost))
@@ -78,10 +94,10 @@ fn cover_all(offers: [List<Pack>], limit: Limit) -> List<Outcome> {
   claim every i in 0..offers.size { is_plain(offers[i], result[i]) }
 
   var covers = List<Outcome>(), left: Int = limit
-  for at, packs in offers {
+  for at, offered in offers {
     invariant covers.size == at and 0 <= left == limit - covers.sum(cover_cost)
 
-    outcome = cover(packs, left)
+    outcome = cover(offered, left)
     left -= cover_cost(outcome)
     covers.push(outcome)
   }
@@ -89,22 +105,22 @@ fn cover_all(offers: [List<Pack>], limit: Limit) -> List<Outcome> {
   covers
 }
 
-// The cheapest pack is nearly always the smallest. When it isn't, taking the smallest could crowd
+// The cheapest choice is nearly always the smallest. When it isn't, taking the smallest could crowd
 // out a lower item for nothing.
-fn cover(packs: [Pack], left: Int) -> Outcome {
-  claim is_covered(packs, result, left) and is_plain(packs, result)
+fn cover(offered: [Choice], left: Int) -> Outcome {
+  claim is_covered(offered, result, left) and is_plain(offered, result)
 
-  Pack { size, price, .. } = packs.min_by(pack => pack.price) else return :unavailable
+  Choice { packs, price } = offered.min_by(choice => choice.price) else return :unavailable
   if price <= left {
-    :bought(Purchase { size, price, cover_price: price })
+    :bought(Purchase { packs, price, cover_price: price })
   } else {
     :too_dear(price)
   }
 }
 
-fn upgrade(packs: [Pack], covered: Outcome, left: Int) -> Outcome {
-  proved require left >= 0 and is_plain(packs, covered)
-  claim is_upgraded(packs, result, left)
+fn upgrade(offered: [Choice], covered: Outcome, left: Int) -> Outcome {
+  proved require left >= 0 and is_plain(offered, covered)
+  claim is_upgraded(offered, result, left)
   claim if covered is :bought(was) {
     result is :bought(it) and it.cover_price == was.cover_price
   } else {
@@ -113,9 +129,9 @@ fn upgrade(packs: [Pack], covered: Outcome, left: Int) -> Outcome {
 
   :bought(purchase) = covered else return covered
   var best = purchase
-  for pack in packs {
-    if pack.size > best.size and pack.price - best.cover_price <= left {
-      best = Purchase { ..best, size: pack.size, price: pack.price }
+  for choice in offered {
+    if choice.price - best.cover_price <= left and choice.merit() > best.choice().merit() {
+      best = Purchase { ..best, packs: choice.packs, price: choice.price }
     }
   }
 
@@ -124,38 +140,37 @@ fn upgrade(packs: [Pack], covered: Outcome, left: Int) -> Outcome {
 
 pub fn extra_cost(outcome: Outcome) -> Int { cost(outcome) - cover_cost(outcome) }
 
-// An item is bought if, and only if, `left` pays for its cheapest pack.
-pub spec fn is_covered(packs: [Pack], outcome: Outcome, left: Int) -> Bool {
+// An item is bought if, and only if, `left` pays for its cheapest choice.
+pub spec fn is_covered(offered: [Choice], outcome: Outcome, left: Int) -> Bool {
   match outcome {
-    :bought(it) => is_lowest_price(packs, it.cover_price) and it.cover_price <= left
-    :too_dear(price) => is_lowest_price(packs, price) and price > left
-    :unavailable => packs.is_empty()
+    :bought(it) => is_lowest_price(offered, it.cover_price) and it.cover_price <= left
+    :too_dear(price) => is_lowest_price(offered, price) and price > left
+    :unavailable => offered.is_empty()
   }
 }
 
-// An item that's bought gets the largest of its packs that `left` pays the difference for.
-pub spec fn is_upgraded(packs: [Pack], outcome: Outcome, left: Int) -> Bool {
+// An item that's bought gets the best of its choices that `left` pays the difference for.
+pub spec fn is_upgraded(offered: [Choice], outcome: Outcome, left: Int) -> Bool {
   :bought(it) = outcome else return true
-  has_pack(packs, it)
-    and it.price - it.cover_price <= left
-    and every pack in packs { pack.size <= it.size or pack.price - it.cover_price > left }
+  offered.has(it.choice()) and it.price - it.cover_price <= left and every choice in offered {
+    choice.merit() <= it.choice().merit() or choice.price - it.cover_price > left
+  }
 }
 
-pub spec fn is_lowest_price(packs: [Pack], price: Int) -> Bool {
-  (any pack in packs { pack.price == price }) and every pack in packs { price <= pack.price }
+pub spec fn is_lowest_price(offered: [Choice], price: Int) -> Bool {
+  (any choice in offered { choice.price == price })
+    and every choice in offered { price <= choice.price }
 }
 
-// `change` doesn't pay the difference for any larger pack.
-pub spec fn is_maxed(packs: [Pack], outcome: Outcome, change: Int) -> Bool {
+// `change` doesn't pay the difference for any larger amount.
+pub spec fn is_maxed(offered: [Choice], outcome: Outcome, change: Int) -> Bool {
   :bought(it) = outcome else return true
-  every pack in packs { pack.size <= it.size or pack.price - it.price > change }
+  every choice in offered {
+    choice.packs.amount() <= it.packs.amount() or choice.price - it.price > change
+  }
 }
 
 // The item hasn't been upgraded yet.
-spec fn is_plain(packs: [Pack], outcome: Outcome) -> Bool {
-  if outcome is :bought(it) { has_pack(packs, it) and it.price == it.cover_price }
-}
-
-pub spec fn has_pack(packs: [Pack], purchase: Purchase) -> Bool {
-  any pack in packs { pack.size == purchase.size and pack.price == purchase.price }
+spec fn is_plain(offered: [Choice], outcome: Outcome) -> Bool {
+  if outcome is :bought(it) { offered.has(it.choice()) and it.price == it.cover_price }
 }

@@ -1,14 +1,14 @@
-fn packs(prices: [(PackSize, Price)]) -> List<Pack> {
-  prices.map(((size, price)) => Pack { size, price })
+fn packs(prices: [(PackSize, Price)]) -> List<Choice> {
+  prices.map(((size, price)) => Choice { packs: Packs.single(size), price })
 }
 
-fn flour() -> List<Pack> { packs([(500, 45), (1000, 85), (2000, 160)]) }
-fn oil() -> List<Pack> { packs([(250, 90), (500, 170)]) }
-fn salt() -> List<Pack> { packs([(200, 12), (500, 25)]) }
+fn flour() -> List<Choice> { packs([(500, 45), (1000, 85), (2000, 160)]) }
+fn oil() -> List<Choice> { packs([(250, 90), (500, 170)]) }
+fn salt() -> List<Choice> { packs([(200, 12), (500, 25)]) }
 
 // The size that each item gets, or 0 if it's skipped.
-fn sizes(offers: [List<Pack>], limit: Limit) -> List<Int> {
-  fill(offers, limit).map(outcome => if outcome is :bought(it) { Int(it.size) } else { 0 })
+fn sizes(offers: [List<Choice>], limit: Limit) -> List<Int> {
+  fill(offers, limit).map(outcome => if outcome is :bought(it) { it.packs.amount() } else { 0 })
 }
 
 test "as the limit falls, packs shrink before anything is dropped" {
@@ -43,18 +43,18 @@ test "a larger pack that costs no more is taken, and leaves room for the next it
 test "an empty list, and an item with no packs, cost nothing" {
   expect fill([], 100).is_empty()
   expect fill([[], salt()], 12)
-    == [:unavailable, :bought(Purchase { size: 200, price: 12, cover_price: 12 })]
+    == [:unavailable, :bought(Purchase { packs: Packs.single(200), price: 12, cover_price: 12 })]
 }
 
 type Few = Int where 1 <= it <= 4
 
 // This tries every basket, and keeps the one that covers the highest ranks, and then has the
 // largest packs at the highest ranks. It shares no steps with `fill`.
-fn best_by_search(offers: [List<Pack>], limit: Int) -> List<Int> {
+fn best_by_search(offers: [List<Choice>], limit: Int) -> List<Int> {
   var baskets: List<(List<Int>, Int)> = [([], 0)]
-  for choices in offers {
+  for offered in offers {
     baskets = baskets.flat_map(((chosen, total)) => {
-      [(chosen + [0], total)] + choices.map(pack => (chosen + [Int(pack.size)], total + pack.price))
+      [(chosen + [0], total)] + offered.map(it => (chosen + [it.packs.amount()], total + it.price))
     })
   }
 
@@ -67,12 +67,7 @@ test "it finds the same basket as a search of them all" (
   limit: u8,
 ) {
   offers = prices[..min(prices.size, 4)].map(item => {
-    var listed = List<Pack>()
-    for (size, price) in item {
-      if listed.all(pack => pack.size != size) { listed.push(Pack { size, price }) }
-    }
-
-    listed
+    item.first_items(5).map(((size, price)) => Choice { packs: Packs.single(size), price })
   })
 
   expect sizes(offers, limit % 14 + 1) == best_by_search(offers, limit % 14 + 1)

@@ -1,10 +1,11 @@
 // What a shopkeeper goes by when they fill a bag. The page sends it back with "Mark packed", which
 // is refused if any of it has changed since.
 import ./basket { Line }
-import ./staples { Label, Measure, PackSize, Price }
+import ./choices { ChoicePrice, Packs }
+import ./staples { Label, Measure }
 
 pub data Packing { order_id: Text, note: Text, items: List<Item> }
-pub data Item { staple_id: Text, label: Label, measure: Measure, size: PackSize, price: Price }
+pub data Item { staple_id: Text, label: Label, measure: Measure, packs: Packs, price: ChoicePrice }
 
 pub fn Packing.new(order_id: Str, note: Str, lines: [Line]) -> Packing {
   claim result.order_id == order_id and result.note == note and result.describes(lines)
@@ -15,7 +16,7 @@ pub fn Packing.new(order_id: Str, note: Str, lines: [Line]) -> Packing {
       staple_id: line.want.staple_id,
       label: line.label,
       measure: line.measure,
-      size: it.size,
+      packs: it.packs,
       price: it.price,
     }
   })
@@ -37,5 +38,5 @@ pub spec fn Packing.describes(self, lines: [Line]) -> Bool {
 spec fn Item.is_for(self, line: Line) -> Bool {
   line.outcome is :bought(it)
     and (@staple_id, @label, @measure) == (line.want.staple_id, line.label, line.measure)
-    and (@size, @price) == (it.size, it.price)
+    and (@packs, @price) == (it.packs, it.price)
 }

@@ -1,9 +1,19 @@
 // How money and sizes are written, wherever they're shown.
+import ./choices { Batch, Packs }
 import ./staples { Measure, PackSize }
 
 pub fn shillings(amount: Int) -> Text { "KSh {amount.with_commas()}" }
 
 pub fn size_text(size: PackSize, measure: Measure) -> Text { unbroken(in_units(size, measure)) }
+
+// Such as "2 kg + 3 × 500 g", which may only wrap beside the plus.
+pub fn packs_text(packs: Packs, measure: Measure) -> Text {
+  packs.batches().map(batch => counted(batch.count, size_text(batch.size, measure))).join(" + ")
+}
+
+pub fn counted(count: Int, size: Str) -> Text {
+  if count == 1 { unbroken(size) } else { unbroken("{count} × {size}") }
+}
 
 // No-break spaces keep text on one line wherever it goes, even in a letter.
 fn unbroken(text: Str) -> Text { text.replace(" ", "\u{a0}") }
@@ -33,3 +43,11 @@ expect in_units(500, :volume) == "500 ml" and in_units(1500, :volume) == "1.5 L"
 expect in_units(2050, :weight) == "2.05 kg" and in_units(1005, :volume) == "1.005 L"
 expect in_units(1, :count) == "1 piece" and in_units(30, :count) == "30 pieces"
 expect size_text(500, :weight) == "500\u{a0}g" and size_text(30, :count) == "30\u{a0}pieces"
+
+test "packs are written largest first, with no break inside a size or its count" {
+  expect packs_text(Packs.single(2000), :weight) == "2\u{a0}kg"
+  milk = Packs { largest: Batch { size: 1000, count: 3 } }
+  expect packs_text(milk, :volume).replace("\u{a0}", "_") == "3_×_1_L"
+  flour = Packs { ..Packs.single(2000), smaller: Batch { size: 500, count: 3 } }
+  expect packs_text(flour, :weight).replace("\u{a0}", "_") == "2_kg + 3_×_500_g"
+}

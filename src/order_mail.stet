@@ -6,7 +6,7 @@ import server/backend { Tx }
 import server/jobs
 import server/mail
 import ../share/basket { Line }
-import ../share/wording { shillings, size_text }
+import ../share/wording { packs_text, shillings }
 import ./mail_settings { Mailer }
 import ./order { pickup_code }
 import ./state { database }
@@ -62,7 +62,7 @@ fn post(edit tx: Tx, letter: Letter) { Letters {}.add(edit tx, letter.order_id, 
 
 fn line_text(line: Line) -> Text {
   :bought(it) = line.outcome else return "{line.label.name}: left out"
-  "{line.label.name}, {size_text(it.size, line.measure)}: {shillings(it.price)}"
+  "{line.label.name}, {packs_text(it.packs, line.measure)}: {shillings(it.price)}"
 }
 
 // Sends the letters until the server stops. account_mail logs what's wrong with the settings.

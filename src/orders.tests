@@ -5,7 +5,7 @@ import server/scenarios { Reply, TestClient, anonymous, kill, start, wait }
 import ../share/basket { Want }
 import ../share/common_staples
 import ../share/filling { Limit }
-import ../share/wording { plain_spaces, size_text }
+import ../share/wording { packs_text, plain_spaces }
 import ./account { joined }
 import ./main { play }
 import ./shelf { id_of, open_shop, reprice, sell_out }
@@ -37,7 +37,7 @@ pub fn set_limit(client: TestClient, id: Str, was: Limit, now: Limit) {
 pub fn contents(customer: TestClient, id: Str) -> Text {
   lines = customer.send(Server.orders.one(id)).basket
   sizes = lines.map(line => {
-    if line.outcome is :bought(it) { size_text(it.size, line.measure) } else { "none" }
+    if line.outcome is :bought(it) { packs_text(it.packs, line.measure) } else { "none" }
   })
 
   "{plain_spaces(sizes.join(", "))} = {basket.total(lines)}"

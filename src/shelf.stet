@@ -3,6 +3,7 @@ import calls { Edit }
 import unicode
 import server/backend { Staff, Tx, User }
 import ../share/basket { Want }
+import ../share/choices { Choice }
 import ../share/common_staples
 import ../share/staples {
   Amount, Label, Measure, Pack, PackSize, Picture, Price, Shelf, Staple, StapleName, Unit,
@@ -133,8 +134,10 @@ export mutation set_sold_out(
   // Once it's marked sold out, no list's basket has that pack.
   claim if succeeds and is_sold_out {
     every want: Want {
-      every pack: Pack {
-        not (want.staple_id == id and pack.size == size and basket.suits(db.shelf(), want, pack))
+      every choice: Choice {
+        if want.staple_id == id and basket.suits(db.shelf(), want, choice) {
+          choice.packs.largest.size != size and choice.packs.smaller?.size != size
+        }
       }
     }
   }

@@ -71,7 +71,7 @@ fn ModelOrder.bag(self, shelf: [ModelPack]) -> Bag {
 fn bag_in(lines: [Line]) -> Bag {
   lines.filter_map(line => {
     :bought(it) = line.outcome else return none
-    (Text(line.label.name), Int(it.size), Int(it.price))
+    (Text(line.label.name), it.packs.amount(), Int(it.price))
   })
 }
 

@@ -1,7 +1,13 @@
 """Starts and calls the built server, for the scripts beside this."""
-import json, os, re, subprocess, time, urllib.request
+import json, os, pathlib, re, subprocess, tarfile, time, urllib.request
 
 PASSWORD = "a-long-password"
+
+
+def unpack_data(name):
+    os.mkdir("data", 0o700)
+    with tarfile.open(pathlib.Path(__file__).with_name(name)) as archive:
+        archive.extractall("data")
 
 
 def start():

@@ -3,13 +3,9 @@
 
 In it, the owner set the shop's name and till. Otieno then joined, sent an order and was disabled.
 """
-import os, pathlib, tarfile
-from built_server import PASSWORD, join, new_client, start, wait_for_log
+from built_server import PASSWORD, join, new_client, start, unpack_data, wait_for_log
 
-os.mkdir("data", 0o700)
-with tarfile.open(pathlib.Path(__file__).with_name("before_daily_places.tar.gz")) as archive:
-    archive.extractall("data")
-
+unpack_data("before_daily_places.tar.gz")
 server = start()
 try:
     wait_for_log("ready")

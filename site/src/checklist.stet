@@ -23,8 +23,8 @@ fn entry_for(order_id: Str, line: Line) -> Entry? {
   Entry {
     order_id,
     staple_id: line.want.staple_id,
-    size: it.size,
-    title: "{line.label.name} {plain_spaces(size_text(it.size, line.measure))}",
+    size: it.packs.largest.size,
+    title: "{line.label.name} {plain_spaces(size_text(it.packs.largest.size, line.measure))}",
     picture: line.label.picture,
   }
 }

@@ -2,7 +2,7 @@
 import widgets/relative_time { RelativeTime }
 import ../../share/basket { Line }
 import ../../share/changes
-import ../../share/wording { shillings, size_text }
+import ../../share/wording { packs_text, shillings, size_text }
 import ../../src/order { Status }
 import ../../src/shown_order { ShownOrder }
 
@@ -41,7 +41,7 @@ pub view OrderLink(order: ShownOrder, children: view(), ...a) {
 fn items_text(lines: [Line]) -> Text {
   items = lines.filter_map(line => {
     :bought(it) = line.outcome else return none
-    Text("{line.label.name} {size_text(it.size, line.measure)}")
+    Text("{line.label.name} {packs_text(it.packs, line.measure)}")
   })
 
   if items.is_empty() { "Nothing in the basket" } else { items.join(", ") }

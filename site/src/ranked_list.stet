@@ -4,7 +4,7 @@ import icons { Icon }
 import extra/sortable { Sortable }
 import ../../share/basket { Line, Want, Wants }
 import ../../share/staples { PackSize, Shelf }
-import ../../share/wording { shillings, size_text }
+import ../../share/wording { packs_text, shillings, size_text }
 import ./pictures { StaplePicture }
 import ./receipt { verdict }
 
@@ -56,8 +56,8 @@ pub view RankedList(edit wants: Draft<Wants>, lines: [Line], shelf: Shelf, has_l
 view Result(line: Line) {
   match line.outcome {
     :bought(it) => {
-      <small class="result" class.smaller={it.size < line.want.preferred}>
-        "{verdict(line)}: {size_text(it.size, line.measure)}"
+      <small class="result" class.smaller={it.packs.amount() < line.want.preferred}>
+        "{verdict(line)}: {packs_text(it.packs, line.measure)}"
       </small>
     }
     :too_dear(price) => <small class="result skipped">

@@ -1,7 +1,7 @@
 // A basket, drawn as a till receipt with a bar that shows where the limit goes.
 import ../../share/basket { Line }
 import ../../share/filling { Limit }
-import ../../share/wording { shillings, size_text }
+import ../../share/wording { packs_text, shillings }
 
 pub view Receipt(lines: [Line], limit: Limit) {
   live total = basket.total(lines)
@@ -11,7 +11,7 @@ pub view Receipt(lines: [Line], limit: Limit) {
       <li class.skipped={line.outcome is not :bought(_)}>
         <span class="item">{line.label.name}</span>
         if line.outcome is :bought(it) {
-          <span class="size">{size_text(it.size, line.measure)}</span>
+          <span class="size">{packs_text(it.packs, line.measure)}</span>
           <span class="amount number">{shillings(it.price)}</span>
         } else {
           <span class="amount">{verdict(line)}</span>
@@ -44,7 +44,7 @@ fn percent_of(amount: Int, limit: Limit) -> F64 { F64(amount) * 100.0 / F64(limi
 // Says in a few words how an item has fared.
 pub fn verdict(line: Line) -> Text {
   match line.outcome {
-    :bought(it) if it.size == line.want.preferred => "Preferred size"
+    :bought(it) if it.packs.amount() == line.want.preferred => "Preferred size"
     :bought(_) => "Smaller pack"
     :too_dear(_) => "Doesn't fit"
     :unavailable => "Sold out"

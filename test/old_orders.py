@@ -1,0 +1,30 @@
+#!/usr/bin/env python3
+"""Opens data from the last release that gave each item just one pack.
+
+In it, Amina twice sent a list of flour, oil and sugar with a limit of 520, and the first was packed.
+"""
+from built_server import PASSWORD, new_client, start, unpack_data, wait_for_log
+
+
+def bag(order):
+    """The size of each of an item's packs, its price, and its price without an upgrade."""
+    bought = [line["outcome"]["bought"] for line in order["basket"]]
+    sizes = lambda packs: [it["size"] for it in packs.values() for _ in range(it["count"])]
+    return [(sizes(it["packs"]), it["price"], it["cover_price"]) for it in bought]
+
+
+AS_IT_WAS = [([2000], 160, 85), ([500], 170, 90), ([1000], 165, 85)]
+
+unpack_data("before_several_packs.tar.gz")
+server = start()
+try:
+    wait_for_log("ready")
+    amina = new_client()
+    amina("account/sign_in", email="amina@example.com", password=PASSWORD)
+    waiting, packed = amina("orders/mine")["orders"]
+    assert (waiting["status"], packed["status"]) == ("waiting", "packed")
+    for order in waiting, packed:
+        assert bag(order) == AS_IT_WAS and order["quoted"] == order["basket"], order
+finally:
+    server.kill()
+    server.wait()
