@@ -2,15 +2,19 @@
 // it with this code, so a preview is the basket that's ordered, unless the shelf changes in
 // between.
 import json { Json }
-import ./choices { Choice, Packs }
+import ./choices { Choice }
 import ./filling { Limit, Outcome, cost, cover_cost }
 import ./staples { Label, Measure, PackSize, Shelf }
 
 pub const max_wants = 30
 
-// Any size from `smallest` to `preferred` will do, even one that the shop adds later.
-pub data Want { key staple_id: Text, smallest: PackSize, preferred: PackSize }
-  where smallest <= preferred, "The smallest size can't be larger than the preferred one."
+// Any amount from `smallest` to `preferred` will do, even in a size that the shop adds later.
+pub data Want {
+  key staple_id: Text,
+  smallest: PackSize,
+  preferred: PackSize,
+  is_one_pack: Bool = true,  // The default is for lists that were saved before there was a switch.
+} where smallest <= preferred, "The smallest size can't be larger than the preferred one."
 
 pub type Wants = List<Want>
   where 1 <= it.size <= max_wants and names_each_once(it), "List from 1 to 30 different items."
@@ -86,18 +90,14 @@ pub fn offers(shelf: Shelf, want: Want) -> List<Choice> {
   claim every choice: Choice { result.has(choice) == suits(shelf, want, choice) }
 
   staple = shelf.get(want.staple_id) else return []
-  staple.on_sale()
-    .filter(pack => want.smallest <= pack.size <= want.preferred)
-    .map(pack => Choice { packs: Packs.single(pack.size), price: pack.price })
+  choices.all(staple.on_sale(), if want.is_one_pack { 1 } else { choices.max_count })
+    .filter(choice => want.smallest <= choice.packs.amount() <= want.preferred)
 }
 
 pub spec fn suits(shelf: Shelf, want: Want, choice: Choice) -> Bool {
   shelf.get(want.staple_id) is some(staple)
     and staple.is_listed
     and want.smallest <= choice.packs.amount() <= want.preferred
-    and any pack in staple.packs {
-      not pack.is_sold_out
-        and choice.packs == Packs.single(pack.size)
-        and choice.price == pack.price
-    }
+    and choice.is_made_from(staple.packs)
+    and if want.is_one_pack { choice.packs.count() == 1 }
 }

@@ -1,5 +1,5 @@
 // The ways to make up an amount of a staple, from one to six packs in at most two sizes.
-import ./staples { PackSize }
+import ./staples { Pack, PackSize }
 
 pub const max_count = 6
 
@@ -37,4 +37,50 @@ pub data Choice { packs: Packs, price: ChoicePrice }
 // of this is equal, so are the smaller packs.
 pub fn Choice.merit(self) -> (Int, Int, Int, Int, Int) {
   (@packs.amount(), -@price, -@packs.count(), @packs.largest.size, @packs.largest.count)
+}
+
+// Every choice of up to `most` packs from `stock`. Eight sizes make 468 of them.
+pub fn all(stock: [Pack], most: PackCount) -> List<Choice> {
+  claim every choice: Choice {
+    result.has(choice) == (choice.is_made_from(stock) and choice.packs.count() <= most)
+  }
+
+  var found = List<Choice>()
+  for pack in stock {
+    if pack.is_sold_out { continue }
+    for count in 1..most + 1 {
+      largest = Batch { size: pack.size, count }
+      found.push(Choice { packs: Packs { largest }, price: count * pack.price })
+      for other in stock {
+        if other.is_sold_out or other.size >= pack.size { continue }
+        for more in 1..most - count + 1 {
+          found.push(Choice {
+            packs: Packs { largest, smaller: Batch { size: other.size, count: more } },
+            price: count * pack.price + more * other.price,
+          })
+        }
+      }
+    }
+  }
+
+  found
+}
+
+// Whether its packs are all in stock, and its price is the sum of theirs.
+pub spec fn Choice.is_made_from(self, stock: [Pack]) -> Bool {
+  any pack in stock {
+    supplies(pack, @packs.largest)
+      and if @packs.smaller is some(rest) {
+        any other in stock {
+          supplies(other, rest)
+            and @price == @packs.largest.count * pack.price + rest.count * other.price
+        }
+      } else {
+        @price == @packs.largest.count * pack.price
+      }
+  }
+}
+
+spec fn supplies(pack: Pack, batch: Batch) -> Bool {
+  pack.size == batch.size and not pack.is_sold_out
 }

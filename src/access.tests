@@ -7,7 +7,7 @@ import ../share/staples { Unit }
 import ./account { joined, signed_in }
 import ./counter { mark_packed }
 import ./main { play }
-import ./orders { place_weekly, set_limit, weekly_list }
+import ./orders { place_list, place_weekly, set_limit, weekly_list }
 import ./people { invited }
 import ./shelf { Naming, open_shop }
 import ./shop { Settings }
@@ -94,6 +94,7 @@ fn set_up_users(name: Str) -> Customer {
   ((clerk, _), (leaver, leaver_id)) =
     (invited("clerk-{name}", :shopkeeper), invited("left-{name}", :shopkeeper))
   _ = user.send(Server.orders.place(ShoppingList { ..weekly_list(user, 420), note: "For {name}" }))
+  _ = place_list(user, 420, [("Milk", 1000, 3000)])
   for unit in Unit.all {
     naming = Naming { name: "{name} {unit.symbol}", picture: :other }
     id = clerk.send(Server.shelf.add_staple(naming, unit.measure))

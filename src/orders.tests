@@ -5,6 +5,7 @@ import server/scenarios { Reply, TestClient, anonymous, kill, start, wait }
 import ../share/basket { Want }
 import ../share/common_staples
 import ../share/filling { Limit }
+import ../share/staples { PackSize }
 import ../share/wording { packs_text, plain_spaces }
 import ./account { joined }
 import ./main { play }
@@ -13,7 +14,7 @@ import ./shelf { id_of, open_shop, reprice, sell_out }
 with scenarios
 
 // Flour is 85 or 160, oil is 90, 170 or 320, and sugar is 85 or 165. So it takes 260 to cover them
-// all, and 645 to have them in full.
+// all, and 645 to have them in full. Each has "One pack only" on.
 pub fn weekly_list(client: TestClient, limit: Limit) -> ShoppingList {
   wants = [
     Want { staple_id: id_of(client, "Maize flour"), smallest: 1000, preferred: 2000 },
@@ -28,12 +29,25 @@ pub fn place_weekly(customer: TestClient, limit: Limit) -> Text {
   customer.send(Server.orders.place(weekly_list(customer, limit)))
 }
 
+// Each item is a staple's name and its two amounts, and has "One pack only" off.
+pub fn list_of(client: TestClient, limit: Limit, items: [(Str, PackSize, PackSize)]) -> ShoppingList {
+  wants = items.map(((name, smallest, preferred)) => {
+    Want { staple_id: id_of(client, name), smallest, preferred, is_one_pack: false }
+  })
+
+  ShoppingList { limit, wants }
+}
+
+pub fn place_list(customer: TestClient, limit: Limit, items: [(Str, PackSize, PackSize)]) -> Text {
+  customer.send(Server.orders.place(list_of(customer, limit, items)))
+}
+
 pub fn set_limit(client: TestClient, id: Str, was: Limit, now: Limit) {
   edited = Edit.of(weekly_list(client, was), weekly_list(client, now))
   _ = client.send(Server.orders.change(id, edited))
 }
 
-// Returns each item's size, and then the total.
+// Returns each item's packs, and then the total.
 pub fn contents(customer: TestClient, id: Str) -> Text {
   lines = customer.send(Server.orders.one(id)).basket
   sizes = lines.map(line => {

@@ -115,6 +115,23 @@ test "only the customer can change their limit" {
   expect not may_change(each("juma", "baraka"), order_at(:waiting), raised)
 }
 
+test "only the customer can switch One pack only" {
+  waiting = order_at(:waiting)
+  list = ShoppingList {
+    ..waiting.list,
+    wants: [Want { ..waiting.list.wants[0], is_one_pack: false }],
+  }
+
+  switched = Order {
+    ..waiting,
+    list,
+    quoted: basket.figure(stocked().shelf(), list.wants, list.limit),
+  }
+
+  someone = each("amina", "baraka", "juma")
+  expect may_change(someone, waiting, switched) == (someone == "amina")
+}
+
 test "a packed order's contents and total are fixed" {
   collected = order_at(:collected)
   expect may_change("juma", order_at(:packed), collected)

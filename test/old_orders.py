@@ -25,6 +25,18 @@ try:
     assert (waiting["status"], packed["status"]) == ("waiting", "packed")
     for order in waiting, packed:
         assert bag(order) == AS_IT_WAS and order["quoted"] == order["basket"], order
+        assert all(want["is_one_pack"] for want in order["list"]["wants"]), order
+
+    flour, oil, sugar = waiting["list"]["wants"]
+    switched = waiting["list"] | {"wants": [flour, oil | {"is_one_pack": False}, sugar]}
+    amina("orders/change", id=waiting["id"], edited={"was": waiting["list"], "now": switched})
+    server.kill()
+    server.wait()
+    server = start()
+    wait_for_log("ready")
+    changed, still_packed = amina("orders/mine")["orders"]
+    assert bag(changed) == [([2000], 160, 85), ([500, 250], 260, 90), ([500], 85, 85)], changed
+    assert changed["quoted"] == changed["basket"] and still_packed == packed
 finally:
     server.kill()
     server.wait()

@@ -1,0 +1,49 @@
+#!/usr/bin/env python3
+"""Times the counter with 300 waiting orders, each of 30 staples in eight sizes."""
+import time
+from built_server import PASSWORD, join, new_client, start, wait_for_log
+
+STAPLES, CUSTOMERS, ORDERS_EACH = 30, 100, 3
+SIZES = [101, 250, 499, 750, 1003, 2000, 5007, 10_000]
+
+
+def stock(owner, number):
+    naming = {"name": f"Staple {number}", "picture": "other"}
+    staple_id = owner("shelf/add_staple", naming=naming, measure="weight")
+    for size in SIZES:
+        owner("shelf/add_pack", id=staple_id, amount=str(size), unit="grams", price=5 + size // 20)
+    return staple_id
+
+
+def seconds_to_fetch(owner):
+    began = time.monotonic()
+    orders = owner("counter/open_orders")
+    seconds = time.monotonic() - began
+    totals = [sum(line["outcome"]["bought"]["price"] for line in it["basket"]) for it in orders]
+    assert totals == [STAPLES * 6 * 505] * (CUSTOMERS * ORDERS_EACH), totals
+    return seconds
+
+
+server = start()
+try:
+    wait_for_log("ready")
+    owner = new_client()
+    owner("account/sign_in", email="owner@example.com", password=PASSWORD)
+    settings = owner("shop/overview")["settings"]
+    owner("shop/set_details", change={"was": settings, "now": settings | {"daily_places": CUSTOMERS}})
+
+    # Every choice suits these, and the limit pays for the largest, which is the most work.
+    amounts = {"smallest": 1, "preferred": 1_000_000, "is_one_pack": False}
+    wants = [{"staple_id": stock(owner, number)} | amounts for number in range(STAPLES)]
+    for number in range(CUSTOMERS):
+        customer = join(f"customer{number}")
+        for _ in range(ORDERS_EACH):
+            customer("orders/place", list={"limit": 100_000, "wants": wants})
+
+    # The best of several, since other scripts run beside this one.
+    seconds = min(seconds_to_fetch(owner) for _ in range(5))
+    print(f"The counter took {seconds:.2f} s.")
+    assert seconds < 1
+finally:
+    server.kill()
+    server.wait()
