@@ -1,14 +1,16 @@
 // The shopkeeper's counter and packing screen. Every figure here was worked out by hand.
+import calls { Edit }
 import test_tabs { BrowserTab, css }
-import server/scenarios { becomes_true, wait }
+import server/scenarios { TestClient, becomes_true, wait }
 import ../share/basket { ShoppingList }
+import ../share/filling { Limit }
 import ./account { joined }
 import ./counter { mark_packed }
 import ./list_page { receipt }
 import ./main { play }
-import ./orders { contents, place_weekly, set_limit, weekly_list }
+import ./orders { contents, place_list, place_weekly, set_limit, weekly_list }
 import ./people { invited }
-import ./shelf { open_shop, sell_out }
+import ./shelf { id_of, open_shop, sell_out }
 
 with scenarios, test_tabs
 
@@ -107,6 +109,79 @@ test "each bag keeps its own ticks, however the shopkeeper leaves it and comes b
 
 fn ticks(tab: BrowserTab) -> List<Bool> {
   tab.texts(css(".checklist strong")).map(title => tab.is_checked(title))
+}
+
+// Waits until the packer's screen has heard of it.
+fn change_limit(customer: TestClient, id: Str, limit: Limit) {
+  was = customer.send(Server.orders.one(id)).list
+  _ = customer.send(Server.orders.change(id, Edit.of(was, ShoppingList { ..was, limit })))
+  wait(5s)
+}
+
+// Returns each row's title and tick, and what's to be taken out.
+fn checklist(tab: BrowserTab) -> (List<Text>, List<Bool>, List<Text>) {
+  (tab.texts(css(".checklist strong")), ticks(tab), tab.texts(css(".take-out span")))
+}
+
+test "a tick counts the packs in the bag, as the basket needs fewer and then more" {
+  play(() => {
+    (juma, amina) = (open_shop(), joined("Amina"))
+    id = place_list(amina, 350, [("Milk", 1000, 3000)])
+    tab = juma.open_tab("/counter/{id}")
+    expect receipt(tab) == "Milk, 3 × 1 L, KSh 345 = KSh 345"
+    tab.click("Milk 3 × 1 L")
+    change_limit(amina, id, 120)
+    expect checklist(tab) == (["Milk 1 L"], [true], ["Take Milk 2 × 1 L out of the bag."])
+    tab.click("I've taken out Milk 2 × 1 L")
+    expect checklist(tab) == (["Milk 1 L"], [true], [])
+    change_limit(amina, id, 230)
+    expect checklist(tab) == (["Milk 2 × 1 L"], [false], [])
+
+    // One is still in the bag, though its row isn't ticked.
+    tab.reload()
+    tab.click("Milk 1 L is sold out")
+    expect tab.is_visible("Milk 1\u{a0}L is sold out, for every order.")
+    expect checklist(tab)
+      == (["Milk 3 × 500 ml", "Milk 200 ml"], [false, false], ["Take Milk 1 L out of the bag."])
+  })
+}
+
+test "each of an item's two sizes has its own tick, and is sold out by itself" {
+  play(() => {
+    (juma, amina) = (open_shop(), joined("Amina"))
+    id = place_list(amina, 300, [("Maize flour", 3000, 4000)])
+    tab = juma.open_tab("/counter")
+    expect tab.texts(css(".items")) == ["Maize flour 2 kg + 3 × 500 g"]
+    tab.visit("/counter/{id}")
+    tab.click("Maize flour 3 × 500 g")
+    expect checklist(tab) == (["Maize flour 2 kg", "Maize flour 3 × 500 g"], [false, true], [])
+    tab.click("Maize flour 2 kg")
+    tab.click("Maize flour 500 g is sold out")
+    expect checklist(tab)
+      == (
+        ["Maize flour 2 kg", "Maize flour 1 kg"],
+        [true, false],
+        ["Take Maize flour 3 × 500 g out of the bag."],
+      )
+  })
+}
+
+test "a tick from before there were counts is for one pack" {
+  play(() => {
+    (juma, amina) = (open_shop(), joined("Amina"))
+    id = place_weekly(amina, 420)
+    tab = juma.open_tab("/counter/{id}")
+    tab.click("Sugar 500 g")
+    key = tab.stored_keys(:local).first_where(it => it.contains("ticks")) else panic("it's ticked")
+    entries = [
+      `{"order_id":"ID","staple_id":"FLOUR","size":2000,"title":"Maize flour 2 kg","picture":"flour"}`,
+      `{"order_id":"ID","staple_id":"eggs","size":6,"title":"Eggs 6 pieces","picture":"eggs"}`,
+    ].map(it => it.replace("ID", id).replace("FLOUR", id_of(juma, "Maize flour")))
+    tab.store(:local, key, "\{\"entries\":[{entries.join(",")}]}")
+    tab.reload()
+    expect ticks(tab) == [true, false, false]
+    expect tab.texts(css(".take-out span")) == ["Take Eggs 6 pieces out of the bag."]
+  })
 }
 
 test "the counter shows the refigured total, and not the one that was first quoted" {

@@ -30,7 +30,11 @@ pub fn place_weekly(customer: TestClient, limit: Limit) -> Text {
 }
 
 // Each item is a staple's name and its two amounts, and has "One pack only" off.
-pub fn list_of(client: TestClient, limit: Limit, items: [(Str, PackSize, PackSize)]) -> ShoppingList {
+pub fn list_of(
+  client: TestClient,
+  limit: Limit,
+  items: [(Str, PackSize, PackSize)],
+) -> ShoppingList {
   wants = items.map(((name, smallest, preferred)) => {
     Want { staple_id: id_of(client, name), smallest, preferred, is_one_pack: false }
   })

@@ -3,78 +3,130 @@ import json { Json }
 import storage
 import widgets/toasts
 import ../../share/basket { Line }
+import ../../share/choices { PackCount }
 import ../../share/staples { PackSize, Picture }
-import ../../share/wording { plain_spaces, size_text }
+import ../../share/wording { counted, plain_spaces, size_text }
 import ../../src/shelf
 import ./pictures { StaplePicture }
 
 // A tick belongs to one size of a staple, so it doesn't carry over to the pack that replaces it.
-data Entry { order_id: Text, staple_id: Text, size: PackSize, title: Text, picture: Picture }
+data Row {
+  order_id: Text,
+  staple_id: Text,
+  size: PackSize,
+  name: Text,
+  size_name: Text,
+  picture: Picture,
+}
 
-// Every bag's, oldest first.
-data Ticks { entries: List<Entry> = [] }
-Ticks is Json
+// Such as "Milk 3 × 1 L".
+fn Row.title(self, count: Int) -> Text { "{@name} {counted(count, @size_name)}" }
 
-// That's ten of the fullest bags at once. Older ticks are for bags that have long been packed.
-const max_ticks = 300
+// How many packs a basket needs, or how many have been ticked.
+data Entry { row: Row, count: PackCount }
 
-fn entry_for(order_id: Str, line: Line) -> Entry? {
-  :bought(it) = line.outcome else return none
-  Entry {
-    order_id,
-    staple_id: line.want.staple_id,
-    size: it.packs.largest.size,
-    title: "{line.label.name} {plain_spaces(size_text(it.packs.largest.size, line.measure))}",
-    picture: line.label.picture,
+Entry is Json {
+  version = 2
+  fn upgrade(take old: EntryV1) -> Entry {
+    EntryV1 { order_id, staple_id, size, title, picture } = old
+    (rest, unit) = title.cut_last(' ')
+    (name, number) = rest.cut_last(' ')
+    size_name = "{number else ""} {unit else ""}"
+    Entry { row: Row { order_id, staple_id, size, name, size_name, picture }, count: 1 }
   }
 }
 
-fn Ticks.set(edit self, entry: Entry, is_ticked: Bool) {
-  @entries.retain(it => it != entry)
-  if is_ticked { @entries.push(entry) }
+// A tick from when an item only ever got one pack. Its title's last two words are the size.
+data EntryV1 { order_id: Text, staple_id: Text, size: PackSize, title: Text, picture: Picture }
+EntryV1 is Json
+
+// Every bag's, oldest first.
+data Ticks { entries: List<Entry> = [] }
+Ticks is Json { is_saved = true }
+
+// That's ten of the fullest bags at once. Older ticks are for bags that have long been packed.
+const max_ticks = 600
+
+fn entries_for(order_id: Str, line: Line) -> List<Entry> {
+  :bought(it) = line.outcome else return []
+  it.packs.batches().map(batch => {
+    row = Row {
+      order_id,
+      staple_id: line.want.staple_id,
+      size: batch.size,
+      name: line.label.name,
+      size_name: plain_spaces(size_text(batch.size, line.measure)),
+      picture: line.label.picture,
+    }
+
+    Entry { row, count: batch.count }
+  })
+}
+
+fn count_in(entries: [Entry], row: Row) -> Int {
+  entries.first_where(it => it.row == row)?.count else 0
+}
+
+// Records how many are in the bag, which may be none.
+fn Ticks.set(edit self, row: Row, count: Int) {
+  @entries.retain(it => it.row != row)
+  if count > 0 { @entries.push(Entry { row, count }) }
   if @entries.size > max_ticks { _ = @entries.remove(0) }
 }
 
 pub view Checklist(order_id: Text, lines: [Line]) {
   live ticks = storage.slot("ticks", Ticks {})
-  live ticked = @ticks.value.entries.filter(entry => entry.order_id == order_id)
-  live entries = lines.filter_map(line => entry_for(order_id, line))
+  live ticked = @ticks.value.entries.filter(entry => entry.row.order_id == order_id)
+  live needed = lines.flat_map(line => entries_for(order_id, line))
 
-  fn set_tick(entry: Entry, is_ticked: Bool) { @ticks.change(it => it.set(entry, is_ticked)) }
+  fn set_in_bag(row: Row, count: Int) { @ticks.change(it => it.set(row, count)) }
 
-  action sell_out(entry: Entry) {
+  action sell_out(row: Row) {
     overlap if running
 
-    await Server.shelf.set_sold_out(entry.staple_id, entry.size, true)
-    if await toasts.show_with_button("{entry.title} is sold out, for every order.", "Undo") {
-      await Server.shelf.set_sold_out(entry.staple_id, entry.size, false)
+    await Server.shelf.set_sold_out(row.staple_id, row.size, true)
+    if await toasts.show_with_button("{row.title(1)} is sold out, for every order.", "Undo") {
+      await Server.shelf.set_sold_out(row.staple_id, row.size, false)
     }
   }
 
-  for entry in @ticked if not @entries.has(entry) key entry {
+  for entry in @ticked key entry.row {
+    to_keep = count_in(@needed, entry.row)
+    if entry.count <= to_keep { continue }
+    extra = entry.row.title(entry.count - to_keep)
     <div class="alert warning row take-out" role="alert">
-      <span>"Take {entry.title} out of the bag."</span>
+      <span>"Take {extra} out of the bag."</span>
       <button
         class="small end"
-        aria-label="I've taken out {entry.title}"
-        on.click={set_tick(entry, false)}
+        aria-label="I've taken out {plain_spaces(extra)}"
+        on.click={set_in_bag(entry.row, to_keep)}
       >
         "Done"
       </button>
     </div>
   }
-  if @entries.is_empty() {
+  if @needed.is_empty() {
     <p class="empty">"Nothing on this list is in stock within its limit."</p>
   }
   <ul class="checklist">
-    for entry in @entries key (entry.staple_id, entry.size) {
+    for entry in @needed key (entry.row.staple_id, entry.row.size) {
+      Entry { row, count } = entry
       <li>
         <label>
-          <input type="checkbox" checked={@ticked.has(entry)} on.change={set_tick(entry, checked)}/>
-          <StaplePicture picture={entry.picture}/>
-          <strong>{entry.title}</strong>
+          <input
+            type="checkbox"
+            aria-label={plain_spaces(row.title(count))}
+            checked={count_in(@ticked, row) >= count}
+            on.change={set_in_bag(row, if checked { count } else { 0 })}
+          />
+          <StaplePicture picture={row.picture}/>
+          <strong>{row.title(count)}</strong>
         </label>
-        <button class="small" aria-label="{entry.title} is sold out" on.click={sell_out(entry)}>
+        <button
+          class="small"
+          aria-label="{plain_spaces(row.title(1))} is sold out"
+          on.click={sell_out(row)}
+        >
           "Sold out"
         </button>
       </li>
