@@ -14,7 +14,11 @@ with scenarios, test_tabs
 fn write_list(customer: TestClient, limit: Str) -> BrowserTab {
   tab = customer.open_tab("/list")
   tab.type("Spending limit", limit)
-  for name in ["Maize flour", "Cooking oil", "Sugar"] { tab.click(name) }
+  for name in ["Maize flour", "Cooking oil", "Sugar"] {
+    tab.click(name)
+    tab.click("One pack only of {name}")
+  }
+
   tab.type("Smallest size of Maize flour", "1000")
   tab.type("Smallest size of Sugar", "500")
   tab
@@ -32,7 +36,7 @@ test "the basket shrinks as the limit is lowered, and says where the money goes"
     expect receipt(tab)
       == "Maize flour, 2 kg, KSh 160, Cooking oil, 500 ml, KSh 170, Sugar, 1 kg, KSh 165 = KSh 495"
     expect tab.texts(css(".result"))
-      == ["Preferred size: 2 kg", "Smaller pack: 500 ml", "Preferred size: 1 kg"]
+      == ["Preferred size: 2 kg", "Smaller amount: 500 ml", "Preferred size: 1 kg"]
     expect tab.texts(css(".legend dd")) == ["KSh 260", "KSh 235", "KSh 5"]
     expect (tab.attribute(css(".limit-bar .covers"), "style") else "").contains("52%")
     expect (tab.attribute(css(".limit-bar .upgrades"), "style") else "").contains("47%")
@@ -107,7 +111,7 @@ test "a list that's being written follows the shelf, and lasts through a reload"
   })
 }
 
-type ListEdit = limit | note | addition | removal | size | rank
+type ListEdit = limit | note | addition | removal | size | one_pack | rank
 
 fn make_edit(tab: BrowserTab, kind: ListEdit) {
   match kind {
@@ -116,6 +120,7 @@ fn make_edit(tab: BrowserTab, kind: ListEdit) {
     :addition => tab.click("Salt")
     :removal => tab.click("Remove Cooking oil")
     :size => tab.type("Smallest size of Sugar", "1000")
+    :one_pack => tab.click("One pack only of Sugar")
     :rank => {
       tab.click("Move Sugar")
       tab.press("arrowup")
@@ -126,7 +131,8 @@ fn make_edit(tab: BrowserTab, kind: ListEdit) {
 
 fn list_shown(tab: BrowserTab) -> List<Text> {
   fields = ["Spending limit", "Note for the shop", "Smallest size of Sugar"]
-  fields.map(field => tab.value(field)) + [receipt(tab)]
+  fields.map(field => tab.value(field))
+    + [receipt(tab), "{tab.is_checked("One pack only of Sugar")}"]
 }
 
 test "on each screen with a list, every kind of edit lasts through a reload and a look elsewhere" {
@@ -188,10 +194,11 @@ test "whatever two phones do to a list at once, each item shows once, and what's
     here = amina.open_tab("/orders/{id}/change")
     there = signed_in("Amina").open_tab("/orders/{id}/change", browser: "phone")
     for tab in [here, there] {
-      match each(0..4) {
+      match each(0..5) {
         0 => tab.type("Smallest size of Sugar", "1000")
         1 => tab.type("Preferred size of Sugar", "500")
         2 => tab.click("Salt")
+        3 => tab.click("One pack only of Sugar")
         else => tab.click("Remove Cooking oil")
       }
     }
@@ -221,8 +228,71 @@ test "the tiles and the sizes show what's on sale now" {
     tab = joined("Amina").open_tab("/list")
     expect tab.texts(css(".tile small"))[..3] == ["From KSh 85", "Sold out", "From KSh 45"]
     tab.click("Maize flour")
+    tab.click("One pack only of Maize flour")
     expect tab.texts(css(".sizes option"))[..4]
       == ["500 g · sold out", "1 kg · 85/-", "2 kg · 160/-", "5 kg · 390/-"]
+  })
+}
+
+// What a list's only item is offered, which is the same in both of its selects.
+fn on_offer(tab: BrowserTab) -> List<Text> {
+  options = tab.texts(css(".sizes label:first-child option"))
+  expect tab.texts(css(".sizes label:last-child option")) == options
+  options
+}
+
+test "one to six of each pack are on offer, at the lowest price for just that amount" {
+  play(() => {
+    juma = open_shop()
+    tab = joined("Amina").open_tab("/list")
+    tab.click("Wheat flour")
+    expect not tab.is_checked("One pack only of Wheat flour")
+    expect on_offer(tab) == [
+      "1 kg · 95/-", "2 kg · 180/-", "3 kg · 275/-", "4 kg · 360/-", "5 kg · 455/-", "6 kg · 540/-",
+      "8 kg · 720/-", "10 kg · 900/-", "12 kg · 1,080/-",
+    ]
+    sell_out(juma, "Wheat flour", 2000)
+    wait(5s)
+    expect on_offer(tab) == [
+      "1 kg · 95/-", "2 kg · 190/-", "3 kg · 285/-", "4 kg · 380/-", "5 kg · 475/-", "6 kg · 570/-",
+      "8 kg · sold out", "10 kg · sold out", "12 kg · sold out",
+    ]
+    tab.click("One pack only of Wheat flour")
+    expect on_offer(tab) == ["1 kg · 95/-", "2 kg · sold out"]
+  })
+}
+
+test "an item keeps its amounts as One pack only is switched, and as a size is removed" {
+  play(() => {
+    juma = open_shop()
+    tab = joined("Amina").open_tab("/list")
+    tab.click("1,000")
+    tab.click("Wheat flour")
+    selects = ["Smallest size of Wheat flour", "Preferred size of Wheat flour"]
+    tab.type(selects[0], "3000")
+    tab.type(selects[1], "8000")
+    tab.click("One pack only of Wheat flour")
+    expect selects.map(it => tab.value(it)) == ["3000", "8000"]
+    expect on_offer(tab) == ["1 kg · 95/-", "2 kg · 180/-", "3 kg · not sold", "8 kg · not sold"]
+    expect receipt(tab) == "Wheat flour, Sold out = KSh 0"
+    tab.click("One pack only of Wheat flour")
+    expect receipt(tab) == "Wheat flour, 4 × 2 kg, KSh 720 = KSh 720"
+
+    juma.send(Server.shelf.remove_pack(id_of(juma, "Wheat flour"), 2000))
+    wait(5s)
+    expect selects.map(it => tab.value(it)) == ["3000", "8000"]
+    expect on_offer(tab)[5..] == ["6 kg · 570/-", "8 kg · sold out"]
+  })
+}
+
+test "no amount on offer is larger than a size may be" {
+  play(() => {
+    juma = open_shop()
+    id = juma.send(Server.shelf.add_staple(Naming { name: "Sand", picture: :other }, :weight))
+    juma.send(Server.shelf.add_pack(id, 500, :kilograms, 100_000))
+    tab = joined("Amina").open_tab("/list")
+    tab.click("Sand")
+    expect on_offer(tab) == ["500 kg · 100,000/-", "1000 kg · 200,000/-"]
   })
 }
 

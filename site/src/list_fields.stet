@@ -103,6 +103,7 @@ fn previewed(want: Draft<Want>) -> Want? {
     staple_id: want.staple_id.text(),
     smallest: min(smallest, preferred),
     preferred: max(smallest, preferred),
+    is_one_pack: try want.is_one_pack.value(),
   }
 }
 

@@ -1,9 +1,10 @@
-// A customer's items in rank order, each with its two sizes and what the limit buys of it.
+// A customer's items in rank order, each with its two amounts and what the limit buys of it.
 import editing { Draft }
 import icons { Icon }
 import extra/sortable { Sortable }
 import ../../share/basket { Line, Want, Wants }
-import ../../share/staples { PackSize, Shelf }
+import ../../share/choices { max_count }
+import ../../share/staples { Measure, PackSize, Shelf }
 import ../../share/wording { packs_text, shillings, size_text }
 import ./pictures { StaplePicture }
 import ./receipt { verdict }
@@ -15,6 +16,11 @@ pub view RankedList(edit wants: Draft<Wants>, lines: [Line], shelf: Shelf, has_l
   fn replace_want(want: Want) {
     at = @wants.find_where(it => it.staple_id.text() == want.staple_id) else return
     @wants[at].set(want)
+  }
+
+  fn set_one_pack(staple_id: Str, is_on: Bool) {
+    at = @wants.find_where(it => it.staple_id.text() == staple_id) else return
+    @wants[at].is_one_pack.set(is_on)
   }
 
   <Sortable
@@ -40,6 +46,16 @@ pub view RankedList(edit wants: Draft<Wants>, lines: [Line], shelf: Shelf, has_l
         if @wants.first_where(it => it.staple_id.text() == line.want.staple_id) is some(chosen) {
           <SizeChoices chosen={chosen} line={line} shelf={shelf} on.change={replace_want(value)}/>
         }
+        <label class="one-pack">
+          <input
+            type="checkbox"
+            role="switch"
+            aria-label="One pack only of {line.label.name}"
+            checked={line.want.is_one_pack}
+            on.change={set_one_pack(line.want.staple_id, checked)}
+          />
+          "One pack only"
+        </label>
         <button
           type="button"
           class="ghost icon remove"
@@ -84,7 +100,7 @@ view SizeChoices(chosen: Draft<Want>, line: Line, shelf: Shelf, on.change: Want)
           preferred: max(value, preferred),
         })}
       >
-        <SizeOptions line={line} shelf={shelf}/>
+        <SizeOptions want={line.want} measure={line.measure} shelf={shelf}/>
       </select>
     </label>
     <label>
@@ -98,32 +114,55 @@ view SizeChoices(chosen: Draft<Want>, line: Line, shelf: Shelf, on.change: Want)
           preferred: value,
         })}
       >
-        <SizeOptions line={line} shelf={shelf}/>
+        <SizeOptions want={line.want} measure={line.measure} shelf={shelf}/>
       </select>
     </label>
   </div>
 }
 
-view SizeOptions(line: Line, shelf: Shelf) {
-  for (size, offer) in size_options(line.want, shelf) key size {
-    <option value={size}>"{size_text(size, line.measure)} · {offer}"</option>
+view SizeOptions(want: Want, measure: Measure, shelf: Shelf) {
+  live options = if want.is_one_pack {
+    size_options(want, shelf)
+  } else {
+    amount_options(want, shelf)
+  }
+
+  for (size, offer) in @options key size {
+    <option value={size}>"{size_text(size, measure)} · {offer}"</option>
   }
 }
 
-// A size that's on the list stays an option even if the shop has stopped selling it. Prices are
-// written as on a shelf's label, which fits a phone.
+// A size that's on the list stays an option even if the shop has stopped selling it.
 fn size_options(want: Want, shelf: Shelf) -> List<(PackSize, Text)> {
   var options = Map<PackSize, Text>()
   for size in [want.smallest, want.preferred] { options[size] = "not sold" }
   if shelf.get(want.staple_id) is some(staple) and staple.is_listed {
     for pack in staple.packs {
-      options[pack.size] = if pack.is_sold_out {
-        "sold out"
-      } else {
-        "{pack.price.with_commas()}/-"
-      }
+      options[pack.size] = if pack.is_sold_out { "sold out" } else { price_tag(pack.price) }
     }
   }
 
   options.map((size, offer) => (size, copy offer)).sorted()
 }
+
+// One to six of each pack, and the amounts that are on the list, each at its lowest price.
+fn amount_options(want: Want, shelf: Shelf) -> List<(PackSize, Text)> {
+  var amounts = Set.of([want.smallest, want.preferred]), lowest = Map<Int, Int>()
+  if shelf.get(want.staple_id) is some(staple) and staple.is_listed {
+    for pack in staple.packs {
+      for count in 1..=max_count {
+        if PackSize.of(count * pack.size) is some(amount) { amounts.add(amount) }
+      }
+    }
+
+    for choice in choices.all(staple.packs, max_count) {
+      edit price = lowest.get_or_insert(choice.packs.amount(), choice.price)
+      price = min(price, choice.price)
+    }
+  }
+
+  amounts.keys().sorted().map(amount => (amount, lowest.get(amount).map(price_tag) else "sold out"))
+}
+
+// As on a shelf's label, which fits a phone.
+fn price_tag(price: Int) -> Text { "{price.with_commas()}/-" }

@@ -1,7 +1,7 @@
 .lines { margin: 0; padding: 0; list-style: none }
 .lines li { display: flex; align-items: baseline; gap: 0.5rem; padding-block: 0.4rem }
 .item { min-width: 0; font-weight: 500; overflow-wrap: anywhere }
-.size { color: var(--muted-foreground); white-space: nowrap }
+.size { flex: 1; color: var(--muted-foreground) }
 .amount { margin-inline-start: auto; white-space: nowrap }
 .skipped .item { color: var(--muted-foreground); font-weight: 400; text-decoration: line-through }
 .skipped .amount { color: var(--skipped) }

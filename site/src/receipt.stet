@@ -45,7 +45,7 @@ fn percent_of(amount: Int, limit: Limit) -> F64 { F64(amount) * 100.0 / F64(limi
 pub fn verdict(line: Line) -> Text {
   match line.outcome {
     :bought(it) if it.packs.amount() == line.want.preferred => "Preferred size"
-    :bought(_) => "Smaller pack"
+    :bought(_) => "Smaller amount"
     :too_dear(_) => "Doesn't fit"
     :unavailable => "Sold out"
   }

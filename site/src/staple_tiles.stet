@@ -64,6 +64,7 @@ fn first_want(staple_id: Str, staple: Staple) -> Want? {
     staple_id,
     smallest,
     preferred: max(middling, staple.on_sale().first()?.size else middling),
+    is_one_pack: false,
   }
 }
 
