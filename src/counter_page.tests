@@ -166,6 +166,20 @@ test "each of an item's two sizes has its own tick, and is sold out by itself" {
   })
 }
 
+test "on a narrow phone, a row's count and size stay on one line" {
+  play(() => {
+    (juma, amina) = (open_shop(), joined("Amina"))
+    tab = juma.open_tab(
+      "/counter/{place_list(amina, 3000, [("Eggs", 180, 180), ("Salt", 200, 200)])}"
+    )
+    tab.resize(320, 800)
+    expect tab.texts(css(".packs")) == ["6 × 30 pieces", "200 g"]
+    boxes = tab.bounding_boxes(css(".packs"))
+    expect boxes[0].height == boxes[1].height
+    expect not boxes[0].overlaps(tab.bounding_box("Eggs 30 pieces is sold out"))
+  })
+}
+
 test "a tick from before there were counts is for one pack" {
   play(() => {
     (juma, amina) = (open_shop(), joined("Amina"))

@@ -15,3 +15,8 @@
 
 .checklist input { flex: none; width: 1.4rem; height: 1.4rem; margin: 0 }
 .checklist input:checked ~ strong { color: var(--muted-foreground); font-weight: 400 }
+.packs { white-space: nowrap }
+
+@media (width < 24rem) {
+  .checklist li, .checklist label { gap: 0.35rem }
+}

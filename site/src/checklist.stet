@@ -120,7 +120,7 @@ pub view Checklist(order_id: Text, lines: [Line]) {
             on.change={set_in_bag(row, if checked { count } else { 0 })}
           />
           <StaplePicture picture={row.picture}/>
-          <strong>{row.title(count)}</strong>
+          <strong>"{row.name} "<span class="packs">{counted(count, row.size_name)}</span></strong>
         </label>
         <button
           class="small"
