@@ -10,7 +10,7 @@ import ./shelf { open_shop }
 
 with scenarios
 
-fn only_mail_to_amina(since: Checkpoint) -> List<Text> {
+pub fn only_mail_to_amina(since: Checkpoint) -> List<Text> {
   wait(1m)
   sent = since.outgoing_calls("MAIL amina@example.com")
   expect sent.size == 1
