@@ -1,77 +1,123 @@
 // Runs generated days at the shop on the real server, and on a plain model that's written from
 // SPEC.md and NOTES.md. The model shares no code with the server, so keep it that way.
-import calls { Seen }
+import calls { Edit, Seen }
 import server/scenarios { TestClient, kill, start, wait }
-import ../share/basket { Line }
+import ../share/basket { Line, ShoppingList, Want }
 import ../share/filling { Limit }
 import ../share/staples { PackSize, Price }
 import ./account { joined, signed_in }
 import ./counter { packing }
 import ./main { play }
 import ./order { Status }
-import ./orders { place_weekly, set_limit }
+import ./orders { weekly_list }
 import ./people { id_of }
 import ./shelf { open_shop, reprice, sell_out }
 import ./takings
 
 data ModelPack { name: Text, size: PackSize, price: Price, is_sold_out: Bool = false }
 
-// The name, size and price of each pack in a bag.
-type Bag = List<(Text, Int, Int)>
+// `sizes` has each of its packs, with the largest first.
+data ModelItem { name: Text, sizes: List<Int> = [], price: Int = 0 }
+type Bag = List<ModelItem>
+
+// `one_pack` has a switch for each of `ranking`.
+data ModelList { limit: Limit, one_pack: List<Bool> }
 
 data ModelOrder {
   id: Text,
   customer: Int,
-  limit: Limit,
+  list: ModelList,
   quoted: Bag,
   packed: Bag? = none,
   status: Status = :waiting,
 }
 
-const ranking: List<Text> = ["Maize flour", "Cooking oil", "Sugar"]
+// Each item of `weekly_list`, with its smallest and preferred amounts.
+const ranking: List<(Text, Int, Int)> = [
+  ("Maize flour", 1000, 2000), ("Cooking oil", 250, 1000), ("Sugar", 500, 1000),
+]
 
-// The common packs that suit `weekly_list`, with the smallest of each staple first.
+// The common packs that those can use, with the smallest of each staple first.
 const first_shelf: List<ModelPack> = [
+  ModelPack { name: "Maize flour", size: 500, price: 45 },
   ModelPack { name: "Maize flour", size: 1000, price: 85 },
   ModelPack { name: "Maize flour", size: 2000, price: 160 },
   ModelPack { name: "Cooking oil", size: 250, price: 90 },
   ModelPack { name: "Cooking oil", size: 500, price: 170 },
   ModelPack { name: "Cooking oil", size: 1000, price: 320 },
+  ModelPack { name: "Sugar", size: 250, price: 45 },
   ModelPack { name: "Sugar", size: 500, price: 85 },
   ModelPack { name: "Sugar", size: 1000, price: 165 },
 ]
 
-fn price_of(bag: Bag) -> Int { bag.sum(((_, _, price)) => price) }
+fn price_of(bag: Bag) -> Int { bag.sum(item => item.price) }
 
-// Covers what it can in rank order, and then swaps in each larger pack that keeps within the limit.
-fn model_bag(shelf: [ModelPack], limit: Int) -> Bag {
-  in_stock = shelf.filter(pack => not pack.is_sold_out)
-  var bag: Bag = []
-  for name in ranking {
-    cheapest = in_stock.filter(pack => pack.name == name).min_by(pack => pack.price) else continue
-    if price_of(bag) + cheapest.price <= limit { bag.push((name, cheapest.size, cheapest.price)) }
+// Every way to have the item at `rank`, from the worst to the best.
+fn model_choices(shelf: [ModelPack], list: ModelList, rank: Int) -> List<ModelItem> {
+  (name, smallest, preferred) = ranking[rank]
+  most = if list.one_pack[rank] { 1 } else { 6 }
+  var items: List<ModelItem> = [ModelItem { name }]
+  for pack in reverse shelf {
+    if pack.name != name or pack.is_sold_out { continue }
+    items = items.flat_map(item => List.filled_by(most - item.sizes.size + 1, more => ModelItem {
+      name,
+      sizes: item.sizes + List.filled(more, Int(pack.size)),
+      price: item.price + more * pack.price,
+    }))
   }
 
-  for at in 0..bag.size {
-    for pack in in_stock {
-      (name, size, price) = copy bag[at]
-      if pack.name == name and pack.size > size and price_of(bag) - price + pack.price <= limit {
-        bag[at] = (name, pack.size, pack.price)
-      }
+  items
+    .filter(it => Set.of(it.sizes).size <= 2 and smallest <= it.sizes.sum() <= preferred)
+    .sorted_by(it => (it.sizes.sum(), -it.price, -it.sizes.size, copy it.sizes))
+}
+
+// Covers what it can in rank order, and then swaps in each better choice that keeps within the
+// limit.
+fn model_bag(shelf: [ModelPack], list: ModelList) -> Bag {
+  var bag: Bag = [], ranks = List<Int>()
+  for rank in 0..ranking.size {
+    cheapest = model_choices(shelf, list, rank).min_by(item => item.price) else continue
+    if price_of(bag) + cheapest.price <= list.limit {
+      bag.push(cheapest)
+      ranks.push(rank)
+    }
+  }
+
+  for at, rank in ranks {
+    for item in model_choices(shelf, list, rank) {
+      if price_of(bag) - bag[at].price + item.price <= list.limit { bag[at] = item }
     }
   }
 
   bag
 }
 
+fn ModelList.for_server(self, customer: TestClient) -> ShoppingList {
+  weekly = weekly_list(customer, @limit)
+  wants = List.filled_by(ranking.size, i => Want { ..weekly.wants[i], is_one_pack: @one_pack[i] })
+  ShoppingList { ..weekly, wants }
+}
+
+fn place(customer: TestClient, list: ModelList) -> Text {
+  customer.send(Server.orders.place(list.for_server(customer)))
+}
+
+fn ModelOrder.change(edit self, customer: TestClient, shelf: [ModelPack], list: ModelList) {
+  edited = Edit.of(@list.for_server(customer), list.for_server(customer))
+  is_changed = is_accepted(() => { _ = customer.send(Server.orders.change(@id, edited)) })
+  expect is_changed == (@status is :waiting)
+  if is_changed { (@list, @quoted) = (list, model_bag(shelf, list)) }
+}
+
 fn ModelOrder.bag(self, shelf: [ModelPack]) -> Bag {
-  if @status is :waiting { model_bag(shelf, @limit) } else { @packed else @quoted }
+  if @status is :waiting { model_bag(shelf, @list) } else { @packed else @quoted }
 }
 
 fn bag_in(lines: [Line]) -> Bag {
   lines.filter_map(line => {
     :bought(it) = line.outcome else return none
-    (Text(line.label.name), it.packs.amount(), Int(it.price))
+    sizes = it.packs.batches().flat_map(batch => List.filled(batch.count, Int(batch.size)))
+    ModelItem { name: line.label.name, sizes, price: it.price }
   })
 }
 
@@ -85,10 +131,11 @@ fn is_accepted<E>(call: fn() fails E) -> Bool {
 const limits: List<Limit> = [84, 85, 259, 260, 420, 645]
 const prices: List<Price> = [40, 85, 86, 250]
 
-// Each number picks a customer, an order, a pack, a limit or a price, and wraps around.
+// Each number picks a customer, an order, an item, a pack, a limit or a price, and wraps around.
 type Step =
-  | place(customer: u8, limit: u8)
+  | place(customer: u8, limit: u8, is_one_pack: Bool)
   | change(order: u8, limit: u8)
+  | switch_one_pack(order: u8, item: u8)
   | cancel(order: u8)
   | flip_stock(pack: u8)
   | reprice(pack: u8, price: u8)
@@ -110,8 +157,9 @@ test "the server agrees with a plain model of the shop" (steps: Steps) with scen
     var customers = names.map(name => joined(name))
     var shelf = first_shelf, orders = List<ModelOrder>(), taken = 0, sent_today = [0, 0]
     for customer, limit in [Limit(420), 260] {
-      id = place_weekly(customers[customer], limit)
-      orders.push(ModelOrder { id, customer, limit, quoted: model_bag(shelf, limit) })
+      list = ModelList { limit, one_pack: List.filled(3, customer == 1) }
+      id = place(customers[customer], list)
+      orders.push(ModelOrder { id, customer, list, quoted: model_bag(shelf, list) })
       sent_today[customer] += 1
     }
 
@@ -123,27 +171,29 @@ test "the server agrees with a plain model of the shop" (steps: Steps) with scen
       }
 
       match step {
-        :place(who, choice) => {
+        :place(who, choice, is_one_pack) => {
           (customer, limit) = (Int(who % 2), limits[choice % limits.size])
-          quoted = model_bag(shelf, limit)
+          list = ModelList { limit, one_pack: List.filled(3, is_one_pack) }
+          quoted = model_bag(shelf, list)
           waiting = orders.count(it => it.customer == customer and it.status is :waiting)
-          placed = some(place_weekly(customers[customer], limit)) catch _ { none }
+          placed = some(place(customers[customer], list)) catch _ { none }
           expect (placed is not none)
             == (not quoted.is_empty() and waiting < 3 and sent_today[customer] < 10)
           if placed is some(id) {
-            orders.push(ModelOrder { id, customer, limit, quoted })
+            orders.push(ModelOrder { id, customer, list, quoted })
             sent_today[customer] += 1
           }
         }
         :change(number, choice) => {
           edit order = orders[number % orders.size]
-          limit = limits[choice % limits.size]
-          is_changed =
-            is_accepted(() => set_limit(customers[order.customer], order.id, order.limit, limit))
-          expect is_changed == (order.status is :waiting)
-          if is_changed {
-            order = ModelOrder { ..order, limit, quoted: model_bag(shelf, limit) }
-          }
+          list = ModelList { ..order.list, limit: limits[choice % limits.size] }
+          order.change(customers[order.customer], shelf, list)
+        }
+        :switch_one_pack(number, item) => {
+          edit order = orders[number % orders.size]
+          var list = copy order.list
+          list.one_pack[item % 3] = not list.one_pack[item % 3]
+          order.change(customers[order.customer], shelf, list)
         }
         :cancel(number) => {
           edit order = orders[number % orders.size]
@@ -227,7 +277,7 @@ fn expect_the_same(
       it => (copy it.id, it.status, it.list.limit, bag_in(it.basket), bag_in(it.quoted))
     )
       == newest[..min(newest.size, 20)].map(
-        it => (copy it.id, it.status, it.limit, it.bag(shelf), copy it.quoted)
+        it => (copy it.id, it.status, it.list.limit, it.bag(shelf), copy it.quoted)
       )
   }
 
