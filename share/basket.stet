@@ -67,6 +67,15 @@ pub fn figure(shelf: Shelf, wants: [Want], limit: Limit) -> List<Line> {
     if line.outcome is :bought(it) { suits(shelf, line.want, it.choice()) }
   }
 
+  // Nobody overpays: no choice that suits gives as much or more for less money.
+  claim every line in result {
+    line.outcome is not :bought(it) or every choice: Choice {
+      if suits(shelf, line.want, choice) and choice.packs.amount() >= it.packs.amount() {
+        choice.price >= it.price
+      }
+    }
+  }
+
   // No choice for a skipped item could be afforded, even with every upgrade undone.
   claim every line in result {
     line.outcome is :bought(_) or every choice: Choice {
@@ -90,7 +99,8 @@ pub fn offers(shelf: Shelf, want: Want) -> List<Choice> {
   claim every choice: Choice { result.has(choice) == suits(shelf, want, choice) }
 
   staple = shelf.get(want.staple_id) else return []
-  choices.all(staple.on_sale(), if want.is_one_pack { 1 } else { choices.max_count })
+  if not staple.is_listed { return [] }
+  choices.all(staple.packs, if want.is_one_pack { 1 } else { choices.max_count })
     .filter(choice => want.smallest <= choice.packs.amount() <= want.preferred)
 }
 

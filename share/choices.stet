@@ -20,11 +20,15 @@ pub fn Packs.batches(self) -> List<Batch> {
 }
 
 pub fn Packs.count(self) -> Int {
+  claim result == @batches().sum(batch => Int(batch.count)) and 1 <= result <= 6
+
   @largest.count + if @smaller is some(rest) { rest.count } else { 0 }
 }
 
 // In grams, milliliters or pieces.
 pub fn Packs.amount(self) -> Int {
+  claim result == @batches().sum(batch => batch.size * batch.count)
+
   @largest.size * @largest.count + if @smaller is some(rest) { rest.size * rest.count } else { 0 }
 }
 
@@ -46,39 +50,94 @@ pub fn all(stock: [Pack], most: PackCount) -> List<Choice> {
   }
 
   var found = List<Choice>()
-  for pack in stock {
+  for at, pack in stock {
+    invariant every choice: Choice {
+      found.has(choice)
+        == (choice.packs.count() <= most
+          and any done in stock[..at] { choice.begins_with(done, stock) })
+    }
+
     if pack.is_sold_out { continue }
+    spec before = found
     for count in 1..most + 1 {
-      largest = Batch { size: pack.size, count }
-      found.push(Choice { packs: Packs { largest }, price: count * pack.price })
-      for other in stock {
-        if other.is_sold_out or other.size >= pack.size { continue }
-        for more in 1..most - count + 1 {
-          found.push(Choice {
-            packs: Packs { largest, smaller: Batch { size: other.size, count: more } },
-            price: count * pack.price + more * other.price,
-          })
-        }
+      invariant every choice: Choice {
+        found.has(choice)
+          == (before.has(choice)
+            or (choice.begins_with(pack, stock)
+              and choice.packs.count() <= most
+              and choice.packs.largest.count < count))
       }
+
+      alone = Choice {
+        packs: Packs { largest: Batch { size: pack.size, count } },
+        price: count * pack.price,
+      }
+
+      found.push(alone)
+      if count < most { add_topped_up(edit found, alone, stock, most) }
     }
   }
 
   found
 }
 
+// Adds each way to put packs of one smaller size beside those of `alone`.
+fn add_topped_up(edit found: List<Choice>, alone: Choice, stock: [Pack], most: PackCount) {
+  claim every choice: Choice {
+    found.has(choice)
+      == ((old found).has(choice)
+        or (choice.packs.largest == alone.packs.largest
+          and choice.packs.count() <= most
+          and any pack in stock { choice.ends_with(pack, alone.price) }))
+  }
+
+  largest = alone.packs.largest
+  for at, pack in stock {
+    invariant every choice: Choice {
+      found.has(choice)
+        == ((old found).has(choice)
+          or (choice.packs.largest == largest
+            and choice.packs.count() <= most
+            and any done in stock[..at] { choice.ends_with(done, alone.price) }))
+    }
+
+    if pack.is_sold_out or pack.size >= largest.size { continue }
+    spec before = found
+    for count in 1..most - largest.count + 1 {
+      invariant every choice: Choice {
+        found.has(choice)
+          == (before.has(choice)
+            or (choice.packs.largest == largest
+              and choice.packs.count() < largest.count + count
+              and choice.ends_with(pack, alone.price)))
+      }
+
+      found.push(Choice {
+        packs: Packs { largest, smaller: Batch { size: pack.size, count } },
+        price: alone.price + count * pack.price,
+      })
+    }
+  }
+}
+
 // Whether its packs are all in stock, and its price is the sum of theirs.
 pub spec fn Choice.is_made_from(self, stock: [Pack]) -> Bool {
-  any pack in stock {
-    supplies(pack, @packs.largest)
-      and if @packs.smaller is some(rest) {
-        any other in stock {
-          supplies(other, rest)
-            and @price == @packs.largest.count * pack.price + rest.count * other.price
-        }
-      } else {
-        @price == @packs.largest.count * pack.price
-      }
-  }
+  any pack in stock { @begins_with(pack, stock) }
+}
+
+spec fn Choice.begins_with(self, pack: Pack, stock: [Pack]) -> Bool {
+  paid = @packs.largest.count * pack.price
+  supplies(pack, @packs.largest)
+    and if @packs.smaller is none {
+      @price == paid
+    } else {
+      any other in stock { @ends_with(other, paid) }
+    }
+}
+
+// `paid` is the price of its larger packs.
+spec fn Choice.ends_with(self, pack: Pack, paid: Int) -> Bool {
+  @packs.smaller is some(rest) and supplies(pack, rest) and @price == paid + rest.count * pack.price
 }
 
 spec fn supplies(pack: Pack, batch: Batch) -> Bool {

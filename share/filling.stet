@@ -153,8 +153,18 @@ pub spec fn is_covered(offered: [Choice], outcome: Outcome, left: Int) -> Bool {
 pub spec fn is_upgraded(offered: [Choice], outcome: Outcome, left: Int) -> Bool {
   :bought(it) = outcome else return true
   offered.has(it.choice()) and it.price - it.cover_price <= left and every choice in offered {
-    choice.merit() <= it.choice().merit() or choice.price - it.cover_price > left
+    not is_better(choice, it.choice()) or choice.price - it.cover_price > left
   }
+}
+
+// This is written apart from `Choice.merit`, so that it checks it.
+pub spec fn is_better(choice: Choice, other: Choice) -> Bool {
+  (these, those) = (choice.packs, other.packs)
+  if these.amount() != those.amount() { return these.amount() > those.amount() }
+  if choice.price != other.price { return choice.price < other.price }
+  if these.count() != those.count() { return these.count() < those.count() }
+  if these.largest.size != those.largest.size { return these.largest.size > those.largest.size }
+  these.largest.count > those.largest.count
 }
 
 pub spec fn is_lowest_price(offered: [Choice], price: Int) -> Bool {

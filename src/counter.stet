@@ -35,7 +35,11 @@ export query open_orders(staff: Staff, db: State) -> List<ShownOrder> {
     if db.order(id)?.status is some(:waiting | :packed) { ids.has(id) }
   }
 
-  ids.map(id => shown_order.show(db, shelf, any_order(db, staff, id)))
+  orders = ids.map(id => shown_order.show(db, shelf, any_order(db, staff, id)))
+
+  // This isn't needed, but keeps the proof quick.
+  prove every i in 0..ids.size { orders[i].id == ids[i] and orders[i].is_true_to(db) }
+  orders
 }
 
 export query one(staff: Staff, db: State, id: Text) -> ShownOrder {
