@@ -92,15 +92,7 @@ fn add_topped_up(edit found: List<Choice>, alone: Choice, stock: [Pack], most: P
   }
 
   largest = alone.packs.largest
-  for at, pack in stock {
-    invariant every choice: Choice {
-      found.has(choice)
-        == ((old found).has(choice)
-          or (choice.packs.largest == largest
-            and choice.packs.count() <= most
-            and any done in stock[..at] { choice.ends_with(done, alone.price) }))
-    }
-
+  for pack in stock {
     if pack.is_sold_out or pack.size >= largest.size { continue }
     spec before = found
     for count in 1..most - largest.count + 1 {

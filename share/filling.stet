@@ -63,6 +63,8 @@ pub fn fill(offers: [List<Choice>], limit: Limit) -> List<Outcome> {
     invariant outcomes.size == at and outcomes.sum(cover_cost) == covers[..at].sum(cover_cost)
     invariant outcomes.sum(cost) == outcomes.sum(cover_cost) + outcomes.sum(extra_cost)
     invariant 0 <= left == limit - covers.sum(cover_cost) - outcomes.sum(extra_cost)
+
+    // An upgrade leaves each item's cover as it was.
     invariant every i in 0..at {
       is_covered(offers[i], outcomes[i], limit - outcomes[..i].sum(cover_cost))
     }

@@ -28,18 +28,23 @@ export query open_orders(staff: Staff, db: State) -> List<ShownOrder> {
     }
   }
 
-  shelf = db.shelf()
   ids = db.orders.all_by(it => it.open).keys()
   prove every id in ids { db.order(id)?.status is some(:waiting | :packed) }
   prove every id: Text {
     if db.order(id)?.status is some(:waiting | :packed) { ids.has(id) }
   }
 
-  orders = ids.map(id => shown_order.show(db, shelf, any_order(db, staff, id)))
+  show_each(db, staff, ids)
+}
 
-  // This isn't needed, but keeps the proof quick.
-  prove every i in 0..ids.size { orders[i].id == ids[i] and orders[i].is_true_to(db) }
-  orders
+fn show_each(db: State, staff: Staff, ids: [Text]) -> List<ShownOrder> {
+  claim if succeeds { result.map(shown => shown.id) == ids }
+  claim if succeeds {
+    every shown in result { shown.is_true_to(db) }
+  }
+
+  shelf = db.shelf()
+  ids.map(id => shown_order.show(db, shelf, any_order(db, staff, id)))
 }
 
 export query one(staff: Staff, db: State, id: Text) -> ShownOrder {
