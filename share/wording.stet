@@ -6,9 +6,11 @@ pub fn shillings(amount: Int) -> Text { "KSh {amount.with_commas()}" }
 
 pub fn size_text(size: PackSize, measure: Measure) -> Text { unbroken(in_units(size, measure)) }
 
-// Such as "2 kg + 3 × 500 g", which may only wrap beside the plus.
+// Such as "2 kg + 3 × 500 g", which may only wrap after the plus.
 pub fn packs_text(packs: Packs, measure: Measure) -> Text {
-  packs.batches().map(batch => counted(batch.count, size_text(batch.size, measure))).join(" + ")
+  packs.batches()
+    .map(batch => counted(batch.count, size_text(batch.size, measure)))
+    .join("\u{a0}+ ")
 }
 
 pub fn counted(count: Int, size: Str) -> Text {
@@ -49,5 +51,5 @@ test "packs are written largest first, with no break inside a size or its count"
   milk = Packs { largest: Batch { size: 1000, count: 3 } }
   expect packs_text(milk, :volume).replace("\u{a0}", "_") == "3_×_1_L"
   flour = Packs { ..Packs.single(2000), smaller: Batch { size: 500, count: 3 } }
-  expect packs_text(flour, :weight).replace("\u{a0}", "_") == "2_kg + 3_×_500_g"
+  expect packs_text(flour, :weight).replace("\u{a0}", "_") == "2_kg_+ 3_×_500_g"
 }
