@@ -39,6 +39,7 @@ A *choice* is one to six packs of a staple, in at most two sizes, none sold out.
 - Of the choices with the same amount, an item gets the cheapest, then the one with the fewest packs, then the one with the larger packs, comparing from the largest down.
 - "One pack only" starts off for a newly added item, and switching it leaves the two amounts alone. It's on for every item in a list from before there was a switch, also under "Use this list again".
 - The amounts on offer are one to six times each pack size, up to 1,000 kg, 1,000 L or a million pieces, and the two that are already on the list. Each has the price of the cheapest choice that makes exactly that, or else "sold out". With "One pack only" on, they're the pack sizes, and an amount on the list that isn't one reads "not sold".
+- The example basket that a visitor can try has one pack of each staple.
 - Packs are written largest first, as in "2 kg + 3 × 500 g". Text never wraps inside "3 × 500 g" or "500 g", on a page or in a letter.
 - An item reads "Preferred size" if it gets its preferred amount, and "Smaller amount" if it gets less.
 - The "refigured" notice is given whenever an item's packs or its price differ from its quote, even if its amount is the same.

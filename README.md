@@ -1,6 +1,6 @@
 # Shopping to the Last Shilling
 
-A minimart's order page. A customer gives a spending limit and a ranked list, with a smallest and a preferred size for each staple. The basket covers the smallest sizes in rank order, and upgrades them with what's left. If a pack sells out, every waiting basket is refigured. The shopkeeper packs the bag, which fixes it, and the customer pays by phone at pickup. The app takes no payments itself.
+A minimart's order page. A customer gives a spending limit and a ranked list, with a smallest and a preferred amount for each staple. Up to six packs in two sizes can make that up, unless they ask for one pack only. The basket covers the smallest amounts in rank order, and upgrades them with what's left. If a pack sells out, every waiting basket is refigured. The shopkeeper packs the bag, which fixes it, and the customer pays by phone at pickup. The app takes no payments itself.
 
 NOTES.md has the rules.
 
@@ -12,6 +12,14 @@ Open http://127.0.0.1:8081 and sign in with those, as the owner. On **Shelf**, a
     stet prove --thorough
     stet test --thorough --scripts    # This also needs Python 3, and Chromium.
 
+## If there are too few of a size
+The app doesn't count stock. It only knows whether a size is sold out, so a basket may ask for 3 × 1 L when two are left. A packer who has too few can:
+- **Press "Sold out" on that row.** The basket is refigured without that size, and the checklist says what to take out of the bag. Every other waiting order is refigured too. Once this bag is marked packed, switch the size back on from **Shelf**, so that what's left can go to an order that needs fewer.
+- **Ask the customer** to lower the amount, or to switch "One pack only" on. Only they can change their list.
+- **Cancel the order,** and say why.
+
+A bag can't be marked packed with fewer than its basket has, so don't pack it short, or the customer is charged for them all.
+
 ## If a stranger floods the shop
 A stranger with many addresses, such as a+1@ and a+2@, can still use up a day's places, and keep three orders waiting on each account. They can do it again the next day, and keep the accounts that they have. Real newcomers are then told to ask at the counter, and those who already have an account can go on ordering. The shop can:
 - **Invite real customers** from **People**. An invitation needs no place.
@@ -19,19 +27,20 @@ A stranger with many addresses, such as a+1@ and a+2@, can still use up a day's 
 - **Change "New customers a day"** on **Account**, which only an owner can. At 0 everyone needs an invitation. A higher number makes room today, for the stranger too.
 
 ## What's proved
-For every shelf, list and limit (share/):
+For every shelf, list and limit (share/), where NOTES.md says what a choice is, and when it suits:
 - A basket never costs more than its limit.
-- No pack of a skipped item could be afforded, even with every upgrade undone.
-- Items are covered in rank order, each by its cheapest suitable pack, and one is skipped only if it has none or the items above leave too little.
-- What's left upgrades them in rank order, and the change never would have bought a larger suitable pack.
-- Whatever is bought is in stock, at its shelf price, and between the customer's two sizes. Its line has that staple's name, picture and measure.
-- A limit that's advised is the lowest that would cover every item in stock, or the lowest that would buy each one's largest suitable pack. That advice is given at all is only tested.
-- There's a "refigured" notice to give if, and only if, an item's pack or price differs from its quote. Its words are only tested.
+- No choice that suits a skipped item could be afforded, even with every upgrade undone.
+- Nobody overpays for an item: no other choice that suits gives as much or more for less money.
+- Items are covered in rank order, each by its cheapest choice that suits, and one is skipped only if it has none or the items above leave too little.
+- What's left upgrades them in rank order, and the change never would have bought a larger amount that suits. Of the choices with its amount, an item gets the cheapest, then the one with the fewest packs, then the one with the larger packs.
+- Whatever is bought is one to six packs in at most two sizes, or a single pack if that was asked for. They're in stock, cost the sum of their shelf prices, and add up to between the customer's two amounts. Its line has that staple's name, picture and measure.
+- A limit that's advised is the lowest that would cover every item in stock, or the lowest that would buy each one's largest amount that suits. That advice is given at all is only tested.
+- There's a "refigured" notice to give if, and only if, an item's packs or price differ from its quote. Its words are only tested.
 
 For every change that the server can make (src/state.stet), where each is also checked as it's saved:
-- Only the customer can change their limit, list or note.
+- Only the customer can change their limit, note or list, including "One pack only".
 - A quote is the basket that the list gave when it was saved. Packing and canceling leave it alone.
-- What's packed is that list's basket, figured from the shelf at that moment. After that, its contents, total and limit never change.
+- What's packed is that list's basket, figured from the shelf at that moment. After that, its sizes, counts, total and limit never change.
 - No quote or packed basket is over its limit. Orders that an earlier release saved are checked for this as the server starts, and for none of the other rules.
 - An order is never erased or moved back, and its times are true. Only a shopkeeper can pack it, hand it over, or cancel it once it's packed.
 - A new order's code isn't that of another that's waiting or packed. Finding those by their code is only tested.
@@ -40,7 +49,7 @@ For every change that the server can make (src/state.stet), where each is also c
 
 For each of today's calls, up to what it saves or returns. A new call needs claims of its own:
 - An order that's sent to a customer or to the counter has its packed basket if it has one, the basket from the shelf as it is now if it's waiting, and otherwise its quote. So by the rules above, none is over its limit. It has its own code, customer's name and reason for being canceled. The counter's list misses no open order.
-- What's packed has just the names, measures, sizes and prices, and the note, that "Mark packed" sent as seen. If they're current and the bag isn't empty, it isn't refused. That the page sends what it drew is only tested.
+- What's packed has just the names, measures, sizes, counts and prices, and the note, that "Mark packed" sent as seen. If they're current and the bag isn't empty, it isn't refused. That the page sends what it drew is only tested.
 - Packing writes one letter to the order's customer, with a line for each of the packed basket's, and its total. The wording of the lines and of amounts, and its queueing and sending, are only tested.
 - The day's takings count each order collected since midnight in Nairobi once, at its packed total, and no other. A past order shows that total if it was collected, and otherwise nothing.
 - Sending or changing a list saves that list. A customer can always cancel a waiting order. A shopkeeper can always hand over a packed one, and cancel an open one whose status is still what they saw.
@@ -60,14 +69,15 @@ The proofs trust Stet's store and its sign-in, which says who is calling. They s
 - That only a shopkeeper can set someone else's name is checked as each change is saved, and isn't proved.
 
 ## What's only tested
-- Everything that the page shows. Page tests compare its figures with ones worked out by hand.
+- Everything that the page shows, including the amounts on offer and their prices, the packer's ticks, and where text wraps. Page tests compare its figures with ones worked out by hand.
 - That a valid list is accepted, the limits on how many orders one customer can send, and which orders are in "My orders" and "Past orders", and in what order. src/shop_model.tests runs generated days on the server and on a plain model, and compares every basket and the takings after each step.
 - That no other call tells a customer about another's order, and that only staff can use the counter, the takings and the people's list.
 - That a "ready for pickup" letter which is still unsent is dropped when its order ends. One that the relay is already taking may still arrive after that.
 - The limit on how much one account can save in a day.
 - That no code is mailed once the day is full, the words of the refusals, and that invitations, signing in and resetting a password are never stopped or counted.
 - That an order which is on its way as its customer is disabled is refused. Stet's store does that.
-- That data from before there was a number of new customers opens as it was (test/old_data.py).
+- That data from before there was a number of new customers opens as it was (test/old_data.py), and that orders from before there were several packs do, with "One pack only" on (test/old_orders.py).
+- That the counter fetches 300 waiting orders, each of 30 staples in eight sizes, in under a second (test/full_counter.py).
 - The rest of keeping the shelf, and of inviting and disabling people.
 - People acting at once, two phones on one list, lost replies, crashes and restarts.
 
@@ -88,4 +98,4 @@ For a hosting service, run `stet release --verify --target x86_64-linux-gnu` and
 - ADMIN_EMAIL and ADMIN_PASSWORD add the owner. Use an address that's yours, since its mail can reset the password. If no owner can sign in, a new address adds another.
 - SMTP is the mail relay's HOST:PORT, and SMTP_LOGIN is user:password@HOST if it needs a login. MAIL_FROM is the sender's address, and SITE_URL is where a mail's links lead. Without them nobody can join, and no customer is emailed.
 
-A release from before "New customers a day" may refuse to start on data that this one has saved, and does once someone has joined. So back up before you upgrade (`stet doc STORE-MIGRATIONS.back`).
+A release from before there were several packs can't read the orders that this one saves, and going back to one takes a backup. So back up before you upgrade (`stet doc STORE-MIGRATIONS.back`).
