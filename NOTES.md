@@ -1,23 +1,25 @@
 # Notes
 
 ## Open questions
-None.
+- **What gives way when a carrier bag would take a basket over its limit?** The ticket adds the bag's price to the total, and doesn't say. The limit has to hold, and an item may only be skipped for the items above it. So for now upgrades give way to the bag, and the bag gives way to covering an item. The usual list with a KSh 20 bag gets less sugar at a limit of 650, and gets no bag at 260 to 279, where the list says so. Should an item be dropped to pay for the bag instead?
 
 ## Rules that must always hold
 ### The basket
 A *choice* is one to six packs of a staple, in at most two sizes, none sold out. Its amount and price are the sums of its packs'. It *suits* an item if its amount is from the smallest to the preferred, and, with "One pack only" on, if it's a single pack.
-- A basket never costs more than its limit.
+- A basket never costs more than its limit, with its carrier bag counted.
 - No item is upgraded while any choice that suits a skipped one could be afforded, even by undoing every upgrade.
 - Items are covered in rank order, each by its cheapest choice that suits. One is skipped only if it has none, or if the items above it leave too little.
-- What's left upgrades items in rank order, each to the largest amount that suits and that it pays for.
+- What's left, after any carrier bag, upgrades items in rank order, each to the largest amount that suits and that it pays for.
 - Nobody overpays for an item: no other choice that suits gives as much or more for less money.
 - Nobody gets anything but a choice that suits.
-- Until it's packed, a basket follows the shelf as it is now.
+- Nobody pays for a carrier bag that they didn't ask for.
+- Until it's packed, a basket follows the shelf and the carrier bag's price as they are now.
 
 ### An order
-- Only the customer can ever change their limit, their note or their list, including "One pack only".
-- Once an order is packed, its sizes, counts, total and limit are fixed, and only a shopkeeper can cancel it.
-- What's packed is the basket that the list and the shelf give at that moment, and that the shopkeeper was looking at, down to each item's name, sizes and counts.
+- Only the customer can ever change their limit, their note or their list, including "One pack only" and asking for a carrier bag.
+- An order has the same total on its receipt, in its letter, at the counter and in the takings.
+- Once an order is packed, its sizes, counts, carrier bag, total and limit are fixed, and only a shopkeeper can cancel it.
+- What's packed is the basket that the list, the shelf and the carrier bag's price give at that moment, and that the shopkeeper was looking at, down to each item's name, sizes and counts, and the carrier bag and its price.
 - An order's quote, which "refigured" is told from, is the basket that its list gave when the customer last saved it. Nothing else changes it.
 - An order goes from waiting to packed to collected, or is canceled on the way. It never goes back, and is never erased.
 - A new order's code, which goes on its bag, isn't that of any other that's waiting or packed.
@@ -31,7 +33,7 @@ A *choice* is one to six packs of a staple, in at most two sizes, none sold out.
 - **A visitor** sees the shop's details, and can sign in, or join while the day has a place.
 - **A customer** sees the shelf and their own orders, and nobody else's. They can send a list, and change or cancel it until it's packed.
 - **A shopkeeper** also sees every order, keeps the shelf, and marks orders packed, collected or canceled. They see everyone's email address, and can invite and disable customers. Nobody else can.
-- **The owner** is a shopkeeper who also gives out roles and sets the shop's details. Nobody else can change the till number that customers pay, or the number of new customers a day.
+- **The owner** is a shopkeeper who also gives out roles and sets the shop's details. Nobody else can change the till number that customers pay, the carrier bag's price, or the number of new customers a day.
 
 ## Other rules
 - Prices and limits are whole shillings.
@@ -42,7 +44,7 @@ A *choice* is one to six packs of a staple, in at most two sizes, none sold out.
 - The example basket that a visitor can try has one pack of each staple.
 - Packs are written largest first, as in "2 kg + 3 × 500 g". Text never wraps inside "3 × 500 g" or "500 g", on a page or in a letter.
 - An item reads "Preferred size" if it gets its preferred amount, and "Smaller amount" if it gets less.
-- The "refigured" notice is given whenever an item's packs or its price differ from its quote, even if its amount is the same.
+- The "refigured" notice is given whenever an item's packs or its price differ from its quote, even if its amount is the same, or the carrier bag or its price does. It never wraps between "KSh" and a figure.
 - If an item is too dear but a lower one fits, the dear one is skipped and the lower one is bought.
 - A price is held only from packing. Until then a new price refigures the basket, as a sold-out pack does.
 - Renaming a staple renames it in waiting baskets, with no "refigured" notice.
@@ -58,6 +60,16 @@ A *choice* is one to six packs of a staple, in at most two sizes, none sold out.
 - The checklist has a row for each size, and a tick means that that many are in the bag. If the basket then needs more, the row shows unticked. If it needs fewer, the row stays ticked, and the packer is told to take out the difference. Unticking a row means that none are in the bag.
 - A packer's ticks are kept on their own device, until they sign out. A colleague doesn't see them.
 - A staple is taken off the shelf, and never erased. Whether it's sold by weight, by volume or by the piece never changes, since lists rely on that.
+
+### A carrier bag
+- The owner sets "Carrier bag price" under "Your shop", from 1 to 500 whole shillings, or blank for no bags. It starts blank, and is as public as the shop's other details.
+- A list has a switch, such as "Add a carrier bag (KSh 20)". It starts off, also in older lists, and "Use this list again" keeps it. While the price is blank, it shows only on a list that has it on, as "Add a carrier bag (none today)".
+- With it on, a basket gets one bag if there's a price, some item is bought, and the limit still pays for the bag once the items are covered. That's before any upgrade.
+- If the bag is left out for want of money, the list says "The carrier bag doesn't fit within your limit." The switch stays on, so the bag comes back if it fits later.
+- A limit that's advised for a list that asks for a bag pays for the bag too, and the advice says so.
+- The bag is the last line of the receipt and of the letter, as "Carrier bag: KSh 20". The receipt's bar has a part for it, called "Bag".
+- If the bag differs from the quote's, the "refigured" notice ends with "Carrier bag is now KSh 30, instead of KSh 20.", "Carrier bag is no longer in the basket." or "Carrier bag is now in the basket: KSh 20."
+- Above the checklist of a basket that has one, the packer reads "Pack this in a carrier bag."
 
 ### New customers a day
 - The owner sets "New customers a day" under "Your shop", to a whole number from 0 to 1,000. It starts at 50, also in a shop that was already running. Only an owner sees it, and how many have joined today.
