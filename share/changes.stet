@@ -1,7 +1,7 @@
 // Tells a customer how their basket has changed since they saved their list.
 import ./basket { Line }
 import ./filling { Outcome, Purchase }
-import ./wording { packs_text, shillings }
+import ./wording { packs_text, unbroken_shillings }
 
 pub fn describe(quoted: [Line], current: [Line]) -> List<Text> {
   // They're told if, and only if, some item's packs or price differ. A list names each staple once.
@@ -33,7 +33,7 @@ fn describe_line(earlier: Outcome, line: Line) -> Text? {
 }
 
 fn purchase_text(purchase: Purchase, line: Line) -> Text {
-  "{packs_text(purchase.packs, line.measure)} for {shillings(purchase.price)}"
+  "{packs_text(purchase.packs, line.measure)} for {unbroken_shillings(purchase.price)}"
 }
 
 spec fn is_same_purchase(earlier: Outcome, later: Outcome) -> Bool {

@@ -30,3 +30,9 @@ test "a change that makes no difference to the bag isn't mentioned" {
   expect news(bought(1000, 165), bought(1000, 165, cover_price: 165)) == ""
   expect news(:too_dear(85), :unavailable) == ""
 }
+
+test "a notice can't wrap between KSh and its figure" {
+  [notice] = describe([sugar(bought(1000, 1650))], [sugar(bought(500, 85))]) else panic("it's news")
+  expect notice.replace("\u{a0}", "_")
+    == "Sugar is now 500_g for KSh_85, instead of 1_kg for KSh_1,650."
+}

@@ -4,6 +4,9 @@ import ./staples { Measure, PackSize }
 
 pub fn shillings(amount: Int) -> Text { "KSh {amount.with_commas()}" }
 
+// For a sentence that has to wrap on a phone.
+pub fn unbroken_shillings(amount: Int) -> Text { unbroken(shillings(amount)) }
+
 pub fn size_text(size: PackSize, measure: Measure) -> Text { unbroken(in_units(size, measure)) }
 
 // Such as "2 kg + 3 × 500 g", which may only wrap after the plus.
