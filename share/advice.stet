@@ -1,5 +1,5 @@
 // What a higher limit would buy, which a customer is told as they write their list.
-import ./basket { Line, Want, figure, offers, suits }
+import ./basket { Basket, Want, figure, offers, suits }
 import ./choices { Choice }
 import ./filling { Limit, Outcome, cost, cover_cost, fill }
 import ./staples { Shelf }
@@ -63,12 +63,12 @@ fn price_of_largest(offered: [Choice]) -> Int {
   offered.max_by(choice => choice.merit())?.price else 0
 }
 
-spec fn covers_all(lines: [Line]) -> Bool {
-  every line in lines { line.outcome is not :too_dear(_) }
+spec fn covers_all(figured: Basket) -> Bool {
+  every line in figured.lines { line.outcome is not :too_dear(_) }
 }
 
-spec fn is_in_full(shelf: Shelf, lines: [Line]) -> Bool {
-  every line in lines {
+spec fn is_in_full(shelf: Shelf, figured: Basket) -> Bool {
+  every line in figured.lines {
     every choice: Choice {
       if suits(shelf, line.want, choice) {
         line.outcome is :bought(it) and it.packs.amount() >= choice.packs.amount()

@@ -35,40 +35,46 @@ pub data Line { want: Want, label: Label, measure: Measure, outcome: Outcome }
 
 pub Line is Json
 
-pub fn total(basket: [Line]) -> Int {
-  claim result == basket.sum(line => if line.outcome is :bought(it) { it.price } else { 0 })
+// All that a customer is charged for.
+pub data Basket { lines: List<Line> }
 
-  basket.sum(line => cost(line.outcome))
+pub Basket is Json
+
+pub fn total(basket: Basket) -> Int {
+  claim result == basket.lines.sum(line => if line.outcome is :bought(it) { it.price } else { 0 })
+
+  basket.lines.sum(line => cost(line.outcome))
 }
 
 // What the basket would cost with none of its upgrades.
-pub fn covers_total(basket: [Line]) -> Int {
-  claim result == basket.sum(line => if line.outcome is :bought(it) { it.cover_price } else { 0 })
+pub fn covers_total(basket: Basket) -> Int {
+  claim result
+    == basket.lines.sum(line => if line.outcome is :bought(it) { it.cover_price } else { 0 })
 
-  basket.sum(line => cover_cost(line.outcome))
+  basket.lines.sum(line => cover_cost(line.outcome))
 }
 
 // `wants` has the item that's needed most first, and the basket has a line for each.
-pub fn figure(shelf: Shelf, wants: [Want], limit: Limit) -> List<Line> {
-  claim result.map(line => line.want) == wants
-  claim result.map(line => line.outcome)
+pub fn figure(shelf: Shelf, wants: [Want], limit: Limit) -> Basket {
+  claim result.lines.map(line => line.want) == wants
+  claim result.lines.map(line => line.outcome)
     == filling.fill(wants.map(want => offers(shelf, want)), limit)
   claim total(result) <= limit
 
   // Each line has its own staple's name, picture and measure, which the packer goes by.
-  claim every line in result {
+  claim every line in result.lines {
     if shelf.get(line.want.staple_id) is some(staple) {
       line.label == staple.label and line.measure == staple.measure
     }
   }
 
   // Whatever is bought is on sale at that price, in an amount that the customer accepts.
-  claim every line in result {
+  claim every line in result.lines {
     if line.outcome is :bought(it) { suits(shelf, line.want, it.choice()) }
   }
 
   // Nobody overpays: no choice that suits gives as much or more for less money.
-  claim every line in result {
+  claim every line in result.lines {
     line.outcome is not :bought(it) or every choice: Choice {
       if suits(shelf, line.want, choice) and choice.packs.amount() >= it.packs.amount() {
         choice.price >= it.price
@@ -77,14 +83,14 @@ pub fn figure(shelf: Shelf, wants: [Want], limit: Limit) -> List<Line> {
   }
 
   // No choice for a skipped item could be afforded, even with every upgrade undone.
-  claim every line in result {
+  claim every line in result.lines {
     line.outcome is :bought(_) or every choice: Choice {
       if suits(shelf, line.want, choice) { covers_total(result) + choice.price > limit }
     }
   }
 
   outcomes = filling.fill(wants.map(want => offers(shelf, want)), limit)
-  List.filled_by(wants.size, i => line_for(shelf, wants[i], outcomes[i]))
+  Basket { lines: List.filled_by(wants.size, i => line_for(shelf, wants[i], outcomes[i])) }
 }
 
 fn line_for(shelf: Shelf, want: Want, outcome: Outcome) -> Line {

@@ -17,7 +17,7 @@ pub fn shelf_without(sold_out: [PackSize]) -> Shelf {
 
 pub const flour = Want { staple_id: "flour", smallest: 1000, preferred: 2000 }
 
-fn outcome(shelf: Shelf, limit: Limit) -> Outcome { figure(shelf, [flour], limit)[0].outcome }
+fn outcome(shelf: Shelf, limit: Limit) -> Outcome { figure(shelf, [flour], limit).lines[0].outcome }
 
 fn size_bought(shelf: Shelf, limit: Limit) -> Int {
   if outcome(shelf, limit) is :bought(it) { it.packs.amount() } else { 0 }
@@ -50,7 +50,7 @@ test "a list has from 1 to 30 items" {
 test "each line has its own staple's label and measure, whatever the ranking" {
   var shelf = shelf_without([])
   shelf["oil"] = Staple { label: Label { name: "Oil", picture: :oil }, measure: :volume }
-  lines = figure(shelf, [Want { ..flour, staple_id: "oil" }, flour], 100)
+  lines = figure(shelf, [Want { ..flour, staple_id: "oil" }, flour], 100).lines
   expect lines.map(line => "{line.label.name} {line.label.picture.name} {line.measure.name}")
     == ["Oil oil volume", "Flour flour weight"]
 }
@@ -68,7 +68,7 @@ fn shelf_of(prices: [(PackSize, Price)]) -> Shelf {
 }
 
 fn given(shelf: Shelf, want: Want, limit: Limit) -> Text {
-  match figure(shelf, [want], limit)[0].outcome {
+  match figure(shelf, [want], limit).lines[0].outcome {
     :bought(it) => "{plain_spaces(packs_text(it.packs, :weight))} for {it.price}"
     :too_dear(price) => "from {price}"
     :unavailable => "sold out"
@@ -176,5 +176,5 @@ test "a basket is the one that a plain model gives" (seed: u64) {
   }
 
   limit = 1 + rng.below(70)
-  expect figure(shelf, wants, limit).map(handful_in) == model_basket(shelf, wants, limit)
+  expect figure(shelf, wants, limit).lines.map(handful_in) == model_basket(shelf, wants, limit)
 }

@@ -1,20 +1,20 @@
 // Tells a customer how their basket has changed since they saved their list.
-import ./basket { Line }
+import ./basket { Basket, Line }
 import ./filling { Outcome, Purchase }
 import ./wording { packs_text, unbroken_shillings }
 
-pub fn describe(quoted: [Line], current: [Line]) -> List<Text> {
+pub fn describe(quoted: Basket, current: Basket) -> List<Text> {
   // They're told if, and only if, some item's packs or price differ. A list names each staple once.
-  claim if quoted.all_distinct(line => line.want.staple_id) {
-    result.is_empty() == every now in current {
-      every was in quoted {
+  claim if quoted.lines.all_distinct(line => line.want.staple_id) {
+    result.is_empty() == every now in current.lines {
+      every was in quoted.lines {
         was.want.staple_id != now.want.staple_id or is_same_purchase(was.outcome, now.outcome)
       }
     }
   }
 
-  current.filter_map(line => {
-    earlier = try quoted.first_where(it => it.want.staple_id == line.want.staple_id)
+  current.lines.filter_map(line => {
+    earlier = try quoted.lines.first_where(it => it.want.staple_id == line.want.staple_id)
     describe_line(earlier.outcome, line)
   })
 }

@@ -3,9 +3,10 @@ import ./choices { Packs }
 import ./staples { Label, PackSize, Price }
 import ./wording { plain_spaces }
 
-fn sugar(outcome: Outcome) -> Line {
+fn sugar(outcome: Outcome) -> Basket {
   want = Want { staple_id: "sugar", smallest: 500, preferred: 1000 }
-  Line { want, label: Label { name: "Sugar", picture: :sugar }, measure: :weight, outcome }
+  label = Label { name: "Sugar", picture: :sugar }
+  Basket { lines: [Line { want, label, measure: :weight, outcome }] }
 }
 
 fn bought(size: PackSize, price: Price, cover_price: Price = 85) -> Outcome {
@@ -13,7 +14,7 @@ fn bought(size: PackSize, price: Price, cover_price: Price = 85) -> Outcome {
 }
 
 fn news(was: Outcome, now: Outcome) -> Text {
-  plain_spaces(describe([sugar(was)], [sugar(now)]).join(""))
+  plain_spaces(describe(sugar(was), sugar(now)).join(""))
 }
 
 test "each change to what's in the bag, or to its price, is described" {
@@ -32,7 +33,7 @@ test "a change that makes no difference to the bag isn't mentioned" {
 }
 
 test "a notice can't wrap between KSh and its figure" {
-  [notice] = describe([sugar(bought(1000, 1650))], [sugar(bought(500, 85))]) else panic("it's news")
+  [notice] = describe(sugar(bought(1000, 1650)), sugar(bought(500, 85))) else panic("it's news")
   expect notice.replace("\u{a0}", "_")
     == "Sugar is now 500_g for KSh_85, instead of 1_kg for KSh_1,650."
 }

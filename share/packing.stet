@@ -1,16 +1,16 @@
 // What a shopkeeper goes by when they fill a bag. The page sends it back with "Mark packed", which
 // is refused if any of it has changed since.
-import ./basket { Line }
+import ./basket { Basket, Line }
 import ./choices { ChoicePrice, Packs }
 import ./staples { Label, Measure }
 
 pub data Packing { order_id: Text, note: Text, items: List<Item> }
 pub data Item { staple_id: Text, label: Label, measure: Measure, packs: Packs, price: ChoicePrice }
 
-pub fn Packing.new(order_id: Str, note: Str, lines: [Line]) -> Packing {
-  claim result.order_id == order_id and result.note == note and result.describes(lines)
+pub fn Packing.new(order_id: Str, note: Str, contents: Basket) -> Packing {
+  claim result.order_id == order_id and result.note == note and result.describes(contents)
 
-  items = lines.filter_map(line => {
+  items = contents.lines.filter_map(line => {
     :bought(it) = line.outcome else return none
     Item {
       staple_id: line.want.staple_id,
@@ -24,15 +24,15 @@ pub fn Packing.new(order_id: Str, note: Str, lines: [Line]) -> Packing {
   Packing { order_id, note, items }
 }
 
-// Whether the items are just what's bought in `lines`, so that they make the same bag.
-pub spec fn Packing.describes(self, lines: [Line]) -> Bool {
-  (every line in lines {
+// Whether the items are just what's bought in `contents`, so that they make the same bag.
+pub spec fn Packing.describes(self, contents: Basket) -> Bool {
+  (every line in contents.lines {
     line.outcome is not :bought(_) or any item in @items { item.is_for(line) }
   })
     and (every item in @items {
-      any line in lines { item.is_for(line) }
+      any line in contents.lines { item.is_for(line) }
     })
-    and @items.sum(item => item.price) == basket.total(lines)
+    and @items.sum(item => item.price) == basket.total(contents)
 }
 
 spec fn Item.is_for(self, line: Line) -> Bool {

@@ -59,8 +59,8 @@ export mutation pack(staff: Staff, edit db: State, edit tx: Tx, seen: Seen<Packi
     db.order(seen.value.order_id) is some(saved)
       and saved.status is :packed
       and saved.list.note == seen.value.note
-      and saved.packed is some(lines)
-      and seen.value.describes(lines)
+      and saved.packed is some(contents)
+      and seen.value.describes(contents)
   }
 
   // Nothing else about it changes, and nor does any other order.
@@ -83,35 +83,35 @@ export mutation pack(staff: Staff, edit db: State, edit tx: Tx, seen: Seen<Packi
   claim if staff.role >= Role.shopkeeper.rank()
       and (old db).order(seen.value.order_id) is some(saved)
       and saved.status is :waiting {
-    lines = basket.figure((old db).shelf(), saved.list.wants, saved.list.limit)
+    contents = basket.figure((old db).shelf(), saved.list.wants, saved.list.limit)
     succeeds
-      == (seen.value == Packing(seen.value.order_id, saved.list.note, lines)
-        and basket.total(lines) > 0)
+      == (seen.value == Packing(seen.value.order_id, saved.list.note, contents)
+        and basket.total(contents) > 0)
   }
 
   // The order's own customer is mailed once, with the basket that was saved.
   claim order_mail.say_packed.calls.size == if succeeds { 1 } else { 0 }
-  claim every order_mail.say_packed(_, customer_id, order_id, lines) returned _ {
+  claim every order_mail.say_packed(_, customer_id, order_id, contents) returned _ {
     order_id == seen.value.order_id
       and db.customer_of(order_id) == customer_id
-      and db.order(order_id)?.packed == lines
+      and db.order(order_id)?.packed == contents
   }
 
   Opened { id, customer_id, order: saved } = any_order(db, staff, seen.value.order_id)
   if saved.status is not :waiting { fail wrong_step(saved.status) }
-  lines = saved.basket(db.shelf())
+  contents = saved.basket(db.shelf())
   seen.check_unchanged(
-    Packing(id, saved.list.note, lines),
+    Packing(id, saved.list.note, contents),
     message: "This basket has just changed. Check the bag against it, and then mark it packed.",
   )
 
-  if basket.total(lines) == 0 {
+  if basket.total(contents) == 0 {
     fail calls.invalid("There's nothing in this basket to pack.")
   }
 
-  packed = Order { ..saved, packed: lines, status: :packed, moved_at: tx.now }
+  packed = Order { ..saved, packed: contents, status: :packed, moved_at: tx.now }
   db.orders.put(id, Private(customer_id, packed))
-  order_mail.say_packed(edit tx, customer_id, id, lines)
+  order_mail.say_packed(edit tx, customer_id, id, contents)
 }
 
 // The customer pays by phone, outside this app. A packed total can't change, so an id is enough.

@@ -75,7 +75,7 @@ test "a bag of sugar isn't packed under a name that the shopkeeper never saw" {
 
     mark_packed(juma, id)
     _ = juma.send(Server.shelf.rename(id_of(juma, "Brown sugar"), Edit.of(brown, white)))
-    expect amina.send(Server.orders.one(id)).basket[2].label.name == "Brown sugar"
+    expect amina.send(Server.orders.one(id)).basket.lines[2].label.name == "Brown sugar"
   })
 }
 

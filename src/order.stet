@@ -1,7 +1,8 @@
 // An order, as it's saved.
+import bytes { Bytes }
 import server/private_rows { Private }
 import server/store
-import ../share/basket { Line, Note, ShoppingList }
+import ../share/basket { Basket, Line, Note, ShoppingList }
 import ../share/staples { Shelf }
 
 pub type Status = waiting | packed | collected | canceled
@@ -10,29 +11,58 @@ pub data Order {
   list: ShoppingList,
 
   // The basket when the customer last saved their list, so that they can be told what has changed.
-  quoted: List<Line>,
-  packed: List<Line>? = none,
+  quoted: Basket,
+  packed: Basket? = none,
   status: Status = :waiting,
   placed_at: Moment,
   moved_at: Moment,             // when it got its status
   cancel_reason: Note? = none,  // Only the shop gives one.
 } where status is :canceled or (status is :waiting) == (packed is none)
 
+pub Order is Bytes<bytes.InStore> {
+  version = 2
+  fn upgrade(take old: OrderV1) -> Order {
+    OrderV1 { list, quoted, packed, status, placed_at, moved_at, cancel_reason } = old
+    Order {
+      list,
+      quoted: Basket { lines: quoted },
+      packed: packed.map(lines => Basket { lines }),
+      status,
+      placed_at,
+      moved_at,
+      cancel_reason,
+    }
+  }
+}
+
+// As it was saved when a basket was only its lines.
+data OrderV1 {
+  list: ShoppingList,
+  quoted: List<Line>,
+  packed: List<Line>? = none,
+  status: Status = :waiting,
+  placed_at: Moment,
+  moved_at: Moment,
+  cancel_reason: Note? = none,
+} where status is :canceled or (status is :waiting) == (packed is none)
+
+pub OrderV1 is Bytes<bytes.InStore>
+
 // A basket that's waiting isn't saved, but figured from the shelf, so it can't be out of date.
-pub fn Order.basket(self, shelf: Shelf) -> List<Line> {
-  claim if @packed is some(lines) { result == lines }
+pub fn Order.basket(self, shelf: Shelf) -> Basket {
+  claim if @packed is some(fixed) { result == fixed }
   claim if @status is :waiting { result == basket.figure(shelf, @list.wants, @list.limit) }
   claim if @status is :canceled and @packed is none { result == @quoted }
   claim if @is_within_limit() { basket.total(result) <= @list.limit }
 
-  if @packed is some(lines) { return lines }
+  if @packed is some(fixed) { return fixed }
   if @status is :canceled { @quoted } else { basket.figure(shelf, @list.wants, @list.limit) }
 }
 
 // `State.invariants` says that this is true of every saved order.
 pub fn Order.is_within_limit(self) -> Bool {
   basket.total(@quoted) <= @list.limit
-    and (@packed is not some(lines) or basket.total(lines) <= @list.limit)
+    and (@packed is not some(fixed) or basket.total(fixed) <= @list.limit)
 }
 
 pub fn Order.is_open(self) -> Bool { @status is :waiting | :packed }

@@ -5,7 +5,7 @@ import smtp
 import server/backend { Tx }
 import server/jobs
 import server/mail
-import ../share/basket { Line }
+import ../share/basket { Basket, Line }
 import ../share/wording { packs_text, shillings }
 import ./mail_settings { Mailer }
 import ./order { pickup_code }
@@ -22,22 +22,22 @@ Letters is jobs.Queue {
   Value = Letter
 }
 
-pub fn say_packed(edit tx: Tx, customer_id: Str, order_id: Str, lines: [Line]) {
+pub fn say_packed(edit tx: Tx, customer_id: Str, order_id: Str, packed: Basket) {
   claim post.calls.size == 1
   claim before post(_, letter) {
     letter.customer_id == customer_id
-      and letter.text.starts_with(lines.map(line_text).join("\n"))
+      and letter.text.starts_with(packed.lines.map(line_text).join("\n"))
       and letter.text.ends_with(
-        "The total is {shillings(basket.total(lines))}, to pay by phone at the counter."
+        "The total is {shillings(basket.total(packed))}, to pay by phone at the counter."
       )
   }
 
-  total = shillings(basket.total(lines))
+  total = shillings(basket.total(packed))
   post(edit tx, Letter {
     customer_id,
     order_id,
     subject: "Order {pickup_code(order_id)} is ready for pickup",
-    text: "{lines.map(line_text).join("\n")}\n\nThe total is {total}, to pay by phone at the counter.",
+    text: "{packed.lines.map(line_text).join("\n")}\n\nThe total is {total}, to pay by phone at the counter.",
   })
 }
 

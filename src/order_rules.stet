@@ -9,11 +9,11 @@ pub fn keeps_what_is_packed(was: Order?, now: Order?) -> Bool {
 
 pub fn packs_what_is_figured(was: Order?, now: Order?, shelf: Shelf) -> Bool {
   order = now else return true
-  lines = order.packed else return true
+  packed = order.packed else return true
   if was?.packed is not none { return true }
   order.status is :packed
-    and lines == basket.figure(shelf, order.list.wants, order.list.limit)
-    and basket.total(lines) <= order.list.limit
+    and packed == basket.figure(shelf, order.list.wants, order.list.limit)
+    and basket.total(packed) <= order.list.limit
 }
 
 // A quote changes only as a waiting order's list is saved, and is then that list's basket.

@@ -2,7 +2,7 @@
 import calls { Edit }
 import server/backend { Tx, User }
 import server/private_rows { Private }
-import ../share/basket { Line, ShoppingList }
+import ../share/basket { Basket, ShoppingList }
 import ./access
 import ./order { Order, pickup_code }
 import ./shown_order { ShownOrder }
@@ -151,7 +151,7 @@ fn still_waiting(db: State, user: User, id: Str) -> Order {
   }
 }
 
-fn quote(db: State, list: ShoppingList) -> List<Line> {
+fn quote(db: State, list: ShoppingList) -> Basket {
   if not list.wants.all(want => db.staples.has(want.staple_id)) {
     fail calls.invalid("Something on your list isn't sold here.")
   }

@@ -53,12 +53,12 @@ pub fn set_limit(client: TestClient, id: Str, was: Limit, now: Limit) {
 
 // Returns each item's packs, and then the total.
 pub fn contents(customer: TestClient, id: Str) -> Text {
-  lines = customer.send(Server.orders.one(id)).basket
-  sizes = lines.map(line => {
+  shown = customer.send(Server.orders.one(id)).basket
+  sizes = shown.lines.map(line => {
     if line.outcome is :bought(it) { packs_text(it.packs, line.measure) } else { "none" }
   })
 
-  "{plain_spaces(sizes.join(", "))} = {basket.total(lines)}"
+  "{plain_spaces(sizes.join(", "))} = {basket.total(shown)}"
 }
 
 test "a waiting basket follows the shelf, and stays within its limit" {

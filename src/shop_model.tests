@@ -2,7 +2,7 @@
 // SPEC.md and NOTES.md. The model shares no code with the server, so keep it that way.
 import calls { Edit, Seen }
 import server/scenarios { TestClient, kill, start, wait }
-import ../share/basket { Line, ShoppingList, Want }
+import ../share/basket { Basket, ShoppingList, Want }
 import ../share/filling { Limit }
 import ../share/staples { PackSize, Price }
 import ./account { joined, signed_in }
@@ -113,8 +113,8 @@ fn ModelOrder.bag(self, shelf: [ModelPack]) -> Bag {
   if @status is :waiting { model_bag(shelf, @list) } else { @packed else @quoted }
 }
 
-fn bag_in(lines: [Line]) -> Bag {
-  lines.filter_map(line => {
+fn bag_in(shown: Basket) -> Bag {
+  shown.lines.filter_map(line => {
     :bought(it) = line.outcome else return none
     sizes = it.packs.batches().flat_map(batch => List.filled(batch.count, Int(batch.size)))
     ModelItem { name: line.label.name, sizes, price: it.price }

@@ -1,5 +1,5 @@
 // An order as the page gets it, whether for its customer or for a shopkeeper.
-import ../share/basket { Line, Note, ShoppingList }
+import ../share/basket { Basket, Note, ShoppingList }
 import ../share/staples { Shelf }
 import ./access { Opened }
 import ./account
@@ -12,8 +12,8 @@ pub data ShownOrder {
   customer: Text,
   status: Status,
   list: ShoppingList,
-  basket: List<Line>,
-  quoted: List<Line>,
+  basket: Basket,
+  quoted: Basket,
   placed_at: Moment,
   moved_at: Moment,
   cancel_reason: Note?,

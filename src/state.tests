@@ -1,6 +1,6 @@
 // These tests break each rule in `State.rules` on purpose. The mutations never do, so nothing else
 // would notice if a rule were weakened or removed.
-import ../share/basket { ShoppingList, Want }
+import ../share/basket { Basket, ShoppingList, Want }
 import ../share/filling { Limit }
 import ../share/staples { Label, Pack }
 import ./order { Status }
@@ -83,10 +83,12 @@ fn order_at(status: Status, limit: Limit = 100) -> Order {
     wants: [Want { staple_id: "flour", smallest: 1000, preferred: 2000 }],
   }
 
-  lines = basket.figure(stocked().shelf(), list.wants, limit)
-  packed = if status is :packed | :collected { some(copy lines) } else { none }
-  Order { list, quoted: lines, packed, status, placed_at: Moment.epoch(), moved_at: Moment.epoch() }
+  quoted = basket.figure(stocked().shelf(), list.wants, limit)
+  packed = if status is :packed | :collected { some(copy quoted) } else { none }
+  Order { list, quoted, packed, status, placed_at: Moment.epoch(), moved_at: Moment.epoch() }
 }
+
+fn nothing_bought() -> Basket { Basket { lines: [] } }
 
 fn with_order(order: Order) -> State {
   var state = stocked()
@@ -135,7 +137,7 @@ test "only the customer can switch One pack only" {
 test "a packed order's contents and total are fixed" {
   collected = order_at(:collected)
   expect may_change("juma", order_at(:packed), collected)
-  expect not may_change("juma", order_at(:packed), Order { ..collected, packed: some([]) })
+  expect not may_change("juma", order_at(:packed), Order { ..collected, packed: nothing_bought() })
   expect not may_change("juma", order_at(:packed), order_at(:canceled))
 }
 
@@ -154,7 +156,7 @@ test "what's packed is the list's basket, within its limit" {
     packed: order_at(:packed, limit: 200).packed,
   })
 
-  expect not may_change("juma", waiting, Order { ..packed, packed: some([]) })
+  expect not may_change("juma", waiting, Order { ..packed, packed: nothing_bought() })
 }
 
 test "a quote is the basket that its list gave when it was saved" {
@@ -162,7 +164,7 @@ test "a quote is the basket that its list gave when it was saved" {
   expect not may_change("amina", small, Order { ..large, quoted: small.quoted })
   expect not may_change("amina", large, Order { ..large, quoted: small.quoted })
   expect not is_allowed(stocked(), "amina", state => {
-    state.orders.put("1", Private("amina", Order { ..small, quoted: [] }))
+    state.orders.put("1", Private("amina", Order { ..small, quoted: nothing_bought() }))
   })
 }
 

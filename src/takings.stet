@@ -111,8 +111,8 @@ spec fn is_collected_since(db: State, id: Str, start: Moment) -> Bool {
 }
 
 spec fn paid_for(db: State, id: Str) -> Int {
-  if db.order(id) is some(saved) and saved.status is :collected and saved.packed is some(lines) {
-    basket.total(lines)
+  if db.order(id) is some(saved) and saved.status is :collected and saved.packed is some(packed) {
+    basket.total(packed)
   } else {
     0
   }

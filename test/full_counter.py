@@ -19,7 +19,8 @@ def seconds_to_fetch(owner):
     began = time.monotonic()
     orders = owner("counter/open_orders")
     seconds = time.monotonic() - began
-    totals = [sum(line["outcome"]["bought"]["price"] for line in it["basket"]) for it in orders]
+    baskets = [it["basket"] for it in orders]
+    totals = [sum(line["outcome"]["bought"]["price"] for line in it["lines"]) for it in baskets]
     assert totals == [STAPLES * 6 * 505] * (CUSTOMERS * ORDERS_EACH), totals
     return seconds
 

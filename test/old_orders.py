@@ -8,7 +8,7 @@ from built_server import PASSWORD, new_client, start, unpack_data, wait_for_log
 
 def bag(order):
     """The size of each of an item's packs, its price, and its price without an upgrade."""
-    bought = [line["outcome"]["bought"] for line in order["basket"]]
+    bought = [line["outcome"]["bought"] for line in order["basket"]["lines"]]
     sizes = lambda packs: [it["size"] for it in packs.values() for _ in range(it["count"])]
     return [(sizes(it["packs"]), it["price"], it["cover_price"]) for it in bought]
 

@@ -16,7 +16,7 @@ const usual_limits: List<Limit> = [200, 500, 1000, 2000]
 pub view ListFields(edit draft: Draft<ShoppingList>, shelf: Shelf, children: view()) {
   live wants = @draft.wants.filter_map(previewed)
   live limit = @draft.limit.value()
-  live lines = basket.figure(shelf, @wants, @limit else 1)
+  live figured = basket.figure(shelf, @wants, @limit else 1)
 
   <div class="steps">
     <section>
@@ -64,7 +64,7 @@ pub view ListFields(edit draft: Draft<ShoppingList>, shelf: Shelf, children: vie
         </p>
         <RankedList
           wants={edit @draft.wants}
-          lines={@lines}
+          lines={@figured.lines}
           shelf={shelf}
           has_limit={@limit is not none}
         />
@@ -72,7 +72,7 @@ pub view ListFields(edit draft: Draft<ShoppingList>, shelf: Shelf, children: vie
     </section>
     if @limit is some(limit) and not @wants.is_empty() {
       <a class="running-total" href="#basket">
-        <span>"{shillings(basket.total(@lines))} of {limit.with_commas()}"</span>
+        <span>"{shillings(basket.total(@figured))} of {limit.with_commas()}"</span>
         <span>"See basket"</span>
       </a>
     }
@@ -80,7 +80,7 @@ pub view ListFields(edit draft: Draft<ShoppingList>, shelf: Shelf, children: vie
   <aside class="card stack basket" id="basket">
     <h2>"Your basket"</h2>
     if @limit is some(limit) and not @wants.is_empty() {
-      <Receipt lines={@lines} limit={limit}/>
+      <Receipt contents={@figured} limit={limit}/>
     } else {
       <p class="muted">
         "Give a limit and add some items, and you'll see here what your money buys."

@@ -29,7 +29,7 @@ pub view OrderLink(order: ShownOrder, children: view(), ...a) {
     <span class="code">{order.code}</span>
     <span class="about">
       <span class="heading">children()</span>
-      <span class="muted items">{items_text(order.basket)}</span>
+      <span class="muted items">{items_text(order.basket.lines)}</span>
     </span>
     <span class="figures">
       <strong class="number">{shillings(basket.total(order.basket))}</strong>

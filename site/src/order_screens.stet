@@ -56,7 +56,7 @@ view OrderScreen(id: Text) at "/orders/{id}" in Shell {
       <section class="card stack asked">
         <h2>"What you asked for"</h2>
         <ol class="list">
-          for line in @order.basket key line.want.staple_id {
+          for line in @order.basket.lines key line.want.staple_id {
             <li>
               <StaplePicture picture={line.label.picture}/>
               <div>{line.label.name}<small>{sizes_asked(line)}</small></div>
@@ -71,7 +71,7 @@ view OrderScreen(id: Text) at "/orders/{id}" in Shell {
       <h2>
         if @order.status is :waiting { "Your basket, as of now" } else { "Your basket" }
       </h2>
-      <Receipt lines={@order.basket} limit={@order.list.limit}/>
+      <Receipt contents={@order.basket} limit={@order.list.limit}/>
     </aside>
   </div>
 }

@@ -48,7 +48,7 @@ view PackingScreen(id: Text) at "/counter/{id}" in Shell {
     </div>
     <aside class="card stack">
       <h2>"Basket"</h2>
-      <Receipt lines={@order.basket} limit={@order.list.limit}/>
+      <Receipt contents={@order.basket} limit={@order.list.limit}/>
     </aside>
   </div>
   if @is_canceling {
@@ -67,7 +67,7 @@ view PackStep(order: ShownOrder) {
 
   <section class="card stack step">
     <h2>"Pack the bag"</h2>
-    <Checklist order_id={order.id} lines={order.basket}/>
+    <Checklist order_id={order.id} lines={order.basket.lines}/>
     <button
       class="primary"
       disabled={@total == 0}

@@ -1,13 +1,13 @@
 // A basket, drawn as a till receipt with a bar that shows where the limit goes.
-import ../../share/basket { Line }
+import ../../share/basket { Basket, Line }
 import ../../share/filling { Limit }
 import ../../share/wording { packs_text, shillings }
 
-pub view Receipt(lines: [Line], limit: Limit) {
-  live total = basket.total(lines)
+pub view Receipt(contents: Basket, limit: Limit) {
+  live total = basket.total(contents)
 
   <ol class="lines">
-    for line in lines key line.want.staple_id {
+    for line in contents.lines key line.want.staple_id {
       <li class.skipped={line.outcome is not :bought(_)}>
         <span class="item">{line.label.name}</span>
         if line.outcome is :bought(it) {
@@ -20,13 +20,13 @@ pub view Receipt(lines: [Line], limit: Limit) {
     }
   </ol>
   <p class="total"><span>"Total"</span><strong class="number">{shillings(@total)}</strong></p>
-  <LimitBar lines={lines} limit={limit}/>
+  <LimitBar contents={contents} limit={limit}/>
 }
 
-view LimitBar(lines: [Line], limit: Limit) {
-  live covers = basket.covers_total(lines)
-  live upgrades = basket.total(lines) - @covers
-  live left = limit - basket.total(lines)
+view LimitBar(contents: Basket, limit: Limit) {
+  live covers = basket.covers_total(contents)
+  live upgrades = basket.total(contents) - @covers
+  live left = limit - basket.total(contents)
 
   <div class="limit-bar" aria-hidden="true">
     <span class="covers" style.width="{percent_of(@covers, limit)}%"></span>
