@@ -9,6 +9,8 @@ pub type StapleName = Text
 
 pub type Price = Int where 1 <= it <= 100_000, "Enter a price from 1 to 100,000 whole shillings."
 
+pub type BagPrice = Int where 1 <= it <= 500, "Enter a price from 1 to 500 whole shillings."
+
 // In grams, milliliters or pieces, as the staple's Measure says.
 pub type PackSize = Int where 1 <= it <= 1_000_000, "That size is too small or too large."
 

@@ -1,21 +1,36 @@
-// The shop's name, where to find it and how to pay it. These are on its signboard, so anyone may
-// see them. Only an owner sees how many new customers it takes.
+// The shop's name, where to find it, how to pay it and what a carrier bag costs. These are on its
+// signboard, so anyone may see them. Only an owner sees how many new customers it takes.
 import calls { Edit }
 import server/backend { Now, Staff, Tx, User }
 import ../share/basket { Note }
+import ../share/staples { BagPrice }
 import ./nairobi
 import ./roles { Role }
 import ./state { DailyPlaces, Shop, ShopName, State, TillNumber }
 
-pub data Details { name: ShopName, pickup: Note, till: TillNumber?, offers_joining: Bool }
+pub data Details {
+  name: ShopName,
+  pickup: Note,
+  till: TillNumber?,
+  bag_price: BagPrice?,
+  offers_joining: Bool,
+}
 
 export query details(_user: User?, db: State) -> Details by anyone {
-  Shop { name, pickup, till, daily_places } = db.shop
-  Details { name, pickup, till, offers_joining: daily_places > 0 }
+  claim if succeeds { result.bag_price == db.shop.bag_price }
+
+  Shop { name, pickup, till, daily_places, bag_price } = db.shop
+  Details { name, pickup, till, bag_price, offers_joining: daily_places > 0 }
 }
 
 // What the owner sets.
-pub data Settings { name: ShopName, pickup: Note, till: TillNumber?, daily_places: DailyPlaces }
+pub data Settings {
+  name: ShopName,
+  pickup: Note,
+  till: TillNumber?,
+  daily_places: DailyPlaces,
+  bag_price: BagPrice?,
+}
 
 fn Settings.new(shop: Shop) -> Settings {
   Settings {
@@ -23,6 +38,7 @@ fn Settings.new(shop: Shop) -> Settings {
     pickup: shop.pickup,
     till: shop.till,
     daily_places: shop.daily_places,
+    bag_price: shop.bag_price,
   }
 }
 
@@ -46,11 +62,13 @@ export mutation set_details(
   change: Edit<Settings>,
 ) -> Settings {
   claim if succeeds {
-    result == change.over(Settings(old db.shop)) and db.shop.daily_places == result.daily_places
+    result == change.over(Settings(old db.shop))
+      and db.shop.daily_places == result.daily_places
+      and db.shop.bag_price == result.bag_price
   }
 
   roles.check_at_least(tx.role, :owner)
-  Settings { name, pickup, till, daily_places } = change.over(Settings(db.shop))
-  db.shop = Shop { name, pickup, till, daily_places }
+  Settings { name, pickup, till, daily_places, bag_price } = change.over(Settings(db.shop))
+  db.shop = Shop { name, pickup, till, daily_places, bag_price }
   Settings(db.shop)
 }

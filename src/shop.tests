@@ -1,5 +1,5 @@
 import test_tabs { css, open_tab }
-import server/scenarios
+import server/scenarios { TestClient }
 import ./account { joined, signed_in }
 import ./counter { mark_packed }
 import ./list_page { receipt }
@@ -8,6 +8,11 @@ import ./orders { place_weekly }
 import ./shelf { open_shop }
 
 with scenarios, test_tabs
+
+pub fn set_bag_price(owner: TestClient, bag_price: BagPrice?) {
+  was = owner.send(Server.shop.overview()).settings
+  _ = owner.send(Server.shop.set_details(Edit.of(was, Settings { ..was, bag_price })))
+}
 
 test "the owner sets the till number, and a customer is shown it once their bag is ready" {
   play(() => {
@@ -37,6 +42,45 @@ test "a shopkeeper can't point the customers at another till" {
       ..was,
       till: "999999",
     }))) fails e and e.kind is :forbidden
+  })
+}
+
+test "a carrier bag's price starts blank, and is from 1 to 500 whole shillings" {
+  play(() => {
+    owner = signed_in("admin")
+    office = owner.open_tab("/account")
+    expect office.value("Carrier bag price") == ""
+    for (typed, saved) in [
+      ("1", 1), ("500", 500), ("0", 500), ("501", 500), ("2.5", 500), ("", 0),
+    ] {
+      office.type("Carrier bag price", typed)
+      office.click("Save shop details")
+      expect (owner.send(Server.shop.details()).bag_price else 0) == saved
+      expect office.is_visible("Enter a price from 1 to 500 whole shillings.")
+        == (typed is "0" | "501")
+      expect office.is_visible("Enter a whole number.") == (typed == "2.5")
+    }
+  })
+}
+
+test "the server refuses a carrier bag's price that the page would" {
+  play(() => {
+    (owner, price) = (signed_in("admin"), each("1", "500", "0", "501", "2.5"))
+    was = `{"name":"Last Shilling","pickup":"","daily_places":50}`
+    now = was.replace("50", "50,\"bag_price\":{price}")
+    reply = owner.post("/_calls/shop/set_details", "\{\"change\":\{\"was\":{was},\"now\":{now}}}")
+    expect reply.status() == if price is "1" | "500" { 200 } else { 400 }
+  })
+}
+
+test "only an owner can set a carrier bag's price" {
+  play(() => {
+    was = signed_in("admin").send(Server.shop.overview()).settings
+    setting = Server.shop.set_details(Edit.of(was, Settings { ..was, bag_price: 20 }))
+    for other in [open_shop(), joined("Amina")] {
+      expect other.send(setting) fails e and e.kind is :forbidden
+      expect other.send(Server.shop.details()).bag_price is none
+    }
   })
 }
 

@@ -6,7 +6,7 @@ import server/private_rows { Private }
 import server/saved_state
 import server/store
 import ../share/basket { Note }
-import ../share/staples { Shelf, Staple }
+import ../share/staples { BagPrice, Shelf, Staple }
 import ./nairobi { midnight_before }
 import ./order { Order, OrderIndexes, pickup_code }
 import ./order_rules
@@ -29,6 +29,7 @@ pub data Shop {
   pickup: Note = "",
   till: TillNumber? = none,
   daily_places: DailyPlaces = 50,  // the most people who can join by themselves in a day
+  bag_price: BagPrice? = none,     // none if there are no carrier bags
 }
 
 pub type State {

@@ -49,6 +49,11 @@ test "only the owner can change the number of new customers a day" {
     == (someone == "njeri")
 }
 
+test "only the owner can change the carrier bag's price" {
+  someone = each("njeri", "juma", "amina")
+  expect is_allowed(stocked(), someone, state => state.shop.bag_price = 20) == (someone == "njeri")
+}
+
 test "today's joins go up one at a time, to the shop's number" {
   (today, joined, next) = (Moment.epoch() - 3h, each(1, 49, 50, 51), each(0, 1, 2, 3, 50, 51, 52))
   var before = stocked()

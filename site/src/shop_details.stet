@@ -35,6 +35,15 @@ view ShopForm(settings: Settings, joined_today: Int) {
     <Field label="M-Pesa till number" inputmode="numeric" value={edit @draft.till}/>
     <div>
       <Field
+        label="Carrier bag price"
+        inputmode="numeric"
+        aria-describedby="no-bags"
+        value={edit @draft.bag_price}
+      />
+      <small id="no-bags" class="muted">"In shillings. Leave it blank if you have no bags."</small>
+    </div>
+    <div>
+      <Field
         label="New customers a day"
         inputmode="numeric"
         aria-describedby="joined-today"
