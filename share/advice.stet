@@ -11,13 +11,13 @@ pub type Step = cover_all(Limit) | upgrade_all(Limit)
 pub fn next_step(shelf: Shelf, wants: [Want], current: Int) -> Step? {
   claim if result is some(:cover_all(advised)) {
     advised > current and every limit: Limit {
-      covers_all(figure(shelf, wants, limit)) == (limit >= advised)
+      covers_all(figure(shelf, wants, limit, none)) == (limit >= advised)
     }
   }
 
   claim if result is some(:upgrade_all(advised)) {
     advised > current and every limit: Limit {
-      is_in_full(shelf, figure(shelf, wants, limit)) == (limit >= advised)
+      is_in_full(shelf, figure(shelf, wants, limit, none)) == (limit >= advised)
     }
   }
 
@@ -29,11 +29,15 @@ pub fn next_step(shelf: Shelf, wants: [Want], current: Int) -> Step? {
 
 // The lowest limit at which nothing is skipped for want of money.
 fn cost_to_cover(shelf: Shelf, wants: [Want]) -> Int {
-  claim every limit: Limit { covers_all(figure(shelf, wants, limit)) == (limit >= result) }
+  claim every limit: Limit {
+    covers_all(figure(shelf, wants, limit, none)) == (limit >= result)
+  }
 
   by_item = wants.map(want => offers(shelf, want))
   needed = by_item.sum(lowest_price)
-  prove every limit: Limit { covers_all(figure(shelf, wants, limit)) == (limit >= needed) } by {
+  prove every limit: Limit {
+    covers_all(figure(shelf, wants, limit, none)) == (limit >= needed)
+  } by {
     cheapest_choices_cover(by_item, limit)
   }
 
@@ -43,13 +47,13 @@ fn cost_to_cover(shelf: Shelf, wants: [Want]) -> Int {
 // The lowest limit at which every item has the largest amount that suits it.
 fn cost_in_full(shelf: Shelf, wants: [Want]) -> Int {
   claim every limit: Limit {
-    is_in_full(shelf, figure(shelf, wants, limit)) == (limit >= result)
+    is_in_full(shelf, figure(shelf, wants, limit, none)) == (limit >= result)
   }
 
   by_item = wants.map(want => offers(shelf, want))
   needed = by_item.sum(price_of_largest)
   prove every limit: Limit {
-    is_in_full(shelf, figure(shelf, wants, limit)) == (limit >= needed)
+    is_in_full(shelf, figure(shelf, wants, limit, none)) == (limit >= needed)
   } by {
     largest_choices_fill(by_item, limit)
   }
@@ -86,7 +90,7 @@ spec fn has_largest(offered: [Choice], outcome: Outcome) -> Bool {
 }
 
 proof fn cheapest_choices_cover(by_item: [List<Choice>], limit: Limit) {
-  spec outcomes = fill(by_item, limit)
+  spec outcomes = fill(by_item, limit, none).outcomes
   claim (every outcome in outcomes { outcome is not :too_dear(_) })
     == (limit >= by_item.sum(lowest_price))
 
@@ -99,7 +103,7 @@ proof fn cheapest_choices_cover(by_item: [List<Choice>], limit: Limit) {
 }
 
 proof fn largest_choices_fill(by_item: [List<Choice>], limit: Limit) {
-  spec outcomes = fill(by_item, limit)
+  spec outcomes = fill(by_item, limit, none).outcomes
   claim (every i in 0..by_item.size { has_largest(by_item[i], outcomes[i]) })
     == (limit >= by_item.sum(price_of_largest))
 

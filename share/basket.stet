@@ -3,8 +3,8 @@
 // between.
 import json { Json }
 import ./choices { Choice }
-import ./filling { Limit, Outcome, cost, cover_cost }
-import ./staples { Label, Measure, PackSize, Shelf }
+import ./filling { Filled, Limit, Outcome, cost, cover_cost }
+import ./staples { BagPrice, Label, Measure, PackSize, Shelf }
 
 pub const max_wants = 30
 
@@ -26,27 +26,39 @@ fn names_each_once(wants: [Want]) -> Bool {
 pub type Note = Text where it.char_count() <= 200, "Keep it to 200 characters."
 
 // All that a customer decides about an order.
-pub data ShoppingList { limit: Limit, wants: Wants, note: Note = "" }
+pub data ShoppingList { limit: Limit, wants: Wants, note: Note = "", wants_bag: Bool = false }
 
 pub ShoppingList is Json
+
+// `bag_price` is the shop's, which is none while it has no carrier bags.
+pub fn ShoppingList.basket(self, shelf: Shelf, bag_price: BagPrice?) -> Basket {
+  claim result == figure(shelf, @wants, @limit, if @wants_bag { bag_price } else { none })
+
+  // Nobody pays for a bag that they didn't ask for.
+  claim result.bag is none or (@wants_bag and result.bag == bag_price)
+
+  figure(shelf, @wants, @limit, if @wants_bag { bag_price } else { none })
+}
 
 // What became of one Want. It has its own copy of the label, so that a packed one never changes.
 pub data Line { want: Want, label: Label, measure: Measure, outcome: Outcome }
 
 pub Line is Json
 
-// All that a customer is charged for.
-pub data Basket { lines: List<Line> }
+// All that a customer is charged for. `bag` is what the carrier bag costs, if there is one.
+pub data Basket { lines: List<Line>, bag: BagPrice? = none }
 
 pub Basket is Json
 
 pub fn total(basket: Basket) -> Int {
-  claim result == basket.lines.sum(line => if line.outcome is :bought(it) { it.price } else { 0 })
+  claim result
+    == basket.lines.sum(line => if line.outcome is :bought(it) { it.price } else { 0 })
+      + (basket.bag else 0)
 
-  basket.lines.sum(line => cost(line.outcome))
+  basket.lines.sum(line => cost(line.outcome)) + (basket.bag else 0)
 }
 
-// What the basket would cost with none of its upgrades.
+// What the items would cost with none of their upgrades.
 pub fn covers_total(basket: Basket) -> Int {
   claim result
     == basket.lines.sum(line => if line.outcome is :bought(it) { it.cover_price } else { 0 })
@@ -54,11 +66,13 @@ pub fn covers_total(basket: Basket) -> Int {
   basket.lines.sum(line => cover_cost(line.outcome))
 }
 
-// `wants` has the item that's needed most first, and the basket has a line for each.
-pub fn figure(shelf: Shelf, wants: [Want], limit: Limit) -> Basket {
+// `wants` has the item that's needed most first, and the basket has a line for each. `bag_price`
+// is none unless a carrier bag is wanted and on sale.
+pub fn figure(shelf: Shelf, wants: [Want], limit: Limit, bag_price: BagPrice?) -> Basket {
   claim result.lines.map(line => line.want) == wants
   claim result.lines.map(line => line.outcome)
-    == filling.fill(wants.map(want => offers(shelf, want)), limit)
+    == filling.fill(wants.map(want => offers(shelf, want)), limit, bag_price).outcomes
+  claim result.bag == filling.fill(wants.map(want => offers(shelf, want)), limit, bag_price).bag
   claim total(result) <= limit
 
   // Each line has its own staple's name, picture and measure, which the packer goes by.
@@ -82,15 +96,23 @@ pub fn figure(shelf: Shelf, wants: [Want], limit: Limit) -> Basket {
     }
   }
 
-  // No choice for a skipped item could be afforded, even with every upgrade undone.
+  // No choice for a skipped item could be afforded, even with every upgrade undone and no bag.
   claim every line in result.lines {
     line.outcome is :bought(_) or every choice: Choice {
       if suits(shelf, line.want, choice) { covers_total(result) + choice.price > limit }
     }
   }
 
-  outcomes = filling.fill(wants.map(want => offers(shelf, want)), limit)
-  Basket { lines: List.filled_by(wants.size, i => line_for(shelf, wants[i], outcomes[i])) }
+  // Nobody pays for a bag with nothing to put in it.
+  claim result.bag is none or any line in result.lines { line.outcome is :bought(_) }
+
+  // Nobody goes without a bag that they could have had by giving up their upgrades.
+  claim if bag_price is some(price) and any line in result.lines { line.outcome is :bought(_) } {
+    result.bag == price or covers_total(result) + price > limit
+  }
+
+  Filled { outcomes, bag } = filling.fill(wants.map(want => offers(shelf, want)), limit, bag_price)
+  Basket { lines: List.filled_by(wants.size, i => line_for(shelf, wants[i], outcomes[i])), bag }
 }
 
 fn line_for(shelf: Shelf, want: Want, outcome: Outcome) -> Line {

@@ -17,7 +17,9 @@ pub fn shelf_without(sold_out: [PackSize]) -> Shelf {
 
 pub const flour = Want { staple_id: "flour", smallest: 1000, preferred: 2000 }
 
-fn outcome(shelf: Shelf, limit: Limit) -> Outcome { figure(shelf, [flour], limit).lines[0].outcome }
+fn outcome(shelf: Shelf, limit: Limit) -> Outcome {
+  figure(shelf, [flour], limit, none).lines[0].outcome
+}
 
 fn size_bought(shelf: Shelf, limit: Limit) -> Int {
   if outcome(shelf, limit) is :bought(it) { it.packs.amount() } else { 0 }
@@ -50,9 +52,16 @@ test "a list has from 1 to 30 items" {
 test "each line has its own staple's label and measure, whatever the ranking" {
   var shelf = shelf_without([])
   shelf["oil"] = Staple { label: Label { name: "Oil", picture: :oil }, measure: :volume }
-  lines = figure(shelf, [Want { ..flour, staple_id: "oil" }, flour], 100).lines
+  lines = figure(shelf, [Want { ..flour, staple_id: "oil" }, flour], 100, none).lines
   expect lines.map(line => "{line.label.name} {line.label.picture.name} {line.measure.name}")
     == ["Oil oil volume", "Flour flour weight"]
+}
+
+test "a basket has a carrier bag only if its list asks for one, and the shop has a price" {
+  (wants_bag, bag_price) = (each(false, true), each(none, BagPrice.of(20)))
+  figured =
+    ShoppingList { limit: 500, wants: [flour], wants_bag }.basket(shelf_without([]), bag_price)
+  expect total(figured) == if wants_bag and bag_price is not none { 180 } else { 160 }
 }
 
 // ## Several packs
@@ -68,7 +77,7 @@ fn shelf_of(prices: [(PackSize, Price)]) -> Shelf {
 }
 
 fn given(shelf: Shelf, want: Want, limit: Limit) -> Text {
-  match figure(shelf, [want], limit).lines[0].outcome {
+  match figure(shelf, [want], limit, none).lines[0].outcome {
     :bought(it) => "{plain_spaces(packs_text(it.packs, :weight))} for {it.price}"
     :too_dear(price) => "from {price}"
     :unavailable => "sold out"
@@ -118,7 +127,8 @@ fn suitable_handfuls(packs: [Pack], want: Want) -> List<Handful> {
   })
 }
 
-fn model_basket(shelf: Shelf, wants: [Want], limit: Int) -> List<Handful> {
+// Also returns what's paid for a carrier bag. `bag_price` is 0 if none is wanted.
+fn model_basket(shelf: Shelf, wants: [Want], limit: Int, bag_price: Int) -> (List<Handful>, Int) {
   suitable = wants.map(want => suitable_handfuls(shelf[want.staple_id].packs, want))
   var bag = List<Handful>()
   for handfuls in suitable {
@@ -126,9 +136,12 @@ fn model_basket(shelf: Shelf, wants: [Want], limit: Int) -> List<Handful> {
     bag.push(handfuls.filter(it => it.price <= left).min_by(it => it.price) else Handful {})
   }
 
+  has_carrier =
+    bag.any(it => not it.sizes.is_empty()) and bag.sum(it => it.price) + bag_price <= limit
+  carrier = if has_carrier { bag_price } else { 0 }
   for at, handfuls in suitable {
     if bag[at].sizes.is_empty() { continue }
-    left = limit - bag.sum(it => it.price) + bag[at].price
+    left = limit - carrier - bag.sum(it => it.price) + bag[at].price
     var best = handfuls.filter(it => it.price <= left)
     amount = best.map(it => it.sizes.sum()).max()
     best.retain(it => it.sizes.sum() == amount)
@@ -139,7 +152,7 @@ fn model_basket(shelf: Shelf, wants: [Want], limit: Int) -> List<Handful> {
     bag[at] = best.max_by(it => copy it.sizes) else panic("it can pay for its cover")
   }
 
-  bag
+  (bag, carrier)
 }
 
 fn handful_in(line: Line) -> Handful {
@@ -176,5 +189,8 @@ test "a basket is the one that a plain model gives" (seed: u64) {
   }
 
   limit = 1 + rng.below(70)
-  expect figure(shelf, wants, limit).lines.map(handful_in) == model_basket(shelf, wants, limit)
+  for bag_price in [0, 1 + rng.below(12)] {
+    Basket { lines, bag } = figure(shelf, wants, limit, BagPrice.of(bag_price))
+    expect (lines.map(handful_in), Int(bag else 0)) == model_basket(shelf, wants, limit, bag_price)
+  }
 }

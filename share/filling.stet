@@ -1,9 +1,9 @@
-// Shares a spending limit among ranked items. It first covers each with its cheapest choice, and
-// then upgrades them with what's left. This knows only choices and money, which basket.stet
-// supplies.
+// Shares a spending limit among ranked items. It first covers each with its cheapest choice, then
+// pays for any carrier bag, and upgrades them with what's left. This knows only choices and money,
+// which basket.stet supplies.
 import bytes { Bytes }
 import ./choices { Choice, ChoicePrice, Packs }
-import ./staples { PackSize, Price }
+import ./staples { BagPrice, PackSize, Price }
 
 pub type Limit = Int where 1 <= it <= 100_000, "Enter a limit from 1 to 100,000 whole shillings."
 
@@ -33,36 +33,60 @@ pub fn cover_cost(outcome: Outcome) -> Int {
   if outcome is :bought(it) { it.cover_price } else { 0 }
 }
 
+// `bag` is what the carrier bag costs, if there is one.
+pub data Filled { outcomes: List<Outcome>, bag: BagPrice? }
+
 // `offers` has the choices that would suit each item, with the item that's needed most first.
-pub fn fill(offers: [List<Choice>], limit: Limit) -> List<Outcome> {
-  claim result.size == offers.size
-  claim result.sum(cost) <= limit
+// `bag_price` is none unless a carrier bag is wanted and on sale.
+pub fn fill(offers: [List<Choice>], limit: Limit, bag_price: BagPrice?) -> Filled {
+  claim result.outcomes.size == offers.size
+  claim result.outcomes.sum(cost) + (result.bag else 0) <= limit
 
   // Items are covered in rank order, from what the covers above them leave.
   claim every i in 0..offers.size {
-    is_covered(offers[i], result[i], limit - result[..i].sum(cover_cost))
+    is_covered(offers[i], result.outcomes[i], limit - result.outcomes[..i].sum(cover_cost))
   }
 
-  // They're upgraded in rank order too, from what's left after every cover and the upgrades above.
+  // The bag comes next, if there's something to put in it and the covers leave enough.
+  claim result.bag
+    == if 0 < result.outcomes.sum(cover_cost) <= limit - (bag_price else 0) {
+      bag_price
+    } else {
+      none
+    }
+
+  // Items are upgraded in rank order too, from what's left after every cover, the bag and the
+  // upgrades above.
   claim every i in 0..offers.size {
-    is_upgraded(offers[i], result[i], limit - result.sum(cover_cost) - result[..i].sum(extra_cost))
+    is_upgraded(
+      offers[i],
+      result.outcomes[i],
+      limit
+        - result.outcomes.sum(cover_cost)
+        - (result.bag else 0)
+        - result.outcomes[..i].sum(extra_cost),
+    )
   }
 
-  // Nobody goes without an item that they could have had by giving up their upgrades.
+  // Nobody goes without an item that they could have had by giving up their upgrades and their bag.
   claim every i in 0..offers.size {
-    result[i] is :bought(_)
-      or every choice in offers[i] { result.sum(cover_cost) + choice.price > limit }
+    result.outcomes[i] is :bought(_)
+      or every choice in offers[i] { result.outcomes.sum(cover_cost) + choice.price > limit }
   }
 
   // Nobody is left with change that would have bought a larger amount.
-  claim every i in 0..offers.size { is_maxed(offers[i], result[i], limit - result.sum(cost)) }
+  claim every i in 0..offers.size {
+    is_maxed(offers[i], result.outcomes[i], limit - result.outcomes.sum(cost) - (result.bag else 0))
+  }
 
   covers = cover_all(offers, limit)
-  var outcomes = List<Outcome>(), left = limit - covers.sum(cover_cost)
+  bag = bag_for(covers, limit, bag_price)
+  for_upgrades = limit - covers.sum(cover_cost) - (bag else 0)
+  var outcomes = List<Outcome>(), left = for_upgrades
   for at, covered in covers {
     invariant outcomes.size == at and outcomes.sum(cover_cost) == covers[..at].sum(cover_cost)
     invariant outcomes.sum(cost) == outcomes.sum(cover_cost) + outcomes.sum(extra_cost)
-    invariant 0 <= left == limit - covers.sum(cover_cost) - outcomes.sum(extra_cost)
+    invariant 0 <= left == for_upgrades - outcomes.sum(extra_cost)
 
     // An upgrade leaves each item's cover as it was.
     invariant every i in 0..at {
@@ -70,11 +94,7 @@ pub fn fill(offers: [List<Choice>], limit: Limit) -> List<Outcome> {
     }
 
     invariant every i in 0..at {
-      is_upgraded(
-        offers[i],
-        outcomes[i],
-        limit - covers.sum(cover_cost) - outcomes[..i].sum(extra_cost),
-      )
+      is_upgraded(offers[i], outcomes[i], for_upgrades - outcomes[..i].sum(extra_cost))
     }
 
     invariant every i in 0..at { is_maxed(offers[i], outcomes[i], left) }
@@ -84,7 +104,7 @@ pub fn fill(offers: [List<Choice>], limit: Limit) -> List<Outcome> {
     outcomes.push(outcome)
   }
 
-  outcomes
+  Filled { outcomes, bag }
 }
 
 fn cover_all(offers: [List<Choice>], limit: Limit) -> List<Outcome> {
@@ -118,6 +138,13 @@ fn cover(offered: [Choice], left: Int) -> Outcome {
   } else {
     :too_dear(price)
   }
+}
+
+// A bag may take the place of an upgrade, but never of an item.
+fn bag_for(covers: [Outcome], limit: Limit, bag_price: BagPrice?) -> BagPrice? {
+  price = try bag_price
+  spent = covers.sum(cover_cost)
+  if spent > 0 and spent + price <= limit { price } else { none }
 }
 
 fn upgrade(offered: [Choice], covered: Outcome, left: Int) -> Outcome {

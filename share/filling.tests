@@ -8,7 +8,8 @@ fn salt() -> List<Choice> { packs([(200, 12), (500, 25)]) }
 
 // The size that each item gets, or 0 if it's skipped.
 fn sizes(offers: [List<Choice>], limit: Limit) -> List<Int> {
-  fill(offers, limit).map(outcome => if outcome is :bought(it) { it.packs.amount() } else { 0 })
+  fill(offers, limit, none).outcomes
+    .map(outcome => if outcome is :bought(it) { it.packs.amount() } else { 0 })
 }
 
 test "as the limit falls, packs shrink before anything is dropped" {
@@ -23,7 +24,7 @@ test "as the limit falls, packs shrink before anything is dropped" {
 
 test "an item that's too dear doesn't block a cheaper one below it" {
   expect sizes([flour(), oil(), salt()], 60) == [500, 0, 200]
-  expect fill([oil()], 89) == [:too_dear(90)]
+  expect fill([oil()], 89, none).outcomes == [:too_dear(90)]
 }
 
 test "money that can't cover a skipped item goes to upgrades" {
@@ -41,9 +42,29 @@ test "a larger pack that costs no more is taken, and leaves room for the next it
 }
 
 test "an empty list, and an item with no packs, cost nothing" {
-  expect fill([], 100).is_empty()
-  expect fill([[], salt()], 12)
+  expect fill([], 100, none).outcomes.is_empty()
+  expect fill([[], salt()], 12, none).outcomes
     == [:unavailable, :bought(Purchase { packs: Packs.single(200), price: 12, cover_price: 12 })]
+}
+
+// Each item's size, and then the bag's price. Either is 0 if it's left out.
+fn with_bag(offers: [List<Choice>], limit: Limit) -> List<Int> {
+  Filled { outcomes, bag } = fill(offers, limit, 20)
+  outcomes.map(outcome => if outcome is :bought(it) { it.packs.amount() } else { 0 }) + [bag else 0]
+}
+
+test "as the limit falls, upgrades give way to a carrier bag, and the bag gives way to an item" {
+  list = [flour(), oil(), salt()]
+  expect with_bag(list, 375) == [2000, 500, 500, 20]
+  expect with_bag(list, 374) == [2000, 500, 200, 20]
+  expect with_bag(list, 167) == [500, 250, 200, 20]
+  expect with_bag(list, 166) == [500, 250, 500, 0]
+  expect with_bag(list, 147) == [500, 250, 200, 0]
+  expect with_bag(list, 77) == [500, 0, 200, 20]
+}
+
+test "there's no carrier bag if no item is bought" {
+  expect with_bag([oil()], 89) == [0, 0] and with_bag([[]], 89) == [0, 0]
 }
 
 type Few = Int where 1 <= it <= 4

@@ -2,9 +2,9 @@
 // is refused if any of it has changed since.
 import ./basket { Basket, Line }
 import ./choices { ChoicePrice, Packs }
-import ./staples { Label, Measure }
+import ./staples { BagPrice, Label, Measure }
 
-pub data Packing { order_id: Text, note: Text, items: List<Item> }
+pub data Packing { order_id: Text, note: Text, items: List<Item>, bag: BagPrice? }
 pub data Item { staple_id: Text, label: Label, measure: Measure, packs: Packs, price: ChoicePrice }
 
 pub fn Packing.new(order_id: Str, note: Str, contents: Basket) -> Packing {
@@ -21,10 +21,10 @@ pub fn Packing.new(order_id: Str, note: Str, contents: Basket) -> Packing {
     }
   })
 
-  Packing { order_id, note, items }
+  Packing { order_id, note, items, bag: contents.bag }
 }
 
-// Whether the items are just what's bought in `contents`, so that they make the same bag.
+// Whether the items and the carrier bag are just what's bought in `contents`.
 pub spec fn Packing.describes(self, contents: Basket) -> Bool {
   (every line in contents.lines {
     line.outcome is not :bought(_) or any item in @items { item.is_for(line) }
@@ -32,7 +32,8 @@ pub spec fn Packing.describes(self, contents: Basket) -> Bool {
     and (every item in @items {
       any line in contents.lines { item.is_for(line) }
     })
-    and @items.sum(item => item.price) == basket.total(contents)
+    and @bag == contents.bag
+    and @items.sum(item => item.price) + (@bag else 0) == basket.total(contents)
 }
 
 spec fn Item.is_for(self, line: Line) -> Bool {

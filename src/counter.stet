@@ -72,7 +72,7 @@ export mutation pack(staff: Staff, edit db: State, edit tx: Tx, seen: Seen<Packi
         db.order(seen.value.order_id),
         some(Order {
           ..was,
-          packed: basket.figure((old db).shelf(), was.list.wants, was.list.limit),
+          packed: was.list.basket((old db).shelf(), old db.shop.bag_price),
           status: :packed,
           moved_at: tx.now,
         }),
@@ -83,7 +83,7 @@ export mutation pack(staff: Staff, edit db: State, edit tx: Tx, seen: Seen<Packi
   claim if staff.role >= Role.shopkeeper.rank()
       and (old db).order(seen.value.order_id) is some(saved)
       and saved.status is :waiting {
-    contents = basket.figure((old db).shelf(), saved.list.wants, saved.list.limit)
+    contents = saved.list.basket((old db).shelf(), old db.shop.bag_price)
     succeeds
       == (seen.value == Packing(seen.value.order_id, saved.list.note, contents)
         and basket.total(contents) > 0)
@@ -99,7 +99,7 @@ export mutation pack(staff: Staff, edit db: State, edit tx: Tx, seen: Seen<Packi
 
   Opened { id, customer_id, order: saved } = any_order(db, staff, seen.value.order_id)
   if saved.status is not :waiting { fail wrong_step(saved.status) }
-  contents = saved.basket(db.shelf())
+  contents = saved.basket(db.shelf(), db.shop.bag_price)
   seen.check_unchanged(
     Packing(id, saved.list.note, contents),
     message: "This basket has just changed. Check the bag against it, and then mark it packed.",

@@ -3,7 +3,7 @@ import bytes { Bytes }
 import server/private_rows { Private }
 import server/store
 import ../share/basket { Basket, Line, Note, ShoppingList }
-import ../share/staples { Shelf }
+import ../share/staples { BagPrice, Shelf }
 
 pub type Status = waiting | packed | collected | canceled
 
@@ -49,20 +49,25 @@ data OrderV1 {
 pub OrderV1 is Bytes<bytes.InStore>
 
 // A basket that's waiting isn't saved, but figured from the shelf, so it can't be out of date.
-pub fn Order.basket(self, shelf: Shelf) -> Basket {
+pub fn Order.basket(self, shelf: Shelf, bag_price: BagPrice?) -> Basket {
   claim if @packed is some(fixed) { result == fixed }
-  claim if @status is :waiting { result == basket.figure(shelf, @list.wants, @list.limit) }
+  claim if @status is :waiting { result == @list.basket(shelf, bag_price) }
   claim if @status is :canceled and @packed is none { result == @quoted }
   claim if @is_within_limit() { basket.total(result) <= @list.limit }
 
   if @packed is some(fixed) { return fixed }
-  if @status is :canceled { @quoted } else { basket.figure(shelf, @list.wants, @list.limit) }
+  if @status is :canceled { @quoted } else { @list.basket(shelf, bag_price) }
 }
 
 // `State.invariants` says that this is true of every saved order.
 pub fn Order.is_within_limit(self) -> Bool {
   basket.total(@quoted) <= @list.limit
     and (@packed is not some(fixed) or basket.total(fixed) <= @list.limit)
+}
+
+// `State.invariants` says this of every saved order too.
+pub fn Order.has_no_unasked_bag(self) -> Bool {
+  @list.wants_bag or (@quoted.bag is none and @packed?.bag is none)
 }
 
 pub fn Order.is_open(self) -> Bool { @status is :waiting | :packed }

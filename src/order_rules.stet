@@ -1,27 +1,31 @@
 // How an order may change, for `State.rules`. An order is none before it's placed.
 import ../share/basket
-import ../share/staples { Shelf }
+import ../share/staples { BagPrice, Shelf }
 import ./order { Order, Status }
 
 pub fn keeps_what_is_packed(was: Order?, now: Order?) -> Bool {
   was?.packed is none or (now?.packed == was?.packed and now?.list == was?.list)
 }
 
-pub fn packs_what_is_figured(was: Order?, now: Order?, shelf: Shelf) -> Bool {
+pub fn packs_what_is_figured(was: Order?, now: Order?, shelf: Shelf, bag_price: BagPrice?) -> Bool {
   order = now else return true
   packed = order.packed else return true
   if was?.packed is not none { return true }
   order.status is :packed
-    and packed == basket.figure(shelf, order.list.wants, order.list.limit)
+    and packed == order.list.basket(shelf, bag_price)
     and basket.total(packed) <= order.list.limit
 }
 
 // A quote changes only as a waiting order's list is saved, and is then that list's basket.
-pub fn quotes_what_is_figured(was: Order?, now: Order?, shelf: Shelf) -> Bool {
+pub fn quotes_what_is_figured(
+  was: Order?,
+  now: Order?,
+  shelf: Shelf,
+  bag_price: BagPrice?,
+) -> Bool {
   order = now else return true
   if was?.quoted == order.quoted and was?.list == order.list { return true }
-  order.status is :waiting
-    and order.quoted == basket.figure(shelf, order.list.wants, order.list.limit)
+  order.status is :waiting and order.quoted == order.list.basket(shelf, bag_price)
 }
 
 // The takings go by when an order was collected, and the daily cap by when it was placed.

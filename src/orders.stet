@@ -90,7 +90,7 @@ export mutation change(
         some(Order {
           ..was,
           list: result,
-          quoted: basket.figure((old db).shelf(), result.wants, result.limit),
+          quoted: result.basket((old db).shelf(), old db.shop.bag_price),
         }),
       )
   }
@@ -156,5 +156,5 @@ fn quote(db: State, list: ShoppingList) -> Basket {
     fail calls.invalid("Something on your list isn't sold here.")
   }
 
-  basket.figure(db.shelf(), list.wants, list.limit)
+  list.basket(db.shelf(), db.shop.bag_price)
 }

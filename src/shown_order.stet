@@ -24,7 +24,7 @@ pub spec fn ShownOrder.is_true_to(self, db: State) -> Bool {
   saved = db.order(@id) else return false
   due = saved.packed
     else if saved.status is :waiting {
-      basket.figure(db.shelf(), saved.list.wants, saved.list.limit)
+      saved.list.basket(db.shelf(), db.shop.bag_price)
     } else {
       saved.quoted
     }
@@ -51,7 +51,7 @@ pub fn show(db: State, shelf: Shelf, opened: Opened) -> ShownOrder {
     customer: account.name_of(db, customer_id),
     status: saved.status,
     list: saved.list,
-    basket: saved.basket(shelf),
+    basket: saved.basket(shelf, db.shop.bag_price),
     quoted: saved.quoted,
     placed_at: saved.placed_at,
     moved_at: saved.moved_at,

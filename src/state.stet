@@ -125,7 +125,12 @@ pub State is saved_state.Stored {
     proved require kept_packed
 
     packed_as_figured = orders.all_changes(before.orders, (_, was, now) => {
-      order_rules.packs_what_is_figured(contents(was), contents(now), before.shelf())
+      order_rules.packs_what_is_figured(
+        contents(was),
+        contents(now),
+        before.shelf(),
+        before.shop.bag_price,
+      )
     })
 
     kept_figured =
@@ -133,7 +138,12 @@ pub State is saved_state.Stored {
     proved require kept_figured
 
     quoted_as_figured = orders.all_changes(before.orders, (_, was, now) => {
-      order_rules.quotes_what_is_figured(contents(was), contents(now), before.shelf())
+      order_rules.quotes_what_is_figured(
+        contents(was),
+        contents(now),
+        before.shelf(),
+        before.shop.bag_price,
+      )
     })
 
     kept_quotes =
@@ -172,6 +182,14 @@ pub State is saved_state.Stored {
 
     kept_within = checks.keeps_rule("no saved basket costs more than its limit", within_limits)
     proved require kept_within
+
+    bags_are_asked_for = after.orders.all_changes(before.orders, (_, was, now) => {
+      contents(now)?.has_no_unasked_bag() != false or contents(was)?.has_no_unasked_bag() == false
+    })
+
+    kept_bags =
+      checks.keeps_rule("a saved basket only has a bag if its list asks", bags_are_asked_for)
+    proved require kept_bags
   }
 }
 

@@ -14,7 +14,7 @@ fn flour() -> Staple {
 }
 
 fn stocked() -> State {
-  var state = State {}
+  var state = State { shop: Shop { bag_price: 20 } }
   state.staples.insert("flour", flour())
   state
 }
@@ -51,7 +51,7 @@ test "only the owner can change the number of new customers a day" {
 
 test "only the owner can change the carrier bag's price" {
   someone = each("njeri", "juma", "amina")
-  expect is_allowed(stocked(), someone, state => state.shop.bag_price = 20) == (someone == "njeri")
+  expect is_allowed(stocked(), someone, state => state.shop.bag_price = 30) == (someone == "njeri")
 }
 
 test "today's joins go up one at a time, to the shop's number" {
@@ -82,13 +82,14 @@ test "a staple is never erased, and keeps its measure" {
 // ## Orders
 
 // Amina would like 2 kg of flour, and will take 1 kg.
-fn order_at(status: Status, limit: Limit = 100) -> Order {
+fn order_at(status: Status, limit: Limit = 100, wants_bag: Bool = false) -> Order {
   list = ShoppingList {
     limit,
     wants: [Want { staple_id: "flour", smallest: 1000, preferred: 2000 }],
+    wants_bag,
   }
 
-  quoted = basket.figure(stocked().shelf(), list.wants, limit)
+  quoted = list.basket(stocked().shelf(), 20)
   packed = if status is :packed | :collected { some(copy quoted) } else { none }
   Order { list, quoted, packed, status, placed_at: Moment.epoch(), moved_at: Moment.epoch() }
 }
@@ -129,14 +130,34 @@ test "only the customer can switch One pack only" {
     wants: [Want { ..waiting.list.wants[0], is_one_pack: false }],
   }
 
-  switched = Order {
-    ..waiting,
-    list,
-    quoted: basket.figure(stocked().shelf(), list.wants, list.limit),
-  }
+  switched = Order { ..waiting, list, quoted: list.basket(stocked().shelf(), 20) }
 
   someone = each("amina", "baraka", "juma")
   expect may_change(someone, waiting, switched) == (someone == "amina")
+}
+
+test "only the customer can ask for a carrier bag" {
+  (someone, status) =
+    each(("amina", Status.waiting), ("baraka", :waiting), ("njeri", :waiting), ("njeri", :packed))
+  expect may_change(
+    someone,
+    order_at(:waiting, limit: 200),
+    order_at(status, limit: 200, wants_bag: true),
+  ) == (someone == "amina")
+}
+
+test "a carrier bag is packed only if it was asked for, and at the shop's price" {
+  (wants_bag, bag) = (each(false, true), each(none, BagPrice.of(20), BagPrice.of(30)))
+  waiting = order_at(:waiting, limit: 200, wants_bag: wants_bag)
+  packed = Order { ..waiting, status: :packed, packed: Basket { ..waiting.quoted, bag } }
+  expect may_change("juma", waiting, packed) == ((bag else 0) == if wants_bag { 20 } else { 0 })
+}
+
+test "an order has a bag that wasn't asked for if its quote does, or if what's packed does" {
+  (plain, bagged) = (order_at(:packed, limit: 200), order_at(:packed, limit: 200, wants_bag: true))
+  expect plain.has_no_unasked_bag() and bagged.has_no_unasked_bag()
+  expect not Order { ..plain, quoted: bagged.quoted }.has_no_unasked_bag()
+  expect not Order { ..plain, packed: bagged.packed }.has_no_unasked_bag()
 }
 
 test "a packed order's contents and total are fixed" {

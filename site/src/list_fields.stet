@@ -16,7 +16,7 @@ const usual_limits: List<Limit> = [200, 500, 1000, 2000]
 pub view ListFields(edit draft: Draft<ShoppingList>, shelf: Shelf, children: view()) {
   live wants = @draft.wants.filter_map(previewed)
   live limit = @draft.limit.value()
-  live figured = basket.figure(shelf, @wants, @limit else 1)
+  live figured = basket.figure(shelf, @wants, @limit else 1, none)
 
   <div class="steps">
     <section>

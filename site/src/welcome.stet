@@ -40,7 +40,7 @@ view Example() {
         value={edit @limit}
       />
     </label>
-    <Receipt contents={basket.figure(example_shelf(), example_wants, @limit)} limit={@limit}/>
+    <Receipt contents={basket.figure(example_shelf(), example_wants, @limit, none)} limit={@limit}/>
   </section>
 }
 
