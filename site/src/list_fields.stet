@@ -4,7 +4,7 @@ import editing { Draft }
 import ../../share/advice
 import ../../share/basket { ShoppingList, Want }
 import ../../share/filling { Limit }
-import ../../share/staples { Shelf }
+import ../../share/staples { BagPrice, Shelf }
 import ../../share/wording { shillings }
 import ./ranked_list { RankedList }
 import ./receipt { Receipt }
@@ -12,11 +12,13 @@ import ./staple_tiles { StapleTiles }
 
 const usual_limits: List<Limit> = [200, 500, 1000, 2000]
 
-// `children` are the form's buttons.
-pub view ListFields(edit draft: Draft<ShoppingList>, shelf: Shelf, children: view()) {
+// `bag_price` is the shop's, and `children` are the form's buttons.
+pub view ListFields(edit draft: Draft<ShoppingList>, shelf: Shelf, bag_price: BagPrice?, children: view()) {
   live wants = @draft.wants.filter_map(previewed)
   live limit = @draft.limit.value()
-  live figured = basket.figure(shelf, @wants, @limit else 1, none)
+  live wants_bag = @draft.wants_bag.value() == true
+  live asked_bag = if @wants_bag { bag_price } else { none }
+  live figured = basket.figure(shelf, @wants, @limit else 1, @asked_bag)
 
   <div class="steps">
     <section>
@@ -79,8 +81,17 @@ pub view ListFields(edit draft: Draft<ShoppingList>, shelf: Shelf, children: vie
   </div>
   <aside class="card stack basket" id="basket">
     <h2>"Your basket"</h2>
+    if bag_price is not none or @wants_bag {
+      <label>
+        <input type="checkbox" role="switch" checked={edit @draft.wants_bag}/>
+        "Add a carrier bag ({bag_price.map(price => shillings(price)) else "none today"})"
+      </label>
+    }
     if @limit is some(limit) and not @wants.is_empty() {
       <Receipt contents={@figured} limit={limit}/>
+      if @figured.bag != @asked_bag and basket.total(@figured) > 0 {
+        <p class="alert warning" role="status">"The carrier bag doesn't fit within your limit."</p>
+      }
     } else {
       <p class="muted">
         "Give a limit and add some items, and you'll see here what your money buys."

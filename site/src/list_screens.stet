@@ -3,26 +3,29 @@ import drafts
 import editing { Draft }
 import router
 import ../../share/basket { ShoppingList }
-import ../../share/staples { Shelf }
+import ../../share/staples { BagPrice, Shelf }
 import ../../src/orders
 import ../../src/shelf
+import ../../src/shop
 import ./layout { BackLink, Shell }
 import ./list_fields { ListFields }
 
 view NewListScreen() at "/list" in Shell {
   live stock = await Server.shelf.list()
+  live details = await Server.shop.details()
 
-  <NewList stock={@stock} start={none}/>
+  <NewList stock={@stock} bag_price={@details.bag_price} start={none}/>
 }
 
 view RepeatListScreen(id: Text) at "/orders/{id}/again" in Shell {
   live stock = await Server.shelf.list()
+  live details = await Server.shop.details()
   live earlier = await Server.orders.one(id)
 
-  <NewList stock={@stock} start={ShoppingList { ..@earlier.list, note: "" }}/>
+  <NewList stock={@stock} bag_price={@details.bag_price} start={ShoppingList { ..@earlier.list, note: "" }}/>
 }
 
-view NewList(stock: Shelf, start: ShoppingList?) {
+view NewList(stock: Shelf, bag_price: BagPrice?, start: ShoppingList?) {
   var draft =
     Draft<ShoppingList>.blank().preset((edit new) => if start is some(list) { new.set(list) })
 
@@ -46,7 +49,7 @@ view NewList(stock: Shelf, start: ShoppingList?) {
         router.push("/orders/{id}")
       }
     >
-      <ListFields draft={edit @draft} shelf={stock}>
+      <ListFields draft={edit @draft} shelf={stock} bag_price={bag_price}>
         <button class="primary" disabled={@draft.wants.is_empty()}>"Send to the shop"</button>
         <small class="muted">
           "You pay by phone at pickup, and can change this until it's packed."
@@ -59,6 +62,7 @@ view NewList(stock: Shelf, start: ShoppingList?) {
 
 view ChangeListScreen(id: Text) at "/orders/{id}/change" in Shell {
   live stock = await Server.shelf.list()
+  live details = await Server.shop.details()
   live order = await Server.orders.one(id)
   var draft = Draft.of(@order.list)
 
@@ -75,7 +79,7 @@ view ChangeListScreen(id: Text) at "/orders/{id}/change" in Shell {
         router.push("/orders/{id}")
       }
     >
-      <ListFields draft={edit @draft} shelf={@stock}>
+      <ListFields draft={edit @draft} shelf={@stock} bag_price={@details.bag_price}>
         <button class="primary" disabled={@draft.wants.is_empty()}>"Save changes"</button>
         <button
           type="button"

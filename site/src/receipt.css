@@ -28,6 +28,7 @@
 .limit-bar span { background: var(--swatch); transition: width 0.25s }
 .covers { --swatch: var(--covered) }
 .upgrades { --swatch: var(--upgraded) }
+.bag { --swatch: #3b82c4 }
 .left { --swatch: var(--accent) }
 
 .legend { display: flex; flex-wrap: wrap; justify-content: space-between; gap: 0.5rem; margin: 0 }
