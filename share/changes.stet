@@ -1,22 +1,38 @@
 // Tells a customer how their basket has changed since they saved their list.
 import ./basket { Basket, Line }
 import ./filling { Outcome, Purchase }
+import ./staples { BagPrice }
 import ./wording { packs_text, unbroken_shillings }
 
 pub fn describe(quoted: Basket, current: Basket) -> List<Text> {
-  // They're told if, and only if, some item's packs or price differ. A list names each staple once.
+  // They're told if, and only if, the carrier bag or some item's packs or price differ. A list
+  // names each staple once.
   claim if quoted.lines.all_distinct(line => line.want.staple_id) {
-    result.is_empty() == every now in current.lines {
-      every was in quoted.lines {
-        was.want.staple_id != now.want.staple_id or is_same_purchase(was.outcome, now.outcome)
-      }
-    }
+    result.is_empty()
+      == (quoted.bag == current.bag and every now in current.lines {
+        every was in quoted.lines {
+          was.want.staple_id != now.want.staple_id or is_same_purchase(was.outcome, now.outcome)
+        }
+      })
   }
 
-  current.lines.filter_map(line => {
+  var news = current.lines.filter_map(line => {
     earlier = try quoted.lines.first_where(it => it.want.staple_id == line.want.staple_id)
     describe_line(earlier.outcome, line)
   })
+
+  if describe_bag(quoted.bag, current.bag) is some(text) { news.push(text) }
+  news
+}
+
+fn describe_bag(earlier: BagPrice?, later: BagPrice?) -> Text? {
+  match (earlier, later) {
+    (some(was), some(now)) if was != now =>
+      "Carrier bag is now {unbroken_shillings(now)}, instead of {unbroken_shillings(was)}."
+    (some(_), none) => "Carrier bag is no longer in the basket."
+    (none, some(now)) => "Carrier bag is now in the basket: {unbroken_shillings(now)}."
+    else => none
+  }
 }
 
 fn describe_line(earlier: Outcome, line: Line) -> Text? {

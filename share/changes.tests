@@ -37,3 +37,15 @@ test "a notice can't wrap between KSh and its figure" {
   expect notice.replace("\u{a0}", "_")
     == "Sugar is now 500_g for KSh_85, instead of 1_kg for KSh_1,650."
 }
+
+test "news of the carrier bag comes last, with KSh kept beside each figure" {
+  (was, now, told) = each(
+    (20, 30, "Carrier bag is now KSh_30, instead of KSh_20."),
+    (20, 0, "Carrier bag is no longer in the basket."),
+    (0, 20, "Carrier bag is now in the basket: KSh_20."),
+    (20, 20, "Sugar no longer fits the limit."),
+  )
+  quoted = Basket { ..sugar(bought(500, 85)), bag: BagPrice.of(was) }
+  current = Basket { ..sugar(:too_dear(165)), bag: BagPrice.of(now) }
+  expect describe(quoted, current).last()?.replace("\u{a0}", "_") == told
+}

@@ -1,21 +1,26 @@
 // Orders with a carrier bag, from the list to the takings. Every figure here was worked out by
 // hand.
 import calls { Edit }
+import tasks
 import test_tabs { BrowserTab, css }
-import server/scenarios { TestClient, wait }
+import server/scenarios { TestClient, checkpoint, kill, start, wait }
 import ../share/basket { ShoppingList }
 import ../share/filling { Limit }
 import ./account { joined, signed_in }
+import ./counter { mark_packed, packing }
 import ./list_page { receipt }
 import ./main { play }
+import ./order_mail { only_mail_to_amina }
 import ./orders { contents, list_of }
-import ./shelf { open_shop }
-import ./shop { set_bag_price }
+import ./several_packs { notices }
+import ./shelf { open_shop, sell_out }
+import ./shop { Settings, set_bag_price }
 
 with scenarios, test_tabs
 
 const bag_switch = "Add a carrier bag (KSh 20)"
 const no_room = "The carrier bag doesn't fit within your limit."
+const for_packer = "Pack this in a carrier bag."
 const usual_items = "Maize flour, 2 kg, KSh 160, Cooking oil, 1 L, KSh 320, Sugar, 1 kg, KSh 165"
 
 // Returns the owner, a shopkeeper and a customer.
@@ -127,5 +132,149 @@ test "the switch follows the price, and without one shows only on a list that ha
     set_bag_price(owner, 30)
     wait(5s)
     expect not tab.is_checked("Add a carrier bag (KSh 30)")
+  })
+}
+
+test "an order with a bag has one total on its receipt, in its letter, at the counter and in the takings" {
+  play(() => {
+    (_, juma, amina) = open_with_bags()
+    (id, since) = (place_usual(amina), checkpoint())
+    counter_tab = juma.open_tab("/counter/{id}")
+    expect counter_tab.is_visible(for_packer)
+    expect counter_tab.is_visible("That fixes the basket at KSh 665, and can't be undone.")
+    counter_tab.click("Mark packed")
+    expect only_mail_to_amina(since)[2..6] == [
+      "Sugar, 1 kg: KSh 165",
+      "Carrier bag: KSh 20",
+      "",
+      "The total is KSh 665, to pay by phone at the counter.",
+    ]
+
+    tab = amina.open_tab("/orders/{id}")
+    expect receipt(tab) == "{usual_items}, Carrier bag, KSh 20 = KSh 665"
+    expect tab.texts(css(".pickup dd")) == ["KSh 665"]
+    counter_tab.visit("/counter")
+    expect counter_tab.texts(css(".stats dd"))[1] == "KSh 665"
+    expect counter_tab.texts(css(".ready .number")) == ["KSh 665"]
+
+    counter_tab.visit("/counter/{id}")
+    counter_tab.click("Paid and collected")
+    expect counter_tab.is_visible("Has Amina paid KSh 665?")
+    counter_tab.click("Yes, it's paid")
+    expect counter_tab.texts(css(".stats dd"))[2] == "KSh 665"
+    counter_tab.click("Past orders")
+    expect counter_tab.texts(css(".paid")) == ["KSh 665"]
+
+    wait(5s)
+    tab.click("Use this list again")
+    expect tab.is_checked(bag_switch)
+  })
+}
+
+test "a waiting order follows the bag's price, and a packed one doesn't" {
+  play(() => {
+    (owner, juma, amina) = open_with_bags()
+    (packed, waiting) = (place_usual(amina), place_usual(amina))
+    mark_packed(juma, packed)
+    (tab, as_seen) = (amina.open_tab("/orders/{waiting}"), packing(juma, waiting))
+    set_bag_price(owner, 30)
+    expect notices(tab) == ["Carrier bag is now KSh 30, instead of KSh 20."]
+    expect receipt(tab) == "{usual_items}, Carrier bag, KSh 30 = KSh 675"
+    expect juma.send(as_seen) fails e and e.message.starts_with("This basket has just changed.")
+
+    kill()
+    start([])
+    tab.visit("/orders/{packed}")
+    expect notices(tab).is_empty()
+      and receipt(tab) == "{usual_items}, Carrier bag, KSh 20 = KSh 665"
+  })
+}
+
+test "a dearer bag shrinks an upgrade, or is left out, and the order stays within its limit" {
+  play(() => {
+    (owner, _, amina) = open_with_bags()
+    id = place_usual(amina, limit: 665)
+    tab = amina.open_tab("/orders/{id}")
+    set_bag_price(owner, 30)
+    expect notices(tab) == [
+      "Sugar is now 500 g + 250 g for KSh 130, instead of 1 kg for KSh 165.",
+      "Carrier bag is now KSh 30, instead of KSh 20.",
+    ]
+    set_bag_price(owner, 405)
+    expect contents(amina, id) == "1 kg, 250 ml, 500 g = 665"
+    set_bag_price(owner, 406)
+    expect notices(tab) == ["Carrier bag is no longer in the basket."]
+    expect receipt(tab) == "{usual_items} = KSh 645"
+  })
+}
+
+test "a list keeps its switch while there are no bags, and gets one when they're back" {
+  play(() => {
+    (owner, juma, amina) = open_with_bags()
+    id = place_usual(amina)
+    tab = amina.open_tab("/orders/{id}")
+    set_bag_price(owner, none)
+    expect notices(tab) == ["Carrier bag is no longer in the basket."]
+    expect receipt(tab) == "{usual_items} = KSh 645"
+    expect not juma.open_tab("/counter/{id}").screen().contains("carrier bag")
+    expect not amina.open_tab("/list").screen().contains("carrier bag")
+
+    tab.click("Change list or limit")
+    tab.type("Note for the shop", "After 6")
+    expect tab.is_checked("Add a carrier bag (none today)")
+    tab.click("Save changes")
+    expect notices(tab).is_empty()
+    set_bag_price(owner, 20)
+    expect notices(tab) == ["Carrier bag is now in the basket: KSh 20."]
+    expect receipt(tab) == "{usual_items}, Carrier bag, KSh 20 = KSh 665"
+  })
+}
+
+test "a bag by itself isn't charged for, packed or ordered" {
+  play(() => {
+    (_, juma, amina) = open_with_bags()
+    list = ShoppingList { ..list_of(amina, 200, [("Wheat flour", 1000, 1000)]), wants_bag: true }
+    id = amina.send(Server.orders.place(list))
+    expect contents(amina, id) == "1 kg = 115"
+    sell_out(juma, "Wheat flour", 1000)
+    tab = juma.open_tab("/counter/{id}")
+    expect receipt(tab) == "Wheat flour, Sold out = KSh 0"
+    expect tab.is_disabled("Mark packed") and not tab.is_visible(for_packer)
+    expect mark_packed(juma, id) fails e and e.message == "There's nothing in this basket to pack."
+    expect amina.send(Server.orders.place(list)) fails e
+      and e.message == "Nothing on your list is in stock within that limit."
+  })
+}
+
+test "Mark packed is stopped once if the customer has just asked for a bag, or stopped asking" {
+  play(() => {
+    ((_, juma, amina), wants_bag) = (open_with_bags(), each(false, true))
+    id = place_usual(amina, wants_bag: not wants_bag)
+    as_seen = packing(juma, id)
+    edited =
+      Edit.of(usual_list(amina, wants_bag: not wants_bag), usual_list(amina, wants_bag: wants_bag))
+    _ = amina.send(Server.orders.change(id, edited))
+    expect juma.send(as_seen) fails e and e.message.starts_with("This basket has just changed.")
+    mark_packed(juma, id)
+    expect contents(amina, id).ends_with(if wants_bag { "= 665" } else { "= 645" })
+  })
+}
+
+test "when the bag's price rises as an order is marked packed, it's as it was seen, or is refigured" {
+  play(() => {
+    (owner, juma, amina) = open_with_bags()
+    (id, was) = (place_usual(amina), owner.send(Server.shop.overview()).settings)
+    pack_it = packing(juma, id)
+    raise = Server.shop.set_details(Edit.of(was, Settings { ..was, bag_price: 30 }))
+    simulate(only: [], () => {
+      statuses = tasks.map_index(2, i => {
+        if i == 0 { juma.post_call(pack_it).status() } else { owner.post_call(raise).status() }
+      })
+
+      expect statuses[1] == 200
+      shown = amina.send(Server.orders.one(id))
+      expect (shown.status, basket.total(shown.basket))
+        == if statuses[0] == 200 { (:packed, 665) } else { (:waiting, 675) }
+    })
   })
 }

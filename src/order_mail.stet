@@ -32,12 +32,24 @@ pub fn say_packed(edit tx: Tx, customer_id: Str, order_id: Str, packed: Basket) 
       )
   }
 
+  // The carrier bag is the last line, and nothing else comes between the items and the total.
+  claim before post(_, letter) {
+    items = packed.lines.map(line_text).join("\n")
+    if packed.bag is some(price) {
+      letter.text.starts_with("{items}\nCarrier bag: {shillings(price)}\n\nThe total is ")
+    } else {
+      letter.text.starts_with("{items}\n\nThe total is ")
+    }
+  }
+
+  var listed = packed.lines.map(line_text).join("\n")
+  if packed.bag is some(price) { listed.add("\nCarrier bag: {shillings(price)}") }
   total = shillings(basket.total(packed))
   post(edit tx, Letter {
     customer_id,
     order_id,
     subject: "Order {pickup_code(order_id)} is ready for pickup",
-    text: "{packed.lines.map(line_text).join("\n")}\n\nThe total is {total}, to pay by phone at the counter.",
+    text: "{listed}\n\nThe total is {total}, to pay by phone at the counter.",
   })
 }
 

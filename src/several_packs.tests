@@ -16,7 +16,7 @@ import ./shelf { open_shop, reprice, sell_out }
 with scenarios, test_tabs
 
 // Waits until the screen has heard of the shelf's changes.
-fn notices(tab: BrowserTab) -> List<Text> {
+pub fn notices(tab: BrowserTab) -> List<Text> {
   wait(5s)
   tab.texts(css(".changes li"))
 }
