@@ -2,63 +2,69 @@
 import ./basket { Basket, Want, figure, offers, suits }
 import ./choices { Choice }
 import ./filling { Limit, Outcome, cost, cover_cost, fill }
-import ./staples { Shelf }
+import ./staples { BagPrice, Shelf }
 
 pub type Step = cover_all(Limit) | upgrade_all(Limit)
 
 // The next limit that's worth having, unless it's more than a limit can be. `current` is 0 until
-// the customer has given one.
-pub fn next_step(shelf: Shelf, wants: [Want], current: Int) -> Step? {
+// the customer has given one. `bag_price` is none unless a carrier bag is wanted and on sale, and
+// then each step pays for that too.
+pub fn next_step(shelf: Shelf, wants: [Want], current: Int, bag_price: BagPrice?) -> Step? {
   claim if result is some(:cover_all(advised)) {
     advised > current and every limit: Limit {
-      covers_all(figure(shelf, wants, limit, none)) == (limit >= advised)
+      covers_all(figure(shelf, wants, limit, bag_price), bag_price) == (limit >= advised)
     }
   }
 
   claim if result is some(:upgrade_all(advised)) {
     advised > current and every limit: Limit {
-      is_in_full(shelf, figure(shelf, wants, limit, none)) == (limit >= advised)
+      is_in_full(shelf, figure(shelf, wants, limit, bag_price), bag_price) == (limit >= advised)
     }
   }
 
-  to_cover = cost_to_cover(shelf, wants)
+  to_cover = cost_to_cover(shelf, wants, bag_price)
   if current < to_cover { return Step.cover_all(try Limit.of(to_cover)) }
-  in_full = cost_in_full(shelf, wants)
+  in_full = cost_in_full(shelf, wants, bag_price)
   if current < in_full { Step.upgrade_all(try Limit.of(in_full)) } else { none }
 }
 
 // The lowest limit at which nothing is skipped for want of money.
-fn cost_to_cover(shelf: Shelf, wants: [Want]) -> Int {
+fn cost_to_cover(shelf: Shelf, wants: [Want], bag_price: BagPrice?) -> Int {
   claim every limit: Limit {
-    covers_all(figure(shelf, wants, limit, none)) == (limit >= result)
+    covers_all(figure(shelf, wants, limit, bag_price), bag_price) == (limit >= result)
   }
 
   by_item = wants.map(want => offers(shelf, want))
-  needed = by_item.sum(lowest_price)
+  needed = with_bag(by_item.sum(lowest_price), bag_price)
   prove every limit: Limit {
-    covers_all(figure(shelf, wants, limit, none)) == (limit >= needed)
+    covers_all(figure(shelf, wants, limit, bag_price), bag_price) == (limit >= needed)
   } by {
-    cheapest_choices_cover(by_item, limit)
+    cheapest_choices_cover(by_item, limit, bag_price)
   }
 
   needed
 }
 
 // The lowest limit at which every item has the largest amount that suits it.
-fn cost_in_full(shelf: Shelf, wants: [Want]) -> Int {
+fn cost_in_full(shelf: Shelf, wants: [Want], bag_price: BagPrice?) -> Int {
   claim every limit: Limit {
-    is_in_full(shelf, figure(shelf, wants, limit, none)) == (limit >= result)
+    is_in_full(shelf, figure(shelf, wants, limit, bag_price), bag_price) == (limit >= result)
   }
 
   by_item = wants.map(want => offers(shelf, want))
-  needed = by_item.sum(price_of_largest)
+  needed = with_bag(by_item.sum(price_of_largest), bag_price)
   prove every limit: Limit {
-    is_in_full(shelf, figure(shelf, wants, limit, none)) == (limit >= needed)
+    is_in_full(shelf, figure(shelf, wants, limit, bag_price), bag_price) == (limit >= needed)
   } by {
-    largest_choices_fill(by_item, limit)
+    largest_choices_fill(by_item, limit, bag_price)
   }
 
   needed
+}
+
+// With no item in stock, there's no bag at any limit.
+fn with_bag(for_items: Int, bag_price: BagPrice?) -> Int {
+  if for_items == 0 { 0 } else { for_items + (bag_price else 0) }
 }
 
 fn lowest_price(offered: [Choice]) -> Int { offered.min_by(choice => choice.price)?.price else 0 }
@@ -67,18 +73,23 @@ fn price_of_largest(offered: [Choice]) -> Int {
   offered.max_by(choice => choice.merit())?.price else 0
 }
 
-spec fn covers_all(figured: Basket) -> Bool {
-  every line in figured.lines { line.outcome is not :too_dear(_) }
+spec fn covers_all(figured: Basket, bag_price: BagPrice?) -> Bool {
+  has_its_bag(figured, bag_price)
+    and every line in figured.lines { line.outcome is not :too_dear(_) }
 }
 
-spec fn is_in_full(shelf: Shelf, figured: Basket) -> Bool {
-  every line in figured.lines {
+spec fn is_in_full(shelf: Shelf, figured: Basket, bag_price: BagPrice?) -> Bool {
+  has_its_bag(figured, bag_price) and every line in figured.lines {
     every choice: Choice {
       if suits(shelf, line.want, choice) {
         line.outcome is :bought(it) and it.packs.amount() >= choice.packs.amount()
       }
     }
   }
+}
+
+spec fn has_its_bag(figured: Basket, bag_price: BagPrice?) -> Bool {
+  figured.bag == bag_price or basket.covers_total(figured) == 0
 }
 
 // ## Proofs
@@ -89,10 +100,11 @@ spec fn has_largest(offered: [Choice], outcome: Outcome) -> Bool {
   }
 }
 
-proof fn cheapest_choices_cover(by_item: [List<Choice>], limit: Limit) {
-  spec outcomes = fill(by_item, limit, none).outcomes
-  claim (every outcome in outcomes { outcome is not :too_dear(_) })
-    == (limit >= by_item.sum(lowest_price))
+proof fn cheapest_choices_cover(by_item: [List<Choice>], limit: Limit, bag_price: BagPrice?) {
+  spec outcomes = fill(by_item, limit, bag_price).outcomes
+  spec has_bag = fill(by_item, limit, bag_price).bag == bag_price or outcomes.sum(cover_cost) == 0
+  claim (has_bag and every outcome in outcomes { outcome is not :too_dear(_) })
+    == (limit >= with_bag(by_item.sum(lowest_price), bag_price))
 
   prove every i in 0..by_item.size { cover_cost(outcomes[i]) <= lowest_price(by_item[i]) }
   sums_compare(outcomes, cover_cost, by_item, lowest_price)
@@ -102,10 +114,11 @@ proof fn cheapest_choices_cover(by_item: [List<Choice>], limit: Limit) {
   }
 }
 
-proof fn largest_choices_fill(by_item: [List<Choice>], limit: Limit) {
-  spec outcomes = fill(by_item, limit, none).outcomes
-  claim (every i in 0..by_item.size { has_largest(by_item[i], outcomes[i]) })
-    == (limit >= by_item.sum(price_of_largest))
+proof fn largest_choices_fill(by_item: [List<Choice>], limit: Limit, bag_price: BagPrice?) {
+  spec outcomes = fill(by_item, limit, bag_price).outcomes
+  spec has_bag = fill(by_item, limit, bag_price).bag == bag_price or outcomes.sum(cover_cost) == 0
+  claim (has_bag and every i in 0..by_item.size { has_largest(by_item[i], outcomes[i]) })
+    == (limit >= with_bag(by_item.sum(price_of_largest), bag_price))
 
   // A smaller amount is only kept if the largest costs more.
   prove every i in 0..by_item.size { cost(outcomes[i]) <= price_of_largest(by_item[i]) }

@@ -91,6 +91,25 @@ test "a bag never takes a basket over its limit, or the place of an item" {
   })
 }
 
+test "a limit that's advised for a list with a bag does what it says" {
+  play(() => {
+    (_, _, amina) = open_with_bags()
+    tab = write_usual_list(amina)
+    tab.click(bag_switch)
+    for (limit, advice) in [
+      ("260", "A limit of KSh 280 would cover every item that's in stock."),
+      ("280", "A limit of KSh 665 would pay for every upgrade."),
+      ("645", "A limit of KSh 665 would pay for every upgrade."),
+    ] {
+      tab.type("Spending limit", limit)
+      expect tab.texts(css(".advice")) == ["{advice} That includes the carrier bag."]
+    }
+
+    tab.type("Spending limit", "665")
+    expect tab.count(css(".advice")) == 0 and receipt(tab).ends_with("= KSh 665")
+  })
+}
+
 test "a list that buys nothing, or that asks for no bag, isn't told that a bag doesn't fit" {
   play(() => {
     (_, _, amina) = open_with_bags()

@@ -97,7 +97,7 @@ pub view ListFields(edit draft: Draft<ShoppingList>, shelf: Shelf, bag_price: Ba
         "Give a limit and add some items, and you'll see here what your money buys."
       </p>
     }
-    <Advice shelf={shelf} wants={@wants} limit={@limit else 0}/>
+    <Advice shelf={shelf} wants={@wants} limit={@limit else 0} bag_price={@asked_bag}/>
     <label>
       "Note for the shop"
       <input value={edit @draft.note} placeholder="When you'll come, or your phone number"/>
@@ -119,13 +119,14 @@ fn previewed(want: Draft<Want>) -> Want? {
 }
 
 // Says what the next step up would take, and leaves the limit to the customer.
-view Advice(shelf: Shelf, wants: [Want], limit: Int) {
-  step = advice.next_step(shelf, wants, limit) else return
+view Advice(shelf: Shelf, wants: [Want], limit: Int, bag_price: BagPrice?) {
+  step = advice.next_step(shelf, wants, limit, bag_price) else return
 
   <p class="advice">
     match step {
       :cover_all(it) => "A limit of {shillings(it)} would cover every item that's in stock."
       :upgrade_all(it) => "A limit of {shillings(it)} would pay for every upgrade."
     }
+    if bag_price is not none { " That includes the carrier bag." }
   </p>
 }
