@@ -4,7 +4,7 @@ import calls { Edit, Seen }
 import server/scenarios { TestClient, kill, start, wait }
 import ../share/basket { Basket, ShoppingList, Want }
 import ../share/filling { Limit }
-import ../share/staples { PackSize, Price }
+import ../share/staples { BagPrice, PackSize, Price }
 import ./account { joined, signed_in }
 import ./counter { packing }
 import ./main { play }
@@ -12,16 +12,19 @@ import ./order { Status }
 import ./orders { weekly_list }
 import ./people { id_of }
 import ./shelf { open_shop, reprice, sell_out }
+import ./shop { set_bag_price }
 import ./takings
 
 data ModelPack { name: Text, size: PackSize, price: Price, is_sold_out: Bool = false }
 
-// `sizes` has each of its packs, with the largest first.
+data ModelShelf { packs: List<ModelPack>, bag_price: BagPrice? }
+
+// `sizes` has each of its packs, with the largest first. A carrier bag is an item with none.
 data ModelItem { name: Text, sizes: List<Int> = [], price: Int = 0 }
 type Bag = List<ModelItem>
 
 // `one_pack` has a switch for each of `ranking`.
-data ModelList { limit: Limit, one_pack: List<Bool> }
+data ModelList { limit: Limit, one_pack: List<Bool>, wants_bag: Bool }
 
 data ModelOrder {
   id: Text,
@@ -38,7 +41,7 @@ const ranking: List<(Text, Int, Int)> = [
 ]
 
 // The common packs that those can use, with the smallest of each staple first.
-const first_shelf: List<ModelPack> = [
+const first_packs: List<ModelPack> = [
   ModelPack { name: "Maize flour", size: 500, price: 45 },
   ModelPack { name: "Maize flour", size: 1000, price: 85 },
   ModelPack { name: "Maize flour", size: 2000, price: 160 },
@@ -53,11 +56,11 @@ const first_shelf: List<ModelPack> = [
 fn price_of(bag: Bag) -> Int { bag.sum(item => item.price) }
 
 // Every way to have the item at `rank`, from the worst to the best.
-fn model_choices(shelf: [ModelPack], list: ModelList, rank: Int) -> List<ModelItem> {
+fn model_choices(shelf: ModelShelf, list: ModelList, rank: Int) -> List<ModelItem> {
   (name, smallest, preferred) = ranking[rank]
   most = if list.one_pack[rank] { 1 } else { 6 }
   var items: List<ModelItem> = [ModelItem { name }]
-  for pack in reverse shelf {
+  for pack in reverse shelf.packs {
     if pack.name != name or pack.is_sold_out { continue }
     items = items.flat_map(item => List.filled_by(most - item.sizes.size + 1, more => ModelItem {
       name,
@@ -71,9 +74,9 @@ fn model_choices(shelf: [ModelPack], list: ModelList, rank: Int) -> List<ModelIt
     .sorted_by(it => (it.sizes.sum(), -it.price, -it.sizes.size, copy it.sizes))
 }
 
-// Covers what it can in rank order, and then swaps in each better choice that keeps within the
-// limit.
-fn model_bag(shelf: [ModelPack], list: ModelList) -> Bag {
+// Covers what it can in rank order, adds a carrier bag if that fits, and then swaps in each better
+// choice that keeps within the limit.
+fn model_bag(shelf: ModelShelf, list: ModelList) -> Bag {
   var bag: Bag = [], ranks = List<Int>()
   for rank in 0..ranking.size {
     cheapest = model_choices(shelf, list, rank).min_by(item => item.price) else continue
@@ -81,6 +84,10 @@ fn model_bag(shelf: [ModelPack], list: ModelList) -> Bag {
       bag.push(cheapest)
       ranks.push(rank)
     }
+  }
+
+  if list.wants_bag and not bag.is_empty() and shelf.bag_price is some(price) {
+    if price_of(bag) + price <= list.limit { bag.push(ModelItem { name: "Carrier bag", price }) }
   }
 
   for at, rank in ranks {
@@ -95,30 +102,33 @@ fn model_bag(shelf: [ModelPack], list: ModelList) -> Bag {
 fn ModelList.for_server(self, customer: TestClient) -> ShoppingList {
   weekly = weekly_list(customer, @limit)
   wants = List.filled_by(ranking.size, i => Want { ..weekly.wants[i], is_one_pack: @one_pack[i] })
-  ShoppingList { ..weekly, wants }
+  ShoppingList { ..weekly, wants, wants_bag: @wants_bag }
 }
 
 fn place(customer: TestClient, list: ModelList) -> Text {
   customer.send(Server.orders.place(list.for_server(customer)))
 }
 
-fn ModelOrder.change(edit self, customer: TestClient, shelf: [ModelPack], list: ModelList) {
+fn ModelOrder.change(edit self, customer: TestClient, shelf: ModelShelf, list: ModelList) {
   edited = Edit.of(@list.for_server(customer), list.for_server(customer))
   is_changed = is_accepted(() => { _ = customer.send(Server.orders.change(@id, edited)) })
   expect is_changed == (@status is :waiting)
   if is_changed { (@list, @quoted) = (list, model_bag(shelf, list)) }
 }
 
-fn ModelOrder.bag(self, shelf: [ModelPack]) -> Bag {
+fn ModelOrder.bag(self, shelf: ModelShelf) -> Bag {
   if @status is :waiting { model_bag(shelf, @list) } else { @packed else @quoted }
 }
 
 fn bag_in(shown: Basket) -> Bag {
-  shown.lines.filter_map(line => {
+  var bag = shown.lines.filter_map(line => {
     :bought(it) = line.outcome else return none
     sizes = it.packs.batches().flat_map(batch => List.filled(batch.count, Int(batch.size)))
     ModelItem { name: line.label.name, sizes, price: it.price }
   })
+
+  if shown.bag is some(price) { bag.push(ModelItem { name: "Carrier bag", price }) }
+  bag
 }
 
 fn is_accepted<E>(call: fn() fails E) -> Bool {
@@ -131,14 +141,19 @@ fn is_accepted<E>(call: fn() fails E) -> Bool {
 const limits: List<Limit> = [84, 85, 259, 260, 420, 645]
 const prices: List<Price> = [40, 85, 86, 250]
 
+// At a limit of 420, the covers leave 160.
+const bag_prices: List<BagPrice?> = [none, 1, 20, 160, 161]
+
 // Each number picks a customer, an order, an item, a pack, a limit or a price, and wraps around.
 type Step =
-  | place(customer: u8, limit: u8, is_one_pack: Bool)
+  | place(customer: u8, limit: u8, is_one_pack: Bool, wants_bag: Bool)
   | change(order: u8, limit: u8)
   | switch_one_pack(order: u8, item: u8)
+  | switch_bag(order: u8)
   | cancel(order: u8)
   | flip_stock(pack: u8)
   | reprice(pack: u8, price: u8)
+  | reprice_bag(price: u8)
   | look(order: u8)
   | pack_as_last_seen
   | look_and_pack(order: u8)
@@ -153,11 +168,13 @@ type Steps = List<Step> where it.size <= 30
 test "the server agrees with a plain model of the shop" (steps: Steps) with scenarios {
   set_time_limit(5m)
   play(() => {
-    (juma, names) = (open_shop(), ["Amina", "Baraka"])
+    (owner, juma, names) = (signed_in("admin"), open_shop(), ["Amina", "Baraka"])
+    set_bag_price(owner, 20)
     var customers = names.map(name => joined(name))
-    var shelf = first_shelf, orders = List<ModelOrder>(), taken = 0, sent_today = [0, 0]
+    var shelf = ModelShelf { packs: first_packs, bag_price: 20 }
+    var orders = List<ModelOrder>(), taken = 0, sent_today = [0, 0]
     for customer, limit in [Limit(420), 260] {
-      list = ModelList { limit, one_pack: List.filled(3, customer == 1) }
+      list = ModelList { limit, one_pack: List.filled(3, customer == 1), wants_bag: customer == 0 }
       id = place(customers[customer], list)
       orders.push(ModelOrder { id, customer, list, quoted: model_bag(shelf, list) })
       sent_today[customer] += 1
@@ -171,9 +188,9 @@ test "the server agrees with a plain model of the shop" (steps: Steps) with scen
       }
 
       match step {
-        :place(who, choice, is_one_pack) => {
+        :place(who, choice, is_one_pack, wants_bag) => {
           (customer, limit) = (Int(who % 2), limits[choice % limits.size])
-          list = ModelList { limit, one_pack: List.filled(3, is_one_pack) }
+          list = ModelList { limit, one_pack: List.filled(3, is_one_pack), wants_bag }
           quoted = model_bag(shelf, list)
           waiting = orders.count(it => it.customer == customer and it.status is :waiting)
           placed = some(place(customers[customer], list)) catch _ { none }
@@ -195,6 +212,11 @@ test "the server agrees with a plain model of the shop" (steps: Steps) with scen
           list.one_pack[item % 3] = not list.one_pack[item % 3]
           order.change(customers[order.customer], shelf, list)
         }
+        :switch_bag(number) => {
+          edit order = orders[number % orders.size]
+          list = ModelList { ..order.list, wants_bag: not order.list.wants_bag }
+          order.change(customers[order.customer], shelf, list)
+        }
         :cancel(number) => {
           edit order = orders[number % orders.size]
           is_canceled =
@@ -203,14 +225,18 @@ test "the server agrees with a plain model of the shop" (steps: Steps) with scen
           if is_canceled { order.status = :canceled }
         }
         :flip_stock(number) => {
-          edit pack = shelf[number % shelf.size]
+          edit pack = shelf.packs[number % shelf.packs.size]
           pack.is_sold_out = not pack.is_sold_out
           sell_out(juma, pack.name, pack.size, pack.is_sold_out)
         }
         :reprice(number, choice) => {
-          edit pack = shelf[number % shelf.size]
+          edit pack = shelf.packs[number % shelf.packs.size]
           reprice(juma, pack.name, pack.size, pack.price, prices[choice % prices.size])
           pack.price = prices[choice % prices.size]
+        }
+        :reprice_bag(choice) => {
+          shelf.bag_price = bag_prices[choice % bag_prices.size]
+          set_bag_price(owner, shelf.bag_price)
         }
         :look(_) => {}
         :pack_as_last_seen | :look_and_pack(_) => {
@@ -267,7 +293,7 @@ test "the server agrees with a plain model of the shop" (steps: Steps) with scen
 fn expect_the_same(
   shopkeeper: TestClient,
   customers: [TestClient],
-  shelf: [ModelPack],
+  shelf: ModelShelf,
   orders: [ModelOrder],
 ) {
   for customer, client in customers {
