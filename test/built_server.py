@@ -48,3 +48,9 @@ def join(name):
     code = wait_for_log(re.escape(email) + r'": "Your code to join"\n.*?mail: +(\S+)\n')[1]
     customer("account/join", name=name, email=email, password=PASSWORD, code=code)
     return customer
+
+
+def total(order):
+    """What an order costs, if each of its items is bought."""
+    basket = order["basket"]
+    return sum(line["outcome"]["bought"]["price"] for line in basket["lines"]) + basket.get("bag", 0)

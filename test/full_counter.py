@@ -1,9 +1,9 @@
 #!/usr/bin/env python3
-"""Times the counter with 300 waiting orders, each of 30 staples in eight sizes."""
+"""Times the counter with 300 waiting orders, each of 30 staples in eight sizes, with a bag."""
 import time
-from built_server import PASSWORD, join, new_client, start, wait_for_log
+from built_server import PASSWORD, join, new_client, start, total, wait_for_log
 
-STAPLES, CUSTOMERS, ORDERS_EACH = 30, 100, 3
+STAPLES, CUSTOMERS, ORDERS_EACH, BAG_PRICE = 30, 100, 3, 500
 SIZES = [101, 250, 499, 750, 1003, 2000, 5007, 10_000]
 
 
@@ -19,9 +19,8 @@ def seconds_to_fetch(owner):
     began = time.monotonic()
     orders = owner("counter/open_orders")
     seconds = time.monotonic() - began
-    baskets = [it["basket"] for it in orders]
-    totals = [sum(line["outcome"]["bought"]["price"] for line in it["lines"]) for it in baskets]
-    assert totals == [STAPLES * 6 * 505] * (CUSTOMERS * ORDERS_EACH), totals
+    totals = [total(order) for order in orders]
+    assert totals == [STAPLES * 6 * 505 + BAG_PRICE] * (CUSTOMERS * ORDERS_EACH), totals
     return seconds
 
 
@@ -31,7 +30,8 @@ try:
     owner = new_client()
     owner("account/sign_in", email="owner@example.com", password=PASSWORD)
     settings = owner("shop/overview")["settings"]
-    owner("shop/set_details", change={"was": settings, "now": settings | {"daily_places": CUSTOMERS}})
+    changed = settings | {"daily_places": CUSTOMERS, "bag_price": BAG_PRICE}
+    owner("shop/set_details", change={"was": settings, "now": changed})
 
     # Every choice suits these, and the limit pays for the largest, which is the most work.
     amounts = {"smallest": 1, "preferred": 1_000_000, "is_one_pack": False}
@@ -39,7 +39,7 @@ try:
     for number in range(CUSTOMERS):
         customer = join(f"customer{number}")
         for _ in range(ORDERS_EACH):
-            customer("orders/place", list={"limit": 100_000, "wants": wants})
+            customer("orders/place", list={"limit": 100_000, "wants": wants, "wants_bag": True})
 
     # The best of several, since other scripts run beside this one.
     seconds = min(seconds_to_fetch(owner) for _ in range(5))

@@ -1,0 +1,36 @@
+#!/usr/bin/env python3
+"""Opens data from the last release that had no carrier bags.
+
+In it, Amina twice sent a list of flour, oil and sugar with a limit of 800, and the first was packed.
+"""
+from built_server import PASSWORD, new_client, start, total, unpack_data, wait_for_log
+
+unpack_data("before_carrier_bags.tar.gz")
+server = start()
+try:
+    wait_for_log("ready")
+    owner, amina = new_client(), new_client()
+    owner("account/sign_in", email="owner@example.com", password=PASSWORD)
+    amina("account/sign_in", email="amina@example.com", password=PASSWORD)
+    settings = owner("shop/overview")["settings"]
+    assert "bag_price" not in settings, settings
+    owner("shop/set_details", change={"was": settings, "now": settings | {"bag_price": 20}})
+
+    waiting, packed = amina("orders/mine")["orders"]
+    assert (waiting["status"], packed["status"]) == ("waiting", "packed")
+    for order in waiting, packed:
+        assert total(order) == 645 and not order["list"]["wants_bag"], order
+        assert order["quoted"] == order["basket"], order  # so there's no notice
+
+    switched = waiting["list"] | {"wants_bag": True}
+    amina("orders/change", id=waiting["id"], edited={"was": waiting["list"], "now": switched})
+    owner("counter/hand_over", id=packed["id"])
+    server.kill()
+    server.wait()
+    server = start()
+    wait_for_log("ready")
+    assert [total(order) for order in amina("orders/mine")["orders"]] == [665, 645]
+    assert owner("takings/today") == {"orders": 1, "shillings": 645}
+finally:
+    server.kill()
+    server.wait()
