@@ -13,7 +13,12 @@ import ./staple_tiles { StapleTiles }
 const usual_limits: List<Limit> = [200, 500, 1000, 2000]
 
 // `bag_price` is the shop's, and `children` are the form's buttons.
-pub view ListFields(edit draft: Draft<ShoppingList>, shelf: Shelf, bag_price: BagPrice?, children: view()) {
+pub view ListFields(
+  edit draft: Draft<ShoppingList>,
+  shelf: Shelf,
+  bag_price: BagPrice?,
+  children: view(),
+) {
   live wants = @draft.wants.filter_map(previewed)
   live limit = @draft.limit.value()
   live wants_bag = @draft.wants_bag.value() == true

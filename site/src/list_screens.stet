@@ -22,7 +22,11 @@ view RepeatListScreen(id: Text) at "/orders/{id}/again" in Shell {
   live details = await Server.shop.details()
   live earlier = await Server.orders.one(id)
 
-  <NewList stock={@stock} bag_price={@details.bag_price} start={ShoppingList { ..@earlier.list, note: "" }}/>
+  <NewList
+    stock={@stock}
+    bag_price={@details.bag_price}
+    start={ShoppingList { ..@earlier.list, note: "" }}
+  />
 }
 
 view NewList(stock: Shelf, bag_price: BagPrice?, start: ShoppingList?) {

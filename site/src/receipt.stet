@@ -19,7 +19,9 @@ pub view Receipt(contents: Basket, limit: Limit) {
       </li>
     }
     if contents.bag is some(price) {
-      <li><span class="item">"Carrier bag"</span><span class="amount number">{shillings(price)}</span></li>
+      <li>
+        <span class="item">"Carrier bag"</span><span class="amount number">{shillings(price)}</span>
+      </li>
     }
   </ol>
   <p class="total"><span>"Total"</span><strong class="number">{shillings(@total)}</strong></p>
@@ -34,12 +36,16 @@ view LimitBar(contents: Basket, limit: Limit) {
   <div class="limit-bar" aria-hidden="true">
     <span class="covers" style.width="{percent_of(@covers, limit)}%"></span>
     <span class="upgrades" style.width="{percent_of(@upgrades, limit)}%"></span>
-    if contents.bag is some(price) { <span class="bag" style.width="{percent_of(price, limit)}%"></span> }
+    if contents.bag is some(price) {
+      <span class="bag" style.width="{percent_of(price, limit)}%"></span>
+    }
   </div>
   <dl class="legend">
     <div><dt class="covers">"Smallest sizes"</dt><dd>{shillings(@covers)}</dd></div>
     <div><dt class="upgrades">"Upgrades"</dt><dd>{shillings(@upgrades)}</dd></div>
-    if contents.bag is some(price) { <div><dt class="bag">"Bag"</dt><dd>{shillings(price)}</dd></div> }
+    if contents.bag is some(price) {
+      <div><dt class="bag">"Bag"</dt><dd>{shillings(price)}</dd></div>
+    }
     <div><dt class="left">"Left of {limit.with_commas()}"</dt><dd>{shillings(@left)}</dd></div>
   </dl>
 }
