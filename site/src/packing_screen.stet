@@ -67,7 +67,7 @@ view PackStep(order: ShownOrder) {
 
   <section class="card stack step">
     <h2>"Pack the bag"</h2>
-    if order.basket.bag is not none { <p class="alert">"Pack this in a carrier bag."</p> }
+    if order.basket.bag is not none { <div class="alert">"Pack this in a carrier bag."</div> }
     <Checklist order_id={order.id} lines={order.basket.lines}/>
     <button
       class="primary"

@@ -32,6 +32,7 @@
 .left { --swatch: var(--accent) }
 
 .legend { display: flex; flex-wrap: wrap; justify-content: space-between; gap: 0.5rem; margin: 0 }
+.legend:has(.bag) { display: grid; grid-template-columns: 1fr 1fr }
 .legend div { display: block }
 .legend dt { color: var(--muted-foreground); font-size: 0.8rem; font-weight: 400 }
 .legend dd { margin: 0; padding-inline-start: 0.9rem; font-weight: 600 }
