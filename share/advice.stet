@@ -1,5 +1,5 @@
 // What a higher limit would buy, which a customer is told as they write their list.
-import ./basket { Basket, Want, figure, offers, suits }
+import ./basket { Basket, Line, Want, figure, offers, suits }
 import ./choices { Choice }
 import ./filling { Limit, Outcome, cost, cover_cost, fill }
 import ./staples { BagPrice, Shelf }
@@ -57,6 +57,12 @@ fn cost_in_full(shelf: Shelf, wants: [Want], bag_price: BagPrice?) -> Int {
     is_in_full(shelf, figure(shelf, wants, limit, bag_price), bag_price) == (limit >= needed)
   } by {
     largest_choices_fill(by_item, limit, bag_price)
+    spec outcomes = fill(by_item, limit, bag_price).outcomes
+    spec figured = figure(shelf, wants, limit, bag_price)
+    prove basket.covers_total(figured) == outcomes.sum(cover_cost)
+    prove every i in 0..wants.size {
+      is_largest(shelf, figured.lines[i]) == has_largest(by_item[i], outcomes[i])
+    }
   }
 
   needed
@@ -79,11 +85,13 @@ spec fn covers_all(figured: Basket, bag_price: BagPrice?) -> Bool {
 }
 
 spec fn is_in_full(shelf: Shelf, figured: Basket, bag_price: BagPrice?) -> Bool {
-  has_its_bag(figured, bag_price) and every line in figured.lines {
-    every choice: Choice {
-      if suits(shelf, line.want, choice) {
-        line.outcome is :bought(it) and it.packs.amount() >= choice.packs.amount()
-      }
+  has_its_bag(figured, bag_price) and every line in figured.lines { is_largest(shelf, line) }
+}
+
+spec fn is_largest(shelf: Shelf, line: Line) -> Bool {
+  every choice: Choice {
+    if suits(shelf, line.want, choice) {
+      line.outcome is :bought(it) and it.packs.amount() >= choice.packs.amount()
     }
   }
 }
@@ -100,11 +108,15 @@ spec fn has_largest(offered: [Choice], outcome: Outcome) -> Bool {
   }
 }
 
+spec fn pays_for(limit: Limit, for_items: Int, bag_price: BagPrice?) -> Bool {
+  for_items == 0 or limit >= for_items + (bag_price else 0)
+}
+
 proof fn cheapest_choices_cover(by_item: [List<Choice>], limit: Limit, bag_price: BagPrice?) {
   spec outcomes = fill(by_item, limit, bag_price).outcomes
   spec has_bag = fill(by_item, limit, bag_price).bag == bag_price or outcomes.sum(cover_cost) == 0
   claim (has_bag and every outcome in outcomes { outcome is not :too_dear(_) })
-    == (limit >= with_bag(by_item.sum(lowest_price), bag_price))
+    == pays_for(limit, by_item.sum(lowest_price), bag_price)
 
   prove every i in 0..by_item.size { cover_cost(outcomes[i]) <= lowest_price(by_item[i]) }
   sums_compare(outcomes, cover_cost, by_item, lowest_price)
@@ -118,12 +130,27 @@ proof fn largest_choices_fill(by_item: [List<Choice>], limit: Limit, bag_price: 
   spec outcomes = fill(by_item, limit, bag_price).outcomes
   spec has_bag = fill(by_item, limit, bag_price).bag == bag_price or outcomes.sum(cover_cost) == 0
   claim (has_bag and every i in 0..by_item.size { has_largest(by_item[i], outcomes[i]) })
-    == (limit >= with_bag(by_item.sum(price_of_largest), bag_price))
+    == pays_for(limit, by_item.sum(price_of_largest), bag_price)
 
   // A smaller amount is only kept if the largest costs more.
   prove every i in 0..by_item.size { cost(outcomes[i]) <= price_of_largest(by_item[i]) }
   sums_compare(outcomes, cost, by_item, price_of_largest)
   sums_compare(outcomes, cover_cost, by_item, price_of_largest)
+  if outcomes.sum(cover_cost) == 0 {
+    prove every outcome in outcomes { cover_cost(outcome) == 0 }
+    prove every outcome in outcomes { cost(outcome) == 0 }
+    prove outcomes.sum(cost) == 0
+  }
+
+  if every i in 0..by_item.size { has_largest(by_item[i], outcomes[i]) } {
+    prove every i in 0..by_item.size { cost(outcomes[i]) == price_of_largest(by_item[i]) }
+    prove outcomes.sum(cost) == by_item.sum(price_of_largest)
+  }
+
+  if pays_for(limit, by_item.sum(price_of_largest), bag_price) {
+    prove has_bag
+    prove every i in 0..by_item.size { has_largest(by_item[i], outcomes[i]) }
+  }
 }
 
 // If no item costs more than its `most`, then neither do all of them, nor all but one.
