@@ -1,13 +1,13 @@
 # Shopping to the Last Shilling
 
-A minimart's order page. A customer gives a spending limit and a ranked list, with a smallest and a preferred amount for each staple. Up to six packs in two sizes can make that up, unless they ask for one pack only. The basket covers the smallest amounts in rank order, and upgrades them with what's left. If a pack sells out, every waiting basket is refigured. The shopkeeper packs the bag, which fixes it, and the customer pays by phone at pickup. The app takes no payments itself.
+A minimart's order page. A customer gives a spending limit and a ranked list, with a smallest and a preferred amount for each staple. Up to six packs in two sizes can make that up, unless they ask for one pack only. The basket covers the smallest amounts in rank order, and upgrades them with what's left. A carrier bag, if they ask for one, comes out of the limit before the upgrades. If a pack sells out, every waiting basket is refigured. The shopkeeper packs the bag, which fixes it, and the customer pays by phone at pickup. The app takes no payments itself.
 
 NOTES.md has the rules.
 
 ## Starting it
     ADMIN_EMAIL=you@example.com ADMIN_PASSWORD=a-long-password stet run --watch
 
-Open http://127.0.0.1:8081 and sign in with those, as the owner. On **Shelf**, add the twelve common staples or your own. On **Account**, set the shop's name, its M-Pesa till and how many new customers it takes a day, and invite shopkeepers from **People**. Any owner can demote or disable another. Customers join by themselves, with a mailed code, which `stet run` prints instead of sending. It needs Node 22.15 or later.
+Open http://127.0.0.1:8081 and sign in with those, as the owner. On **Shelf**, add the twelve common staples or your own. On **Account**, set the shop's name, its M-Pesa till, the price of a carrier bag and how many new customers it takes a day, and invite shopkeepers from **People**. Any owner can demote or disable another. Customers join by themselves, with a mailed code, which `stet run` prints instead of sending. It needs Node 22.15 or later.
 
     stet prove --thorough
     stet test --thorough --scripts    # This also needs Python 3, and Chromium.
@@ -28,30 +28,33 @@ A stranger with many addresses, such as a+1@ and a+2@, can still use up a day's 
 
 ## What's proved
 For every shelf, list and limit (share/), where NOTES.md says what a choice is, and when it suits:
-- A basket never costs more than its limit.
-- No choice that suits a skipped item could be afforded, even with every upgrade undone.
+- A basket never costs more than its limit, with its carrier bag counted.
+- A basket has a carrier bag if, and only if, its list asks for one, the shop has a price, some item is bought, and the limit pays for the bag once the items are covered. It costs the shop's price.
+- No choice that suits a skipped item could be afforded, even with every upgrade undone and no carrier bag.
 - Nobody overpays for an item: no other choice that suits gives as much or more for less money.
 - Items are covered in rank order, each by its cheapest choice that suits, and one is skipped only if it has none or the items above leave too little.
-- What's left upgrades them in rank order, and the change never would have bought a larger amount that suits. Of the choices with its amount, an item gets the cheapest, then the one with the fewest packs, then the one with the larger packs.
+- What's left after any carrier bag upgrades them in rank order, and the change never would have bought a larger amount that suits. Of the choices with its amount, an item gets the cheapest, then the one with the fewest packs, then the one with the larger packs.
 - Whatever is bought is one to six packs in at most two sizes, or a single pack if that was asked for. They're in stock, cost the sum of their shelf prices, and add up to between the customer's two amounts. Its line has that staple's name, picture and measure.
-- A limit that's advised is the lowest that would cover every item in stock, or the lowest that would buy each one's largest amount that suits. That advice is given at all is only tested.
-- There's a "refigured" notice to give if, and only if, an item's packs or price differ from its quote. Its words are only tested.
+- A limit that's advised is the lowest that would cover every item in stock, or the lowest that would buy each one's largest amount that suits, along with a carrier bag if one is wanted and on sale. That advice is given at all is only tested.
+- There's a "refigured" notice to give if, and only if, an item's packs or price, or the carrier bag or its price, differ from the quote. Its words are only tested.
 
 For every change that the server can make (src/state.stet), where each is also checked as it's saved:
-- Only the customer can change their limit, note or list, including "One pack only".
+- Only the customer can change their limit, note or list, including "One pack only" and asking for a carrier bag.
 - A quote is the basket that the list gave when it was saved. Packing and canceling leave it alone.
-- What's packed is that list's basket, figured from the shelf at that moment. After that, its sizes, counts, total and limit never change.
-- No quote or packed basket is over its limit. Orders that an earlier release saved are checked for this as the server starts, and for none of the other rules.
+- What's packed is that list's basket, figured from the shelf and the carrier bag's price at that moment. After that, its sizes, counts, carrier bag, total and limit never change.
+- No quote or packed basket is over its limit, or has a carrier bag that its list doesn't ask for. Orders that an earlier release saved are checked for those two as the server starts, and for none of the other rules.
 - An order is never erased or moved back, and its times are true. Only a shopkeeper can pack it, hand it over, or cancel it once it's packed.
 - A new order's code isn't that of another that's waiting or packed. Finding those by their code is only tested.
-- Only a shopkeeper can change the shelf, and only an owner can change the till number or the number of new customers a day. A staple is never erased, and keeps its measure.
+- Only a shopkeeper can change the shelf, and only an owner can change the till number, the carrier bag's price or the number of new customers a day. A staple is never erased, and keeps its measure.
 - A day's count of joins changes only on that day in Nairobi, only goes up by one, and only while it's under the owner's number.
 
 For each of today's calls, up to what it saves or returns. A new call needs claims of its own:
-- An order that's sent to a customer or to the counter has its packed basket if it has one, the basket from the shelf as it is now if it's waiting, and otherwise its quote. So by the rules above, none is over its limit. It has its own code, customer's name and reason for being canceled. The counter's list misses no open order.
-- What's packed has just the names, measures, sizes, counts and prices, and the note, that "Mark packed" sent as seen. If they're current and the bag isn't empty, it isn't refused. That the page sends what it drew is only tested.
-- Packing writes one letter to the order's customer, with a line for each of the packed basket's, and its total. The wording of the lines and of amounts, and its queueing and sending, are only tested.
+- An order that's sent to a customer or to the counter has its packed basket if it has one, the basket from the shelf and the carrier bag's price as they are now if it's waiting, and otherwise its quote. So by the rules above, none is over its limit. It has its own code, customer's name and reason for being canceled. The counter's list misses no open order.
+- What's packed has just the names, measures, sizes, counts and prices, the carrier bag and its price, and the note, that "Mark packed" sent as seen. If they're current and the bag isn't empty, it isn't refused. That the page sends what it drew is only tested.
+- Packing writes one letter to the order's customer, with a line for each of the packed basket's items, then one for its carrier bag if it has one, and its total. The wording of the items' lines and of amounts, and its queueing and sending, are only tested.
 - The day's takings count each order collected since midnight in Nairobi once, at its packed total, and no other. A past order shows that total if it was collected, and otherwise nothing.
+- So the letter, the takings and the basket that's sent to the customer and to the counter all have the packed basket's total. That the page draws that total is only tested.
+- The carrier bag's price that an owner sends is the one that's saved, and the page is sent the saved one.
 - Sending or changing a list saves that list. A customer can always cancel a waiting order. A shopkeeper can always hand over a packed one, and cancel an open one whose status is still what they saw.
 - A call about one order changes no other. An order that the shop cancels has its reason, which one letter gives to its customer, and a customer's own canceling adds none.
 - Once a pack is marked sold out, no waiting basket has it. Changing a price, a name or a staple's sizes, or putting it back on the shelf, leaves that pack sold out for as long as it's there.
@@ -69,15 +72,15 @@ The proofs trust Stet's store and its sign-in, which says who is calling. They s
 - That only a shopkeeper can set someone else's name is checked as each change is saved, and isn't proved.
 
 ## What's only tested
-- Everything that the page shows, including the amounts on offer and their prices, the packer's ticks, and where text wraps. Page tests compare its figures with ones worked out by hand.
+- Everything that the page shows, including the amounts on offer and their prices, the carrier bag's switch, the packer's ticks, and where text wraps. Page tests compare its figures with ones worked out by hand.
 - That a valid list is accepted, the limits on how many orders one customer can send, and which orders are in "My orders" and "Past orders", and in what order. src/shop_model.tests runs generated days on the server and on a plain model, and compares every basket and the takings after each step.
 - That no other call tells a customer about another's order, and that only staff can use the counter, the takings and the people's list.
 - That a "ready for pickup" letter which is still unsent is dropped when its order ends. One that the relay is already taking may still arrive after that.
 - The limit on how much one account can save in a day.
 - That no code is mailed once the day is full, the words of the refusals, and that invitations, signing in and resetting a password are never stopped or counted.
 - That an order which is on its way as its customer is disabled is refused. Stet's store does that.
-- That data from before there was a number of new customers opens as it was (test/old_data.py), and that orders from before there were several packs do, with "One pack only" on (test/old_orders.py).
-- That the counter fetches 300 waiting orders, each of 30 staples in eight sizes, in under a second (test/full_counter.py).
+- That data from before there was a number of new customers opens as it was (test/old_data.py), that orders from before there were several packs do, with "One pack only" on (test/old_orders.py), and that those from before there were carrier bags do, with none (test/old_bagless_orders.py).
+- That the counter fetches 300 waiting orders, each of 30 staples in eight sizes and a carrier bag, in under a second (test/full_counter.py).
 - The rest of keeping the shelf, and of inviting and disabling people.
 - People acting at once, two phones on one list, lost replies, crashes and restarts.
 
@@ -98,4 +101,4 @@ For a hosting service, run `stet release --verify --target x86_64-linux-gnu` and
 - ADMIN_EMAIL and ADMIN_PASSWORD add the owner. Use an address that's yours, since its mail can reset the password. If no owner can sign in, a new address adds another.
 - SMTP is the mail relay's HOST:PORT, and SMTP_LOGIN is user:password@HOST if it needs a login. MAIL_FROM is the sender's address, and SITE_URL is where a mail's links lead. Without them nobody can join, and no customer is emailed.
 
-A release from before there were several packs can't read the orders that this one saves, and going back to one takes a backup. So back up before you upgrade (`stet doc STORE-MIGRATIONS.back`).
+A release from before there were carrier bags can't read the orders that this one saves, and going back to one takes a backup. So back up before you upgrade (`stet doc STORE-MIGRATIONS.back`).
