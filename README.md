@@ -18,7 +18,7 @@ The app doesn't count stock. It only knows whether a size is sold out, so a bask
 - **Ask the customer** to lower the amount, or to switch "One pack only" on. Only they can change their list.
 - **Cancel the order,** and say why.
 
-A bag can't be marked packed with fewer than its basket has, so don't pack it short, or the customer is charged for them all.
+"Mark packed" charges for the whole basket, whatever is ticked, so don't pack it short.
 
 ## If a stranger floods the shop
 A stranger with many addresses, such as a+1@ and a+2@, can still use up a day's places, and keep three orders waiting on each account. They can do it again the next day, and keep the accounts that they have. Real newcomers are then told to ask at the counter, and those who already have an account can go on ordering. The shop can:
@@ -27,46 +27,60 @@ A stranger with many addresses, such as a+1@ and a+2@, can still use up a day's 
 - **Change "New customers a day"** on **Account**, which only an owner can. At 0 everyone needs an invitation. A higher number makes room today, for the stranger too.
 
 ## What's proved
-For every shelf, list and limit (share/), where NOTES.md says what a choice is, and when it suits:
-- A basket never costs more than its limit, with its carrier bag counted.
-- A basket has a carrier bag if, and only if, its list asks for one, the shop has a price, some item is bought, and the limit pays for the bag once the items are covered. It costs the shop's price.
-- No choice that suits a skipped item could be afforded, even with every upgrade undone and no carrier bag.
-- Nobody overpays for an item: no other choice that suits gives as much or more for less money.
-- Items are covered in rank order, each by its cheapest choice that suits, and one is skipped only if it has none or the items above leave too little.
-- What's left after any carrier bag upgrades them in rank order, and the change never would have bought a larger amount that suits. Of the choices with its amount, an item gets the cheapest, then the one with the fewest packs, then the one with the larger packs.
-- Whatever is bought is one to six packs in at most two sizes, or a single pack if that was asked for. They're in stock, cost the sum of their shelf prices, and add up to between the customer's two amounts. Its line has that staple's name, picture and measure.
-- A limit that's advised is the lowest that would cover every item in stock, or the lowest that would buy each one's largest amount that suits, along with a carrier bag if one is wanted and on sale. That advice is given at all is only tested.
-- There's a "refigured" notice to give if, and only if, an item's packs or price, or the carrier bag or its price, differ from the quote. Its words are only tested.
+A *choice* is one to six packs of a staple, in at most two sizes and all in stock. It *suits* an item if it adds up to between the customer's two amounts, and is a single pack if they asked for that. An item is *covered* once the limit pays for its cheapest choice that suits. An order's *quote* is the basket that its list gave when the customer last saved it. An owner counts as a shopkeeper.
 
-For every change that the server can make (src/state.stet), where each is also checked as it's saved:
+These gaps apply to every rule below:
+- The proofs stop at what's figured, saved and sent. What the page draws and sends back, including a list's preview, is only tested.
+- A rule about a call says what happens if it succeeds. That it isn't refused is only proved where the rule says so. Even then Stet can turn it away first, as when an account has used up its 5,000 changes for the day.
+- The proofs trust Stet's store and its sign-in, which says who is calling. They say nothing of a call that panics.
+
+### The basket
+For every shelf, list and limit (share/):
+- A basket never costs more than its limit, with its carrier bag counted.
+- Items are covered in rank order. One is skipped only if no choice suits it, or if the items above leave too little.
+- A skipped item couldn't be afforded even with every upgrade undone and no carrier bag.
+- A basket has a carrier bag if, and only if, its list asks for one, the shop has a price, some item is bought, and the limit pays for the bag once the items are covered. It costs the shop's price.
+- What's left then upgrades the items in rank order. The money left over at the end couldn't have bought a larger amount that suits.
+- Whatever is bought is a choice that suits, at the sum of its packs' shelf prices. Its line has that staple's name, picture and measure.
+- Nobody overpays for an item: no other choice that suits gives as much or more for less money. If two tie in amount and price, the one with fewer packs wins, and then the one with larger packs.
+- An advised limit is the lowest that would cover every item in stock, or the lowest that would pay for every upgrade. It pays for a carrier bag too, if one is wanted and on sale. That advice is given at all is only tested.
+- There's a "refigured" notice to give if, and only if, an item's packs or price, or the carrier bag or its price, differ from the quote. Which changes it lists, and in what words, is only tested.
+
+### What's saved
+For every change that the server can make (src/state.stet). Each is also checked as it's saved:
 - Only the customer can change their limit, note or list, including "One pack only" and asking for a carrier bag.
-- A quote is the basket that the list gave when it was saved. Packing and canceling leave it alone.
-- What's packed is that list's basket, figured from the shelf and the carrier bag's price at that moment. After that, its sizes, counts, carrier bag, total and limit never change.
+- A quote changes only when a waiting order's list is saved, and is then that list's basket.
+- What's packed is the list's basket, figured from the shelf and the carrier bag's price at that moment. After that, its sizes, counts, carrier bag, total and limit never change.
 - No quote or packed basket is over its limit, or has a carrier bag that its list doesn't ask for. Orders that an earlier release saved are checked for those two as the server starts, and for none of the other rules.
 - An order is never erased or moved back, and its times are true. Only a shopkeeper can pack it, hand it over, or cancel it once it's packed.
 - A new order's code isn't that of another that's waiting or packed. Finding those by their code is only tested.
-- Only a shopkeeper can change the shelf, and only an owner can change the till number, the carrier bag's price or the number of new customers a day. A staple is never erased, and keeps its measure.
-- A day's count of joins changes only on that day in Nairobi, only goes up by one, and only while it's under the owner's number.
+- Only a shopkeeper can change the shelf. A staple is never erased, and keeps its measure.
+- Only an owner can change the till number, the carrier bag's price or the number of new customers a day.
+- The count of people who joined on a day in Nairobi changes only on that day. It goes up one at a time, and only while it's under the owner's number.
 
-For each of today's calls, up to what it saves or returns. A new call needs claims of its own:
-- An order that's sent to a customer or to the counter has its packed basket if it has one, the basket from the shelf and the carrier bag's price as they are now if it's waiting, and otherwise its quote. So by the rules above, none is over its limit. It has its own code, customer's name and reason for being canceled. The counter's list misses no open order.
-- What's packed has just the names, measures, sizes, counts and prices, the carrier bag and its price, and the note, that "Mark packed" sent as seen. If they're current and the bag isn't empty, it isn't refused. That the page sends what it drew is only tested.
-- Packing writes one letter to the order's customer, with a line for each of the packed basket's items, then one for its carrier bag if it has one, and its total. The wording of the items' lines and of amounts, and its queueing and sending, are only tested.
-- The day's takings count each order collected since midnight in Nairobi once, at its packed total, and no other. A past order shows that total if it was collected, and otherwise nothing.
-- So the letter, the takings and the basket that's sent to the customer and to the counter all have the packed basket's total. That the page draws that total is only tested.
-- The carrier bag's price that an owner sends is the one that's saved, and the page is sent the saved one.
-- Sending or changing a list saves that list. A customer can always cancel a waiting order. A shopkeeper can always hand over a packed one, and cancel an open one whose status is still what they saw.
-- A call about one order changes no other. An order that the shop cancels has its reason, which one letter gives to its customer, and a customer's own canceling adds none.
-- Once a pack is marked sold out, no waiting basket has it. Changing a price, a name or a staple's sizes, or putting it back on the shelf, leaves that pack sold out for as long as it's there.
-- The step that Stet's sign-up runs as it makes an account succeeds only by adding one to today's count, and there's a place for it if, and only if, that count is under the number. The owner is sent that count and number. That the account and the count are saved together is only tested.
-- Disabling someone cancels each of their waiting orders, with the reason "Your account has been disabled.", and changes no other order. Nothing is canceled unless the disabling was accepted, and enabling changes no order. That it isn't refused, and that a letter goes for each order, are only tested.
-- The two calls that set a role can only make someone a shopkeeper or an owner if an owner asks.
+### Orders and money
+These, and the rules about the shop and its people, are proved of today's calls. A new call needs claims of its own.
+- Sending or changing a list saves that list. A call about one order changes no other.
+- The customer and the counter are sent an order's packed basket if it has one. A waiting order's is figured from the stock and prices as they are now, and one that was canceled before packing has its quote. So none is over its limit.
+- An order is sent with its own code, customer's name and reason for being canceled. The counter's list misses no order that's waiting or packed.
+- "Mark packed" is accepted if, and only if, the order is waiting, its basket isn't empty, and the shopkeeper saw it as it is now. That covers each item's name, measure, sizes, counts and price, the carrier bag and its price, and the note. The ticks play no part.
+- A customer can always cancel a waiting order. A shopkeeper can always hand over a packed one, and cancel a waiting or packed one whose status is still what they saw.
+- The day's takings count each order collected since midnight in Nairobi once, at its packed total, and no other. A past order has that total if it was collected, and otherwise none.
+- Packing writes one letter for the order's customer, with a line for each item, then one for any carrier bag, and the packed total. Canceling by the shop saves the reason, and writes one letter that gives it.
 
-About privacy (src/access.stet and src/privacy.stet):
-- The one function through which a call can look inside a saved order admits just its customer and the shopkeepers, and "My orders" has only the caller's.
-- Another customer's order makes no difference to the reply or the refusal when a customer opens, changes or cancels an order, or reads the shelf, the shop's details or their account. This says nothing of how long a reply takes.
+So the letter, the takings, the customer and the counter all get the same total. The rest of a letter is only tested: the packs and price on each item's line, how an amount is written, the order's code, and that it's sent to the customer's address. It can arrive twice if the server stops while sending it.
 
-The proofs trust Stet's store and its sign-in, which says who is calling. They say nothing of a call that panics.
+### The shop and its people
+- Once a pack is marked sold out, no waiting basket has it. Changing a price, a name or the staple's other sizes, or putting the staple back on the shelf, leaves it sold out.
+- The carrier bag's price that an owner sends is the one that's saved, and the one that customers are sent. The same for the till number and for a pack's price is only tested.
+- Joining takes one of today's places, and there's a place if, and only if, today's count is under the owner's number. The owner is sent the true count and number. That the account and the count are saved together is only tested.
+- Disabling someone cancels each of their waiting orders, with the reason "Your account has been disabled.", and changes no other order. Nothing is canceled if the disabling is refused, and enabling changes no order. That they're then locked out, and get a letter for each order, is only tested.
+- Only an owner can make someone a shopkeeper or an owner, whether by invitation or by changing their role. The owner that ADMIN_EMAIL adds is the exception.
+
+### Privacy
+These are in src/access.stet and src/privacy.stet:
+- A call can look inside a saved order only for its customer or a shopkeeper. "My orders" has only the caller's.
+- Other people's orders make no difference to what a customer is told as they open, change or cancel an order, or read the shelf, the shop's details or their account. This says nothing of how long a reply takes.
 
 ## What's checked at run time
 - That only a shopkeeper can set someone else's name is checked as each change is saved, and isn't proved.
