@@ -1,8 +1,5 @@
 # Notes
 
-## Open questions
-- **What gives way when a carrier bag would take a basket over its limit?** The ticket adds the bag's price to the total, and doesn't say. The limit has to hold, and an item may only be skipped for the items above it. So for now upgrades give way to the bag, and the bag gives way to covering an item. The usual list with a KSh 20 bag gets less sugar at a limit of 650, and gets no bag at 260 to 279, where the list says so. Should an item be dropped to pay for the bag instead?
-
 ## Rules that must always hold
 ### The basket
 A *choice* is one to six packs of a staple, in at most two sizes, none sold out. Its amount and price are the sums of its packs'. It *suits* an item if its amount is from the smallest to the preferred, and, with "One pack only" on, if it's a single pack.
@@ -64,7 +61,7 @@ A *choice* is one to six packs of a staple, in at most two sizes, none sold out.
 ### A carrier bag
 - The owner sets "Carrier bag price" under "Your shop", from 1 to 500 whole shillings, or blank for no bags. It starts blank, and is as public as the shop's other details.
 - A list has a switch, such as "Add a carrier bag (KSh 20)". It starts off, also in older lists, and "Use this list again" keeps it. While the price is blank, it shows only on a list that has it on, as "Add a carrier bag (none today)".
-- With it on, a basket gets one bag if there's a price, some item is bought, and the limit still pays for the bag once the items are covered. That's before any upgrade.
+- With it on, a basket gets one bag if there's a price, some item is bought, and the limit still pays for the bag once the items are covered. Upgrades give way to it, and no item is ever dropped to pay for it.
 - If the bag is left out for want of money, the list says "The carrier bag doesn't fit within your limit." The switch stays on, so the bag comes back if it fits later.
 - A limit that's advised for a list that asks for a bag pays for the bag too, and the advice says so.
 - The bag is the last line of the receipt and of the letter, as "Carrier bag: KSh 20". The receipt's bar has a part for it, called "Bag".
