@@ -1,0 +1,80 @@
+// What disabling or demoting an owner does to the invitations that haven't been accepted.
+import test_tabs
+import server/scenarios { TestClient, anonymous, checkpoint, kill, start, wait }
+import ./account { joined, mailed_code, signed_in }
+import ./main { play }
+import ./people { id_of, invited }
+import ./roles { Role }
+import ./reset
+
+with scenarios
+
+// Returns the code in their link.
+fn invite(sender: TestClient, name: Str, role: Role) -> Text {
+  since = checkpoint()
+  sender.send(Server.people.invite(name, "{name.lower_ascii()}@example.com", role))
+  mailed_code(name, since)
+}
+
+fn is_accepted(code: Str) -> Bool {
+  anonymous().send(Server.reset.set_password(code, "a-password")) catch _ { return false }
+  true
+}
+
+// Such as "Ali: owner".
+fn everyone(staff: TestClient) -> List<Text> {
+  staff.send(Server.people.list()).map(it => Text("{it.name}: {it.role.name}"))
+}
+
+test "removing an owner ends every staff invitation for good, whoever sent it" with test_tabs {
+  play(() => {
+    (me, (kim, _)) = (signed_in("admin"), invited("Kim", :owner))
+    (ali, chebet) = (invite(kim, "Ali", :owner), invite(kim, "Chebet", :customer))
+    baraka = invite(me, "Baraka", :shopkeeper)
+    (removing, restoring) = each(
+      ("Disable kim@example.com", "Enable kim@example.com"),
+      ("Make kim@example.com shopkeeper", "Make kim@example.com owner"),
+      ("Make kim@example.com customer", "Make kim@example.com owner"),
+    )
+
+    tab = me.open_tab("/people")
+    tab.click(removing)
+    expect not tab.screen().contains("Ali") and not tab.screen().contains("Baraka")
+    expect not is_accepted(ali) and not is_accepted(baraka)
+    kill()
+    start([])
+    expect not is_accepted(ali) and not is_accepted(baraka)
+    tab.reload()
+    tab.click(restoring)
+    expect not is_accepted(ali) and not is_accepted(baraka) and is_accepted(chebet)
+
+    afresh = invite(me, "Baraka", :shopkeeper)
+    expect not is_accepted(baraka) and is_accepted(afresh)
+    expect everyone(signed_in("Baraka"))
+      == ["Owner: owner", "Kim: owner", "Chebet: customer", "Baraka: shopkeeper"]
+  })
+}
+
+test "a customer's invitation that was made an owner's is withdrawn too" with test_tabs {
+  play(() => {
+    (me, (kim, kim_id)) = (signed_in("admin"), invited("Kim", :owner))
+    ali = invite(kim, "Ali", :customer)
+    kim.open_tab("/people").click("Make ali@example.com owner")
+    me.send(Server.people.set_disabled(kim_id, true))
+    expect not is_accepted(ali)
+  })
+}
+
+test "nothing is withdrawn by a refused change, or by one to anyone but an owner who has accepted" {
+  play(() => {
+    (me, (_, kim_id)) = (signed_in("admin"), invited("Kim", :owner))
+    ((juma, juma_id), _) = (invited("Juma", :shopkeeper), joined("Amina"))
+    (baraka, dalia) = (invite(me, "Baraka", :shopkeeper), invite(me, "Dalia", :owner))
+    expect juma.send(Server.people.set_disabled(kim_id, true)) fails e and e.kind is :forbidden
+    me.send(Server.people.set_role(id_of(me, "Dalia"), :shopkeeper))
+    me.send(Server.people.set_disabled(juma_id, true))
+    me.send(Server.people.set_disabled(id_of(me, "Amina"), true))
+    expect is_accepted(baraka) and is_accepted(dalia)
+    expect everyone(me)[4..] == ["Baraka: shopkeeper", "Dalia: shopkeeper"]
+  })
+}
