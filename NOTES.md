@@ -25,6 +25,7 @@ A *choice* is one to six packs of a staple, in at most two sizes, none sold out.
 ### Joining and disabling
 - Nobody joins by themselves once the day's number of new customers has been reached, even if several try at once or the server restarts.
 - Disabling someone leaves them no waiting order, even one sent at that moment. It changes no packed order, and nobody else's.
+- Once an owner has been disabled or demoted, no staff invitation from before then can be used, even one sent at that moment.
 
 ### Who may see and do what
 - **A visitor** sees the shop's details, and can sign in, or join while the day has a place.

@@ -84,6 +84,17 @@ export mutation withdraw(staff: Staff, edit db: State, edit tx: Tx, id: Text) {
 export mutation set_role(staff: Staff, edit _db: State, edit tx: Tx, id: Text, role: Role) {
   claim before members.set_role(_) { staff.role >= Role.owner.rank() }
 
+  // Demoting an owner withdraws every staff invitation, and nothing else is ever withdrawn.
+  claim if succeeds and role is not :owner {
+    every invitee in ended_by_removing(old tx.members, id) {
+      members.withdraw_invitation(_, invitee) returned _
+    }
+  }
+
+  claim before members.withdraw_invitation(_, invitee) {
+    role is not :owner and ended_by_removing(old tx.members, id).has(invitee)
+  }
+
   roles.check_at_least(staff.role, :owner)
   members.set_role(edit tx, id, role.rank(), members.as_staff(staff), database)
 }
@@ -129,6 +140,17 @@ export mutation set_disabled(
 
   claim before counter.cancel(_) { members.disable(_, id) returned _ }
 
+  // Disabling an owner withdraws every staff invitation, and nothing else is ever withdrawn.
+  claim if succeeds and is_disabled {
+    every invitee in ended_by_removing(old tx.members, id) {
+      members.withdraw_invitation(_, invitee) returned _
+    }
+  }
+
+  claim before members.withdraw_invitation(_, invitee) {
+    is_disabled and ended_by_removing(old tx.members, id).has(invitee)
+  }
+
   if is_disabled {
     members.disable(edit tx, id, members.as_staff(staff), database)
     cancel_waiting_orders(staff, edit db, edit tx, id)
@@ -169,6 +191,16 @@ fn cancel_waiting_orders(staff: Staff, edit db: State, edit tx: Tx, customer_id:
       "Your account has been disabled.",
     )
   }
+}
+
+// The invitations that end if this member is disabled or demoted. Who sent one doesn't matter,
+// since an owner can also raise the role of an invitation that someone else sent.
+fn ended_by_removing(everyone: members.Members, id: Str) -> List<Text> {
+  member = everyone.get(id) else return []
+  if member.role < Role.owner.rank() or member.invited { return [] }
+  everyone.list().items
+    .filter(it => it.invited and it.role > Role.customer.rank())
+    .map(it => copy it.id)
 }
 
 // ## For the claims

@@ -1,4 +1,5 @@
 // What disabling or demoting an owner does to the invitations that haven't been accepted.
+import tasks
 import test_tabs
 import server/scenarios { TestClient, anonymous, checkpoint, kill, start, wait }
 import ./account { joined, mailed_code, signed_in }
@@ -76,5 +77,64 @@ test "nothing is withdrawn by a refused change, or by one to anyone but an owner
     me.send(Server.people.set_disabled(id_of(me, "Amina"), true))
     expect is_accepted(baraka) and is_accepted(dalia)
     expect everyone(me)[4..] == ["Baraka: shopkeeper", "Dalia: shopkeeper"]
+  })
+}
+
+test "an invitation that's sent or raised as its sender is removed is refused or withdrawn" {
+  play(() => {
+    (me, (kim, kim_id)) = (signed_in("admin"), invited("Kim", :owner))
+    _ = invite(kim, "Chebet", :customer)
+    calls = [
+      Server.people.invite("Ali", "ali@example.com", :owner),
+      each(Server.people.set_disabled(kim_id, true), Server.people.set_role(kim_id, :shopkeeper)),
+      Server.people.set_role(id_of(me, "Chebet"), :owner),
+    ]
+
+    simulate(only: [], () => {
+      statuses =
+        tasks.map_index(3, i => (if i == 1 { me } else { kim }).post_call(calls[i]).status())
+      expect statuses[1] == 200
+      expect me.send(Server.people.list()).all(it => it.role is :customer or not it.is_invited)
+    })
+  })
+}
+
+test "the removal and the withdrawing are saved together, even if the server or its disk fails" {
+  play(() => {
+    (me, (kim, kim_id)) = (signed_in("admin"), invited("Kim", :owner))
+    ali = invite(kim, "Ali", :owner)
+    _ = simulate(() => me.post_call(Server.people.set_disabled(kim_id, true)))
+    expect me.send(Server.people.list()).any(it => it.is_disabled) == not is_accepted(ali)
+  })
+}
+
+type Change = disable | enable | make(Role)
+
+test "of every change to every kind of account, just an owner's removal ends staff invitations" {
+  set_time_limit(120s)
+  play(() => {
+    me = signed_in("admin")
+    (role, has_accepted, is_disabled) = (each(Role.all), each(true, false), each(false, true))
+    link = invite(me, "Kim", role)
+    if has_accepted { expect is_accepted(link) }
+    kim = id_of(me, "Kim")
+    me.send(Server.people.set_disabled(kim, is_disabled))
+
+    staff_links = [invite(me, "Ali", :owner), invite(me, "Baraka", :shopkeeper)]
+    customer_link = invite(me, "Chebet", :customer)
+    _ = invite(me, "Dalia", :owner)
+    me.send(Server.people.set_disabled(id_of(me, "Dalia"), true))
+
+    change = each(Change.disable, :enable, :make(:customer), :make(:shopkeeper), :make(:owner))
+    me.send(match change {
+      :disable => Server.people.set_disabled(kim, true)
+      :enable => Server.people.set_disabled(kim, false)
+      :make(new_role) => Server.people.set_role(kim, new_role)
+    })
+
+    is_removal = role is :owner and has_accepted and change is not :enable | :make(:owner)
+    expect me.send(Server.people.list())[1..].map(it => Text("{it.name}"))
+      == if is_removal { ["Kim", "Chebet"] } else { ["Kim", "Ali", "Baraka", "Chebet", "Dalia"] }
+    expect staff_links.all(code => is_accepted(code) != is_removal) and is_accepted(customer_link)
   })
 }
