@@ -82,3 +82,10 @@ A *choice* is one to six packs of a staple, in at most two sizes, none sold out.
 - If they have waiting orders when Disable is pressed, the page asks first, as in "Disable Otieno and cancel 2 waiting orders?" One that they send while it's asking is canceled too.
 - If the disabling is refused, nothing is canceled. Enabling them again brings no order back.
 - An account that was disabled before disabling canceled orders keeps them, unless it's disabled again.
+
+### Removing an owner
+- Disabling or demoting an owner withdraws every unaccepted invitation for a shopkeeper or an owner, whoever sent it, as "Delete" does. That goes by the invitation's role at that moment, and includes one that's disabled. Customers' invitations stay, and so do accounts that were accepted.
+- Nothing is withdrawn if the change is refused, or if that owner is only invited. Demoting or disabling an owner who is already disabled does withdraw them.
+- Enabling or promoting them again brings none back, but the same address can be invited afresh.
+- On "People", an owner reads "Disabling or demoting an owner withdraws all staff invitations."
+- An owner who was removed before this rule left the invitations as they were.

@@ -26,6 +26,9 @@ A stranger with many addresses, such as a+1@ and a+2@, can still use up a day's 
 - **Disable the stranger's accounts** there, one at a time. That cancels their waiting orders, but doesn't give the places back.
 - **Change "New customers a day"** on **Account**, which only an owner can. At 0 everyone needs an invitation. A higher number makes room today, for the stranger too.
 
+## If an owner leaves
+Disable or demote them on **People**. That withdraws every invitation for a shopkeeper or an owner that hasn't been accepted, whoever sent it, so invite again those whom you still want. Accounts that were already accepted stay, so **look through People after removing an owner,** and disable any shopkeeper or owner whom you don't know.
+
 ## What's proved
 A *choice* is one to six packs of a staple, in at most two sizes and all in stock. It *suits* an item if it adds up to between the customer's two amounts, and is a single pack if they asked for that. An item is *covered* once the limit pays for its cheapest choice that suits. An order's *quote* is the basket that its list gave when the customer last saved it. An owner counts as a shopkeeper.
 
@@ -76,6 +79,7 @@ So the letter, the takings, the customer and the counter all get the same total.
 - Joining takes one of today's places, and there's a place if, and only if, today's count is under the owner's number. The owner is sent the true count and number. That the account and the count are saved together is only tested.
 - Disabling someone cancels each of their waiting orders, with the reason "Your account has been disabled.", and changes no other order. Nothing is canceled if the disabling is refused, and enabling changes no order. That they're then locked out, and get a letter for each order, is only tested.
 - Only an owner can make someone a shopkeeper or an owner, whether by invitation or by changing their role. The owner that ADMIN_EMAIL adds is the exception.
+- Disabling or demoting an owner withdraws each staff invitation that's found, and disabling or changing a role withdraws no other. Finding them, telling whether it's an owner who has accepted, and that their links are then refused, are only tested.
 
 ### Privacy
 These are in src/access.stet and src/privacy.stet:

@@ -81,7 +81,7 @@ export mutation withdraw(staff: Staff, edit db: State, edit tx: Tx, id: Text) {
   db.names.remove(id)
 }
 
-export mutation set_role(staff: Staff, edit _db: State, edit tx: Tx, id: Text, role: Role) {
+export mutation set_role(staff: Staff, edit db: State, edit tx: Tx, id: Text, role: Role) {
   claim before members.set_role(_) { staff.role >= Role.owner.rank() }
 
   // Demoting an owner withdraws every staff invitation, and nothing else is ever withdrawn.
@@ -96,7 +96,9 @@ export mutation set_role(staff: Staff, edit _db: State, edit tx: Tx, id: Text, r
   }
 
   roles.check_at_least(staff.role, :owner)
+  ended = ended_by_removing(tx.members, id)
   members.set_role(edit tx, id, role.rank(), members.as_staff(staff), database)
+  if role is not :owner { withdraw_each(staff, edit db, edit tx, ended) }
 }
 
 // How many orders disabling them would cancel.
@@ -152,8 +154,10 @@ export mutation set_disabled(
   }
 
   if is_disabled {
+    ended = ended_by_removing(tx.members, id)
     members.disable(edit tx, id, members.as_staff(staff), database)
     cancel_waiting_orders(staff, edit db, edit tx, id)
+    withdraw_each(staff, edit db, edit tx, ended)
   } else {
     members.enable(edit tx, id, members.as_staff(staff), database)
   }
@@ -201,6 +205,14 @@ fn ended_by_removing(everyone: members.Members, id: Str) -> List<Text> {
   everyone.list().items
     .filter(it => it.invited and it.role > Role.customer.rank())
     .map(it => copy it.id)
+}
+
+fn withdraw_each(staff: Staff, edit db: State, edit tx: Tx, ids: [Text]) {
+  for done, id in ids {
+    invariant every earlier in ids[..done] { members.withdraw_invitation(_, earlier) returned _ }
+
+    withdraw(staff, edit db, edit tx, id)
+  }
 }
 
 // ## For the claims

@@ -66,6 +66,14 @@ test "a customer's invitation that was made an owner's is withdrawn too" with te
   })
 }
 
+test "People warns an owner of it, and not a shopkeeper" with test_tabs {
+  play(() => {
+    warning = "Disabling or demoting an owner withdraws all staff invitations."
+    expect signed_in("admin").open_tab("/people").is_visible(warning)
+    expect not invited("Juma", :shopkeeper).0.open_tab("/people").is_visible(warning)
+  })
+}
+
 test "nothing is withdrawn by a refused change, or by one to anyone but an owner who has accepted" {
   play(() => {
     (me, (_, kim_id)) = (signed_in("admin"), invited("Kim", :owner))

@@ -13,6 +13,9 @@ view PeopleScreen() at "/people" in Shell {
   <title>"People"</title>
   <BackLink href="/account">"Account"</BackLink>
   <h1>"People"</h1>
+  if @me.is_owner {
+    <p class="muted">"Disabling or demoting an owner withdraws all staff invitations."</p>
+  }
   <ul class="list">
     for person in @everyone { <PersonRow person={person} is_owner={@me.is_owner}/> }
   </ul>
