@@ -112,14 +112,14 @@ fn ticks(tab: BrowserTab) -> List<Bool> {
 }
 
 // Waits until the packer's screen has heard of it.
-fn change_limit(customer: TestClient, id: Str, limit: Limit) {
+pub fn change_limit(customer: TestClient, id: Str, limit: Limit) {
   was = customer.send(Server.orders.one(id)).list
   _ = customer.send(Server.orders.change(id, Edit.of(was, ShoppingList { ..was, limit })))
   wait(5s)
 }
 
 // Returns each row's title and tick, and what's to be taken out.
-fn checklist(tab: BrowserTab) -> (List<Text>, List<Bool>, List<Text>) {
+pub fn checklist(tab: BrowserTab) -> (List<Text>, List<Bool>, List<Text>) {
   (tab.texts(css(".checklist strong")), ticks(tab), tab.texts(css(".take-out span")))
 }
 

@@ -26,6 +26,12 @@ pub fn reprice(shopkeeper: TestClient, name: Str, size: PackSize, was: Price, no
   _ = shopkeeper.send(Server.shelf.set_price(id_of(shopkeeper, name), size, Edit.of(was, now)))
 }
 
+pub fn relabel(shopkeeper: TestClient, id: Str, name: StapleName, picture: Picture) {
+  label = shopkeeper.send(Server.shelf.one(id)).label
+  was = Naming { name: label.name, picture: label.picture }
+  _ = shopkeeper.send(Server.shelf.rename(id, Edit.of(was, Naming { name, picture })))
+}
+
 fn packs_of(client: TestClient, name: Str) -> List<(Int, Int, Bool)> {
   packs = client.send(Server.shelf.list()).get(id_of(client, name))?.packs else []
   packs.map(pack => (Int(pack.size), Int(pack.price), pack.is_sold_out))
