@@ -17,6 +17,7 @@ A *choice* is one to six packs of a staple, in at most two sizes, none sold out.
 - An order has the same total on its receipt, in its letter, at the counter and in the takings.
 - Once an order is packed, its sizes, counts, carrier bag, total and limit are fixed, and only a shopkeeper can cancel it.
 - What's packed is the basket that the list, the shelf and the carrier bag's price give at that moment, and that the shopkeeper was looking at, down to each item's name, sizes and counts, and the carrier bag and its price.
+- The packer is only told to take out packs that the basket doesn't need.
 - An order's quote, which "refigured" is told from, is the basket that its list gave when the customer last saved it. Nothing else changes it.
 - An order goes from waiting to packed to collected, or is canceled on the way. It never goes back, and is never erased.
 - A new order's code, which goes on its bag, isn't that of any other that's waiting or packed.

@@ -1,10 +1,15 @@
-// What becomes of a packer's ticks when a staple gets a new name or picture.
+// What becomes of a packer's ticks when the shelf or the list changes under them.
+import calls { Edit }
 import test_tabs { css }
 import server/scenarios { wait }
+import ../share/basket { Line, ShoppingList }
+import ../share/filling { Limit }
+import ../share/staples { Picture }
+import ../share/wording { counted, plain_spaces, size_text }
 import ./account { joined }
 import ./counter_page { change_limit, checklist }
 import ./main { play }
-import ./orders { place_list }
+import ./orders { list_of, place_list }
 import ./shelf { id_of, open_shop, relabel }
 
 with scenarios, test_tabs
@@ -72,4 +77,108 @@ test "a phone's older ticks are kept, and a row that it has under two names coun
     tab.click("Sugar 1 kg")
     expect checklist(tab) == (rows, [false, true], [])
   })
+}
+
+// ## A plain model of what's in the bag
+
+// So many packs of one size. `name` is what the staple was called when they were last counted.
+data Held { staple_id: Text, size: Int, count: Int, name: Text, size_name: Text }
+
+fn Held.title(self, name: Str, count: Int) -> Text {
+  plain_spaces("{name} {counted(count, @size_name)}")
+}
+
+fn Held.count_in(self, packs: [Held]) -> Int {
+  packs.filter(it => it.staple_id == @staple_id and it.size == @size).sum(it => it.count)
+}
+
+fn put(edit bag: List<Held>, packs: Held, count: Int) {
+  bag.retain(it => it.staple_id != packs.staple_id or it.size != packs.size)
+  bag.push(Held { ..packs, count })
+}
+
+fn needed_for(lines: [Line]) -> List<Held> {
+  lines.flat_map(line => {
+    :bought(it) = line.outcome else return List<Held>()
+    it.packs.batches().map(batch => Held {
+      staple_id: line.want.staple_id,
+      size: batch.size,
+      count: batch.count,
+      name: line.label.name,
+      size_name: size_text(batch.size, line.measure),
+    })
+  })
+}
+
+// Each number picks a row, a staple or a limit, and wraps around.
+type Step =
+  | press_row(u8)
+  | take_out_everything
+  | rename(staple: u8, suffix: u8)
+  | set_picture(staple: u8, picture: Picture)
+  | change_list(limit: u8, has_milk: Bool)
+  | set_sold_out(staple: u8, is_sold_out: Bool)
+  | reload
+
+type Steps = List<Step> where 15 <= it.size <= 30
+
+// At 85 the milk is skipped, and at 300 it's in two sizes.
+const limits: List<Limit> = [85, 200, 300, 400, 800]
+
+test "the packer is told to take out just what's in the bag and isn't needed" (steps: Steps) {
+  set_time_limit(120s)
+  play(() => {
+    (juma, amina, names) = (open_shop(), joined("Amina"), ["Sugar", "Milk"])
+    ids = names.map(name => id_of(juma, name))
+    list = list_of(amina, 800, [("Sugar", 500, 1500), ("Milk", 1000, 3000)])
+    id = amina.send(Server.orders.place(list))
+    tab = juma.open_tab("/counter/{id}")
+    var bag = List<Held>()
+    for step in [Step.press_row(0), :press_row(2)] + steps {
+      was = amina.send(Server.orders.one(id))
+      rows = needed_for(was.basket.lines)
+      match step {
+        :press_row(at) => if not rows.is_empty() {
+          row = rows[at % rows.size]
+          tab.click(row.title(row.name, row.count))
+          count = if row.count_in(bag) >= row.count { 0 } else { row.count }
+          put(edit bag, row, count)
+        }
+        :take_out_everything => for held in copy bag {
+          if held.count <= held.count_in(rows) { continue }
+          name = name_on(was.basket.lines, held)
+          tab.click("I've taken out {held.title(name, held.count - held.count_in(rows))}")
+          put(edit bag, Held { ..held, name }, held.count_in(rows))
+        }
+        :rename(at, suffix) => relabel(juma, ids[at % 2], "{names[at % 2]} no. {suffix}", :other)
+        :set_picture(at, picture) => relabel(juma, ids[at % 2], names[at % 2], picture)
+        :change_list(limit, has_milk) => {
+          wants = list.wants[..if has_milk { 2 } else { 1 }]
+          now = ShoppingList { limit: limits[limit % limits.size], wants }
+          _ = amina.send(Server.orders.change(id, Edit.of(was.list, now)))
+        }
+        :set_sold_out(at, is_sold_out) =>
+          juma.send(Server.shelf.set_sold_out(ids[at % 2], 1000, is_sold_out))
+        :reload => tab.reload()
+      }
+
+      wait(5s)
+      lines = amina.send(Server.orders.one(id)).basket.lines
+      needed = needed_for(lines)
+      warnings = bag.filter(it => it.count > it.count_in(needed)).map(it => {
+        Text("Take {it.title(name_on(lines, it), it.count - it.count_in(needed))} out of the bag.")
+      })
+
+      expect checklist(tab)
+        == (
+          needed.map(it => it.title(it.name, it.count)),
+          needed.map(it => it.count_in(bag) >= it.count),
+          warnings,
+        )
+    }
+  })
+}
+
+fn name_on(lines: [Line], held: Held) -> Text {
+  lines.first_where(it => it.want.staple_id == held.staple_id)?.label.name else held.name
 }
