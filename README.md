@@ -20,6 +20,9 @@ The app doesn't count stock. It only knows whether a size is sold out, so a bask
 
 "Mark packed" charges for the whole basket, whatever is ticked, so don't pack it short.
 
+## If a staple becomes another product
+**Add a new staple for it,** and take the old one off the shelf. The app can't know whether a new name means another product. So a renamed staple stays on everyone's list, and a packer's ticks for it stay too.
+
 ## If a stranger floods the shop
 A stranger with many addresses, such as a+1@ and a+2@, can still use up a day's places, and keep three orders waiting on each account. They can do it again the next day, and keep the accounts that they have. Real newcomers are then told to ask at the counter, and those who already have an account can go on ordering. The shop can:
 - **Invite real customers** from **People**. An invitation needs no place.
@@ -91,6 +94,7 @@ These are in src/access.stet and src/privacy.stet:
 
 ## What's only tested
 - Everything that the page shows, including the amounts on offer and their prices, the carrier bag's switch, the packer's ticks, and where text wraps. Page tests compare its figures with ones worked out by hand.
+- That the packer is only told to take out packs that the basket doesn't need. src/ticks.tests compares the checklist with a model of the bag, as the shelf and the list change.
 - That a valid list is accepted, the limits on how many orders one customer can send, and which orders are in "My orders" and "Past orders", and in what order. src/shop_model.tests runs generated days on the server and on a plain model, and compares every basket and the takings after each step.
 - That no other call tells a customer about another's order, and that only staff can use the counter, the takings and the people's list.
 - That a "ready for pickup" letter which is still unsent is dropped when its order ends. One that the relay is already taking may still arrive after that.

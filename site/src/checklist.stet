@@ -9,7 +9,7 @@ import ../../share/wording { counted, plain_spaces, size_text }
 import ../../src/shelf
 import ./pictures { StaplePicture }
 
-// A tick belongs to one size of a staple, so it doesn't carry over to the pack that replaces it.
+// A tick saves its row's wording too, for when the staple is no longer on the list.
 data Row {
   order_id: Text,
   staple_id: Text,
@@ -17,6 +17,12 @@ data Row {
   name: Text,
   size_name: Text,
   picture: Picture,
+}
+
+// A tick belongs to one size of a staple, whatever its name and picture are. It doesn't carry over
+// to the pack that replaces it.
+fn Row.is_same_as(self, other: Row) -> Bool {
+  @order_id == other.order_id and @staple_id == other.staple_id and @size == other.size
 }
 
 // Such as "Milk 3 × 1 L".
@@ -64,19 +70,32 @@ fn entries_for(order_id: Str, line: Line) -> List<Entry> {
 }
 
 fn count_in(entries: [Entry], row: Row) -> Int {
-  entries.first_where(it => it.row == row)?.count else 0
+  entries.first_where(it => it.row.is_same_as(row))?.count else 0
 }
 
 // Records how many are in the bag, which may be none.
 fn Ticks.set(edit self, row: Row, count: Int) {
-  @entries.retain(it => it.row != row)
+  @entries.retain(it => not it.row.is_same_as(row))
   if count > 0 { @entries.push(Entry { row, count }) }
   if @entries.size > max_ticks { _ = @entries.remove(0) }
 }
 
+// One bag's ticks, under the names that `lines` has now. An earlier release could save a row under
+// several names, and then the last counts.
+fn Ticks.in_bag(self, order_id: Str, lines: [Line]) -> List<Entry> {
+  var bag = Ticks {}
+  for entry in @entries {
+    if entry.row.order_id != order_id { continue }
+    line = lines.first_where(it => it.want.staple_id == entry.row.staple_id)
+    bag.set(Row { ..entry.row, name: line?.label.name else entry.row.name }, entry.count)
+  }
+
+  bag.entries
+}
+
 pub view Checklist(order_id: Text, lines: [Line]) {
   live ticks = storage.slot("ticks", Ticks {})
-  live ticked = @ticks.value.entries.filter(entry => entry.row.order_id == order_id)
+  live ticked = @ticks.value.in_bag(order_id, lines)
   live needed = lines.flat_map(line => entries_for(order_id, line))
 
   fn set_in_bag(row: Row, count: Int) { @ticks.change(it => it.set(row, count)) }
@@ -90,7 +109,7 @@ pub view Checklist(order_id: Text, lines: [Line]) {
     }
   }
 
-  for entry in @ticked key entry.row {
+  for entry in @ticked key (entry.row.staple_id, entry.row.size) {
     to_keep = count_in(@needed, entry.row)
     if entry.count <= to_keep { continue }
     extra = entry.row.title(entry.count - to_keep)
