@@ -7,15 +7,16 @@ import ./main { play }
 
 // `Server.FILE.NAME(…)` makes the call that the page would. A client's `send` sends it and returns
 // the result, or fails as it would on the page. `post_call` returns the whole reply.
-pub fn joined(name: Str) -> TestClient {
+pub fn joined(name: Str, called: Str? = none) -> TestClient {
   since = checkpoint()
-  _ = post_join(name, none)
-  as_user(name).with_login(post_join(name, mailed_code(name, since)))
+  _ = post_join(name, none, called: called)
+  as_user(name).with_login(post_join(name, mailed_code(name, since), called: called))
 }
 
-pub fn post_join(name: Str, code: Text?) -> Reply {
-  anonymous()
-    .post_call(Server.account.join(name, "{name.lower_ascii()}@example.com", "a-password", code))
+// Their address is made from `name`, and `called` is for a name that wouldn't make one.
+pub fn post_join(name: Str, code: Text?, called: Str? = none) -> Reply {
+  email = "{name.lower_ascii()}@example.com"
+  anonymous().post_call(Server.account.join(called else name, email, "a-password", code))
 }
 
 // Returns the code in the newest mail to them, which starts with that or with a link that ends in
