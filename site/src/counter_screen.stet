@@ -1,5 +1,4 @@
 // The shopkeeper's counter, with the orders to pack and the bags that are waiting for pickup.
-import text_search
 import ../../share/basket
 import ../../share/wording { shillings }
 import ../../src/counter
@@ -7,6 +6,7 @@ import ../../src/shown_order { ShownOrder }
 import ../../src/takings
 import ./layout { Shell }
 import ./order_parts { OrderLink, is_refigured }
+import ./searching
 
 view CounterScreen(edit search: Text = "") at "/counter" in Shell {
   live orders = await Server.counter.open_orders()
@@ -55,7 +55,7 @@ view CounterScreen(edit search: Text = "") at "/counter" in Shell {
 }
 
 view Queue(orders: [ShownOrder], search: Str, empty: Str) {
-  live found = orders.filter(order => text_search.contains("{order.code} {order.customer}", search))
+  live found = orders.filter(order => searching.matches("{order.code} {order.customer}", search))
 
   if @found.is_empty() {
     <p class="empty">

@@ -1,17 +1,17 @@
 // The shopkeeper's shelf, where a pack is marked sold out with one tap.
 import icons { Icon }
 import router
-import text_search
 import widgets/dialog
 import ../../share/staples { Measure, Pack, Picture, Staple }
 import ../../share/wording { plain_spaces, shillings, size_text }
 import ../../src/shelf
 import ./layout { Field, Shell }
 import ./pictures { StaplePicture }
+import ./searching
 
 view ShelfScreen(edit search: Text = "") at "/shelf" in Shell {
   live stock = await Server.shelf.manage()
-  live shown = @stock.keys().filter(id => text_search.contains(@stock[id].label.name, @search))
+  live shown = @stock.keys().filter(id => searching.matches(@stock[id].label.name, @search))
   live sold_out =
     @stock.values().filter(it => it.is_listed).sum(it => it.packs.count(pack => pack.is_sold_out))
   var is_adding = false

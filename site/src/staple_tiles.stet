@@ -1,10 +1,10 @@
 // The staples that a customer can choose from. A tile stays where it is once it's chosen, so that
 // the next tap lands where it was aimed.
-import text_search
 import ../../share/basket { Want, max_wants }
 import ../../share/staples { Shelf, Staple }
 import ../../share/wording { shillings }
 import ./pictures { StaplePicture }
+import ./searching
 
 // A shelf that's no longer than this is quicker to look through than to search.
 const few_staples = 16
@@ -12,7 +12,7 @@ const few_staples = 16
 pub view StapleTiles(shelf: Shelf, chosen: [Want], on.add: Want, on.remove: Text) {
   var search = ""
   live offered = shelf.keys().filter(id => shelf[id].is_offered())
-  live found = @offered.filter(id => text_search.contains(shelf[id].label.name, @search))
+  live found = @offered.filter(id => searching.matches(shelf[id].label.name, @search))
 
   if @offered.size > few_staples {
     <input
