@@ -59,6 +59,7 @@ A *choice* is one to six packs of a staple, in at most two sizes, none sold out.
 - The checklist has a row for each size, and a tick means that that many are in the bag. If the basket then needs more, the row shows unticked. If it needs fewer, the row stays ticked, and the packer is told to take out the difference. Unticking a row means that none are in the bag.
 - A new name or picture changes no tick, and asks for nothing to be taken out. While a staple is on the order's list, its row and any warning use its current name. Once it's off the list, a warning uses the name that it was ticked under.
 - A packer's ticks are kept on their own device, until they sign out. A colleague doesn't see them.
+- In the searches on "New list", "Shelf" and "Counter", spaces at either end don't count, and several in a row count as one, both in what's typed and in the name. Spaces alone show everything.
 - A staple is taken off the shelf, and never erased. Whether it's sold by weight, by volume or by the piece never changes, since lists rely on that.
 
 ### A carrier bag
