@@ -42,11 +42,11 @@ def new_client():
     return call
 
 
-def join(name):
+def join(name, called=None):
     customer, email = new_client(), f"{name}@example.com"
-    customer("account/join", name=name, email=email, password=PASSWORD)
+    customer("account/join", name=called or name, email=email, password=PASSWORD)
     code = wait_for_log(re.escape(email) + r'": "Your code to join"\n.*?mail: +(\S+)\n')[1]
-    customer("account/join", name=name, email=email, password=PASSWORD, code=code)
+    customer("account/join", name=called or name, email=email, password=PASSWORD, code=code)
     return customer
 
 
