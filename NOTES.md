@@ -15,6 +15,7 @@ A *choice* is one to six packs of a staple, in at most two sizes, none sold out.
 ### An order
 - Only the customer can ever change their limit, their note or their list, including "One pack only" and asking for a carrier bag.
 - An order has the same total on its receipt, in its letter, at the counter and in the takings.
+- The amount that a shopkeeper is asked to confirm reads as the order's total, whatever the customer is called. No person's name changes how the text around it reads, on any screen.
 - Once an order is packed, its sizes, counts, carrier bag, total and limit are fixed, and only a shopkeeper can cancel it.
 - What's packed is the basket that the list, the shelf and the carrier bag's price give at that moment, and that the shopkeeper was looking at, down to each item's name, sizes and counts, and the carrier bag and its price.
 - The packer is only told to take out packs that the basket doesn't need.

@@ -2,6 +2,7 @@
 import error
 import server/backend { Now, Password, Session, User }
 import ../share/joining { ask_for_invitation }
+import ../share/person_name { PersonName }
 import ./access
 import ./account_mail
 import ./nairobi { midnight_before }
@@ -9,9 +10,9 @@ import ./state { database, State }
 
 pub type UserName = state.UserName
 
-pub fn name_of(db: State, user_id: Str) -> Text { db.names.get(user_id) else "" }
+pub fn name_of(db: State, user_id: Str) -> PersonName { PersonName(db.names.get(user_id) else "") }
 
-pub data Me { name: Text, is_shopkeeper: Bool, is_owner: Bool }
+pub data Me { name: PersonName, is_shopkeeper: Bool, is_owner: Bool }
 
 export query me(user: User, db: State) -> Me {
   Me {

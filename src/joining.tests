@@ -53,7 +53,7 @@ fn shown_count(office: BrowserTab) -> Text {
 }
 
 fn customers(owner: TestClient) -> List<Text> {
-  owner.send(Server.people.list()).filter(it => it.role is :customer).map(it => copy it.name)
+  owner.send(Server.people.list()).filter(it => it.role is :customer).map(it => it.name.text())
 }
 
 test "a stranger with many addresses gets 50 accounts in a day, and is mailed no more codes" {
@@ -93,7 +93,7 @@ test "the owner takes two new customers a day, and a shopkeeper invites a third"
 
     juma.send(Server.people.invite("Chebet", "chebet@example.com", :customer))
     anonymous().send(Server.reset.set_password(mailed_code("Chebet", since), "a-password"))
-    expect signed_in("Chebet").send(Server.account.me()).name == "Chebet"
+    expect signed_in("Chebet").send(Server.account.me()).name.text() == "Chebet"
     office.reload()
     expect office.value("New customers a day") == "2"
     expect shown_count(office) == "2 have joined today"
@@ -156,7 +156,7 @@ test "the places come back at midnight in Nairobi, and not when someone is disab
 
     set_places(owner, 1)
     expect refusal("Daudi") == day_is_full
-    expect signed_in("Chebet").send(Server.account.me()).name == "Chebet"
+    expect signed_in("Chebet").send(Server.account.me()).name.text() == "Chebet"
   })
 }
 

@@ -8,6 +8,7 @@ import calls { Seen }
 import server/backend { After, Staff, Tx }
 import server/members
 import server/password_reset
+import ../share/person_name { PersonName }
 import ./account
 import ./account { UserName }
 import ./account_mail
@@ -31,7 +32,7 @@ pub fn add_first_admin() {
 
 pub data Person {
   key id: Text,
-  name: Text,
+  name: PersonName,
   email: Text,
   role: Role,
   is_invited: Bool,

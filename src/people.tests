@@ -67,6 +67,6 @@ test "a shopkeeper can't take away a role by inviting its holder again" with sce
     admin.send(Server.people.invite("cy", "cy@example.com", role))
     expect juma.send(Server.people.invite("Not cy", "cy@example.com", :customer)) fails _
     expect juma.send(Server.people.withdraw(id_of(juma, "cy"))) fails e and e.kind is :forbidden
-    expect admin.send(Server.people.list()).any(it => it.name == "cy" and it.role == role)
+    expect admin.send(Server.people.list()).any(it => it.name.text() == "cy" and it.role == role)
   })
 }

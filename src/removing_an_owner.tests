@@ -141,7 +141,7 @@ test "of every change to every kind of account, just an owner's removal ends sta
     })
 
     is_removal = role is :owner and has_accepted and change is not :enable | :make(:owner)
-    expect me.send(Server.people.list())[1..].map(it => Text("{it.name}"))
+    expect me.send(Server.people.list())[1..].map(it => it.name.text())
       == if is_removal { ["Kim", "Chebet"] } else { ["Kim", "Ali", "Baraka", "Chebet", "Dalia"] }
     expect staff_links.all(code => is_accepted(code) != is_removal) and is_accepted(customer_link)
   })

@@ -1,5 +1,6 @@
 // An order as the page gets it, whether for its customer or for a shopkeeper.
 import ../share/basket { Basket, Note, ShoppingList }
+import ../share/person_name { PersonName }
 import ../share/staples { Shelf }
 import ./access { Opened }
 import ./account
@@ -9,7 +10,7 @@ import ./state { State }
 pub data ShownOrder {
   key id: Text,
   code: Text,
-  customer: Text,
+  customer: PersonName,
   status: Status,
   list: ShoppingList,
   basket: Basket,

@@ -2,6 +2,7 @@
 import fields
 import server/backend { Now, Staff, User }
 import ../share/basket
+import ../share/person_name { PersonName }
 import ./access
 import ./account
 import ./nairobi { midnight_before }
@@ -14,7 +15,7 @@ const max_past_orders = 500
 pub data PastOrder {
   id: Text,
   code: Text,
-  customer: Text,
+  customer: PersonName,
   status: Status,
   total: Int,
   closed_at: Moment,
