@@ -95,6 +95,7 @@ These are in src/access.stet and src/privacy.stet:
 ## What's only tested
 - Everything that the page shows, including the amounts on offer and their prices, the carrier bag's switch, the packer's ticks, and where text wraps. Page tests compare its figures with ones worked out by hand.
 - That the packer is only told to take out packs that the basket doesn't need. src/ticks.tests compares the checklist with a model of the bag, as the shelf and the list change.
+- That no name changes how the text around it reads, including the amount that a shopkeeper confirms. test/drawn_names.py reads back where Chromium draws each letter.
 - That a valid list is accepted, the limits on how many orders one customer can send, and which orders are in "My orders" and "Past orders", and in what order. src/shop_model.tests runs generated days on the server and on a plain model, and compares every basket and the takings after each step.
 - That no other call tells a customer about another's order, and that only staff can use the counter, the takings and the people's list.
 - That a "ready for pickup" letter which is still unsent is dropped when its order ends. One that the relay is already taking may still arrive after that.
@@ -102,6 +103,7 @@ These are in src/access.stet and src/privacy.stet:
 - That no code is mailed once the day is full, the words of the refusals, and that invitations, signing in and resetting a password are never stopped or counted.
 - That an order which is on its way as its customer is disabled is refused. Stet's store does that.
 - That data from before there was a number of new customers opens as it was (test/old_data.py), that orders from before there were several packs do, with "One pack only" on (test/old_orders.py), and that those from before there were carrier bags do, with none (test/old_bagless_orders.py).
+- That removing an owner also withdraws an invitation that an earlier release saved (test/old_invitation.py).
 - That the counter fetches 300 waiting orders, each of 30 staples in eight sizes and a carrier bag, in under a second (test/full_counter.py).
 - The rest of keeping the shelf, and of inviting and disabling people.
 - People acting at once, two phones on one list, lost replies, crashes and restarts.

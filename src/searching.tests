@@ -1,6 +1,7 @@
-// Spaces in the searches on New list, Shelf and Counter.
+// Stray spaces and invisible marks in the searches on New list, Shelf and Counter.
+import calls { Seen }
 import test_tabs { BrowserTab, css }
-import server/scenarios { TestClient }
+import server/scenarios { TestClient, becomes_true }
 import ./account { joined }
 import ./counter { mark_packed }
 import ./main { play }
@@ -44,5 +45,28 @@ test "an order is found with a space after its customer's name or its code" {
     for typed in ["Amina ", "Amina Wanjiru ", "Wanjiru ", "{code} "] {
       expect found(tab, typed) == ["Amina Wanjiru"]
     }
+  })
+}
+
+test "a right-to-left name is found after its code, and Past orders finds it and sorts by it" {
+  play(() => {
+    juma = open_shop()
+    ids = [("Zawadi", "Zawadi"), ("Maryam", "مريم"), ("Ali", "Ali علي")].map(((name, called)) => {
+      place_weekly(joined(name, called: called), 420)
+    })
+
+    (tab, order) = (juma.open_tab("/counter"), juma.send(Server.counter.one(ids[1])))
+    maryam = order.customer.text()
+    expect found(tab, "{order.code} مريم") == [maryam] and found(tab, maryam) == [maryam]
+
+    for id in ids {
+      juma.send(Server.counter.cancel(id, Seen.of(:waiting), "We're closed."))
+    }
+
+    tab.visit("/counter/past")
+    tab.click(css("th button", showing: "Customer"))
+    expect tab.texts(css(".row-link")) == ["\u{2068}Ali علي\u{2069}", "Zawadi", maryam]
+    tab.type(css("input[type=search]"), "مريم")
+    expect becomes_true(2s, () => tab.texts(css(".row-link")) == [maryam])
   })
 }

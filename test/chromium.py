@@ -1,8 +1,9 @@
 """Drives Chromium, for what a page test can't read back: where each letter is drawn."""
 import json, os, pathlib, shutil, subprocess, sys, time
 
-# The visible characters of an element's first line, from left to right.
+# The visible characters of an element's first line, unwrapped, from left to right.
 AS_DRAWN = """element => {
+  element.style.textWrapMode = "nowrap"
   const letters = [], texts = document.createTreeWalker(element, NodeFilter.SHOW_TEXT)
   while (texts.nextNode()) {
     for (const [at, letter] of texts.currentNode.data.split("").entries()) {
