@@ -32,7 +32,7 @@ pub fn relabel(shopkeeper: TestClient, id: Str, name: StapleName, picture: Pictu
   _ = shopkeeper.send(Server.shelf.rename(id, Edit.of(was, Naming { name, picture })))
 }
 
-fn packs_of(client: TestClient, name: Str) -> List<(Int, Int, Bool)> {
+pub fn packs_of(client: TestClient, name: Str) -> List<(Int, Int, Bool)> {
   packs = client.send(Server.shelf.list()).get(id_of(client, name))?.packs else []
   packs.map(pack => (Int(pack.size), Int(pack.price), pack.is_sold_out))
 }
