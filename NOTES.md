@@ -65,6 +65,7 @@ A *choice* is one to six packs of a staple, in at most two sizes, none sold out.
 - A new name or picture changes no tick, and asks for nothing to be taken out. While a staple is on the order's list, its row and any warning use its current name. Once it's off the list, a warning uses the name that it was ticked under.
 - A packer's ticks are kept on their own device, until they sign out. A colleague doesn't see them.
 - In the searches on "New list", "Shelf" and "Counter", spaces at either end don't count, and several in a row count as one, both in what's typed and in the name. Spaces alone show everything.
+- On a screen as narrow as 320 px, a price that's being edited shows in full, up to 100,000, with its size and its buttons in view and no sideways scrolling.
 - A staple is taken off the shelf, and never erased. Whether it's sold by weight, by volume or by the piece never changes, since lists rely on that.
 
 ### A carrier bag

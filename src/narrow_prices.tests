@@ -1,8 +1,9 @@
 // Editing a staple's prices on a narrow phone.
-import test_tabs { css }
+import test_tabs { BrowserTab, css }
 import server/scenarios
+import ../share/staples { Amount, Unit }
 import ./main { play }
-import ./shelf { id_of, open_shop, packs_of }
+import ./shelf { Naming, id_of, open_shop, packs_of }
 
 with scenarios, test_tabs
 
@@ -20,4 +21,40 @@ test "at 320 px, each of Cooking oil's prices shows every digit, and can be chan
     tab.click("Save the price of 500 ml")
     expect packs_of(juma, "Cooking oil")[1] == (500, 175, false)
   })
+}
+
+// The last of each is the size with the longest name.
+table amounts(unit: Unit) -> List<Amount> {
+  :pieces => [1, 30, 1_000_000]
+  else    => [1, 500, 999_999]
+}
+
+test "at any width, the dearest price shows in full, with its size and its buttons in view" {
+  set_time_limit(120s)
+  play(() => {
+    (juma, unit) = (open_shop(), each(Unit.grams, :milliliters, :pieces))
+    id = juma.send(Server.shelf.add_staple(Naming { name: "Dear", picture: :other }, unit.measure))
+    for amount in amounts(unit) { juma.send(Server.shelf.add_pack(id, amount, unit, 100_000)) }
+    tab = juma.open_tab("/shelf/{id}")
+    tab.type("Price in KSh", "100,000")
+    expect_all_in_view(tab)
+
+    // A refusal's message takes room in its row too.
+    size = tab.texts(css(".price-form strong"))[2]
+    tab.type("Price of {size}", "100,001")
+    tab.click("Save the price of {size}")
+    expect tab.is_visible("Enter a price from 1 to 100,000 whole shillings.")
+    expect_all_in_view(tab)
+  })
+}
+
+fn expect_all_in_view(tab: BrowserTab) {
+  for width in [320, 340, 360, 390, 430, 480, 640, 768, 1280] {
+    tab.resize(width, 800)
+    expect not tab.overflows_horizontally(css("html, .price-form, .price-form strong"))
+    expect not tab.overflows_horizontally(css("input[inputmode=numeric]"))
+    parts = tab.bounding_boxes(css(".price-form :is(strong, input, button)"))
+    expect parts.size == 12 and parts.all(it => it.x >= 0 and it.x + it.width <= F64(width))
+    expect parts.all(it => parts.count(other => it.overlaps(other)) == 1)
+  }
 }
