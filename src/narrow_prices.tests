@@ -3,7 +3,7 @@ import test_tabs { BrowserTab, css }
 import server/scenarios
 import ../share/staples { Amount, Unit }
 import ./main { play }
-import ./shelf { Naming, id_of, open_shop, packs_of }
+import ./shelf { Naming, id_of, open_shop, packs_of, reprice }
 
 with scenarios, test_tabs
 
@@ -33,16 +33,21 @@ test "at any width, the dearest price shows in full, with its size and its butto
   set_time_limit(120s)
   play(() => {
     (juma, unit) = (open_shop(), each(Unit.grams, :milliliters, :pieces))
-    id = juma.send(Server.shelf.add_staple(Naming { name: "Dear", picture: :other }, unit.measure))
+    name = "W".repeat(40)
+    id = juma.send(Server.shelf.add_staple(Naming { name, picture: :other }, unit.measure))
     for amount in amounts(unit) { juma.send(Server.shelf.add_pack(id, amount, unit, 100_000)) }
     tab = juma.open_tab("/shelf/{id}")
     tab.type("Price in KSh", "100,000")
     expect_all_in_view(tab)
 
-    // A refusal's message takes room in its row too.
-    size = tab.texts(css(".price-form strong"))[2]
-    tab.type("Price of {size}", "100,001")
-    tab.click("Save the price of {size}")
+    // The messages for a wrong price, and for one that a colleague has changed, take room too.
+    sizes = tab.texts(css(".price-form strong"))
+    tab.type("Price of {sizes[0]}", "99,999")
+    reprice(juma, name, 1, 100_000, 5)
+    tab.click("Save the price of {sizes[0]}")
+    expect tab.is_visible("Keep mine")
+    tab.type("Price of {sizes[2]}", "100,001")
+    tab.click("Save the price of {sizes[2]}")
     expect tab.is_visible("Enter a price from 1 to 100,000 whole shillings.")
     expect_all_in_view(tab)
   })
@@ -53,7 +58,7 @@ fn expect_all_in_view(tab: BrowserTab) {
     tab.resize(width, 800)
     expect not tab.overflows_horizontally(css("html, .price-form, .price-form strong"))
     expect not tab.overflows_horizontally(css("input[inputmode=numeric]"))
-    parts = tab.bounding_boxes(css(".price-form :is(strong, input, button)"))
+    parts = tab.bounding_boxes(css(".price-form > :is(strong, button), .price-form input"))
     expect parts.size == 12 and parts.all(it => it.x >= 0 and it.x + it.width <= F64(width))
     expect parts.all(it => parts.count(other => it.overlaps(other)) == 1)
   }

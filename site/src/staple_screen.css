@@ -1,7 +1,16 @@
+h1 { overflow-wrap: anywhere }
 .columns { align-items: start }
-.price-form { flex-wrap: nowrap }
-.price-form strong { flex: 1 0 4rem; align-self: center; white-space: nowrap }
-.price-form > div { flex: 0 1 9rem; min-width: 0 }
+.columns > form { min-width: 14rem }
+.prices { container-type: inline-size }
+.price-form strong { flex: 1 0 auto; align-self: center; white-space: nowrap }
+.price-form > div { flex: 0 0 9rem; min-width: 0 }
+
+/* In a narrow card the size goes above, so that the field has room for every digit. */
+@container (width < 25rem) {
+  .price-form { row-gap: 0.25rem }
+  .price-form strong { flex-basis: 100% }
+  .price-form > div { flex: 1 0 8rem }
+}
 
 .new-pack {
   grid-template-columns: repeat(auto-fit, minmax(7rem, 1fr));

@@ -28,7 +28,7 @@ view StapleScreen(id: Text) at "/shelf/{id}" in Shell {
     </p>
   }
   <div class="columns">
-    <section class="card stack wide">
+    <section class="card stack wide prices">
       <h2>"Packs and prices"</h2>
       if @staple.packs.is_empty() { <p class="muted">"Add each size that you sell."</p> }
       for pack in @staple.packs {
