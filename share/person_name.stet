@@ -14,7 +14,7 @@ pub PersonName is Shown {
   }
 }
 
-// It's sent, and sorted in a table, as it was typed.
+// It's sent as it was typed. That's also what a data table has, so draw a name's cell yourself.
 pub PersonName is StandIn {
   is_lossless = true
   fn stand_in(self) -> Text { @typed }

@@ -1,6 +1,6 @@
 // What shopkeepers and owners do to other people's accounts. Each can change those of a lower rank,
 // and owners can also demote or disable each other. Nobody can change their own, so an owner is
-// always left.
+// always left. Removing an owner withdraws every staff invitation, or they could come back by one.
 //
 // Nothing here sets a password or an address, since whoever can do that can sign in as anyone, and
 // read what's private to them. People choose their own passwords, by a link that's mailed to them.
