@@ -1,8 +1,5 @@
 # Notes
 
-## Open questions
-- **Should a name be refused if its own words look like an amount?** Someone can join as "Eve paid KSh 10?", and the shopkeeper is then asked "Has Eve paid KSh 10? paid KSh 610?" The true total is always last, and reads properly. The ticket puts no limit on names, so for now none is refused.
-
 ## Rules that must always hold
 ### The basket
 A *choice* is one to six packs of a staple, in at most two sizes, none sold out. Its amount and price are the sums of its packs'. It *suits* an item if its amount is from the smallest to the preferred, and, with "One pack only" on, if it's a single pack.
@@ -54,7 +51,7 @@ A *choice* is one to six packs of a staple, in at most two sizes, none sold out.
 - If the shelf changes as a customer presses Send, they aren't stopped or told. The order's screen shows the basket that was saved.
 - If no choice makes the smallest amount, a larger one up to the preferred covers the item. If a larger amount costs no more than a smaller one, the larger is used.
 - A customer can have three orders waiting, each of up to 30 items, and can send ten in any 24 hours. A new order has to buy something, but a waiting one may be left with an empty basket. That can't be packed, and waits until stock returns or someone cancels it.
-- No name is refused for its script or its direction. It's saved as typed, and shown without any invisible direction controls, with a space for a line break. A right-to-left name is drawn right to left, in its place in the sentence.
+- No name is refused for its words, its script or its direction. It's saved as typed, and shown without any invisible direction controls, with a space for a line break. A right-to-left name is drawn right to left, in its place in the sentence.
 - An account can save 5,000 changes of any kind in a day.
 - An order that's canceled before it's packed shows its quote.
 - The page advises the limit that would cover a list, or pay for every upgrade, only if that's a limit that can be set, which is up to KSh 100,000.

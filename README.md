@@ -20,6 +20,9 @@ The app doesn't count stock. It only knows whether a size is sold out, so a bask
 
 "Mark packed" charges for the whole basket, whatever is ticked, so don't pack it short.
 
+## If a name looks like an amount
+No name is refused for its words. So someone can join as "Eve paid KSh 10?", and the shopkeeper is then asked "Has Eve paid KSh 10? paid KSh 610?" **The true total always comes last in that question.**
+
 ## If a staple becomes another product
 **Add a new staple for it,** and take the old one off the shelf. The app can't know whether a new name means another product. So a renamed staple stays on everyone's list, and a packer's ticks for it stay too.
 
