@@ -1,9 +1,16 @@
 // Scenes get their users from `joined`, `signed_in` and `join_by_form`, and from people.tests.
 import test_tabs { BrowserTab, open_tab }
 import server/scenarios {
-  Checkpoint, Reply, TestClient, anonymous, as_user, becomes_true, checkpoint, last_as_reply,
+  Checkpoint, OutgoingCall, Reply, TestClient, anonymous, as_user, becomes_true, checkpoint,
+  last_as_reply,
 }
 import ./main { play }
+
+pub fn address_of(name: Str) -> Text { "{name.lower_ascii()}@example.com" }
+
+pub fn mail_to(name: Str, since: Checkpoint) -> List<OutgoingCall> {
+  since.outgoing_calls("MAIL {address_of(name)}")
+}
 
 // `Server.FILE.NAME(…)` makes the call that the page would. A client's `send` sends it and returns
 // the result, or fails as it would on the page. `post_call` returns the whole reply.
@@ -15,22 +22,20 @@ pub fn joined(name: Str, called: Str? = none) -> TestClient {
 
 // Their address is made from `name`, and `called` is for a name that wouldn't make one.
 pub fn post_join(name: Str, code: Text?, called: Str? = none) -> Reply {
-  email = "{name.lower_ascii()}@example.com"
-  anonymous().post_call(Server.account.join(called else name, email, "a-password", code))
+  anonymous().post_call(Server.account.join(called else name, address_of(name), "a-password", code))
 }
 
 // Returns the code in the newest mail to them, which starts with that or with a link that ends in
 // it.
 pub fn mailed_code(name: Str, since: Checkpoint) -> Text {
-  to_them: Text = "MAIL {name.lower_ascii()}@example.com"
-  expect becomes_true(20s, () => not since.outgoing_calls(to_them).is_empty())
-  line = copy last_as_reply(since.outgoing_calls(to_them)).body.lines()[0]
+  expect becomes_true(20s, () => not mail_to(name, since).is_empty())
+  line = copy last_as_reply(mail_to(name, since)).body.lines()[0]
   Text(line.cut('#').1 else line)
 }
 
 // The settings in `play` add an admin, who is `signed_in("admin")`.
 pub fn signed_in(name: Str) -> TestClient {
-  signing_in = Server.account.sign_in("{name.lower_ascii()}@example.com", "a-password")
+  signing_in = Server.account.sign_in(address_of(name), "a-password")
   as_user(name).with_login(anonymous().post_call(signing_in))
 }
 
@@ -44,14 +49,14 @@ pub fn join_by_form(tab: BrowserTab, name: Str) {
 // Goes as far as asking for a code.
 pub fn ask_by_form(tab: BrowserTab, name: Str) {
   tab.click("Create an account")
-  tab.type("Email", "{name.lower_ascii()}@example.com")
+  tab.type("Email", address_of(name))
   tab.type("Name", name)
   tab.type("Password", "a-password")
   tab.click("Join")
 }
 
 pub fn sign_in_by_form(tab: BrowserTab, name: Str, password: Str) {
-  tab.type("Email", "{name.lower_ascii()}@example.com")
+  tab.type("Email", address_of(name))
   tab.type("Password", password)
   tab.click("Sign in")
 }

@@ -6,7 +6,7 @@ import ./account { joined }
 import ./main { play }
 import ./orders { contents, place_weekly, set_limit, weekly_list }
 import ./people { invited }
-import ./shelf { Naming, id_of, open_shop, reprice, sell_out }
+import ./shelf { Naming, open_shop, reprice, sell_out, staple_id_of }
 import ./takings
 
 with scenarios
@@ -30,7 +30,7 @@ test "once it's packed, nothing that anyone does changes a basket" {
     mark_packed(juma, id)
     sell_out(juma, "Maize flour", 2000)
     reprice(juma, "Sugar", 500, 85, 300)
-    juma.send(Server.shelf.remove_pack(id_of(juma, "Cooking oil"), 500))
+    juma.send(Server.shelf.remove_pack(staple_id_of(juma, "Cooking oil"), 500))
     too_late = "The shop has already packed this order, so it can't be changed."
     expect set_limit(amina, id, 420, 260) fails e and e.message == too_late
     expect amina.send(Server.orders.cancel(id)) fails e and e.message == too_late
@@ -70,11 +70,11 @@ test "a bag of sugar isn't packed under a name that the shopkeeper never saw" {
     as_seen = packing(juma, id)
     (white, brown) =
       (Naming { name: "Sugar", picture: :sugar }, Naming { name: "Brown sugar", picture: :sugar })
-    _ = juma.send(Server.shelf.rename(id_of(juma, "Sugar"), Edit.of(white, brown)))
+    _ = juma.send(Server.shelf.rename(staple_id_of(juma, "Sugar"), Edit.of(white, brown)))
     expect juma.send(as_seen) fails e and e.message.starts_with("This basket has just changed.")
 
     mark_packed(juma, id)
-    _ = juma.send(Server.shelf.rename(id_of(juma, "Brown sugar"), Edit.of(brown, white)))
+    _ = juma.send(Server.shelf.rename(staple_id_of(juma, "Brown sugar"), Edit.of(brown, white)))
     expect amina.send(Server.orders.one(id)).basket.lines[2].label.name == "Brown sugar"
   })
 }
@@ -154,7 +154,10 @@ test "when a pack sells out as its bag is marked packed, the bag is as it was se
   play(() => {
     (juma, amina) = (open_shop(), joined("Amina"))
     id = place_weekly(amina, 420)
-    calls = [packing(juma, id), Server.shelf.set_sold_out(id_of(juma, "Maize flour"), 2000, true)]
+    calls = [
+      packing(juma, id),
+      Server.shelf.set_sold_out(staple_id_of(juma, "Maize flour"), 2000, true),
+    ]
     simulate(only: [], () => {
       statuses = tasks.map(calls, call => juma.post_call(call).status())
       expect statuses[1] == 200

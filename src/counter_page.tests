@@ -10,7 +10,7 @@ import ./list_page { receipt }
 import ./main { play }
 import ./orders { contents, place_list, place_weekly, set_limit, weekly_list }
 import ./people { invited }
-import ./shelf { id_of, open_shop, sell_out }
+import ./shelf { open_shop, sell_out, staple_id_of }
 
 with scenarios, test_tabs
 
@@ -190,7 +190,7 @@ test "a tick from before there were counts is for one pack" {
     entries = [
       `{"order_id":"ID","staple_id":"FLOUR","size":2000,"title":"Maize flour 2 kg","picture":"flour"}`,
       `{"order_id":"ID","staple_id":"eggs","size":6,"title":"Eggs 6 pieces","picture":"eggs"}`,
-    ].map(it => it.replace("ID", id).replace("FLOUR", id_of(juma, "Maize flour")))
+    ].map(it => it.replace("ID", id).replace("FLOUR", staple_id_of(juma, "Maize flour")))
     tab.store(:local, key, "\{\"entries\":[{entries.join(",")}]}")
     tab.reload()
     expect ticks(tab) == [true, false, false]

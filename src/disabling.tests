@@ -4,12 +4,12 @@ import test_tabs { css }
 import server/scenarios { Checkpoint, TestClient, checkpoint, wait }
 import ../share/basket { ShoppingList, Want }
 import ../share/filling { Limit }
-import ./account { joined, signed_in }
+import ./account { joined, mail_to, signed_in }
 import ./counter { mark_packed, packing }
 import ./main { play }
 import ./orders { place_weekly, weekly_list }
-import ./people { id_of, invited }
-import ./shelf { open_shop }
+import ./people { account_id_of, invited }
+import ./shelf { open_shop, staple_id_of }
 import ./takings
 
 with scenarios
@@ -17,7 +17,7 @@ with scenarios
 const reason = "Your account has been disabled."
 
 fn set_disabled(staff: TestClient, name: Str, is_disabled: Bool) {
-  staff.send(Server.people.set_disabled(id_of(staff, name), is_disabled))
+  staff.send(Server.people.set_disabled(account_id_of(staff, name), is_disabled))
 }
 
 fn open_ids(staff: TestClient) -> List<Text> {
@@ -27,7 +27,7 @@ fn open_ids(staff: TestClient) -> List<Text> {
 // The orders that they've been told are canceled for that reason.
 fn told_of(name: Str, since: Checkpoint) -> List<Text> {
   wait(5m)
-  since.outgoing_calls("MAIL {name.lower_ascii()}@example.com")
+  mail_to(name, since)
     .map(letter => {
       lines = letter.body.lines()
       expect lines[0] == "The shop canceled your order: {reason}"
@@ -87,7 +87,7 @@ test "an order that's sent as its customer is disabled is refused or canceled" {
     (juma, otieno) = (open_shop(), joined("Otieno"))
     (placing, disabling) = (
       Server.orders.place(weekly_list(otieno, 420)),
-      Server.people.set_disabled(id_of(juma, "Otieno"), true),
+      Server.people.set_disabled(account_id_of(juma, "Otieno"), true),
     )
 
     simulate(only: [], () => {
@@ -108,7 +108,7 @@ test "an order that's still arriving is refused if its own customer is disabled"
     statuses = tasks.map_index(2, i => {
       if i == 0 { return otieno.with_slow_body(4s).post_call(placing).status() }
       wait(2s)
-      juma.post_call(Server.people.set_disabled(id_of(juma, name), true)).status()
+      juma.post_call(Server.people.set_disabled(account_id_of(juma, name), true)).status()
     })
 
     if name == "Amina" {
@@ -125,7 +125,7 @@ test "a bag that's packed as its customer is disabled stays packed, or is cancel
   play(() => {
     (juma, otieno) = (open_shop(), joined("Otieno"))
     id = place_weekly(otieno, 420)
-    calls = [packing(juma, id), Server.people.set_disabled(id_of(juma, "Otieno"), true)]
+    calls = [packing(juma, id), Server.people.set_disabled(account_id_of(juma, "Otieno"), true)]
     simulate(only: [], () => {
       statuses = tasks.map(calls, call => juma.post_call(call).status())
       expect statuses[1] == 200
@@ -139,7 +139,7 @@ test "the disabling and the canceling are saved together, even if the server or 
   play(() => {
     (juma, otieno) = (open_shop(), joined("Otieno"))
     ids = [place_weekly(otieno, 260), place_weekly(otieno, 420)]
-    disabling = Server.people.set_disabled(id_of(juma, "Otieno"), true)
+    disabling = Server.people.set_disabled(account_id_of(juma, "Otieno"), true)
     _ = simulate(() => juma.post_call(disabling))
     is_disabled = juma.send(Server.people.list()).any(it => it.is_disabled)
     expect open_ids(juma) == if is_disabled { [] } else { ids[..] }
@@ -152,7 +152,7 @@ test "a shopkeeper is asked first, Otieno's bag stays, and he sees why once he's
     with test_tabs {
   play(() => {
     (juma, otieno, amina) = (open_shop(), joined("Otieno"), joined("Amina"))
-    sugar = Want { staple_id: shelf.id_of(juma, "Sugar"), smallest: 1000, preferred: 1000 }
+    sugar = Want { staple_id: staple_id_of(juma, "Sugar"), smallest: 1000, preferred: 1000 }
     bag = otieno.send(Server.orders.place(ShoppingList { limit: 200, wants: [sugar] }))
     mark_packed(juma, bag)
     waiting = [Limit(260), 420].map(limit => place_weekly(otieno, limit))

@@ -6,7 +6,7 @@ import server/scenarios { TestClient, anonymous, becomes_true, checkpoint, kill,
 import ./account { ask_by_form, joined, mailed_code, post_join, sign_in_by_form, signed_in }
 import ./main { play }
 import ./orders { place_weekly }
-import ./people { id_of, invited }
+import ./people { accept, account_id_of, invited, send_invitation }
 import ./reset
 import ./shelf { open_shop }
 import ./shop { Settings }
@@ -19,12 +19,8 @@ const no_joining = "Ask at the counter for an invitation."
 
 // Returns why they were refused, or "" if they weren't.
 fn refusal(name: Str, code: Text? = none) -> Text {
-  email = "{name.lower_ascii()}@example.com"
-  anonymous().send(Server.account.join(name, email, "a-password", code)) catch e {
-    return copy e.message
-  }
-
-  ""
+  reply = post_join(name, code)
+  if reply.status() == 200 { "" } else { reply.text_at("message") }
 }
 
 // Asks to join, and returns the code that they're mailed.
@@ -91,8 +87,7 @@ test "the owner takes two new customers a day, and a shopkeeper invites a third"
     wait(1m)
     expect since.outgoing_calls("MAIL").is_empty()
 
-    juma.send(Server.people.invite("Chebet", "chebet@example.com", :customer))
-    anonymous().send(Server.reset.set_password(mailed_code("Chebet", since), "a-password"))
+    accept(send_invitation(juma, "Chebet", :customer))
     expect signed_in("Chebet").send(Server.account.me()).name.text() == "Chebet"
     office.reload()
     expect office.value("New customers a day") == "2"
@@ -146,7 +141,7 @@ test "the places come back at midnight in Nairobi, and not when someone is disab
     wait(3m)
     expect joined_today(owner) == 0
     _ = joined("Baraka")
-    owner.send(Server.people.set_disabled(id_of(owner, "Baraka"), true))
+    owner.send(Server.people.set_disabled(account_id_of(owner, "Baraka"), true))
     expect refusal("Chebet") == day_is_full
     wait(3h)  // It's now past midnight in UTC too.
     expect refusal("Chebet") == day_is_full
@@ -219,7 +214,7 @@ test "the form for a session that has ended follows the number too" {
   play(() => {
     (tab, places) = (joined("Amina").open_tab("/orders"), each(DailyPlaces(0), 1))
     owner = shop_with_places(places)
-    owner.send(Server.people.set_disabled(id_of(owner, "Amina"), true))
+    owner.send(Server.people.set_disabled(account_id_of(owner, "Amina"), true))
     expect becomes_true(1m, () => tab.is_visible("Your session has ended."))
     wait(1s)
     expect tab.is_visible("Create an account") == (places == 1)

@@ -6,7 +6,7 @@ import ../share/basket { ShoppingList, Want }
 import ./account { joined, signed_in }
 import ./main { play }
 import ./orders { contents, place_weekly, weekly_list }
-import ./shelf { Naming, id_of, open_shop, reprice, sell_out }
+import ./shelf { Naming, open_shop, reprice, sell_out, staple_id_of }
 
 with scenarios, test_tabs
 
@@ -102,7 +102,7 @@ test "a list that's being written follows the shelf, and lasts through a reload"
     juma = open_shop()
     tab = write_list(joined("Amina"), "420")
     sell_out(juma, "Maize flour", 2000)
-    juma.send(Server.shelf.set_listed(id_of(juma, "Sugar"), false))
+    juma.send(Server.shelf.set_listed(staple_id_of(juma, "Sugar"), false))
     refigured = "Maize flour, 1 kg, KSh 85, Cooking oil, 1 L, KSh 320, Sugar, Sold out = KSh 405"
     expect becomes_true(15s, () => receipt(tab) == refigured)
     expect tab.texts(css(".tile small"))[..3] == ["From KSh 45", "From KSh 90", "From KSh 90"]
@@ -278,7 +278,7 @@ test "an item keeps its amounts as One pack only is switched, and as a size is r
     tab.click("One pack only of Wheat flour")
     expect receipt(tab) == "Wheat flour, 4 × 2 kg, KSh 720 = KSh 720"
 
-    juma.send(Server.shelf.remove_pack(id_of(juma, "Wheat flour"), 2000))
+    juma.send(Server.shelf.remove_pack(staple_id_of(juma, "Wheat flour"), 2000))
     wait(5s)
     expect selects.map(it => tab.value(it)) == ["3000", "8000"]
     expect on_offer(tab)[5..] == ["6 kg · 570/-", "8 kg · sold out"]

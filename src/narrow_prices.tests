@@ -3,14 +3,14 @@ import test_tabs { BrowserTab, css }
 import server/scenarios
 import ../share/staples { Amount, Unit }
 import ./main { play }
-import ./shelf { Naming, id_of, open_shop, packs_of, reprice }
+import ./shelf { Naming, open_shop, packs_of, reprice, staple_id_of }
 
 with scenarios, test_tabs
 
 test "at 320 px, each of Cooking oil's prices shows every digit, and can be changed" {
   play(() => {
     juma = open_shop()
-    oil = id_of(juma, "Cooking oil")
+    oil = staple_id_of(juma, "Cooking oil")
     juma.send(Server.shelf.add_pack(oil, 5, :liters, 1450))
     juma.send(Server.shelf.add_pack(oil, 20, :liters, 100_000))
     tab = juma.open_tab("/shelf/{oil}")

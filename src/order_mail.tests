@@ -1,7 +1,7 @@
 import calls { Seen }
 import server/scenarios { Checkpoint, checkpoint, kill, last_as_reply, set_peer, start, wait }
 import ../share/wording { plain_spaces }
-import ./account { joined }
+import ./account { joined, mail_to }
 import ./counter { mark_packed }
 import ./main { play }
 import ./order { Status }
@@ -12,7 +12,7 @@ with scenarios
 
 pub fn only_mail_to_amina(since: Checkpoint) -> List<Text> {
   wait(1m)
-  sent = since.outgoing_calls("MAIL amina@example.com")
+  sent = mail_to("Amina", since)
   expect sent.size == 1
   last_as_reply(sent).body.lines().map(line => plain_spaces(line))
 }
@@ -61,7 +61,7 @@ test "a customer isn't called to pick up an order after they've been told that i
 
 // What the letters since then have said of this order.
 fn news_of(id: Str, since: Checkpoint) -> List<Status> {
-  letters = since.outgoing_calls("MAIL amina@example.com").filter(letter => letter.contains(id))
+  letters = mail_to("Amina", since).filter(letter => letter.contains(id))
   letters.map(letter => if letter.contains("ready for pickup") { :packed } else { :canceled })
 }
 

@@ -9,7 +9,7 @@ import ../share/staples { PackSize }
 import ../share/wording { packs_text, plain_spaces }
 import ./account { joined }
 import ./main { play }
-import ./shelf { id_of, open_shop, reprice, sell_out }
+import ./shelf { open_shop, reprice, sell_out, staple_id_of }
 
 with scenarios
 
@@ -17,9 +17,9 @@ with scenarios
 // all, and 645 to have them in full. Each has "One pack only" on.
 pub fn weekly_list(client: TestClient, limit: Limit) -> ShoppingList {
   wants = [
-    Want { staple_id: id_of(client, "Maize flour"), smallest: 1000, preferred: 2000 },
-    Want { staple_id: id_of(client, "Cooking oil"), smallest: 250, preferred: 1000 },
-    Want { staple_id: id_of(client, "Sugar"), smallest: 500, preferred: 1000 },
+    Want { staple_id: staple_id_of(client, "Maize flour"), smallest: 1000, preferred: 2000 },
+    Want { staple_id: staple_id_of(client, "Cooking oil"), smallest: 250, preferred: 1000 },
+    Want { staple_id: staple_id_of(client, "Sugar"), smallest: 500, preferred: 1000 },
   ]
 
   ShoppingList { limit, wants: wants[..] }
@@ -36,7 +36,7 @@ pub fn list_of(
   items: [(Str, PackSize, PackSize)],
 ) -> ShoppingList {
   wants = items.map(((name, smallest, preferred)) => {
-    Want { staple_id: id_of(client, name), smallest, preferred, is_one_pack: false }
+    Want { staple_id: staple_id_of(client, name), smallest, preferred, is_one_pack: false }
   })
 
   ShoppingList { limit, wants }
@@ -74,7 +74,7 @@ test "a waiting basket follows the shelf, and stays within its limit" {
     expect contents(amina, id) == "2 kg, none, 1 kg = 325"
     sell_out(juma, "Cooking oil", 500, is_sold_out: false)
     expect contents(amina, id) == "2 kg, 500 ml, 500 g = 415"
-    juma.send(Server.shelf.set_listed(id_of(juma, "Maize flour"), false))
+    juma.send(Server.shelf.set_listed(staple_id_of(juma, "Maize flour"), false))
     expect contents(amina, id) == "none, 500 ml, 1 kg = 335"
   })
 }
@@ -144,8 +144,10 @@ test "a list can't name what isn't sold" {
 test "the server refuses a list that the page could never make" {
   play(() => {
     (_, amina) = (open_shop(), joined("Amina"))
-    want =
-      `{"staple_id":"RICE","smallest":500,"preferred":1000}`.replace("RICE", id_of(amina, "Rice"))
+    want = `{"staple_id":"RICE","smallest":500,"preferred":1000}`.replace(
+      "RICE",
+      staple_id_of(amina, "Rice"),
+    )
     backwards = want.replace(":500,", ":2000,")
     expect post_list(amina, "500", want).status() == 200
     for limit in ["0", "-500", "100001", "99.5"] {

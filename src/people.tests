@@ -1,23 +1,38 @@
 import test_tabs { open_tab }
 import server/scenarios { TestClient, anonymous, checkpoint }
-import ./account { mailed_code, signed_in }
+import ./account { address_of, mailed_code, signed_in }
 import ./main { play }
 import ./people
 import ./reset
 import ./roles { Role }
 
-// Returns someone whom the admin has invited, and their account's id.
-pub fn invited(name: Str, role: Role = :customer) -> (TestClient, Text) {
-  (admin, since) = (signed_in("admin"), checkpoint())
-  admin.send(Server.people.invite(name, "{name.lower_ascii()}@example.com", role))
-  anonymous().send(Server.reset.set_password(mailed_code(name, since), "a-password"))
-  (signed_in(name), id_of(admin, name))
+// Returns the code in their link.
+pub fn send_invitation(sender: TestClient, name: Str, role: Role) -> Text {
+  since = checkpoint()
+  sender.send(Server.people.invite(name, address_of(name), role))
+  mailed_code(name, since)
 }
 
-pub fn id_of(staff: TestClient, name: Str) -> Text {
+pub fn accept(code: Str) {
+  anonymous().send(Server.reset.set_password(code, "a-password"))
+}
+
+// A link that works is used up by this.
+pub fn link_works(code: Str) -> Bool {
+  accept(code) catch _ { return false }
+  true
+}
+
+// Returns someone who has accepted the owner's invitation, and their account's id.
+pub fn invited(name: Str, role: Role = :customer) -> (TestClient, Text) {
+  admin = signed_in("admin")
+  accept(send_invitation(admin, name, role))
+  (signed_in(name), account_id_of(admin, name))
+}
+
+pub fn account_id_of(staff: TestClient, name: Str) -> Text {
   everyone = staff.send(Server.people.list())
-  copy (everyone.first_where(it => it.email == "{name.lower_ascii()}@example.com")
-    else panic("not listed")).id
+  copy (everyone.first_where(it => it.email == address_of(name)) else panic("not listed")).id
 }
 
 test "an admin invites someone as staff, demotes them, and disables them"
@@ -29,7 +44,7 @@ test "an admin invites someone as staff, demotes them, and disables them"
     office.type("Their email", "ann@example.com")
     office.type("Their role", "shopkeeper")
     office.click("Invite")
-    anonymous().send(Server.reset.set_password(mailed_code("ann", since), "a-password"))
+    accept(mailed_code("ann", since))
 
     ann = signed_in("ann")
     expect ann.send(Server.people.list()).size == 2
@@ -54,7 +69,7 @@ test "staff can't give a role, or change their equals or an admin" with scenario
 test "an admin can disable another, even the first, but not themselves" with scenarios {
   play(() => {
     ((ann, ann_id), first) = (invited("ann", :owner), signed_in("admin"))
-    ann.send(Server.people.set_disabled(id_of(ann, "admin"), true))
+    ann.send(Server.people.set_disabled(account_id_of(ann, "admin"), true))
     expect first.send(Server.people.list()) fails e and e.kind is :signed_out
     expect ann.send(Server.people.set_disabled(ann_id, true)) fails e and e.kind is :forbidden
   })
@@ -66,7 +81,8 @@ test "a shopkeeper can't take away a role by inviting its holder again" with sce
     role = each(Role.shopkeeper, :owner)
     admin.send(Server.people.invite("cy", "cy@example.com", role))
     expect juma.send(Server.people.invite("Not cy", "cy@example.com", :customer)) fails _
-    expect juma.send(Server.people.withdraw(id_of(juma, "cy"))) fails e and e.kind is :forbidden
+    expect juma.send(Server.people.withdraw(account_id_of(juma, "cy"))) fails e
+      and e.kind is :forbidden
     expect admin.send(Server.people.list()).any(it => it.name.text() == "cy" and it.role == role)
   })
 }

@@ -1,26 +1,13 @@
 // What disabling or demoting an owner does to the invitations that haven't been accepted.
 import tasks
 import test_tabs
-import server/scenarios { TestClient, anonymous, checkpoint, kill, start, wait }
-import ./account { joined, mailed_code, signed_in }
+import server/scenarios { TestClient, kill, start, wait }
+import ./account { joined, signed_in }
 import ./main { play }
-import ./people { id_of, invited }
+import ./people { account_id_of, invited, link_works, send_invitation }
 import ./roles { Role }
-import ./reset
 
 with scenarios
-
-// Returns the code in their link.
-fn invite(sender: TestClient, name: Str, role: Role) -> Text {
-  since = checkpoint()
-  sender.send(Server.people.invite(name, "{name.lower_ascii()}@example.com", role))
-  mailed_code(name, since)
-}
-
-fn is_accepted(code: Str) -> Bool {
-  anonymous().send(Server.reset.set_password(code, "a-password")) catch _ { return false }
-  true
-}
 
 // Such as "Ali: owner".
 fn everyone(staff: TestClient) -> List<Text> {
@@ -30,8 +17,8 @@ fn everyone(staff: TestClient) -> List<Text> {
 test "removing an owner ends every staff invitation for good, whoever sent it" with test_tabs {
   play(() => {
     (me, (kim, _)) = (signed_in("admin"), invited("Kim", :owner))
-    (ali, chebet) = (invite(kim, "Ali", :owner), invite(kim, "Chebet", :customer))
-    baraka = invite(me, "Baraka", :shopkeeper)
+    (ali, chebet) = (send_invitation(kim, "Ali", :owner), send_invitation(kim, "Chebet", :customer))
+    baraka = send_invitation(me, "Baraka", :shopkeeper)
     (removing, restoring) = each(
       ("Disable kim@example.com", "Enable kim@example.com"),
       ("Make kim@example.com shopkeeper", "Make kim@example.com owner"),
@@ -41,16 +28,16 @@ test "removing an owner ends every staff invitation for good, whoever sent it" w
     tab = me.open_tab("/people")
     tab.click(removing)
     expect not tab.screen().contains("Ali") and not tab.screen().contains("Baraka")
-    expect not is_accepted(ali) and not is_accepted(baraka)
+    expect not link_works(ali) and not link_works(baraka)
     kill()
     start([])
-    expect not is_accepted(ali) and not is_accepted(baraka)
+    expect not link_works(ali) and not link_works(baraka)
     tab.reload()
     tab.click(restoring)
-    expect not is_accepted(ali) and not is_accepted(baraka) and is_accepted(chebet)
+    expect not link_works(ali) and not link_works(baraka) and link_works(chebet)
 
-    afresh = invite(me, "Baraka", :shopkeeper)
-    expect not is_accepted(baraka) and is_accepted(afresh)
+    afresh = send_invitation(me, "Baraka", :shopkeeper)
+    expect not link_works(baraka) and link_works(afresh)
     expect everyone(signed_in("Baraka"))
       == ["Owner: owner", "Kim: owner", "Chebet: customer", "Baraka: shopkeeper"]
   })
@@ -59,10 +46,10 @@ test "removing an owner ends every staff invitation for good, whoever sent it" w
 test "a customer's invitation that was made an owner's is withdrawn too" with test_tabs {
   play(() => {
     (me, (kim, kim_id)) = (signed_in("admin"), invited("Kim", :owner))
-    ali = invite(kim, "Ali", :customer)
+    ali = send_invitation(kim, "Ali", :customer)
     kim.open_tab("/people").click("Make ali@example.com owner")
     me.send(Server.people.set_disabled(kim_id, true))
-    expect not is_accepted(ali)
+    expect not link_works(ali)
   })
 }
 
@@ -78,12 +65,13 @@ test "nothing is withdrawn by a refused change, or by one to anyone but an owner
   play(() => {
     (me, (_, kim_id)) = (signed_in("admin"), invited("Kim", :owner))
     ((juma, juma_id), _) = (invited("Juma", :shopkeeper), joined("Amina"))
-    (baraka, dalia) = (invite(me, "Baraka", :shopkeeper), invite(me, "Dalia", :owner))
+    (baraka, dalia) =
+      (send_invitation(me, "Baraka", :shopkeeper), send_invitation(me, "Dalia", :owner))
     expect juma.send(Server.people.set_disabled(kim_id, true)) fails e and e.kind is :forbidden
-    me.send(Server.people.set_role(id_of(me, "Dalia"), :shopkeeper))
+    me.send(Server.people.set_role(account_id_of(me, "Dalia"), :shopkeeper))
     me.send(Server.people.set_disabled(juma_id, true))
-    me.send(Server.people.set_disabled(id_of(me, "Amina"), true))
-    expect is_accepted(baraka) and is_accepted(dalia)
+    me.send(Server.people.set_disabled(account_id_of(me, "Amina"), true))
+    expect link_works(baraka) and link_works(dalia)
     expect everyone(me)[4..] == ["Baraka: shopkeeper", "Dalia: shopkeeper"]
   })
 }
@@ -91,11 +79,11 @@ test "nothing is withdrawn by a refused change, or by one to anyone but an owner
 test "an invitation that's sent or raised as its sender is removed is refused or withdrawn" {
   play(() => {
     (me, (kim, kim_id)) = (signed_in("admin"), invited("Kim", :owner))
-    _ = invite(kim, "Chebet", :customer)
+    _ = send_invitation(kim, "Chebet", :customer)
     calls = [
       Server.people.invite("Ali", "ali@example.com", :owner),
       each(Server.people.set_disabled(kim_id, true), Server.people.set_role(kim_id, :shopkeeper)),
-      Server.people.set_role(id_of(me, "Chebet"), :owner),
+      Server.people.set_role(account_id_of(me, "Chebet"), :owner),
     ]
 
     simulate(only: [], () => {
@@ -110,9 +98,9 @@ test "an invitation that's sent or raised as its sender is removed is refused or
 test "the removal and the withdrawing are saved together, even if the server or its disk fails" {
   play(() => {
     (me, (kim, kim_id)) = (signed_in("admin"), invited("Kim", :owner))
-    ali = invite(kim, "Ali", :owner)
+    ali = send_invitation(kim, "Ali", :owner)
     _ = simulate(() => me.post_call(Server.people.set_disabled(kim_id, true)))
-    expect me.send(Server.people.list()).any(it => it.is_disabled) == not is_accepted(ali)
+    expect me.send(Server.people.list()).any(it => it.is_disabled) == not link_works(ali)
   })
 }
 
@@ -123,15 +111,15 @@ test "of every change to every kind of account, just an owner's removal ends sta
   play(() => {
     me = signed_in("admin")
     (role, has_accepted, is_disabled) = (each(Role.all), each(true, false), each(false, true))
-    link = invite(me, "Kim", role)
-    if has_accepted { expect is_accepted(link) }
-    kim = id_of(me, "Kim")
+    link = send_invitation(me, "Kim", role)
+    if has_accepted { expect link_works(link) }
+    kim = account_id_of(me, "Kim")
     me.send(Server.people.set_disabled(kim, is_disabled))
 
-    staff_links = [invite(me, "Ali", :owner), invite(me, "Baraka", :shopkeeper)]
-    customer_link = invite(me, "Chebet", :customer)
-    _ = invite(me, "Dalia", :owner)
-    me.send(Server.people.set_disabled(id_of(me, "Dalia"), true))
+    staff_links = [send_invitation(me, "Ali", :owner), send_invitation(me, "Baraka", :shopkeeper)]
+    customer_link = send_invitation(me, "Chebet", :customer)
+    _ = send_invitation(me, "Dalia", :owner)
+    me.send(Server.people.set_disabled(account_id_of(me, "Dalia"), true))
 
     change = each(Change.disable, :enable, :make(:customer), :make(:shopkeeper), :make(:owner))
     me.send(match change {
@@ -143,6 +131,6 @@ test "of every change to every kind of account, just an owner's removal ends sta
     is_removal = role is :owner and has_accepted and change is not :enable | :make(:owner)
     expect me.send(Server.people.list())[1..].map(it => it.name.text())
       == if is_removal { ["Kim", "Chebet"] } else { ["Kim", "Ali", "Baraka", "Chebet", "Dalia"] }
-    expect staff_links.all(code => is_accepted(code) != is_removal) and is_accepted(customer_link)
+    expect staff_links.all(code => link_works(code) != is_removal) and link_works(customer_link)
   })
 }

@@ -13,17 +13,19 @@ pub fn open_shop() -> TestClient {
   juma
 }
 
-pub fn id_of(client: TestClient, name: Str) -> Text {
+pub fn staple_id_of(client: TestClient, name: Str) -> Text {
   stock = client.send(Server.shelf.list())
   stock.keys().first_where(id => stock.get(id)?.label.name == name) else panic("it isn't there")
 }
 
 pub fn sell_out(shopkeeper: TestClient, name: Str, size: PackSize, is_sold_out: Bool = true) {
-  shopkeeper.send(Server.shelf.set_sold_out(id_of(shopkeeper, name), size, is_sold_out))
+  shopkeeper.send(Server.shelf.set_sold_out(staple_id_of(shopkeeper, name), size, is_sold_out))
 }
 
 pub fn reprice(shopkeeper: TestClient, name: Str, size: PackSize, was: Price, now: Price) {
-  _ = shopkeeper.send(Server.shelf.set_price(id_of(shopkeeper, name), size, Edit.of(was, now)))
+  _ = shopkeeper.send(
+    Server.shelf.set_price(staple_id_of(shopkeeper, name), size, Edit.of(was, now))
+  )
 }
 
 pub fn relabel(shopkeeper: TestClient, id: Str, name: StapleName, picture: Picture) {
@@ -33,7 +35,7 @@ pub fn relabel(shopkeeper: TestClient, id: Str, name: StapleName, picture: Pictu
 }
 
 pub fn packs_of(client: TestClient, name: Str) -> List<(Int, Int, Bool)> {
-  packs = client.send(Server.shelf.list()).get(id_of(client, name))?.packs else []
+  packs = client.send(Server.shelf.list()).get(staple_id_of(client, name))?.packs else []
   packs.map(pack => (Int(pack.size), Int(pack.price), pack.is_sold_out))
 }
 
@@ -49,7 +51,7 @@ test "a visitor can't see the shelf, and a customer can't change it" {
 test "packs stay in order of size, and a change to one leaves the others alone" {
   play(() => {
     juma = open_shop()
-    rice = id_of(juma, "Rice")
+    rice = staple_id_of(juma, "Rice")
     juma.send(Server.shelf.add_pack(rice, 0.25, :kilograms, 50))
     juma.send(Server.shelf.remove_pack(rice, 1000))
     sell_out(juma, "Rice", 500)
@@ -62,7 +64,7 @@ test "packs stay in order of size, and a change to one leaves the others alone" 
 test "a pack is refused if its size is taken, is in the wrong unit or is one too many" {
   play(() => {
     juma = open_shop()
-    rice = id_of(juma, "Rice")
+    rice = staple_id_of(juma, "Rice")
     expect juma.send(Server.shelf.add_pack(rice, 1, :kilograms, 50)) fails e
       and e.message == "There's already a pack of 1\u{a0}kg."
     expect juma.send(Server.shelf.add_pack(rice, 3, :liters, 50)) fails e
@@ -84,7 +86,7 @@ test "no two staples share a name, and the common ones are only added to an empt
       (Naming { name: "SUGAR", picture: :sugar }, Naming { name: "Rice", picture: :rice })
     taken = "Another staple already has that name."
     expect juma.send(Server.shelf.add_staple(sugar, :weight)) fails e and e.message == taken
-    expect juma.send(Server.shelf.rename(id_of(juma, "Rice"), Edit.of(rice, sugar))) fails e
+    expect juma.send(Server.shelf.rename(staple_id_of(juma, "Rice"), Edit.of(rice, sugar))) fails e
       and e.message == taken
     expect juma.send(Server.shelf.add_common_staples()) fails e and e.kind is :invalid
     expect juma.send(Server.shelf.list()).size == 12

@@ -10,7 +10,7 @@ import ./counter { packing }
 import ./main { play }
 import ./order { Status }
 import ./orders { weekly_list }
-import ./people { id_of }
+import ./people { account_id_of }
 import ./shelf { open_shop, reprice, sell_out }
 import ./shop { set_bag_price }
 import ./takings
@@ -266,7 +266,7 @@ test "the server agrees with a plain model of the shop" (steps: Steps) with scen
         :disable_and_enable(who) => {
           customer = Int(who % 2)
           for is_disabled in [true, false] {
-            juma.send(Server.people.set_disabled(id_of(juma, names[customer]), is_disabled))
+            juma.send(Server.people.set_disabled(account_id_of(juma, names[customer]), is_disabled))
           }
 
           customers[customer] = signed_in(names[customer])

@@ -10,14 +10,14 @@ import ./account { joined }
 import ./counter_page { change_limit, checklist }
 import ./main { play }
 import ./orders { list_of, place_list }
-import ./shelf { id_of, open_shop, relabel }
+import ./shelf { open_shop, relabel, staple_id_of }
 
 with scenarios, test_tabs
 
 test "a new picture or name leaves a row ticked, with nothing to take out" {
   play(() => {
     (juma, amina) = (open_shop(), joined("Amina"))
-    sugar = id_of(juma, "Sugar")
+    sugar = staple_id_of(juma, "Sugar")
     tab = juma.open_tab("/counter/{place_list(amina, 800, [("Sugar", 500, 1000)])}")
     tab.click("Sugar 1 kg")
     for name in ["Sugar", "White sugar"] {
@@ -39,7 +39,7 @@ test "what's to be taken out goes by its new name" {
     id = place_list(amina, 350, [("Milk", 1000, 3000)])
     tab = juma.open_tab("/counter/{id}")
     tab.click("Milk 3 × 1 L")
-    relabel(juma, id_of(juma, "Milk"), "Fresh milk", :milk)
+    relabel(juma, staple_id_of(juma, "Milk"), "Fresh milk", :milk)
     change_limit(amina, id, 120)
     expect checklist(tab)
       == (["Fresh milk 1 L"], [true], ["Take Fresh milk 2 × 1 L out of the bag."])
@@ -53,7 +53,7 @@ test "a phone's older ticks are kept, and a row that it has under two names coun
     tab = juma.open_tab("/counter/{id}")
     tab.click("Sugar 1 kg")
     key = tab.stored_keys(:local).first_where(it => it.contains("ticks")) else panic("it's ticked")
-    (sugar, milk) = (id_of(juma, "Sugar"), id_of(juma, "Milk"))
+    (sugar, milk) = (staple_id_of(juma, "Sugar"), staple_id_of(juma, "Milk"))
     saved = `{"stet_version":2,"row":{"order_id":"ID","staple_id":"STAPLE","size":1000,"name":"NAME","size_name":"SIZE","picture":"other"},"count":COUNT}`
     entries = [
       (sugar, "Sukari", "1 kg", "3"),
@@ -129,7 +129,7 @@ test "the packer is told to take out just what's in the bag and isn't needed" (s
   set_time_limit(120s)
   play(() => {
     (juma, amina, names) = (open_shop(), joined("Amina"), ["Sugar", "Milk"])
-    ids = names.map(name => id_of(juma, name))
+    ids = names.map(name => staple_id_of(juma, name))
     list = list_of(amina, 800, [("Sugar", 500, 1500), ("Milk", 1000, 3000)])
     id = amina.send(Server.orders.place(list))
     tab = juma.open_tab("/counter/{id}")
