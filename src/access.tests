@@ -29,12 +29,12 @@ test "each route keeps users apart" with scenarios {
 test "only staff can tell what a member's email address is" with scenarios {
   set_time_limit(5m)
   two_worlds.run(play_with_stock, worlds => {
-    (admin, (bo, _)) = (signed_in("admin"), invited("bo"))
+    (owner, (bo, _)) = (signed_in("owner"), invited("bo"))
     _ = worlds.secretly_either(
-      owner: admin,
+      owner: owner,
       outsiders: [bo, anonymous()],
-      () => admin.post_call(Server.people.invite("Ann", "ann@example.com", :customer)),
-      () => admin.post_call(Server.people.invite("Ann", "amy@example.com", :customer)),
+      () => owner.post_call(Server.people.invite("Ann", "ann@example.com", :customer)),
+      () => owner.post_call(Server.people.invite("Ann", "amy@example.com", :customer)),
     )
 
     set_limit(bo, place_weekly(bo, 420), 420, 500)
@@ -75,7 +75,7 @@ test "another customer can't tell that someone has an order, or that it's been p
 
 fn play_with_stock(scene: fn()) {
   play(() => {
-    signed_in("admin").send(Server.shelf.add_common_staples())
+    signed_in("owner").send(Server.shelf.add_common_staples())
     scene()
   })
 }
@@ -89,7 +89,7 @@ const only_for_owners = """
 // This is called for each of two users, on one server. If the test can't make an export work, it
 // prints a line to add here, and a release waits for that.
 fn set_up_users(name: Str) -> Customer {
-  (user, signed_out, admin) = (joined(name), joined("old-{name}"), signed_in("admin"))
+  (user, signed_out, owner) = (joined(name), joined("old-{name}"), signed_in("owner"))
   expect signed_out.post("/_calls/sign_out", "").status() == 204
   ((clerk, _), (leaver, leaver_id)) =
     (invited("clerk-{name}", :shopkeeper), invited("left-{name}", :shopkeeper))
@@ -101,11 +101,11 @@ fn set_up_users(name: Str) -> Customer {
     clerk.send(Server.shelf.add_pack(id, 2, unit, 50))
   }
 
-  was = admin.send(Server.shop.overview()).settings
-  _ = admin.send(Server.shop.set_details(Edit.of(was, Settings { ..was, till: "552310" })))
+  was = owner.send(Server.shop.overview()).settings
+  _ = owner.send(Server.shop.set_details(Edit.of(was, Settings { ..was, till: "552310" })))
   Customer {
     people: [user],
-    staff: [copy admin, copy clerk],  // They may see every user's data.
+    staff: [copy owner, copy clerk],  // They may see every user's data.
     staff_only: [
       "/_calls/counter/*",
       "/_calls/people/*",
@@ -114,6 +114,6 @@ fn set_up_users(name: Str) -> Customer {
       "/_calls/shelf/* except /_calls/shelf/list",
     ],
     refused: [(signed_out, "/_calls/account/me"), (clerk, only_for_owners)],
-    leavers: [(leaver, admin.new_call(Server.people.set_disabled(leaver_id, true)))],
+    leavers: [(leaver, owner.new_call(Server.people.set_disabled(leaver_id, true)))],
   }
 }

@@ -25,7 +25,7 @@ const usual_items = "Maize flour, 2 kg, KSh 160, Cooking oil, 1 L, KSh 320, Suga
 
 // Returns the owner, a shopkeeper and a customer.
 fn open_with_bags() -> (TestClient, TestClient, TestClient) {
-  (owner, juma) = (signed_in("admin"), open_shop())
+  (owner, juma) = (signed_in("owner"), open_shop())
   set_bag_price(owner, 20)
   (owner, juma, joined("Amina"))
 }

@@ -76,7 +76,7 @@ test "a shopkeeper's own order stays if a colleague tries to disable her, but no
     expect set_disabled(juma, "Wanjiru", true) fails e and e.kind is :forbidden
     expect wanjiru.send(Server.orders.one(id)).status is :waiting
     expect told_of("Wanjiru", since).is_empty()
-    set_disabled(signed_in("admin"), "Wanjiru", true)
+    set_disabled(signed_in("owner"), "Wanjiru", true)
     expect juma.send(Server.counter.one(id)).status is :canceled
     expect told_of("Wanjiru", since) == [id]
   })

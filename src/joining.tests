@@ -31,13 +31,13 @@ fn code_for(name: Str) -> Text {
 }
 
 fn set_places(client: TestClient, daily_places: DailyPlaces) {
-  was = signed_in("admin").send(Server.shop.overview()).settings
+  was = signed_in("owner").send(Server.shop.overview()).settings
   _ = client.send(Server.shop.set_details(Edit.of(was, Settings { ..was, daily_places })))
 }
 
 // Returns the owner.
 fn shop_with_places(places: DailyPlaces) -> TestClient {
-  owner = signed_in("admin")
+  owner = signed_in("owner")
   set_places(owner, places)
   owner
 }
@@ -62,13 +62,13 @@ test "a stranger with many addresses gets 50 accounts in a day, and is mailed no
     expect refusal("a+50") == day_is_full
     wait(1m)
     expect since.outgoing_calls("MAIL").is_empty()
-    expect signed_in("admin").send(Server.people.list()).size == 51
+    expect signed_in("owner").send(Server.people.list()).size == 51
   })
 }
 
 test "the owner takes two new customers a day, and a shopkeeper invites a third" {
   play(() => {
-    ((juma, _), office) = (invited("Juma", :shopkeeper), signed_in("admin").open_tab("/account"))
+    ((juma, _), office) = (invited("Juma", :shopkeeper), signed_in("owner").open_tab("/account"))
     expect office.value("New customers a day") == "50"
     expect shown_count(office) == "0 have joined today"
     office.type("New customers a day", "2")
@@ -231,13 +231,13 @@ test "only an owner can see or change the number" {
       expect not other.open_tab("/account").is_visible("New customers a day")
     }
 
-    expect signed_in("admin").send(Server.shop.overview()).settings.daily_places == 50
+    expect signed_in("owner").send(Server.shop.overview()).settings.daily_places == 50
   })
 }
 
 test "the number is a whole one from 0 to 1,000, whether it's typed or sent straight to the server" {
   play(() => {
-    owner = signed_in("admin")
+    owner = signed_in("owner")
     office = owner.open_tab("/account")
     for (typed, message) in [
       ("-1", "Enter a whole number from 0 to 1,000."),

@@ -25,9 +25,9 @@ pub fn link_works(code: Str) -> Bool {
 
 // Returns someone who has accepted the owner's invitation, and their account's id.
 pub fn invited(name: Str, role: Role = :customer) -> (TestClient, Text) {
-  admin = signed_in("admin")
-  accept(send_invitation(admin, name, role))
-  (signed_in(name), account_id_of(admin, name))
+  owner = signed_in("owner")
+  accept(send_invitation(owner, name, role))
+  (signed_in(name), account_id_of(owner, name))
 }
 
 pub fn account_id_of(staff: TestClient, name: Str) -> Text {
@@ -35,10 +35,10 @@ pub fn account_id_of(staff: TestClient, name: Str) -> Text {
   copy (everyone.first_where(it => it.email == address_of(name)) else panic("not listed")).id
 }
 
-test "an admin invites someone as staff, demotes them, and disables them"
+test "an owner invites someone as a shopkeeper, demotes them, and disables them"
     with scenarios, test_tabs {
   play(() => {
-    (office, since) = (signed_in("admin").open_tab("/account"), checkpoint())
+    (office, since) = (signed_in("owner").open_tab("/account"), checkpoint())
     office.click("People")
     office.type("Their name", "ann")
     office.type("Their email", "ann@example.com")
@@ -55,7 +55,7 @@ test "an admin invites someone as staff, demotes them, and disables them"
   })
 }
 
-test "staff can't give a role, or change their equals or an admin" with scenarios {
+test "a shopkeeper can't give a role, or change another shopkeeper or an owner" with scenarios {
   play(() => {
     ((ann, _), _) = (invited("ann", :shopkeeper), invited("bo", :shopkeeper))
     inviting = Server.people.invite("cy", "cy@example.com", :shopkeeper)
@@ -66,10 +66,10 @@ test "staff can't give a role, or change their equals or an admin" with scenario
   })
 }
 
-test "an admin can disable another, even the first, but not themselves" with scenarios {
+test "an owner can disable another, even the first, but not themselves" with scenarios {
   play(() => {
-    ((ann, ann_id), first) = (invited("ann", :owner), signed_in("admin"))
-    ann.send(Server.people.set_disabled(account_id_of(ann, "admin"), true))
+    ((ann, ann_id), first) = (invited("ann", :owner), signed_in("owner"))
+    ann.send(Server.people.set_disabled(account_id_of(ann, "owner"), true))
     expect first.send(Server.people.list()) fails e and e.kind is :signed_out
     expect ann.send(Server.people.set_disabled(ann_id, true)) fails e and e.kind is :forbidden
   })
@@ -77,12 +77,12 @@ test "an admin can disable another, even the first, but not themselves" with sce
 
 test "a shopkeeper can't take away a role by inviting its holder again" with scenarios {
   play(() => {
-    ((juma, _), admin) = (invited("juma", :shopkeeper), signed_in("admin"))
+    ((juma, _), owner) = (invited("juma", :shopkeeper), signed_in("owner"))
     role = each(Role.shopkeeper, :owner)
-    admin.send(Server.people.invite("cy", "cy@example.com", role))
+    owner.send(Server.people.invite("cy", "cy@example.com", role))
     expect juma.send(Server.people.invite("Not cy", "cy@example.com", :customer)) fails _
     expect juma.send(Server.people.withdraw(account_id_of(juma, "cy"))) fails e
       and e.kind is :forbidden
-    expect admin.send(Server.people.list()).any(it => it.name.text() == "cy" and it.role == role)
+    expect owner.send(Server.people.list()).any(it => it.name.text() == "cy" and it.role == role)
   })
 }

@@ -16,7 +16,7 @@ fn everyone(staff: TestClient) -> List<Text> {
 
 test "removing an owner ends every staff invitation for good, whoever sent it" with test_tabs {
   play(() => {
-    (me, (kim, _)) = (signed_in("admin"), invited("Kim", :owner))
+    (me, (kim, _)) = (signed_in("owner"), invited("Kim", :owner))
     (ali, chebet) = (send_invitation(kim, "Ali", :owner), send_invitation(kim, "Chebet", :customer))
     baraka = send_invitation(me, "Baraka", :shopkeeper)
     (removing, restoring) = each(
@@ -45,7 +45,7 @@ test "removing an owner ends every staff invitation for good, whoever sent it" w
 
 test "a customer's invitation that was made an owner's is withdrawn too" with test_tabs {
   play(() => {
-    (me, (kim, kim_id)) = (signed_in("admin"), invited("Kim", :owner))
+    (me, (kim, kim_id)) = (signed_in("owner"), invited("Kim", :owner))
     ali = send_invitation(kim, "Ali", :customer)
     kim.open_tab("/people").click("Make ali@example.com owner")
     me.send(Server.people.set_disabled(kim_id, true))
@@ -56,14 +56,14 @@ test "a customer's invitation that was made an owner's is withdrawn too" with te
 test "People warns an owner of it, and not a shopkeeper" with test_tabs {
   play(() => {
     warning = "Disabling or demoting an owner withdraws all staff invitations."
-    expect signed_in("admin").open_tab("/people").is_visible(warning)
+    expect signed_in("owner").open_tab("/people").is_visible(warning)
     expect not invited("Juma", :shopkeeper).0.open_tab("/people").is_visible(warning)
   })
 }
 
 test "nothing is withdrawn by a refused change, or by one to anyone but an owner who has accepted" {
   play(() => {
-    (me, (_, kim_id)) = (signed_in("admin"), invited("Kim", :owner))
+    (me, (_, kim_id)) = (signed_in("owner"), invited("Kim", :owner))
     ((juma, juma_id), _) = (invited("Juma", :shopkeeper), joined("Amina"))
     (baraka, dalia) =
       (send_invitation(me, "Baraka", :shopkeeper), send_invitation(me, "Dalia", :owner))
@@ -78,7 +78,7 @@ test "nothing is withdrawn by a refused change, or by one to anyone but an owner
 
 test "an invitation that's sent or raised as its sender is removed is refused or withdrawn" {
   play(() => {
-    (me, (kim, kim_id)) = (signed_in("admin"), invited("Kim", :owner))
+    (me, (kim, kim_id)) = (signed_in("owner"), invited("Kim", :owner))
     _ = send_invitation(kim, "Chebet", :customer)
     calls = [
       Server.people.invite("Ali", "ali@example.com", :owner),
@@ -97,7 +97,7 @@ test "an invitation that's sent or raised as its sender is removed is refused or
 
 test "the removal and the withdrawing are saved together, even if the server or its disk fails" {
   play(() => {
-    (me, (kim, kim_id)) = (signed_in("admin"), invited("Kim", :owner))
+    (me, (kim, kim_id)) = (signed_in("owner"), invited("Kim", :owner))
     ali = send_invitation(kim, "Ali", :owner)
     _ = simulate(() => me.post_call(Server.people.set_disabled(kim_id, true)))
     expect me.send(Server.people.list()).any(it => it.is_disabled) == not link_works(ali)
@@ -109,7 +109,7 @@ type Change = disable | enable | make(Role)
 test "of every change to every kind of account, just an owner's removal ends staff invitations" {
   set_time_limit(120s)
   play(() => {
-    me = signed_in("admin")
+    me = signed_in("owner")
     (role, has_accepted, is_disabled) = (each(Role.all), each(true, false), each(false, true))
     link = send_invitation(me, "Kim", role)
     if has_accepted { expect link_works(link) }

@@ -16,7 +16,7 @@ pub fn set_bag_price(owner: TestClient, bag_price: BagPrice?) {
 
 test "the owner sets the till number, and a customer is shown it once their bag is ready" {
   play(() => {
-    (juma, amina, office) = (open_shop(), joined("Amina"), signed_in("admin").open_tab("/account"))
+    (juma, amina, office) = (open_shop(), joined("Amina"), signed_in("owner").open_tab("/account"))
     office.type("Shop name", "Baraka Minimart")
     office.type("Where and when to pick up", "Ngong Road, until 9")
     office.type("M-Pesa till number", "12ab56")
@@ -37,7 +37,7 @@ test "a shopkeeper can't point the customers at another till" {
   play(() => {
     juma = open_shop()
     expect not juma.open_tab("/account").is_visible("Save shop details")
-    was = signed_in("admin").send(Server.shop.overview()).settings
+    was = signed_in("owner").send(Server.shop.overview()).settings
     expect juma.send(Server.shop.set_details(Edit.of(was, Settings {
       ..was,
       till: "999999",
@@ -47,7 +47,7 @@ test "a shopkeeper can't point the customers at another till" {
 
 test "a carrier bag's price starts blank, and is from 1 to 500 whole shillings" {
   play(() => {
-    owner = signed_in("admin")
+    owner = signed_in("owner")
     office = owner.open_tab("/account")
     expect office.value("Carrier bag price") == ""
     for (typed, saved) in [
@@ -65,7 +65,7 @@ test "a carrier bag's price starts blank, and is from 1 to 500 whole shillings" 
 
 test "the server refuses a carrier bag's price that the page would" {
   play(() => {
-    (owner, price) = (signed_in("admin"), each("1", "500", "0", "501", "2.5"))
+    (owner, price) = (signed_in("owner"), each("1", "500", "0", "501", "2.5"))
     was = `{"name":"Last Shilling","pickup":"","daily_places":50}`
     now = was.replace("50", "50,\"bag_price\":{price}")
     reply = owner.post("/_calls/shop/set_details", "\{\"change\":\{\"was\":{was},\"now\":{now}}}")
@@ -75,7 +75,7 @@ test "the server refuses a carrier bag's price that the page would" {
 
 test "only an owner can set a carrier bag's price" {
   play(() => {
-    was = signed_in("admin").send(Server.shop.overview()).settings
+    was = signed_in("owner").send(Server.shop.overview()).settings
     setting = Server.shop.set_details(Edit.of(was, Settings { ..was, bag_price: 20 }))
     for other in [open_shop(), joined("Amina")] {
       expect other.send(setting) fails e and e.kind is :forbidden

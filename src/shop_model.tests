@@ -168,7 +168,7 @@ type Steps = List<Step> where it.size <= 30
 test "the server agrees with a plain model of the shop" (steps: Steps) with scenarios {
   set_time_limit(5m)
   play(() => {
-    (owner, juma, names) = (signed_in("admin"), open_shop(), ["Amina", "Baraka"])
+    (owner, juma, names) = (signed_in("owner"), open_shop(), ["Amina", "Baraka"])
     set_bag_price(owner, 20)
     var customers = names.map(name => joined(name))
     var shelf = ModelShelf { packs: first_packs, bag_price: 20 }
