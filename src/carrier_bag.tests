@@ -2,16 +2,15 @@
 // hand.
 import calls { Edit }
 import tasks
-import test_tabs { BrowserTab, css }
+import test_tabs { css }
 import server/scenarios { TestClient, checkpoint, kill, start, wait }
 import ../share/basket { ShoppingList }
-import ../share/filling { Limit }
 import ./account { joined, signed_in }
 import ./counter { mark_packed, packing }
-import ./list_page { receipt }
+import ./list_page { receipt, write_weekly }
 import ./main { play }
 import ./order_mail { only_mail_to_amina }
-import ./orders { contents, list_of }
+import ./orders { contents, list_of, place_weekly, weekly_list }
 import ./several_packs { notices }
 import ./shelf { open_shop, sell_out }
 import ./shop { Settings, set_bag_price }
@@ -21,7 +20,7 @@ with scenarios, test_tabs
 const bag_switch = "Add a carrier bag (KSh 20)"
 const no_room = "The carrier bag doesn't fit within your limit."
 const for_packer = "Pack this in a carrier bag."
-const usual_items = "Maize flour, 2 kg, KSh 160, Cooking oil, 1 L, KSh 320, Sugar, 1 kg, KSh 165"
+const items_in_full = "Maize flour, 2 kg, KSh 160, Cooking oil, 1 L, KSh 320, Sugar, 1 kg, KSh 165"
 
 // Returns the owner, a shopkeeper and a customer.
 fn open_with_bags() -> (TestClient, TestClient, TestClient) {
@@ -30,41 +29,20 @@ fn open_with_bags() -> (TestClient, TestClient, TestClient) {
   (owner, juma, joined("Amina"))
 }
 
-// It takes 260 to cover the items, and 645 to have them in full.
-fn usual_list(client: TestClient, limit: Limit = 800, wants_bag: Bool = true) -> ShoppingList {
-  list = list_of(client, limit, [
-    ("Maize flour", 1000, 2000), ("Cooking oil", 250, 1000), ("Sugar", 500, 1000),
-  ])
-  ShoppingList { ..list, wants_bag }
-}
-
-fn place_usual(customer: TestClient, limit: Limit = 800, wants_bag: Bool = true) -> Text {
-  customer.send(Server.orders.place(usual_list(customer, limit: limit, wants_bag: wants_bag)))
-}
-
-fn write_usual_list(customer: TestClient) -> BrowserTab {
-  tab = customer.open_tab("/list")
-  tab.type("Spending limit", "800")
-  for name in ["Maize flour", "Cooking oil", "Sugar"] { tab.click(name) }
-  tab.type("Smallest size of Maize flour", "1000")
-  tab.type("Smallest size of Sugar", "500")
-  tab
-}
-
 test "the switch adds a bag to the receipt and to its bar, and takes it off again" {
   play(() => {
     (_, _, amina) = open_with_bags()
-    tab = write_usual_list(amina)
-    expect not tab.is_checked(bag_switch) and receipt(tab) == "{usual_items} = KSh 645"
+    tab = write_weekly(amina, "800", is_one_pack: false)
+    expect not tab.is_checked(bag_switch) and receipt(tab) == "{items_in_full} = KSh 645"
     tab.click(bag_switch)
     tab.reload()
-    expect receipt(tab) == "{usual_items}, Carrier bag, KSh 20 = KSh 665"
+    expect receipt(tab) == "{items_in_full}, Carrier bag, KSh 20 = KSh 665"
     expect tab.texts(css(".legend dt")) == ["Smallest sizes", "Upgrades", "Bag", "Left of 800"]
     expect tab.texts(css(".legend dd")) == ["KSh 260", "KSh 385", "KSh 20", "KSh 135"]
     expect (tab.attribute(css(".limit-bar .bag"), "style") else "").contains("2.5%")
 
     tab.click(bag_switch)
-    expect receipt(tab) == "{usual_items} = KSh 645" and tab.count(css(".bag")) == 0
+    expect receipt(tab) == "{items_in_full} = KSh 645" and tab.count(css(".bag")) == 0
     expect tab.texts(css(".legend dd")) == ["KSh 260", "KSh 385", "KSh 155"]
   })
 }
@@ -79,7 +57,7 @@ test "a bag never takes a basket over its limit, or the place of an item" {
       ("279", "1 kg, 250 ml, 500 g", 260, false),
       ("85", "1 kg, none, none", 85, false),
     )
-    tab = write_usual_list(amina)
+    tab = write_weekly(amina, "800", is_one_pack: false)
     tab.click(bag_switch)
     tab.type("Spending limit", limit)
     previewed = receipt(tab)
@@ -94,7 +72,7 @@ test "a bag never takes a basket over its limit, or the place of an item" {
 test "a limit that's advised for a list with a bag does what it says" {
   play(() => {
     (_, _, amina) = open_with_bags()
-    tab = write_usual_list(amina)
+    tab = write_weekly(amina, "800", is_one_pack: false)
     tab.click(bag_switch)
     for (limit, advice) in [
       ("260", "A limit of KSh 280 would cover every item that's in stock."),
@@ -113,7 +91,7 @@ test "a limit that's advised for a list with a bag does what it says" {
 test "a list that buys nothing, or that asks for no bag, isn't told that a bag doesn't fit" {
   play(() => {
     (_, _, amina) = open_with_bags()
-    tab = write_usual_list(amina)
+    tab = write_weekly(amina, "800", is_one_pack: false)
     tab.type("Spending limit", "260")
     expect not tab.is_visible(no_room)
     tab.click(bag_switch)
@@ -125,9 +103,9 @@ test "a list that buys nothing, or that asks for no bag, isn't told that a bag d
 test "neither an owner nor another customer can ask for a bag in someone's order" {
   play(() => {
     (owner, juma, amina) = open_with_bags()
-    id = place_usual(amina, wants_bag: false)
-    asking =
-      Server.orders.change(id, Edit.of(usual_list(amina, wants_bag: false), usual_list(amina)))
+    was = weekly_list(amina, 800, is_one_pack: false)
+    id = amina.send(Server.orders.place(was))
+    asking = Server.orders.change(id, Edit.of(was, ShoppingList { ..was, wants_bag: true }))
     for other in [owner, juma, joined("Baraka")] {
       expect other.send(asking) fails e and e.kind is :not_found
     }
@@ -141,11 +119,11 @@ test "neither an owner nor another customer can ask for a bag in someone's order
 test "the switch follows the price, and without one shows only on a list that has it on" {
   play(() => {
     (owner, _, amina) = open_with_bags()
-    tab = write_usual_list(amina)
+    tab = write_weekly(amina, "800", is_one_pack: false)
     tab.click(bag_switch)
     set_bag_price(owner, none)
     wait(5s)
-    expect receipt(tab) == "{usual_items} = KSh 645" and not tab.is_visible(no_room)
+    expect receipt(tab) == "{items_in_full} = KSh 645" and not tab.is_visible(no_room)
     tab.click("Add a carrier bag (none today)")
     expect not tab.screen().contains("carrier bag")
     set_bag_price(owner, 30)
@@ -157,7 +135,7 @@ test "the switch follows the price, and without one shows only on a list that ha
 test "an order with a bag has one total on its receipt, in its letter, at the counter and in the takings" {
   play(() => {
     (_, juma, amina) = open_with_bags()
-    (id, since) = (place_usual(amina), checkpoint())
+    (id, since) = (place_weekly(amina, 800, is_one_pack: false, wants_bag: true), checkpoint())
     counter_tab = juma.open_tab("/counter/{id}")
     expect counter_tab.is_visible(for_packer)
     expect counter_tab.is_visible("That fixes the basket at KSh 665, and can't be undone.")
@@ -170,7 +148,7 @@ test "an order with a bag has one total on its receipt, in its letter, at the co
     ]
 
     tab = amina.open_tab("/orders/{id}")
-    expect receipt(tab) == "{usual_items}, Carrier bag, KSh 20 = KSh 665"
+    expect receipt(tab) == "{items_in_full}, Carrier bag, KSh 20 = KSh 665"
     expect tab.texts(css(".pickup dd")) == ["KSh 665"]
     counter_tab.visit("/counter")
     expect counter_tab.texts(css(".stats dd"))[1] == "KSh 665"
@@ -193,26 +171,27 @@ test "an order with a bag has one total on its receipt, in its letter, at the co
 test "a waiting order follows the bag's price, and a packed one doesn't" {
   play(() => {
     (owner, juma, amina) = open_with_bags()
-    (packed, waiting) = (place_usual(amina), place_usual(amina))
+    packed = place_weekly(amina, 800, is_one_pack: false, wants_bag: true)
+    waiting = place_weekly(amina, 800, is_one_pack: false, wants_bag: true)
     mark_packed(juma, packed)
     (tab, as_seen) = (amina.open_tab("/orders/{waiting}"), packing(juma, waiting))
     set_bag_price(owner, 30)
     expect notices(tab) == ["Carrier bag is now KSh 30, instead of KSh 20."]
-    expect receipt(tab) == "{usual_items}, Carrier bag, KSh 30 = KSh 675"
+    expect receipt(tab) == "{items_in_full}, Carrier bag, KSh 30 = KSh 675"
     expect juma.send(as_seen) fails e and e.message.starts_with("This basket has just changed.")
 
     kill()
     start([])
     tab.visit("/orders/{packed}")
     expect notices(tab).is_empty()
-      and receipt(tab) == "{usual_items}, Carrier bag, KSh 20 = KSh 665"
+      and receipt(tab) == "{items_in_full}, Carrier bag, KSh 20 = KSh 665"
   })
 }
 
 test "a dearer bag shrinks an upgrade, or is left out, and the order stays within its limit" {
   play(() => {
     (owner, _, amina) = open_with_bags()
-    id = place_usual(amina, limit: 665)
+    id = place_weekly(amina, 665, is_one_pack: false, wants_bag: true)
     tab = amina.open_tab("/orders/{id}")
     set_bag_price(owner, 30)
     expect notices(tab) == [
@@ -223,18 +202,18 @@ test "a dearer bag shrinks an upgrade, or is left out, and the order stays withi
     expect contents(amina, id) == "1 kg, 250 ml, 500 g = 665"
     set_bag_price(owner, 406)
     expect notices(tab) == ["Carrier bag is no longer in the basket."]
-    expect receipt(tab) == "{usual_items} = KSh 645"
+    expect receipt(tab) == "{items_in_full} = KSh 645"
   })
 }
 
 test "a list keeps its switch while there are no bags, and gets one when they're back" {
   play(() => {
     (owner, juma, amina) = open_with_bags()
-    id = place_usual(amina)
+    id = place_weekly(amina, 800, is_one_pack: false, wants_bag: true)
     tab = amina.open_tab("/orders/{id}")
     set_bag_price(owner, none)
     expect notices(tab) == ["Carrier bag is no longer in the basket."]
-    expect receipt(tab) == "{usual_items} = KSh 645"
+    expect receipt(tab) == "{items_in_full} = KSh 645"
     expect not juma.open_tab("/counter/{id}").screen().contains("carrier bag")
     expect not amina.open_tab("/list").screen().contains("carrier bag")
 
@@ -245,7 +224,7 @@ test "a list keeps its switch while there are no bags, and gets one when they're
     expect notices(tab).is_empty()
     set_bag_price(owner, 20)
     expect notices(tab) == ["Carrier bag is now in the basket: KSh 20."]
-    expect receipt(tab) == "{usual_items}, Carrier bag, KSh 20 = KSh 665"
+    expect receipt(tab) == "{items_in_full}, Carrier bag, KSh 20 = KSh 665"
   })
 }
 
@@ -268,11 +247,10 @@ test "a bag by itself isn't charged for, packed or ordered" {
 test "Mark packed is stopped once if the customer has just asked for a bag, or stopped asking" {
   play(() => {
     ((_, juma, amina), wants_bag) = (open_with_bags(), each(false, true))
-    id = place_usual(amina, wants_bag: not wants_bag)
+    was = weekly_list(amina, 800, is_one_pack: false, wants_bag: not wants_bag)
+    id = amina.send(Server.orders.place(was))
     as_seen = packing(juma, id)
-    edited =
-      Edit.of(usual_list(amina, wants_bag: not wants_bag), usual_list(amina, wants_bag: wants_bag))
-    _ = amina.send(Server.orders.change(id, edited))
+    _ = amina.send(Server.orders.change(id, Edit.of(was, ShoppingList { ..was, wants_bag })))
     expect juma.send(as_seen) fails e and e.message.starts_with("This basket has just changed.")
     mark_packed(juma, id)
     expect contents(amina, id).ends_with(if wants_bag { "= 665" } else { "= 645" })
@@ -282,7 +260,8 @@ test "Mark packed is stopped once if the customer has just asked for a bag, or s
 test "when the bag's price rises as an order is marked packed, it's as it was seen, or is refigured" {
   play(() => {
     (owner, juma, amina) = open_with_bags()
-    (id, was) = (place_usual(amina), owner.send(Server.shop.overview()).settings)
+    id = place_weekly(amina, 800, is_one_pack: false, wants_bag: true)
+    was = owner.send(Server.shop.overview()).settings
     pack_it = packing(juma, id)
     raise = Server.shop.set_details(Edit.of(was, Settings { ..was, bag_price: 30 }))
     simulate(only: [], () => {

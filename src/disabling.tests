@@ -2,14 +2,13 @@
 import tasks
 import test_tabs { css }
 import server/scenarios { Checkpoint, TestClient, checkpoint, wait }
-import ../share/basket { ShoppingList, Want }
 import ../share/filling { Limit }
 import ./account { joined, mail_to, signed_in }
 import ./counter { mark_packed, packing }
 import ./main { play }
-import ./orders { place_weekly, weekly_list }
+import ./orders { list_of, place_weekly, weekly_list }
 import ./people { account_id_of, invited }
-import ./shelf { open_shop, staple_id_of }
+import ./shelf { open_shop }
 import ./takings
 
 with scenarios
@@ -152,8 +151,8 @@ test "a shopkeeper is asked first, Otieno's bag stays, and he sees why once he's
     with test_tabs {
   play(() => {
     (juma, otieno, amina) = (open_shop(), joined("Otieno"), joined("Amina"))
-    sugar = Want { staple_id: staple_id_of(juma, "Sugar"), smallest: 1000, preferred: 1000 }
-    bag = otieno.send(Server.orders.place(ShoppingList { limit: 200, wants: [sugar] }))
+    sugar = list_of(otieno, 200, [("Sugar", 1000, 1000)], is_one_pack: true)
+    bag = otieno.send(Server.orders.place(sugar))
     mark_packed(juma, bag)
     waiting = [Limit(260), 420].map(limit => place_weekly(otieno, limit))
     _ = place_weekly(amina, 420)

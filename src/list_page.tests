@@ -11,12 +11,12 @@ import ./shelf { Naming, open_shop, reprice, sell_out, staple_id_of }
 with scenarios, test_tabs
 
 // This is `weekly_list`, as someone would enter it.
-fn write_list(customer: TestClient, limit: Str) -> BrowserTab {
+pub fn write_weekly(customer: TestClient, limit: Str, is_one_pack: Bool = true) -> BrowserTab {
   tab = customer.open_tab("/list")
   tab.type("Spending limit", limit)
   for name in ["Maize flour", "Cooking oil", "Sugar"] {
     tab.click(name)
-    tab.click("One pack only of {name}")
+    if is_one_pack { tab.click("One pack only of {name}") }
   }
 
   tab.type("Smallest size of Maize flour", "1000")
@@ -32,7 +32,7 @@ pub fn receipt(tab: BrowserTab) -> Text {
 test "the basket shrinks as the limit is lowered, and says where the money goes" {
   play(() => {
     _ = open_shop()
-    tab = write_list(joined("Amina"), "500")
+    tab = write_weekly(joined("Amina"), "500")
     expect receipt(tab)
       == "Maize flour, 2 kg, KSh 160, Cooking oil, 500 ml, KSh 170, Sugar, 1 kg, KSh 165 = KSh 495"
     expect tab.texts(css(".result"))
@@ -59,7 +59,7 @@ test "a customer is never advised of a limit that they can't enter" {
   play(() => {
     juma = open_shop()
     reprice(juma, "Maize flour", 2000, 160, 99_515)
-    tab = write_list(joined("Amina"), "500")
+    tab = write_weekly(joined("Amina"), "500")
     expect tab.is_visible("A limit of KSh 100,000 would pay for every upgrade.")
     reprice(juma, "Maize flour", 2000, 99_515, 99_516)
     expect becomes_true(15s, () => tab.count(css(".advice")) == 0)
@@ -69,7 +69,7 @@ test "a customer is never advised of a limit that they can't enter" {
 test "moving an item up covers it first, and removing one frees its money" {
   play(() => {
     _ = open_shop()
-    tab = write_list(joined("Amina"), "200")
+    tab = write_weekly(joined("Amina"), "200")
     tab.click("Move Sugar")
     tab.press("arrowup")
     tab.press("enter")
@@ -89,7 +89,7 @@ test "moving an item up covers it first, and removing one frees its money" {
 test "the smallest and preferred sizes can't cross" {
   play(() => {
     _ = open_shop()
-    tab = write_list(joined("Amina"), "1000")
+    tab = write_weekly(joined("Amina"), "1000")
     tab.type("Smallest size of Maize flour", "5000")
     expect tab.value("Preferred size of Maize flour") == "5000"
     tab.type("Preferred size of Maize flour", "500")
@@ -100,7 +100,7 @@ test "the smallest and preferred sizes can't cross" {
 test "a list that's being written follows the shelf, and lasts through a reload" {
   play(() => {
     juma = open_shop()
-    tab = write_list(joined("Amina"), "420")
+    tab = write_weekly(joined("Amina"), "420")
     sell_out(juma, "Maize flour", 2000)
     juma.send(Server.shelf.set_listed(staple_id_of(juma, "Sugar"), false))
     refigured = "Maize flour, 1 kg, KSh 85, Cooking oil, 1 L, KSh 320, Sugar, Sold out = KSh 405"
@@ -141,7 +141,7 @@ test "on each screen with a list, every kind of edit lasts through a reload and 
     (_, amina) = (open_shop(), joined("Amina"))
     id = place_weekly(amina, 420)
     tab = match each("new", "again", "change") {
-      "new" => write_list(amina, "420")
+      "new" => write_weekly(amina, "420")
       screen => amina.open_tab("/orders/{id}/{screen}")
     }
 
@@ -299,7 +299,7 @@ test "no amount on offer is larger than a size may be" {
 test "a mistake is explained, and the list stays" {
   play(() => {
     _ = open_shop()
-    tab = write_list(joined("Amina"), "0")
+    tab = write_weekly(joined("Amina"), "0")
     tab.click("Send to the shop")
     expect tab.is_visible("Enter a limit from 1 to 100,000 whole shillings.")
     tab.type("Spending limit", "50")
@@ -312,7 +312,7 @@ test "a mistake is explained, and the list stays" {
 test "a list is sent once, whatever the network does" {
   play(() => {
     (_, amina) = (open_shop(), joined("Amina"))
-    tab = write_list(amina, "420")
+    tab = write_weekly(amina, "420")
     tab.set_network(each(:ok, :lost_request(1), :lost_reply(1), :repeat(5s)))
     tab.click("Send to the shop")
     wait(45s)

@@ -13,30 +13,15 @@ import ./shelf { open_shop, reprice, sell_out, staple_id_of }
 
 with scenarios
 
-// Flour is 85 or 160, oil is 90, 170 or 320, and sugar is 85 or 165. So it takes 260 to cover them
-// all, and 645 to have them in full. Each has "One pack only" on.
-pub fn weekly_list(client: TestClient, limit: Limit) -> ShoppingList {
-  wants = [
-    Want { staple_id: staple_id_of(client, "Maize flour"), smallest: 1000, preferred: 2000 },
-    Want { staple_id: staple_id_of(client, "Cooking oil"), smallest: 250, preferred: 1000 },
-    Want { staple_id: staple_id_of(client, "Sugar"), smallest: 500, preferred: 1000 },
-  ]
-
-  ShoppingList { limit, wants: wants[..] }
-}
-
-pub fn place_weekly(customer: TestClient, limit: Limit) -> Text {
-  customer.send(Server.orders.place(weekly_list(customer, limit)))
-}
-
-// Each item is a staple's name and its two amounts, and has "One pack only" off.
+// Each item is a staple's name and its two amounts.
 pub fn list_of(
   client: TestClient,
   limit: Limit,
   items: [(Str, PackSize, PackSize)],
+  is_one_pack: Bool = false,
 ) -> ShoppingList {
   wants = items.map(((name, smallest, preferred)) => {
-    Want { staple_id: staple_id_of(client, name), smallest, preferred, is_one_pack: false }
+    Want { staple_id: staple_id_of(client, name), smallest, preferred, is_one_pack }
   })
 
   ShoppingList { limit, wants }
@@ -44,6 +29,31 @@ pub fn list_of(
 
 pub fn place_list(customer: TestClient, limit: Limit, items: [(Str, PackSize, PackSize)]) -> Text {
   customer.send(Server.orders.place(list_of(customer, limit, items)))
+}
+
+// The list that most scenes use. With "One pack only" on, flour is 85 or 160, oil is 90, 170 or
+// 320, and sugar is 85 or 165. On or off, it takes 260 to cover them, and 645 to have them in full.
+pub fn weekly_list(
+  client: TestClient,
+  limit: Limit,
+  is_one_pack: Bool = true,
+  wants_bag: Bool = false,
+) -> ShoppingList {
+  items: [(Str, PackSize, PackSize)] = [
+    ("Maize flour", 1000, 2000), ("Cooking oil", 250, 1000), ("Sugar", 500, 1000),
+  ]
+
+  ShoppingList { ..list_of(client, limit, items, is_one_pack: is_one_pack), wants_bag }
+}
+
+pub fn place_weekly(
+  customer: TestClient,
+  limit: Limit,
+  is_one_pack: Bool = true,
+  wants_bag: Bool = false,
+) -> Text {
+  list = weekly_list(customer, limit, is_one_pack: is_one_pack, wants_bag: wants_bag)
+  customer.send(Server.orders.place(list))
 }
 
 pub fn set_limit(client: TestClient, id: Str, was: Limit, now: Limit) {

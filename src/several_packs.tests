@@ -3,6 +3,7 @@
 import calls { Seen }
 import test_tabs { BrowserTab, css }
 import server/scenarios { checkpoint, kill, start, wait }
+import ../share/basket { ShoppingList, Want }
 import ../share/choices { Batch, Packs }
 import ../share/packing { Packing }
 import ./account { joined }
@@ -10,7 +11,7 @@ import ./counter { mark_packed }
 import ./list_page { receipt }
 import ./main { play }
 import ./order_mail { only_mail_to_amina }
-import ./orders { contents, place_list, place_weekly }
+import ./orders { contents, place_list, weekly_list }
 import ./shelf { open_shop, reprice, sell_out }
 
 with scenarios, test_tabs
@@ -130,7 +131,12 @@ test "one pack gives way to two only once they're cheaper" {
 test "a list from before has One pack only on, until the customer switches it off" {
   play(() => {
     (juma, amina) = (open_shop(), joined("Amina"))
-    (packed, waiting) = (place_weekly(amina, 520), place_weekly(amina, 520))
+    wants = weekly_list(amina, 520).wants.map(it => {
+      Want { staple_id: it.staple_id, smallest: it.smallest, preferred: it.preferred }
+    })
+
+    without_switches = Server.orders.place(ShoppingList { limit: 520, wants })
+    (packed, waiting) = (amina.send(without_switches), amina.send(without_switches))
     mark_packed(juma, packed)
     tab = amina.open_tab("/orders/{waiting}")
     expect contents(amina, waiting) == "2 kg, 500 ml, 1 kg = 495" and notices(tab).is_empty()
