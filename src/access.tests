@@ -1,4 +1,3 @@
-import calls { Edit }
 import server/access_test { Customer }
 import server/scenarios { anonymous }
 import server/two_worlds
@@ -10,7 +9,7 @@ import ./main { play }
 import ./orders { place_list, place_weekly, set_limit, weekly_list }
 import ./people { invited }
 import ./shelf { Naming, open_shop }
-import ./shop { Settings }
+import ./shop { change_settings }
 
 // This fails if a user can see or change what's another's, or use what's only for staff. It finds
 // each export by itself. What's meant to be shared is listed here.
@@ -37,7 +36,7 @@ test "only staff can tell what a member's email address is" with scenarios {
       () => owner.post_call(Server.people.invite("Ann", "amy@example.com", :customer)),
     )
 
-    set_limit(bo, place_weekly(bo, 420), 420, 500)
+    set_limit(bo, place_weekly(bo, 420), 500)
   })
 }
 
@@ -53,7 +52,7 @@ test "another customer can't tell what someone's limit is" with scenarios {
       () => amina.post_call(Server.orders.place(high)),
     )
 
-    set_limit(baraka, place_weekly(baraka, 420), 420, 500)
+    set_limit(baraka, place_weekly(baraka, 420), 500)
   })
 }
 
@@ -69,7 +68,7 @@ test "another customer can't tell that someone has an order, or that it's been p
       placed
     })
 
-    set_limit(baraka, place_weekly(baraka, 420), 420, 500)
+    set_limit(baraka, place_weekly(baraka, 420), 500)
   })
 }
 
@@ -101,8 +100,7 @@ fn set_up_users(name: Str) -> Customer {
     clerk.send(Server.shelf.add_pack(id, 2, unit, 50))
   }
 
-  was = owner.send(Server.shop.overview()).settings
-  _ = owner.send(Server.shop.set_details(Edit.of(was, Settings { ..was, till: "552310" })))
+  change_settings(owner, it => it.till = "552310")
   Customer {
     people: [user],
     staff: [copy owner, copy clerk],  // They may see every user's data.

@@ -13,7 +13,7 @@ import ./order_mail { only_mail_to_amina }
 import ./orders { contents, list_of, place_weekly, weekly_list }
 import ./several_packs { notices }
 import ./shelf { open_shop, sell_out }
-import ./shop { Settings, set_bag_price }
+import ./shop { change_settings, changing_settings }
 
 with scenarios, test_tabs
 
@@ -25,7 +25,7 @@ const items_in_full = "Maize flour, 2 kg, KSh 160, Cooking oil, 1 L, KSh 320, Su
 // Returns the owner, a shopkeeper and a customer.
 fn open_with_bags() -> (TestClient, TestClient, TestClient) {
   (owner, juma) = (signed_in("owner"), open_shop())
-  set_bag_price(owner, 20)
+  change_settings(owner, it => it.bag_price = 20)
   (owner, juma, joined("Amina"))
 }
 
@@ -121,12 +121,12 @@ test "the switch follows the price, and without one shows only on a list that ha
     (owner, _, amina) = open_with_bags()
     tab = write_weekly(amina, "800", is_one_pack: false)
     tab.click(bag_switch)
-    set_bag_price(owner, none)
+    change_settings(owner, it => it.bag_price = none)
     wait(5s)
     expect receipt(tab) == "{items_in_full} = KSh 645" and not tab.is_visible(no_room)
     tab.click("Add a carrier bag (none today)")
     expect not tab.screen().contains("carrier bag")
-    set_bag_price(owner, 30)
+    change_settings(owner, it => it.bag_price = 30)
     wait(5s)
     expect not tab.is_checked("Add a carrier bag (KSh 30)")
   })
@@ -175,7 +175,7 @@ test "a waiting order follows the bag's price, and a packed one doesn't" {
     waiting = place_weekly(amina, 800, is_one_pack: false, wants_bag: true)
     mark_packed(juma, packed)
     (tab, as_seen) = (amina.open_tab("/orders/{waiting}"), packing(juma, waiting))
-    set_bag_price(owner, 30)
+    change_settings(owner, it => it.bag_price = 30)
     expect notices(tab) == ["Carrier bag is now KSh 30, instead of KSh 20."]
     expect receipt(tab) == "{items_in_full}, Carrier bag, KSh 30 = KSh 675"
     expect juma.send(as_seen) fails e and e.message.starts_with("This basket has just changed.")
@@ -193,14 +193,14 @@ test "a dearer bag shrinks an upgrade, or is left out, and the order stays withi
     (owner, _, amina) = open_with_bags()
     id = place_weekly(amina, 665, is_one_pack: false, wants_bag: true)
     tab = amina.open_tab("/orders/{id}")
-    set_bag_price(owner, 30)
+    change_settings(owner, it => it.bag_price = 30)
     expect notices(tab) == [
       "Sugar is now 500 g + 250 g for KSh 130, instead of 1 kg for KSh 165.",
       "Carrier bag is now KSh 30, instead of KSh 20.",
     ]
-    set_bag_price(owner, 405)
+    change_settings(owner, it => it.bag_price = 405)
     expect contents(amina, id) == "1 kg, 250 ml, 500 g = 665"
-    set_bag_price(owner, 406)
+    change_settings(owner, it => it.bag_price = 406)
     expect notices(tab) == ["Carrier bag is no longer in the basket."]
     expect receipt(tab) == "{items_in_full} = KSh 645"
   })
@@ -211,7 +211,7 @@ test "a list keeps its switch while there are no bags, and gets one when they're
     (owner, juma, amina) = open_with_bags()
     id = place_weekly(amina, 800, is_one_pack: false, wants_bag: true)
     tab = amina.open_tab("/orders/{id}")
-    set_bag_price(owner, none)
+    change_settings(owner, it => it.bag_price = none)
     expect notices(tab) == ["Carrier bag is no longer in the basket."]
     expect receipt(tab) == "{items_in_full} = KSh 645"
     expect not juma.open_tab("/counter/{id}").screen().contains("carrier bag")
@@ -222,7 +222,7 @@ test "a list keeps its switch while there are no bags, and gets one when they're
     expect tab.is_checked("Add a carrier bag (none today)")
     tab.click("Save changes")
     expect notices(tab).is_empty()
-    set_bag_price(owner, 20)
+    change_settings(owner, it => it.bag_price = 20)
     expect notices(tab) == ["Carrier bag is now in the basket: KSh 20."]
     expect receipt(tab) == "{items_in_full}, Carrier bag, KSh 20 = KSh 665"
   })
@@ -261,9 +261,8 @@ test "when the bag's price rises as an order is marked packed, it's as it was se
   play(() => {
     (owner, juma, amina) = open_with_bags()
     id = place_weekly(amina, 800, is_one_pack: false, wants_bag: true)
-    was = owner.send(Server.shop.overview()).settings
     pack_it = packing(juma, id)
-    raise = Server.shop.set_details(Edit.of(was, Settings { ..was, bag_price: 30 }))
+    raise = changing_settings(owner, it => it.bag_price = 30)
     simulate(only: [], () => {
       statuses = tasks.map_index(2, i => {
         if i == 0 { juma.post_call(pack_it).status() } else { owner.post_call(raise).status() }

@@ -4,7 +4,7 @@ import server/scenarios { TestClient, kill, start }
 import ../share/basket { ShoppingList }
 import ./account { joined }
 import ./main { play }
-import ./orders { contents, place_weekly, set_limit, weekly_list }
+import ./orders { contents, place_weekly, set_limit, setting_limit, weekly_list }
 import ./people { invited }
 import ./shelf { Naming, open_shop, reprice, sell_out, staple_id_of }
 import ./takings
@@ -32,7 +32,7 @@ test "once it's packed, nothing that anyone does changes a basket" {
     reprice(juma, "Sugar", 500, 85, 300)
     juma.send(Server.shelf.remove_pack(staple_id_of(juma, "Cooking oil"), 500))
     too_late = "The shop has already packed this order, so it can't be changed."
-    expect set_limit(amina, id, 420, 260) fails e and e.message == too_late
+    expect set_limit(amina, id, 260) fails e and e.message == too_late
     expect amina.send(Server.orders.cancel(id)) fails e and e.message == too_late
     expect mark_packed(juma, id) fails e and e.message == "This order has already been packed."
     kill()
@@ -49,7 +49,7 @@ test "a basket isn't packed if it has changed since the shopkeeper saw it" {
     (id, list) = (place_weekly(amina, 420), weekly_list(amina, 420))
     as_seen = packing(juma, id)
     match each(0..4) {
-      0 => set_limit(amina, id, 420, 300)
+      0 => set_limit(amina, id, 300)
       1 => sell_out(juma, "Maize flour", 2000)
       2 => reprice(juma, "Sugar", 500, 85, 86)
       else => _ = amina.send(Server.orders.change(id, Edit.of(list, ShoppingList {
@@ -98,7 +98,7 @@ test "an empty or canceled basket isn't packed" {
     (juma, amina) = (open_shop(), joined("Amina"))
     id = place_weekly(amina, 420)
     as_seen = packing(juma, id)
-    set_limit(amina, id, 420, 10)
+    set_limit(amina, id, 10)
     expect mark_packed(juma, id) fails e and e.message == "There's nothing in this basket to pack."
     amina.send(Server.orders.cancel(id))
     expect juma.send(as_seen) fails e and e.message == "This order has been canceled."
@@ -133,11 +133,10 @@ test "when two shopkeepers pack as the customer lowers their limit, just one of 
   play(() => {
     (juma, (wairimu, _), amina) = (open_shop(), invited("Wairimu", :shopkeeper), joined("Amina"))
     id = place_weekly(amina, 420)
-    (pack_it, lower) =
-      (packing(juma, id), Edit.of(weekly_list(amina, 420), weekly_list(amina, 260)))
+    (pack_it, lower) = (packing(juma, id), setting_limit(amina, id, 260))
     simulate(only: [], () => {
       statuses = tasks.map_index(3, i => match i {
-        0 => amina.post_call(Server.orders.change(id, lower)).status()
+        0 => amina.post_call(lower).status()
         1 => juma.post_call(pack_it).status()
         else => wairimu.post_call(pack_it).status()
       })

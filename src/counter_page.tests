@@ -1,9 +1,7 @@
 // The shopkeeper's counter and packing screen. Every figure here was worked out by hand.
-import calls { Edit }
 import test_tabs { BrowserTab, css }
-import server/scenarios { TestClient, becomes_true, wait }
+import server/scenarios { becomes_true, wait }
 import ../share/basket { ShoppingList }
-import ../share/filling { Limit }
 import ./account { joined }
 import ./counter { mark_packed }
 import ./list_page { receipt }
@@ -111,13 +109,6 @@ fn ticks(tab: BrowserTab) -> List<Bool> {
   tab.texts(css(".checklist strong")).map(title => tab.is_checked(title))
 }
 
-// Waits until the packer's screen has heard of it.
-pub fn change_limit(customer: TestClient, id: Str, limit: Limit) {
-  was = customer.send(Server.orders.one(id)).list
-  _ = customer.send(Server.orders.change(id, Edit.of(was, ShoppingList { ..was, limit })))
-  wait(5s)
-}
-
 // Returns each row's title and tick, and what's to be taken out.
 pub fn checklist(tab: BrowserTab) -> (List<Text>, List<Bool>, List<Text>) {
   (tab.texts(css(".checklist strong")), ticks(tab), tab.texts(css(".take-out span")))
@@ -130,11 +121,13 @@ test "a tick counts the packs in the bag, as the basket needs fewer and then mor
     tab = juma.open_tab("/counter/{id}")
     expect receipt(tab) == "Milk, 3 × 1 L, KSh 345 = KSh 345"
     tab.click("Milk 3 × 1 L")
-    change_limit(amina, id, 120)
+    set_limit(amina, id, 120)
+    wait(5s)
     expect checklist(tab) == (["Milk 1 L"], [true], ["Take Milk 2 × 1 L out of the bag."])
     tab.click("I've taken out Milk 2 × 1 L")
     expect checklist(tab) == (["Milk 1 L"], [true], [])
-    change_limit(amina, id, 230)
+    set_limit(amina, id, 230)
+    wait(5s)
     expect checklist(tab) == (["Milk 2 × 1 L"], [false], [])
 
     // One is still in the bag, though its row isn't ticked.
@@ -237,7 +230,7 @@ test "Mark packed is stopped once if the customer has changed the basket meanwhi
     (juma, amina) = (open_shop(), joined("Amina"))
     id = place_weekly(amina, 420)
     tab = juma.open_tab("/counter/{id}")
-    set_limit(amina, id, 420, 260)
+    set_limit(amina, id, 260)
     expect becomes_true(15s, () => receipt(tab).ends_with("= KSh 260"))
     tab.click("Mark packed")
     expect tab.has_text(css("body"), "has changed since")

@@ -1,5 +1,4 @@
 // The number of new customers a day.
-import calls { Edit }
 import tasks
 import test_tabs { BrowserTab, css, open_tab }
 import server/scenarios { TestClient, anonymous, becomes_true, checkpoint, kill, start, wait }
@@ -9,7 +8,7 @@ import ./orders { place_weekly }
 import ./people { accept, account_id_of, invited, send_invitation }
 import ./reset
 import ./shelf { open_shop }
-import ./shop { Settings }
+import ./shop { change_settings, changing_settings }
 import ./state { DailyPlaces }
 
 with scenarios, test_tabs
@@ -30,15 +29,10 @@ fn code_for(name: Str) -> Text {
   mailed_code(name, since)
 }
 
-fn set_places(client: TestClient, daily_places: DailyPlaces) {
-  was = signed_in("owner").send(Server.shop.overview()).settings
-  _ = client.send(Server.shop.set_details(Edit.of(was, Settings { ..was, daily_places })))
-}
-
 // Returns the owner.
 fn shop_with_places(places: DailyPlaces) -> TestClient {
   owner = signed_in("owner")
-  set_places(owner, places)
+  change_settings(owner, it => it.daily_places = places)
   owner
 }
 
@@ -145,11 +139,11 @@ test "the places come back at midnight in Nairobi, and not when someone is disab
     expect refusal("Chebet") == day_is_full
     wait(3h)  // It's now past midnight in UTC too.
     expect refusal("Chebet") == day_is_full
-    set_places(owner, 2)
+    change_settings(owner, it => it.daily_places = 2)
     _ = joined("Chebet")
     expect joined_today(owner) == 2
 
-    set_places(owner, 1)
+    change_settings(owner, it => it.daily_places = 1)
     expect refusal("Daudi") == day_is_full
     expect signed_in("Chebet").send(Server.account.me()).name.text() == "Chebet"
   })
@@ -225,8 +219,9 @@ test "the form for a session that has ended follows the number too" {
 test "only an owner can see or change the number" {
   play(() => {
     ((juma, _), amina) = (invited("Juma", :shopkeeper), joined("Amina"))
+    setting = changing_settings(signed_in("owner"), it => it.daily_places = 51)
     for other in [juma, amina] {
-      expect set_places(other, 51) fails e and e.kind is :forbidden
+      expect other.send(setting) fails e and e.kind is :forbidden
       expect other.send(Server.shop.overview()) fails e and e.kind is :forbidden
       expect not other.open_tab("/account").is_visible("New customers a day")
     }

@@ -1,3 +1,4 @@
+import calls { ExportCall }
 import tasks
 import server/backend { fake_user }
 import server/saved_state
@@ -56,9 +57,14 @@ pub fn place_weekly(
   customer.send(Server.orders.place(list))
 }
 
-pub fn set_limit(client: TestClient, id: Str, was: Limit, now: Limit) {
-  edited = Edit.of(weekly_list(client, was), weekly_list(client, now))
-  _ = client.send(Server.orders.change(id, edited))
+// The call that "Save changes" would make, from the list as it is now.
+pub fn setting_limit(customer: TestClient, id: Str, limit: Limit) -> ExportCall<ShoppingList> {
+  was = customer.send(Server.orders.one(id)).list
+  Server.orders.change(id, Edit.of(was, ShoppingList { ..was, limit }))
+}
+
+pub fn set_limit(customer: TestClient, id: Str, limit: Limit) {
+  _ = customer.send(setting_limit(customer, id, limit))
 }
 
 // Returns each item's packs, and then the total.
@@ -93,7 +99,7 @@ test "an order that's canceled while waiting shows its last quote, whatever the 
   play(() => {
     (juma, amina) = (open_shop(), joined("Amina"))
     id = place_weekly(amina, 420)
-    set_limit(amina, id, 420, 260)
+    set_limit(amina, id, 260)
     sell_out(juma, "Cooking oil", 250)
     amina.send(Server.orders.cancel(id))
     reprice(juma, "Sugar", 500, 85, 300)
@@ -106,14 +112,14 @@ test "only the customer can change their limit or cancel as them, and a stranger
     (juma, amina, baraka) = (open_shop(), joined("Amina"), joined("Baraka"))
     id = place_weekly(amina, 420)
     for other in [juma, copy baraka] {
-      expect set_limit(other, id, 420, 900) fails e and e.kind is :not_found
+      expect other.send(setting_limit(amina, id, 900)) fails e and e.kind is :not_found
       expect other.send(Server.orders.cancel(id)) fails e and e.kind is :not_found
       expect other.send(Server.orders.mine(none)).orders.is_empty()
     }
 
     expect baraka.send(Server.orders.one(id)) fails e and e.kind is :not_found
     expect anonymous().send(Server.orders.one(id)) fails e and e.kind is :signed_out
-    set_limit(amina, id, 420, 260)
+    set_limit(amina, id, 260)
     expect contents(amina, id) == "1 kg, 250 ml, 500 g = 260"
   })
 }
@@ -122,8 +128,9 @@ test "a limit isn't saved over one that was set on another phone" {
   play(() => {
     (_, amina) = (open_shop(), joined("Amina"))
     id = place_weekly(amina, 420)
-    set_limit(amina, id, 420, 260)
-    expect set_limit(amina, id, 420, 700) fails e and e.code == "changed_elsewhere"
+    from_other_phone = setting_limit(amina, id, 700)
+    set_limit(amina, id, 260)
+    expect amina.send(from_other_phone) fails e and e.code == "changed_elsewhere"
   })
 }
 
@@ -133,7 +140,7 @@ test "a list that buys nothing isn't sent, but a limit can be lowered that far" 
     expect place_weekly(amina, 84) fails e
       and e.message == "Nothing on your list is in stock within that limit."
     id = place_weekly(amina, 85)
-    set_limit(amina, id, 85, 84)
+    set_limit(amina, id, 84)
     expect contents(amina, id) == "none, none, none = 0"
   })
 }
@@ -183,8 +190,7 @@ test "a customer can have three orders waiting, and canceling one makes room" {
     expect place_weekly(amina, 420) fails e and e.message.contains("3 orders waiting")
     _ = place_weekly(joined("Baraka"), 420)
     amina.send(Server.orders.cancel(ids[0]))
-    expect set_limit(amina, ids[0], 420, 500) fails e
-      and e.message == "This order has been canceled."
+    expect set_limit(amina, ids[0], 500) fails e and e.message == "This order has been canceled."
     _ = place_weekly(amina, 420)
   })
 }

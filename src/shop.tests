@@ -1,3 +1,4 @@
+import calls { ExportCall }
 import test_tabs { css, open_tab }
 import server/scenarios { TestClient }
 import ./account { joined, signed_in }
@@ -9,9 +10,16 @@ import ./shelf { open_shop }
 
 with scenarios, test_tabs
 
-pub fn set_bag_price(owner: TestClient, bag_price: BagPrice?) {
+// The call that "Save shop details" would make, after this edit to the settings as they are now.
+pub fn changing_settings(owner: TestClient, make_edit: fn(edit Settings)) -> ExportCall<Settings> {
   was = owner.send(Server.shop.overview()).settings
-  _ = owner.send(Server.shop.set_details(Edit.of(was, Settings { ..was, bag_price })))
+  var now = copy was
+  make_edit(edit now)
+  Server.shop.set_details(Edit.of(was, now))
+}
+
+pub fn change_settings(owner: TestClient, make_edit: fn(edit Settings)) {
+  _ = owner.send(changing_settings(owner, make_edit))
 }
 
 test "the owner sets the till number, and a customer is shown it once their bag is ready" {
@@ -37,11 +45,8 @@ test "a shopkeeper can't point the customers at another till" {
   play(() => {
     juma = open_shop()
     expect not juma.open_tab("/account").is_visible("Save shop details")
-    was = signed_in("owner").send(Server.shop.overview()).settings
-    expect juma.send(Server.shop.set_details(Edit.of(was, Settings {
-      ..was,
-      till: "999999",
-    }))) fails e and e.kind is :forbidden
+    setting = changing_settings(signed_in("owner"), it => it.till = "999999")
+    expect juma.send(setting) fails e and e.kind is :forbidden
   })
 }
 
@@ -75,8 +80,7 @@ test "the server refuses a carrier bag's price that the page would" {
 
 test "only an owner can set a carrier bag's price" {
   play(() => {
-    was = signed_in("owner").send(Server.shop.overview()).settings
-    setting = Server.shop.set_details(Edit.of(was, Settings { ..was, bag_price: 20 }))
+    setting = changing_settings(signed_in("owner"), it => it.bag_price = 20)
     for other in [open_shop(), joined("Amina")] {
       expect other.send(setting) fails e and e.kind is :forbidden
       expect other.send(Server.shop.details()).bag_price is none

@@ -12,7 +12,7 @@ import ./order { Status }
 import ./orders { weekly_list }
 import ./people { account_id_of }
 import ./shelf { open_shop, reprice, sell_out }
-import ./shop { set_bag_price }
+import ./shop { change_settings }
 import ./takings
 
 data ModelPack { name: Text, size: PackSize, price: Price, is_sold_out: Bool = false }
@@ -169,7 +169,7 @@ test "the server agrees with a plain model of the shop" (steps: Steps) with scen
   set_time_limit(5m)
   play(() => {
     (owner, juma, names) = (signed_in("owner"), open_shop(), ["Amina", "Baraka"])
-    set_bag_price(owner, 20)
+    change_settings(owner, it => it.bag_price = 20)
     var customers = names.map(name => joined(name))
     var shelf = ModelShelf { packs: first_packs, bag_price: 20 }
     var orders = List<ModelOrder>(), taken = 0, sent_today = [0, 0]
@@ -236,7 +236,7 @@ test "the server agrees with a plain model of the shop" (steps: Steps) with scen
         }
         :reprice_bag(choice) => {
           shelf.bag_price = bag_prices[choice % bag_prices.size]
-          set_bag_price(owner, shelf.bag_price)
+          change_settings(owner, it => it.bag_price = shelf.bag_price)
         }
         :look(_) => {}
         :pack_as_last_seen | :look_and_pack(_) => {

@@ -7,9 +7,9 @@ import ../share/filling { Limit }
 import ../share/staples { Picture }
 import ../share/wording { counted, plain_spaces, size_text }
 import ./account { joined }
-import ./counter_page { change_limit, checklist }
+import ./counter_page { checklist }
 import ./main { play }
-import ./orders { list_of, place_list }
+import ./orders { list_of, place_list, set_limit }
 import ./shelf { open_shop, relabel, staple_id_of }
 
 with scenarios, test_tabs
@@ -40,7 +40,8 @@ test "what's to be taken out goes by its new name" {
     tab = juma.open_tab("/counter/{id}")
     tab.click("Milk 3 × 1 L")
     relabel(juma, staple_id_of(juma, "Milk"), "Fresh milk", :milk)
-    change_limit(amina, id, 120)
+    set_limit(amina, id, 120)
+    wait(5s)
     expect checklist(tab)
       == (["Fresh milk 1 L"], [true], ["Take Fresh milk 2 × 1 L out of the bag."])
   })
