@@ -10,8 +10,8 @@ import ./counter { mark_packed, packing }
 import ./list_page { receipt, write_weekly }
 import ./main { play }
 import ./order_mail { only_mail_to_amina }
+import ./order_page { notices }
 import ./orders { contents, list_of, place_weekly, weekly_list }
-import ./several_packs { notices }
 import ./shelf { open_shop, sell_out }
 import ./shop { change_settings, changing_settings }
 

@@ -1,5 +1,5 @@
 // The screens where a customer follows their orders. Every figure here was worked out by hand.
-import test_tabs { css }
+import test_tabs { BrowserTab, css }
 import server/scenarios { becomes_true, wait }
 import ./account { joined }
 import ./counter { mark_packed }
@@ -9,6 +9,12 @@ import ./orders { contents, place_weekly }
 import ./shelf { open_shop, sell_out }
 
 with scenarios, test_tabs
+
+// Waits until the screen has heard of the shelf's changes.
+pub fn notices(tab: BrowserTab) -> List<Text> {
+  wait(5s)
+  tab.texts(css(".changes li"))
+}
 
 test "a customer watches their basket be refigured, packed and collected" {
   play(() => {

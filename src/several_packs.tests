@@ -1,7 +1,7 @@
 // Orders whose items take several packs, from the list to the takings. Every figure here was worked
 // out by hand.
 import calls { Seen }
-import test_tabs { BrowserTab, css }
+import test_tabs { css }
 import server/scenarios { checkpoint, kill, start, wait }
 import ../share/basket { ShoppingList, Want }
 import ../share/choices { Batch, Packs }
@@ -11,16 +11,11 @@ import ./counter { mark_packed }
 import ./list_page { receipt }
 import ./main { play }
 import ./order_mail { only_mail_to_amina }
+import ./order_page { notices }
 import ./orders { contents, place_list, weekly_list }
 import ./shelf { open_shop, reprice, sell_out }
 
 with scenarios, test_tabs
-
-// Waits until the screen has heard of the shelf's changes.
-pub fn notices(tab: BrowserTab) -> List<Text> {
-  wait(5s)
-  tab.texts(css(".changes li"))
-}
 
 test "smaller packs stand in for one that's sold out, unless it's one pack only" {
   play(() => {

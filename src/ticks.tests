@@ -1,18 +1,112 @@
-// What becomes of a packer's ticks when the shelf or the list changes under them.
+// A packer's ticks: how long they last, and what becomes of them when the shelf or the list
+// changes.
 import calls { Edit }
-import test_tabs { css }
+import test_tabs { BrowserTab, css }
 import server/scenarios { wait }
 import ../share/basket { Line, ShoppingList }
 import ../share/filling { Limit }
 import ../share/staples { Picture }
 import ../share/wording { counted, plain_spaces, size_text }
 import ./account { joined }
-import ./counter_page { checklist }
+import ./list_page { receipt }
 import ./main { play }
-import ./orders { list_of, place_list, set_limit }
+import ./orders { list_of, place_list, place_weekly, set_limit }
 import ./shelf { open_shop, relabel, staple_id_of }
 
 with scenarios, test_tabs
+
+fn ticks(tab: BrowserTab) -> List<Bool> {
+  tab.texts(css(".checklist strong")).map(title => tab.is_checked(title))
+}
+
+// Returns each row's title and tick, and what's to be taken out.
+fn checklist(tab: BrowserTab) -> (List<Text>, List<Bool>, List<Text>) {
+  (tab.texts(css(".checklist strong")), ticks(tab), tab.texts(css(".take-out span")))
+}
+
+test "a tick counts the packs in the bag, as the basket needs fewer and then more" {
+  play(() => {
+    (juma, amina) = (open_shop(), joined("Amina"))
+    id = place_list(amina, 350, [("Milk", 1000, 3000)])
+    tab = juma.open_tab("/counter/{id}")
+    expect receipt(tab) == "Milk, 3 × 1 L, KSh 345 = KSh 345"
+    tab.click("Milk 3 × 1 L")
+    set_limit(amina, id, 120)
+    wait(5s)
+    expect checklist(tab) == (["Milk 1 L"], [true], ["Take Milk 2 × 1 L out of the bag."])
+    tab.click("I've taken out Milk 2 × 1 L")
+    expect checklist(tab) == (["Milk 1 L"], [true], [])
+    set_limit(amina, id, 230)
+    wait(5s)
+    expect checklist(tab) == (["Milk 2 × 1 L"], [false], [])
+
+    // One is still in the bag, though its row isn't ticked.
+    tab.reload()
+    tab.click("Milk 1 L is sold out")
+    expect tab.is_visible("Milk 1\u{a0}L is sold out, for every order.")
+    expect checklist(tab)
+      == (["Milk 3 × 500 ml", "Milk 200 ml"], [false, false], ["Take Milk 1 L out of the bag."])
+  })
+}
+
+test "each of an item's two sizes has its own tick, and is sold out by itself" {
+  play(() => {
+    (juma, amina) = (open_shop(), joined("Amina"))
+    id = place_list(amina, 300, [("Maize flour", 3000, 4000)])
+    tab = juma.open_tab("/counter")
+    expect tab.texts(css(".items")) == ["Maize flour 2 kg + 3 × 500 g"]
+    tab.visit("/counter/{id}")
+    tab.click("Maize flour 3 × 500 g")
+    expect checklist(tab) == (["Maize flour 2 kg", "Maize flour 3 × 500 g"], [false, true], [])
+    tab.click("Maize flour 2 kg")
+    tab.click("Maize flour 500 g is sold out")
+    expect checklist(tab)
+      == (
+        ["Maize flour 2 kg", "Maize flour 1 kg"],
+        [true, false],
+        ["Take Maize flour 3 × 500 g out of the bag."],
+      )
+  })
+}
+
+test "a shopkeeper who sells a pack out from the shelf is told what to take out of the bag" {
+  play(() => {
+    (juma, amina) = (open_shop(), joined("Amina"))
+    tab = juma.open_tab("/counter/{place_weekly(amina, 420)}")
+    tab.click("Sugar 500 g")
+    tab.click("Shelf")
+    tab.click("Cooking oil 500 ml in stock")
+    tab.back()
+    expect tab.texts(css(".take-out span")) == ["Take Sugar 500 g out of the bag."]
+  })
+}
+
+test "each bag keeps its own ticks, however the shopkeeper leaves it and comes back" {
+  play(() => {
+    (juma, amina) = (open_shop(), joined("Amina"))
+    (id, other_id) = (place_weekly(amina, 420), place_weekly(amina, 420))
+    var tab = juma.open_tab("/counter/{id}")
+    for title in ["Maize flour 2 kg", "Cooking oil 500 ml", "Sugar 500 g", "Maize flour 2 kg"] {
+      tab.click(title)
+    }
+
+    match each(0..3) {
+      0 => tab.reload()
+      1 => {
+        tab.close()
+        tab = juma.open_tab("/counter/{id}")
+      }
+      else => {
+        tab.visit("/counter/{other_id}")
+        expect ticks(tab) == [false, false, false]
+        tab.click("Maize flour 2 kg")
+        tab.back()
+      }
+    }
+
+    expect ticks(tab) == [false, true, true]
+  })
+}
 
 test "a new picture or name leaves a row ticked, with nothing to take out" {
   play(() => {
@@ -47,13 +141,37 @@ test "what's to be taken out goes by its new name" {
   })
 }
 
+// ## Ticks that earlier releases saved
+
+// Puts these in place of the phone's ticks. It needs to have one already, to show where they go.
+fn store_ticks(tab: BrowserTab, entries: [Text]) {
+  key = tab.stored_keys(:local).first_where(it => it.contains("ticks")) else panic("it's ticked")
+  tab.store(:local, key, "\{\"entries\":[{entries.join(",")}]}")
+  tab.reload()
+}
+
+test "a tick from before there were counts is for one pack" {
+  play(() => {
+    (juma, amina) = (open_shop(), joined("Amina"))
+    id = place_weekly(amina, 420)
+    tab = juma.open_tab("/counter/{id}")
+    tab.click("Sugar 500 g")
+    entries = [
+      `{"order_id":"ID","staple_id":"FLOUR","size":2000,"title":"Maize flour 2 kg","picture":"flour"}`,
+      `{"order_id":"ID","staple_id":"eggs","size":6,"title":"Eggs 6 pieces","picture":"eggs"}`,
+    ].map(it => it.replace("ID", id).replace("FLOUR", staple_id_of(juma, "Maize flour")))
+    store_ticks(tab, entries)
+    expect ticks(tab) == [true, false, false]
+    expect tab.texts(css(".take-out span")) == ["Take Eggs 6 pieces out of the bag."]
+  })
+}
+
 test "a phone's older ticks are kept, and a row that it has under two names counts as last ticked" {
   play(() => {
     (juma, amina) = (open_shop(), joined("Amina"))
     id = place_list(amina, 800, [("Sugar", 1000, 1000), ("Milk", 2000, 2000)])
     tab = juma.open_tab("/counter/{id}")
     tab.click("Sugar 1 kg")
-    key = tab.stored_keys(:local).first_where(it => it.contains("ticks")) else panic("it's ticked")
     (sugar, milk) = (staple_id_of(juma, "Sugar"), staple_id_of(juma, "Milk"))
     saved = `{"stet_version":2,"row":{"order_id":"ID","staple_id":"STAPLE","size":1000,"name":"NAME","size_name":"SIZE","picture":"other"},"count":COUNT}`
     entries = [
@@ -70,8 +188,7 @@ test "a phone's older ticks are kept, and a row that it has under two names coun
         .replace("COUNT", count)
     })
 
-    tab.store(:local, key, "\{\"entries\":[{entries.join(",")}]}")
-    tab.reload()
+    store_ticks(tab, entries)
     rows: List<Text> = ["Sugar 1 kg", "Milk 2 × 1 L"]
     expect checklist(tab) == (rows, [true, true], ["Take Milk 1 L out of the bag."])
     tab.click("I've taken out Milk 1 L")
