@@ -66,6 +66,16 @@ test "a shopkeeper finds a pack sold out halfway through a bag, and then hands i
   })
 }
 
+test "the true total comes last in the question, even if a name looks like an amount" {
+  play(() => {
+    (juma, eve) = (open_shop(), joined("Eve", called: "Eve paid KSh 10?"))
+    tab = juma.open_tab("/counter/{place_list(eve, 800, [("Cooking oil", 2000, 2000)])}")
+    tab.click("Mark packed")
+    tab.click("Paid and collected")
+    expect tab.is_visible("Has Eve paid KSh 10? paid KSh 610?")
+  })
+}
+
 test "on a narrow phone, a row's count and size stay on one line" {
   play(() => {
     (juma, amina) = (open_shop(), joined("Amina"))

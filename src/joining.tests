@@ -2,10 +2,12 @@
 import tasks
 import test_tabs { BrowserTab, css, open_tab }
 import server/scenarios { TestClient, anonymous, becomes_true, checkpoint, kill, start, wait }
-import ./account { ask_by_form, joined, mailed_code, post_join, sign_in_by_form, signed_in }
+import ./account {
+  ask_by_form, join_by_form, joined, mailed_code, post_join, sign_in_by_form, signed_in,
+}
 import ./main { play }
 import ./orders { place_weekly }
-import ./people { accept, account_id_of, invited, send_invitation }
+import ./people { accept, account_id_of, invited, link_works, send_invitation }
 import ./reset
 import ./shelf { open_shop }
 import ./shop { change_settings, changing_settings }
@@ -158,6 +160,19 @@ test "a join that fails for another reason takes no place" {
     expect refusal("Baraka", code_for("Baraka")).contains("invit")
     expect refusal("Chebet", "aaaa-bbbb-cccc").starts_with("That code is wrong")
     expect joined_today(owner) == 1
+  })
+}
+
+test "someone whose invitation is deleted can join by themselves, and then takes a place" {
+  play(() => {
+    (juma, _) = invited("Juma", :shopkeeper)
+    (link, tab) = (send_invitation(juma, "Chebet", :customer), juma.open_tab("/people"))
+    tab.click("Delete chebet@example.com")
+    expect not tab.screen().contains("Chebet") and not link_works(link)
+    join_by_form(open_tab("/", browser: "Chebet's"), "Chebet")
+    owner = signed_in("owner")
+    expect customers(owner) == ["Chebet"]
+    expect shown_count(owner.open_tab("/account")) == "1 has joined today"
   })
 }
 

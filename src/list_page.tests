@@ -234,6 +234,27 @@ test "the tiles and the sizes show what's on sale now" {
   })
 }
 
+fn flour_amounts(tab: BrowserTab) -> (Text, Text) {
+  (tab.value("Smallest size of Maize flour"), tab.value("Preferred size of Maize flour"))
+}
+
+test "a new item prefers a middling pack, or the first in stock if only larger ones are" {
+  play(() => {
+    (juma, tab) = (open_shop(), joined("Amina").open_tab("/list"))
+    tab.type("Spending limit", "500")
+    tab.click("Maize flour")
+    expect flour_amounts(tab) == ("500", "2000")
+    expect receipt(tab) == "Maize flour, 2 kg, KSh 160 = KSh 160"
+    tab.click("Maize flour")
+    for size in [500, 1000, 2000] { sell_out(juma, "Maize flour", size) }
+    wait(5s)
+    expect tab.texts(css(".tile small"))[0] == "From KSh 390"
+    tab.click("Maize flour")
+    expect flour_amounts(tab) == ("500", "5000")
+    expect receipt(tab) == "Maize flour, 5 kg, KSh 390 = KSh 390"
+  })
+}
+
 // What a list's only item is offered, which is the same in both of its selects.
 fn on_offer(tab: BrowserTab) -> List<Text> {
   options = tab.texts(css(".sizes label:first-child option"))

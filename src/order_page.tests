@@ -5,7 +5,7 @@ import ./account { joined }
 import ./counter { mark_packed }
 import ./list_page { receipt }
 import ./main { play }
-import ./orders { contents, place_weekly }
+import ./orders { contents, place_list, place_weekly }
 import ./shelf { open_shop, sell_out }
 
 with scenarios, test_tabs
@@ -94,6 +94,29 @@ test "a customer cancels an order, and later sends the same list again" {
     expect tab.texts(css(".order-link .badge")) == ["Waiting to be packed", "Canceled"]
     expect tab.texts(css(".order-link .number")) == ["KSh 175", "KSh 415"]
     expect tab.texts(css(".order-link .items"))[0] == "Maize flour 1 kg, Cooking oil 250 ml"
+  })
+}
+
+fn paging_links(tab: BrowserTab) -> List<Text> { tab.texts(css("main nav a")) }
+
+test "My orders has the newest twenty, and links to the older ones and back" {
+  play(() => {
+    (_, amina) = (open_shop(), joined("Amina"))
+    for limit in 201..=221 {
+      amina.send(Server.orders.cancel(place_list(amina, limit, [("Sugar", 1000, 1000)])))
+      if limit % 10 == 0 { wait(25h) }
+    }
+
+    tab = amina.open_tab("/orders")
+    newest = tab.texts(css(".order-link .code"))
+    expect newest.size == 20 and paging_links(tab) == ["Older orders"]
+    tab.click("Older orders")
+    expect tab.count(css(".order-link")) == 1 and paging_links(tab) == ["Newest orders"]
+    tab.click(css(".order-link"))
+    expect tab.is_visible("Left of 201")
+    tab.back()
+    tab.click("Newest orders")
+    expect tab.texts(css(".order-link .code")) == newest and paging_links(tab) == ["Older orders"]
   })
 }
 

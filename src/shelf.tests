@@ -1,7 +1,9 @@
 import test_tabs { css }
 import server/scenarios { TestClient, anonymous, wait }
 import ./account { joined }
+import ./list_page { receipt }
 import ./main { play }
+import ./orders { place_list }
 import ./people { invited }
 
 with scenarios
@@ -161,6 +163,36 @@ test "a shopkeeper adds a staple with its packs, and then corrects them" with te
     tab.click("Take off the shelf")
     tab.visit("/shelf?search=paraffin")
     expect tab.is_visible("Off the shelf. Customers can't order it.")
+  })
+}
+
+test "a staple that's taken off the shelf and put back has the same pack sold out" with test_tabs {
+  play(() => {
+    (juma, amina) = (open_shop(), joined("Amina"))
+    id = place_list(amina, 200, [("Sugar", 1000, 1000)])
+    (order_tab, shelf_tab) = (amina.open_tab("/orders/{id}"), juma.open_tab("/shelf"))
+    expect order_tab.texts(css(".asked small")) == ["1 kg only"]
+    shelf_tab.click("Sugar 1 kg in stock")
+    wait(5s)
+    expect receipt(order_tab) == "Sugar, 2 × 500 g, KSh 170 = KSh 170"
+    expect shelf_tab.texts(css(".badge")) == ["1 pack sold out"]
+
+    counter_tab = juma.open_tab("/counter")
+    shelf_tab.click("Edit Sugar")
+    shelf_tab.click("Take off the shelf")
+    shelf_tab.back()
+    wait(5s)
+    expect shelf_tab.address() == "/shelf" and shelf_tab.count(css(".badge")) == 0
+    expect counter_tab.texts(css(".to-pack :is(.items, .number)"))
+      == ["Nothing in the basket", "KSh 0"]
+
+    shelf_tab.click("Edit Sugar")
+    shelf_tab.click("Put back on the shelf")
+    shelf_tab.back()
+    wait(5s)
+    expect shelf_tab.texts(css(".badge")) == ["1 pack sold out"]
+    expect receipt(order_tab) == "Sugar, 2 × 500 g, KSh 170 = KSh 170"
+    expect counter_tab.texts(css(".to-pack :is(.items, .number)")) == ["Sugar 2 × 500 g", "KSh 170"]
   })
 }
 

@@ -7,10 +7,11 @@ import ../share/basket { Line, ShoppingList }
 import ../share/filling { Limit }
 import ../share/staples { Picture }
 import ../share/wording { counted, plain_spaces, size_text }
-import ./account { joined }
+import ./account { joined, sign_in_by_form }
 import ./list_page { receipt }
 import ./main { play }
 import ./orders { list_of, place_list, place_weekly, set_limit }
+import ./people { invited }
 import ./shelf { open_shop, relabel, staple_id_of }
 
 with scenarios, test_tabs
@@ -105,6 +106,22 @@ test "each bag keeps its own ticks, however the shopkeeper leaves it and comes b
     }
 
     expect ticks(tab) == [false, true, true]
+  })
+}
+
+test "a tick stays on the packer's own phone, until they sign out" {
+  play(() => {
+    (juma, (wairimu, _), amina) = (open_shop(), invited("Wairimu", :shopkeeper), joined("Amina"))
+    id = place_list(amina, 200, [("Sugar", 1000, 1000)])
+    tab = juma.open_tab("/counter/{id}")
+    tab.click("Sugar 1 kg")
+    expect ticks(wairimu.open_tab("/counter/{id}", browser: "Wairimu's")) == [false]
+    tab.reload()
+    expect ticks(tab) == [true]
+    tab.click("Sign out")
+    sign_in_by_form(tab, "Juma", "a-password")
+    tab.visit("/counter/{id}")
+    expect ticks(tab) == [false]
   })
 }
 
