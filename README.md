@@ -105,8 +105,8 @@ These are in src/access.stet and src/privacy.stet:
 - The limit on how much one account can save in a day.
 - That no code is mailed once the day is full, the words of the refusals, and that invitations, signing in and resetting a password are never stopped or counted.
 - That an order which is on its way as its customer is disabled is refused. Stet's store does that.
-- That data from before there was a number of new customers opens as it was (test/old_data.py), that orders from before there were several packs do, with "One pack only" on (test/old_orders.py), and that those from before there were carrier bags do, with none (test/old_bagless_orders.py).
-- That removing an owner also withdraws an invitation that an earlier release saved (test/old_invitation.py).
+- That data from before there was a number of new customers opens as it was (test/before_daily_places.py), that orders from before there were several packs do, with "One pack only" on (test/before_several_packs.py), and that those from before there were carrier bags do, with none (test/before_carrier_bags.py).
+- That removing an owner also withdraws an invitation that an earlier release saved (test/before_withdrawals.py).
 - That the counter fetches 300 waiting orders, each of 30 staples in eight sizes and a carrier bag, in under a second (test/full_counter.py).
 - The rest of keeping the shelf, and of inviting and disabling people.
 - People acting at once, two phones on one list, lost replies, crashes and restarts.

@@ -122,7 +122,7 @@ test "one pack gives way to two only once they're cheaper" {
   })
 }
 
-// test/old_orders.py does this on data that the last release really saved.
+// test/before_several_packs.py does this on data that was really saved before there was a switch.
 test "a list from before has One pack only on, until the customer switches it off" {
   play(() => {
     (juma, amina) = (open_shop(), joined("Amina"))

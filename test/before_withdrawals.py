@@ -1,5 +1,5 @@
 #!/usr/bin/env python3
-"""Opens data from the last release in which removing an owner withdrew nothing.
+"""Opens data from before removing an owner withdrew the staff invitations.
 
 In it, Kim is an owner. She invited Ali as a customer, and made him an owner before he accepted.
 """

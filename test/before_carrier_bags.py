@@ -1,5 +1,5 @@
 #!/usr/bin/env python3
-"""Opens data from the last release that had no carrier bags.
+"""Opens data from before there were carrier bags.
 
 In it, Amina twice sent a list of flour, oil and sugar with a limit of 800, and the first was packed.
 """

@@ -1,5 +1,5 @@
 #!/usr/bin/env python3
-"""Opens data from the last release that gave each item just one pack.
+"""Opens data from before an item could get several packs.
 
 In it, Amina twice sent a list of flour, oil and sugar with a limit of 520, and the first was packed.
 """

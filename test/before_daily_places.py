@@ -1,5 +1,5 @@
 #!/usr/bin/env python3
-"""Opens data from the last release that had no number of new customers a day.
+"""Opens data from before there was a number of new customers a day.
 
 In it, the owner set the shop's name and till. Otieno then joined, sent an order and was disabled.
 """
