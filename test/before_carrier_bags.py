@@ -3,18 +3,13 @@
 
 In it, Amina twice sent a list of flour, oil and sugar with a limit of 800, and the first was packed.
 """
-from built_server import PASSWORD, new_client, start, total, unpack_data, wait_for_log
+from built_server import change_settings, running, signed_in, total
 
-unpack_data("before_carrier_bags.tar.gz")
-server = start()
-try:
-    wait_for_log("ready")
-    owner, amina = new_client(), new_client()
-    owner("account/sign_in", email="owner@example.com", password=PASSWORD)
-    amina("account/sign_in", email="amina@example.com", password=PASSWORD)
+with running("before_carrier_bags.tar.gz") as (server, owner):
+    amina = signed_in("amina")
     settings = owner("shop/overview")["settings"]
     assert "bag_price" not in settings, settings
-    owner("shop/set_details", change={"was": settings, "now": settings | {"bag_price": 20}})
+    change_settings(owner, bag_price=20)
 
     waiting, packed = amina("orders/mine")["orders"]
     assert (waiting["status"], packed["status"]) == ("waiting", "packed")
@@ -25,12 +20,6 @@ try:
     switched = waiting["list"] | {"wants_bag": True}
     amina("orders/change", id=waiting["id"], edited={"was": waiting["list"], "now": switched})
     owner("counter/hand_over", id=packed["id"])
-    server.kill()
-    server.wait()
-    server = start()
-    wait_for_log("ready")
+    server.restart()
     assert [total(order) for order in amina("orders/mine")["orders"]] == [665, 645]
     assert owner("takings/today") == {"orders": 1, "shillings": 645}
-finally:
-    server.kill()
-    server.wait()

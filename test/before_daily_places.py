@@ -3,14 +3,9 @@
 
 In it, the owner set the shop's name and till. Otieno then joined, sent an order and was disabled.
 """
-from built_server import PASSWORD, join, new_client, start, unpack_data, wait_for_log
+from built_server import join, running
 
-unpack_data("before_daily_places.tar.gz")
-server = start()
-try:
-    wait_for_log("ready")
-    owner = new_client()
-    owner("account/sign_in", email="owner@example.com", password=PASSWORD)
+with running("before_daily_places.tar.gz") as (_, owner):
     settings = {"name": "Baraka Minimart", "pickup": "", "till": "552310", "daily_places": 50}
     assert owner("shop/overview") == {"settings": settings, "joined_today": 0}
     assert [it["name"] for it in owner("people/list") if it["is_disabled"]] == ["otieno"]
@@ -19,6 +14,3 @@ try:
 
     join("amina")
     assert owner("shop/overview")["joined_today"] == 1
-finally:
-    server.kill()
-    server.wait()

@@ -3,7 +3,7 @@
 
 In it, Amina twice sent a list of flour, oil and sugar with a limit of 520, and the first was packed.
 """
-from built_server import PASSWORD, new_client, start, unpack_data, wait_for_log
+from built_server import running, signed_in
 
 
 def bag(order):
@@ -15,12 +15,8 @@ def bag(order):
 
 AS_IT_WAS = [([2000], 160, 85), ([500], 170, 90), ([1000], 165, 85)]
 
-unpack_data("before_several_packs.tar.gz")
-server = start()
-try:
-    wait_for_log("ready")
-    amina = new_client()
-    amina("account/sign_in", email="amina@example.com", password=PASSWORD)
+with running("before_several_packs.tar.gz") as (server, _):
+    amina = signed_in("amina")
     waiting, packed = amina("orders/mine")["orders"]
     assert (waiting["status"], packed["status"]) == ("waiting", "packed")
     for order in waiting, packed:
@@ -30,13 +26,7 @@ try:
     flour, oil, sugar = waiting["list"]["wants"]
     switched = waiting["list"] | {"wants": [flour, oil | {"is_one_pack": False}, sugar]}
     amina("orders/change", id=waiting["id"], edited={"was": waiting["list"], "now": switched})
-    server.kill()
-    server.wait()
-    server = start()
-    wait_for_log("ready")
+    server.restart()
     changed, still_packed = amina("orders/mine")["orders"]
     assert bag(changed) == [([2000], 160, 85), ([500, 250], 260, 90), ([500], 85, 85)], changed
     assert changed["quoted"] == changed["basket"] and still_packed == packed
-finally:
-    server.kill()
-    server.wait()

@@ -4,16 +4,11 @@
 In it, Kim is an owner. She invited Ali as a customer, and made him an owner before he accepted.
 """
 from urllib.error import HTTPError
-from built_server import PASSWORD, new_client, start, unpack_data, wait_for_log
+from built_server import PASSWORD, new_client, running
 
 ALIS_CODE = "31ca5ca9b40fca3cda7b375131b0f94n"
 
-unpack_data("before_withdrawals.tar.gz")
-server = start()
-try:
-    wait_for_log("ready")
-    owner = new_client()
-    owner("account/sign_in", email="owner@example.com", password=PASSWORD)
+with running("before_withdrawals.tar.gz") as (_, owner):
     people = {it["name"]: it for it in owner("people/list")}
     assert people["Ali"]["role"] == "owner" and people["Ali"]["is_invited"]
 
@@ -24,6 +19,3 @@ try:
         raise AssertionError("Ali's link still works")
     except HTTPError as refusal:
         assert b"bad-link" in refusal.read()
-finally:
-    server.kill()
-    server.wait()

@@ -1,21 +1,45 @@
 """Starts and calls the built server, for the scripts beside this."""
-import json, os, pathlib, re, subprocess, tarfile, time, urllib.request
+import contextlib, json, os, pathlib, re, subprocess, tarfile, time, urllib.request
 
 PASSWORD = "a-long-password"
 
 
-def unpack_data(name):
-    os.mkdir("data", 0o700)
-    with tarfile.open(pathlib.Path(__file__).with_name(name)) as archive:
-        archive.extractall("data")
+class Server:
+    def start(self):
+        settings = {"ADMIN_EMAIL": address_of("owner"), "ADMIN_PASSWORD": PASSWORD, "SMTP": "log"}
+        with open("log", "w") as log:
+            self.process = subprocess.Popen(
+                [os.environ["PROGRAM"]], env=os.environ | settings, stdout=log, stderr=log
+            )
+        try:
+            wait_for_log("ready")
+        except TimeoutError:
+            self.kill()
+            raise
+
+    def kill(self):
+        self.process.kill()
+        self.process.wait()
+
+    def restart(self):
+        self.kill()
+        self.start()
 
 
-def start():
-    settings = {"ADMIN_EMAIL": "owner@example.com", "ADMIN_PASSWORD": PASSWORD, "SMTP": "log"}
-    with open("log", "w") as log:
-        return subprocess.Popen(
-            [os.environ["PROGRAM"]], env=os.environ | settings, stdout=log, stderr=log
-        )
+@contextlib.contextmanager
+def running(saved_data=None):
+    """Gives the server and its signed-in owner. `saved_data` is an archive in this folder."""
+    if saved_data:
+        os.mkdir("data", 0o700)
+        with tarfile.open(pathlib.Path(__file__).with_name(saved_data)) as archive:
+            archive.extractall("data")
+
+    server = Server()
+    server.start()
+    try:
+        yield server, signed_in("owner")
+    finally:
+        server.kill()
 
 
 def wait_for_log(pattern):
@@ -42,15 +66,39 @@ def new_client():
     return call
 
 
+def address_of(name):
+    return f"{name}@example.com"
+
+
+def signed_in(name):
+    client = new_client()
+    client("account/sign_in", email=address_of(name), password=PASSWORD)
+    return client
+
+
 def join(name, called=None):
-    customer, email = new_client(), f"{name}@example.com"
+    customer, email = new_client(), address_of(name)
     customer("account/join", name=called or name, email=email, password=PASSWORD)
     code = wait_for_log(re.escape(email) + r'": "Your code to join"\n.*?mail: +(\S+)\n')[1]
     customer("account/join", name=called or name, email=email, password=PASSWORD, code=code)
     return customer
 
 
+def stock(shopkeeper, name, measure, unit, prices):
+    """Adds a staple, and returns its id. `prices` has the price of each size."""
+    naming = {"name": name, "picture": "other"}
+    staple_id = shopkeeper("shelf/add_staple", naming=naming, measure=measure)
+    for size, price in prices.items():
+        shopkeeper("shelf/add_pack", id=staple_id, amount=str(size), unit=unit, price=price)
+    return staple_id
+
+
+def change_settings(owner, **changes):
+    was = owner("shop/overview")["settings"]
+    owner("shop/set_details", change={"was": was, "now": was | changes})
+
+
 def total(order):
-    """What an order costs, if each of its items is bought."""
-    basket = order["basket"]
-    return sum(line["outcome"]["bought"]["price"] for line in basket["lines"]) + basket.get("bag", 0)
+    outcomes = [line["outcome"] for line in order["basket"]["lines"]]
+    for_items = sum(it["bought"]["price"] for it in outcomes if "bought" in it)
+    return for_items + order["basket"].get("bag", 0)

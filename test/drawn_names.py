@@ -4,7 +4,8 @@
 An earlier release saved Eve, whose name ends in a right-to-left override. She has a packed order of
 Cooking oil 2 L, and two that are waiting.
 """
-from built_server import PASSWORD, join, new_client, start, unpack_data, wait_for_log
+from contextlib import closing
+from built_server import PASSWORD, address_of, join, running
 from chromium import Tab
 
 # Each name, and how it has to be drawn from left to right.
@@ -34,16 +35,10 @@ def expect_drawn(selector, wanted, having=""):
     assert drawn == wanted, f"{drawn!a} is drawn in place of {wanted!a}"
 
 
-unpack_data("before_withdrawals.tar.gz")
-tab = Tab()
-server = start()
-try:
-    wait_for_log("ready")
-    owner = new_client()
-    owner("account/sign_in", email="owner@example.com", password=PASSWORD)
+with closing(Tab()) as tab, running("before_withdrawals.tar.gz") as (_, owner):
     bag = next(it for it in owner("counter/open_orders") if it["status"] == "packed")
     tab.visit(f"/counter/{bag['id']}")
-    tab.type("email", "owner@example.com")
+    tab.type("email", address_of("owner"))
     tab.type("password", PASSWORD)
     tab.click("Sign in")
     tab.click("Paid and collected")
@@ -55,7 +50,7 @@ try:
 
     # An address that begins with a digit would be pulled into a right-to-left name.
     for number, (name, drawn) in enumerate(NAMES, 10):
-        customer, email = join(str(number), name), f"{number}@example.com"
+        customer, email = join(str(number), name), address_of(number)
         packed, canceled, _ = [order_oil(customer) for _ in range(3)]
         code = packed[-4:].upper()
         customer("orders/cancel", id=canceled)
@@ -75,7 +70,3 @@ try:
         expect_drawn("li div", f"{drawn} ({email})", having=email)
         tab.click(f"Disable {email}")
         expect_drawn("dialog h2", f"Disable {drawn} and cancel 1 waiting order?")
-finally:
-    server.kill()
-    server.wait()
-    tab.close()

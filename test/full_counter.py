@@ -1,18 +1,10 @@
 #!/usr/bin/env python3
 """Times the counter with 300 waiting orders, each of 30 staples in eight sizes, with a bag."""
 import time
-from built_server import PASSWORD, join, new_client, start, total, wait_for_log
+from built_server import change_settings, join, running, stock, total
 
 STAPLES, CUSTOMERS, ORDERS_EACH, BAG_PRICE = 30, 100, 3, 500
-SIZES = [101, 250, 499, 750, 1003, 2000, 5007, 10_000]
-
-
-def stock(owner, number):
-    naming = {"name": f"Staple {number}", "picture": "other"}
-    staple_id = owner("shelf/add_staple", naming=naming, measure="weight")
-    for size in SIZES:
-        owner("shelf/add_pack", id=staple_id, amount=str(size), unit="grams", price=5 + size // 20)
-    return staple_id
+PRICES = {size: 5 + size // 20 for size in [101, 250, 499, 750, 1003, 2000, 5007, 10_000]}
 
 
 def seconds_to_fetch(owner):
@@ -24,18 +16,13 @@ def seconds_to_fetch(owner):
     return seconds
 
 
-server = start()
-try:
-    wait_for_log("ready")
-    owner = new_client()
-    owner("account/sign_in", email="owner@example.com", password=PASSWORD)
-    settings = owner("shop/overview")["settings"]
-    changed = settings | {"daily_places": CUSTOMERS, "bag_price": BAG_PRICE}
-    owner("shop/set_details", change={"was": settings, "now": changed})
+with running() as (_, owner):
+    change_settings(owner, daily_places=CUSTOMERS, bag_price=BAG_PRICE)
+    ids = [stock(owner, f"Staple {number}", "weight", "grams", PRICES) for number in range(STAPLES)]
 
     # Every choice suits these, and the limit pays for the largest, which is the most work.
     amounts = {"smallest": 1, "preferred": 1_000_000, "is_one_pack": False}
-    wants = [{"staple_id": stock(owner, number)} | amounts for number in range(STAPLES)]
+    wants = [{"staple_id": it} | amounts for it in ids]
     for number in range(CUSTOMERS):
         customer = join(f"customer{number}")
         for _ in range(ORDERS_EACH):
@@ -45,6 +32,3 @@ try:
     seconds = min(seconds_to_fetch(owner) for _ in range(5))
     print(f"The counter took {seconds:.2f} s.")
     assert seconds < 1
-finally:
-    server.kill()
-    server.wait()
