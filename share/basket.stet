@@ -30,7 +30,6 @@ pub data ShoppingList { limit: Limit, wants: Wants, note: Note = "", wants_bag: 
 
 pub ShoppingList is Json
 
-// `bag_price` is the shop's, which is none while it has no carrier bags.
 pub fn ShoppingList.basket(self, shelf: Shelf, bag_price: BagPrice?) -> Basket {
   claim result == figure(shelf, @wants, @limit, if @wants_bag { bag_price } else { none })
 
@@ -66,13 +65,13 @@ pub fn covers_total(basket: Basket) -> Int {
   basket.lines.sum(line => cover_cost(line.outcome))
 }
 
-// `wants` has the item that's needed most first, and the basket has a line for each. `bag_price`
-// is none unless a carrier bag is wanted and on sale.
-pub fn figure(shelf: Shelf, wants: [Want], limit: Limit, bag_price: BagPrice?) -> Basket {
+// `wants` has the item that's needed most first, and the basket has a line for each.
+pub fn figure(shelf: Shelf, wants: [Want], limit: Limit, wanted_bag_price: BagPrice?) -> Basket {
   claim result.lines.map(line => line.want) == wants
   claim result.lines.map(line => line.outcome)
-    == filling.fill(wants.map(want => offers(shelf, want)), limit, bag_price).outcomes
-  claim result.bag == filling.fill(wants.map(want => offers(shelf, want)), limit, bag_price).bag
+    == filling.fill(wants.map(want => offers(shelf, want)), limit, wanted_bag_price).outcomes
+  claim result.bag
+    == filling.fill(wants.map(want => offers(shelf, want)), limit, wanted_bag_price).bag
   claim total(result) <= limit
 
   // Each line has its own staple's name, picture and measure, which the packer goes by.
@@ -107,11 +106,13 @@ pub fn figure(shelf: Shelf, wants: [Want], limit: Limit, bag_price: BagPrice?) -
   claim result.bag is none or any line in result.lines { line.outcome is :bought(_) }
 
   // Nobody goes without a bag that they could have had by giving up their upgrades.
-  claim if bag_price is some(price) and any line in result.lines { line.outcome is :bought(_) } {
+  claim if wanted_bag_price is some(price)
+      and any line in result.lines { line.outcome is :bought(_) } {
     result.bag == price or covers_total(result) + price > limit
   }
 
-  Filled { outcomes, bag } = filling.fill(wants.map(want => offers(shelf, want)), limit, bag_price)
+  Filled { outcomes, bag } =
+    filling.fill(wants.map(want => offers(shelf, want)), limit, wanted_bag_price)
   Basket { lines: List.filled_by(wants.size, i => line_for(shelf, wants[i], outcomes[i])), bag }
 }
 

@@ -127,8 +127,13 @@ fn suitable_handfuls(packs: [Pack], want: Want) -> List<Handful> {
   })
 }
 
-// Also returns what's paid for a carrier bag. `bag_price` is 0 if none is wanted.
-fn model_basket(shelf: Shelf, wants: [Want], limit: Int, bag_price: Int) -> (List<Handful>, Int) {
+// Also returns what's paid for a carrier bag, whose price is 0 if none is wanted.
+fn model_basket(
+  shelf: Shelf,
+  wants: [Want],
+  limit: Int,
+  wanted_bag_price: Int,
+) -> (List<Handful>, Int) {
   suitable = wants.map(want => suitable_handfuls(shelf[want.staple_id].packs, want))
   var bag = List<Handful>()
   for handfuls in suitable {
@@ -137,8 +142,8 @@ fn model_basket(shelf: Shelf, wants: [Want], limit: Int, bag_price: Int) -> (Lis
   }
 
   has_carrier =
-    bag.any(it => not it.sizes.is_empty()) and bag.sum(it => it.price) + bag_price <= limit
-  carrier = if has_carrier { bag_price } else { 0 }
+    bag.any(it => not it.sizes.is_empty()) and bag.sum(it => it.price) + wanted_bag_price <= limit
+  carrier = if has_carrier { wanted_bag_price } else { 0 }
   for at, handfuls in suitable {
     if bag[at].sizes.is_empty() { continue }
     left = limit - carrier - bag.sum(it => it.price) + bag[at].price
@@ -189,8 +194,9 @@ test "a basket is the one that a plain model gives" (seed: u64) {
   }
 
   limit = 1 + rng.below(70)
-  for bag_price in [0, 1 + rng.below(12)] {
-    Basket { lines, bag } = figure(shelf, wants, limit, BagPrice.of(bag_price))
-    expect (lines.map(handful_in), Int(bag else 0)) == model_basket(shelf, wants, limit, bag_price)
+  for wanted_bag_price in [0, 1 + rng.below(12)] {
+    Basket { lines, bag } = figure(shelf, wants, limit, BagPrice.of(wanted_bag_price))
+    expect (lines.map(handful_in), Int(bag else 0))
+      == model_basket(shelf, wants, limit, wanted_bag_price)
   }
 }

@@ -37,8 +37,7 @@ pub fn cover_cost(outcome: Outcome) -> Int {
 pub data Filled { outcomes: List<Outcome>, bag: BagPrice? }
 
 // `offers` has the choices that would suit each item, with the item that's needed most first.
-// `bag_price` is none unless a carrier bag is wanted and on sale.
-pub fn fill(offers: [List<Choice>], limit: Limit, bag_price: BagPrice?) -> Filled {
+pub fn fill(offers: [List<Choice>], limit: Limit, wanted_bag_price: BagPrice?) -> Filled {
   claim result.outcomes.size == offers.size
   claim result.outcomes.sum(cost) + (result.bag else 0) <= limit
 
@@ -49,8 +48,8 @@ pub fn fill(offers: [List<Choice>], limit: Limit, bag_price: BagPrice?) -> Fille
 
   // The bag comes next, if there's something to put in it and the covers leave enough.
   claim result.bag
-    == if 0 < result.outcomes.sum(cover_cost) <= limit - (bag_price else 0) {
-      bag_price
+    == if 0 < result.outcomes.sum(cover_cost) <= limit - (wanted_bag_price else 0) {
+      wanted_bag_price
     } else {
       none
     }
@@ -80,7 +79,7 @@ pub fn fill(offers: [List<Choice>], limit: Limit, bag_price: BagPrice?) -> Fille
   }
 
   covers = cover_all(offers, limit)
-  bag = bag_for(covers, limit, bag_price)
+  bag = bag_for(covers, limit, wanted_bag_price)
   for_upgrades = limit - covers.sum(cover_cost) - (bag else 0)
   var outcomes = List<Outcome>(), left = for_upgrades
   for at, covered in covers {
@@ -141,8 +140,8 @@ fn cover(offered: [Choice], left: Int) -> Outcome {
 }
 
 // A bag may take the place of an upgrade, but never of an item.
-fn bag_for(covers: [Outcome], limit: Limit, bag_price: BagPrice?) -> BagPrice? {
-  price = try bag_price
+fn bag_for(covers: [Outcome], limit: Limit, wanted_bag_price: BagPrice?) -> BagPrice? {
+  price = try wanted_bag_price
   spent = covers.sum(cover_cost)
   if spent > 0 and spent + price <= limit { price } else { none }
 }

@@ -12,7 +12,7 @@ import ./staple_tiles { StapleTiles }
 
 const usual_limits: List<Limit> = [200, 500, 1000, 2000]
 
-// `bag_price` is the shop's, and `children` are the form's buttons.
+// `children` are the form's buttons.
 pub view ListFields(
   edit draft: Draft<ShoppingList>,
   shelf: Shelf,
@@ -22,8 +22,8 @@ pub view ListFields(
   live wants = @draft.wants.filter_map(previewed)
   live limit = @draft.limit.value()
   live wants_bag = @draft.wants_bag.value() == true
-  live asked_bag = if @wants_bag { bag_price } else { none }
-  live figured = basket.figure(shelf, @wants, @limit else 1, @asked_bag)
+  live wanted_bag_price = if @wants_bag { bag_price } else { none }
+  live figured = basket.figure(shelf, @wants, @limit else 1, @wanted_bag_price)
 
   <div class="steps">
     <section>
@@ -94,7 +94,7 @@ pub view ListFields(
     }
     if @limit is some(limit) and not @wants.is_empty() {
       <Receipt contents={@figured} limit={limit}/>
-      if @figured.bag != @asked_bag and basket.total(@figured) > 0 {
+      if @figured.bag != @wanted_bag_price and basket.total(@figured) > 0 {
         <p class="alert warning" role="status">"The carrier bag doesn't fit within your limit."</p>
       }
     } else {
@@ -102,7 +102,12 @@ pub view ListFields(
         "Give a limit and add some items, and you'll see here what your money buys."
       </p>
     }
-    <Advice shelf={shelf} wants={@wants} limit={@limit else 0} bag_price={@asked_bag}/>
+    <Advice
+      shelf={shelf}
+      wants={@wants}
+      limit={@limit else 0}
+      wanted_bag_price={@wanted_bag_price}
+    />
     <label>
       "Note for the shop"
       <input value={edit @draft.note} placeholder="When you'll come, or your phone number"/>
@@ -124,14 +129,14 @@ fn previewed(want: Draft<Want>) -> Want? {
 }
 
 // Says what the next step up would take, and leaves the limit to the customer.
-view Advice(shelf: Shelf, wants: [Want], limit: Int, bag_price: BagPrice?) {
-  step = advice.next_step(shelf, wants, limit, bag_price) else return
+view Advice(shelf: Shelf, wants: [Want], limit: Int, wanted_bag_price: BagPrice?) {
+  step = advice.next_step(shelf, wants, limit, wanted_bag_price) else return
 
   <p class="advice">
     match step {
       :cover_all(it) => "A limit of {shillings(it)} would cover every item that's in stock."
       :upgrade_all(it) => "A limit of {shillings(it)} would pay for every upgrade."
     }
-    if bag_price is not none { " That includes the carrier bag." }
+    if wanted_bag_price is not none { " That includes the carrier bag." }
   </p>
 }
