@@ -135,18 +135,18 @@ fn model_basket(
   wanted_bag_price: Int,
 ) -> (List<Handful>, Int) {
   suitable = wants.map(want => suitable_handfuls(shelf[want.staple_id].packs, want))
-  var bag = List<Handful>()
+  var chosen = List<Handful>()
   for handfuls in suitable {
-    left = limit - bag.sum(it => it.price)
-    bag.push(handfuls.filter(it => it.price <= left).min_by(it => it.price) else Handful {})
+    left = limit - chosen.sum(it => it.price)
+    chosen.push(handfuls.filter(it => it.price <= left).min_by(it => it.price) else Handful {})
   }
 
-  has_carrier =
-    bag.any(it => not it.sizes.is_empty()) and bag.sum(it => it.price) + wanted_bag_price <= limit
-  carrier = if has_carrier { wanted_bag_price } else { 0 }
+  has_bag = chosen.any(it => not it.sizes.is_empty())
+    and chosen.sum(it => it.price) + wanted_bag_price <= limit
+  for_bag = if has_bag { wanted_bag_price } else { 0 }
   for at, handfuls in suitable {
-    if bag[at].sizes.is_empty() { continue }
-    left = limit - carrier - bag.sum(it => it.price) + bag[at].price
+    if chosen[at].sizes.is_empty() { continue }
+    left = limit - for_bag - chosen.sum(it => it.price) + chosen[at].price
     var best = handfuls.filter(it => it.price <= left)
     amount = best.map(it => it.sizes.sum()).max()
     best.retain(it => it.sizes.sum() == amount)
@@ -154,10 +154,10 @@ fn model_basket(
     best.retain(it => it.price == price)
     count = best.map(it => Int(it.sizes.size)).min()
     best.retain(it => it.sizes.size == count)
-    bag[at] = best.max_by(it => copy it.sizes) else panic("it can pay for its cover")
+    chosen[at] = best.max_by(it => copy it.sizes) else panic("it can pay for its cover")
   }
 
-  (bag, carrier)
+  (chosen, for_bag)
 }
 
 fn handful_in(line: Line) -> Handful {

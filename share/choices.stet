@@ -8,7 +8,7 @@ pub type PackCount = Int where 1 <= it <= max_count
 // So many packs of one size.
 pub data Batch { size: PackSize, count: PackCount }
 
-// What goes in the bag for one item. There's only one way to write each, so `==` compares them.
+// What's packed for one item. There's only one way to write each, so `==` compares them.
 pub data Packs { largest: Batch, smaller: Batch? = none }
   where smaller is not some(rest)
     or (rest.size < largest.size and largest.count + rest.count <= max_count)

@@ -1,5 +1,5 @@
-// What a shopkeeper goes by when they fill a bag. The page sends it back with "Mark packed", which
-// is refused if any of it has changed since.
+// What a shopkeeper goes by when they pack an order. The page sends it back with "Mark packed",
+// which is refused if any of it has changed since.
 import ./basket { Basket, Line }
 import ./choices { ChoicePrice, Packs }
 import ./staples { BagPrice, Label, Measure }

@@ -132,7 +132,7 @@ export mutation hand_over(staff: Staff, edit db: State, edit tx: Tx, id: Text) {
   order_mail.drop_unsent(edit tx, id)
 }
 
-// `seen` is the status that they saw, so that a bag which a colleague has just packed isn't
+// `seen` is the status that they saw, so that an order which a colleague has just packed isn't
 // forgotten.
 export mutation cancel(
   staff: Staff,

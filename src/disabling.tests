@@ -152,8 +152,8 @@ test "a shopkeeper is asked first, Otieno's bag stays, and he sees why once he's
   play(() => {
     (juma, otieno, amina) = (open_shop(), joined("Otieno"), joined("Amina"))
     sugar = list_of(otieno, 200, [("Sugar", 1000, 1000)], is_one_pack: true)
-    bag = otieno.send(Server.orders.place(sugar))
-    mark_packed(juma, bag)
+    packed = otieno.send(Server.orders.place(sugar))
+    mark_packed(juma, packed)
     waiting = [Limit(260), 420].map(limit => place_weekly(otieno, limit))
     _ = place_weekly(amina, 420)
     wait(1m)
@@ -178,7 +178,7 @@ test "a shopkeeper is asked first, Otieno's bag stays, and he sees why once he's
     expect tab.texts(css("td .badge")) == ["Canceled", "Canceled"]
     expect told_of("Otieno", since) == waiting
 
-    tab.visit("/counter/{bag}")
+    tab.visit("/counter/{packed}")
     tab.click("Paid and collected")
     tab.click("Yes, it's paid")
     expect tab.texts(css(".stats dd"))[..3] == ["1", "KSh 0", "KSh 165"]

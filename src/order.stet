@@ -72,7 +72,7 @@ pub fn Order.has_no_unasked_bag(self) -> Bool {
 
 pub fn Order.is_open(self) -> Bool { @status is :waiting | :packed }
 
-// What's written on the bag. It's the random end of the order's id.
+// What a packed order is marked with. It's the random end of the order's id.
 pub fn pickup_code(id: Str) -> Text { id[max(0, id.size - 4)..].upper_ascii() }
 
 pub data OrderIndexes {

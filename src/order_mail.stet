@@ -1,4 +1,4 @@
-// Tells a customer by email when their bag is ready, or when the shop has canceled their order.
+// Tells a customer by email when their order is ready, or when the shop has canceled it.
 import error
 import json { Json }
 import smtp

@@ -129,7 +129,7 @@ fn check_room_for_another(db: State, user: User, now: Moment) {
   }
 }
 
-// There are only 65,536 codes, so two bags would otherwise share one now and then.
+// There are only 65,536 codes, so two orders would otherwise share one now and then.
 fn id_with_free_code(db: State, edit tx: Tx) -> Text {
   claim if succeeds { db.open_with_code(pickup_code(result)) == 0 }
 

@@ -131,7 +131,7 @@ export mutation set_disabled(
     }
   }
 
-  // Nothing of theirs is left to pack, and nobody's bag is lost.
+  // Nothing of theirs is left to pack, and nobody's packed order is lost.
   claim if succeeds {
     every order_id: Text {
       (if is_disabled { not is_waiting_for(db, order_id, id) })

@@ -21,7 +21,7 @@ data ModelShelf { packs: List<ModelPack>, bag_price: BagPrice? }
 
 // `sizes` has each of its packs, with the largest first. A carrier bag is an item with none.
 data ModelItem { name: Text, sizes: List<Int> = [], price: Int = 0 }
-type Bag = List<ModelItem>
+type ModelBasket = List<ModelItem>
 
 // `one_pack` has a switch for each of `ranking`.
 data ModelList { limit: Limit, one_pack: List<Bool>, wants_bag: Bool }
@@ -30,8 +30,8 @@ data ModelOrder {
   id: Text,
   customer: Int,
   list: ModelList,
-  quoted: Bag,
-  packed: Bag? = none,
+  quoted: ModelBasket,
+  packed: ModelBasket? = none,
   status: Status = :waiting,
 }
 
@@ -53,7 +53,7 @@ const first_packs: List<ModelPack> = [
   ModelPack { name: "Sugar", size: 1000, price: 165 },
 ]
 
-fn price_of(bag: Bag) -> Int { bag.sum(item => item.price) }
+fn price_of(items: ModelBasket) -> Int { items.sum(item => item.price) }
 
 // Every way to have the item at `rank`, from the worst to the best.
 fn model_choices(shelf: ModelShelf, list: ModelList, rank: Int) -> List<ModelItem> {
@@ -76,27 +76,29 @@ fn model_choices(shelf: ModelShelf, list: ModelList, rank: Int) -> List<ModelIte
 
 // Covers what it can in rank order, adds a carrier bag if that fits, and then swaps in each better
 // choice that keeps within the limit.
-fn model_bag(shelf: ModelShelf, list: ModelList) -> Bag {
-  var bag: Bag = [], ranks = List<Int>()
+fn model_basket(shelf: ModelShelf, list: ModelList) -> ModelBasket {
+  var items: ModelBasket = [], ranks = List<Int>()
   for rank in 0..ranking.size {
     cheapest = model_choices(shelf, list, rank).min_by(item => item.price) else continue
-    if price_of(bag) + cheapest.price <= list.limit {
-      bag.push(cheapest)
+    if price_of(items) + cheapest.price <= list.limit {
+      items.push(cheapest)
       ranks.push(rank)
     }
   }
 
-  if list.wants_bag and not bag.is_empty() and shelf.bag_price is some(price) {
-    if price_of(bag) + price <= list.limit { bag.push(ModelItem { name: "Carrier bag", price }) }
+  if list.wants_bag and not items.is_empty() and shelf.bag_price is some(price) {
+    if price_of(items) + price <= list.limit {
+      items.push(ModelItem { name: "Carrier bag", price })
+    }
   }
 
   for at, rank in ranks {
     for item in model_choices(shelf, list, rank) {
-      if price_of(bag) - bag[at].price + item.price <= list.limit { bag[at] = item }
+      if price_of(items) - items[at].price + item.price <= list.limit { items[at] = item }
     }
   }
 
-  bag
+  items
 }
 
 fn ModelList.for_server(self, customer: TestClient) -> ShoppingList {
@@ -113,22 +115,22 @@ fn ModelOrder.change(edit self, customer: TestClient, shelf: ModelShelf, list: M
   edited = Edit.of(@list.for_server(customer), list.for_server(customer))
   is_changed = is_accepted(() => { _ = customer.send(Server.orders.change(@id, edited)) })
   expect is_changed == (@status is :waiting)
-  if is_changed { (@list, @quoted) = (list, model_bag(shelf, list)) }
+  if is_changed { (@list, @quoted) = (list, model_basket(shelf, list)) }
 }
 
-fn ModelOrder.bag(self, shelf: ModelShelf) -> Bag {
-  if @status is :waiting { model_bag(shelf, @list) } else { @packed else @quoted }
+fn ModelOrder.basket(self, shelf: ModelShelf) -> ModelBasket {
+  if @status is :waiting { model_basket(shelf, @list) } else { @packed else @quoted }
 }
 
-fn bag_in(shown: Basket) -> Bag {
-  var bag = shown.lines.filter_map(line => {
+fn items_in(shown: Basket) -> ModelBasket {
+  var items = shown.lines.filter_map(line => {
     :bought(it) = line.outcome else return none
     sizes = it.packs.batches().flat_map(batch => List.filled(batch.count, Int(batch.size)))
     ModelItem { name: line.label.name, sizes, price: it.price }
   })
 
-  if shown.bag is some(price) { bag.push(ModelItem { name: "Carrier bag", price }) }
-  bag
+  if shown.bag is some(price) { items.push(ModelItem { name: "Carrier bag", price }) }
+  items
 }
 
 fn is_accepted<E>(call: fn() fails E) -> Bool {
@@ -176,22 +178,22 @@ test "the server agrees with a plain model of the shop" (steps: Steps) with scen
     for customer, limit in [Limit(420), 260] {
       list = ModelList { limit, one_pack: List.filled(3, customer == 1), wants_bag: customer == 0 }
       id = place(customers[customer], list)
-      orders.push(ModelOrder { id, customer, list, quoted: model_bag(shelf, list) })
+      orders.push(ModelOrder { id, customer, list, quoted: model_basket(shelf, list) })
       sent_today[customer] += 1
     }
 
-    var seen = (0, orders[0].bag(shelf), packing(juma, orders[0].id))
+    var seen = (0, orders[0].basket(shelf), packing(juma, orders[0].id))
     for step in steps {
       if step is :look(number) | :look_and_pack(number) {
         at = number % orders.size
-        seen = (at, orders[at].bag(shelf), packing(juma, orders[at].id))
+        seen = (at, orders[at].basket(shelf), packing(juma, orders[at].id))
       }
 
       match step {
         :place(who, choice, is_one_pack, wants_bag) => {
           (customer, limit) = (Int(who % 2), limits[choice % limits.size])
           list = ModelList { limit, one_pack: List.filled(3, is_one_pack), wants_bag }
-          quoted = model_bag(shelf, list)
+          quoted = model_basket(shelf, list)
           waiting = orders.count(it => it.customer == customer and it.status is :waiting)
           placed = some(place(customers[customer], list)) catch _ { none }
           expect (placed is not none)
@@ -240,12 +242,14 @@ test "the server agrees with a plain model of the shop" (steps: Steps) with scen
         }
         :look(_) => {}
         :pack_as_last_seen | :look_and_pack(_) => {
-          (at, bag, call) = seen
+          (at, items, call) = seen
           edit order = orders[at]
           is_packed = is_accepted(() => juma.send(call))
           expect is_packed
-            == (order.status is :waiting and order.bag(shelf) == bag and not bag.is_empty())
-          if is_packed { order = ModelOrder { ..order, packed: bag, status: :packed } }
+            == (order.status is :waiting and order.basket(shelf) == items and not items.is_empty())
+          if is_packed {
+            order = ModelOrder { ..order, packed: items, status: :packed }
+          }
         }
         :hand_over(number) => {
           edit order = orders[number % orders.size]
@@ -253,7 +257,7 @@ test "the server agrees with a plain model of the shop" (steps: Steps) with scen
           expect is_collected == (order.status is :packed)
           if is_collected {
             order.status = :collected
-            taken += price_of(order.bag(shelf))
+            taken += price_of(order.basket(shelf))
           }
         }
         :cancel_at_counter(number) => {
@@ -300,13 +304,15 @@ fn expect_the_same(
     shown = client.send(Server.orders.mine(none)).orders
     newest = orders.filter(it => it.customer == customer).reversed()
     expect shown.map(
-      it => (copy it.id, it.status, it.list.limit, bag_in(it.basket), bag_in(it.quoted))
+      it => (copy it.id, it.status, it.list.limit, items_in(it.basket), items_in(it.quoted))
     )
       == newest[..min(newest.size, 20)].map(
-        it => (copy it.id, it.status, it.list.limit, it.bag(shelf), copy it.quoted)
+        it => (copy it.id, it.status, it.list.limit, it.basket(shelf), copy it.quoted)
       )
   }
 
-  expect shopkeeper.send(Server.counter.open_orders()).map(it => (copy it.id, bag_in(it.basket)))
-    == orders.filter(it => it.status is :waiting | :packed).map(it => (copy it.id, it.bag(shelf)))
+  expect shopkeeper.send(Server.counter.open_orders()).map(it => (copy it.id, items_in(it.basket)))
+    == orders
+      .filter(it => it.status is :waiting | :packed)
+      .map(it => (copy it.id, it.basket(shelf)))
 }

@@ -214,7 +214,7 @@ test "a phone's older ticks are kept, and a row that it has under two names coun
   })
 }
 
-// ## A plain model of what's in the bag
+// ## A plain model of what the packer has put in
 
 // So many packs of one size. `name` is what the staple was called when they were last counted.
 data Held { staple_id: Text, size: Int, count: Int, name: Text, size_name: Text }
@@ -227,9 +227,9 @@ fn Held.count_in(self, packs: [Held]) -> Int {
   packs.filter(it => it.staple_id == @staple_id and it.size == @size).sum(it => it.count)
 }
 
-fn put(edit bag: List<Held>, packs: Held, count: Int) {
-  bag.retain(it => it.staple_id != packs.staple_id or it.size != packs.size)
-  bag.push(Held { ..packs, count })
+fn put(edit put_in: List<Held>, packs: Held, count: Int) {
+  put_in.retain(it => it.staple_id != packs.staple_id or it.size != packs.size)
+  put_in.push(Held { ..packs, count })
 }
 
 fn needed_for(lines: [Line]) -> List<Held> {
@@ -268,7 +268,7 @@ test "the packer is told to take out just what's in the bag and isn't needed" (s
     list = list_of(amina, 800, [("Sugar", 500, 1500), ("Milk", 1000, 3000)])
     id = amina.send(Server.orders.place(list))
     tab = juma.open_tab("/counter/{id}")
-    var bag = List<Held>()
+    var put_in = List<Held>()
     for step in [Step.press_row(0), :press_row(2)] + steps {
       was = amina.send(Server.orders.one(id))
       rows = needed_for(was.basket.lines)
@@ -276,14 +276,14 @@ test "the packer is told to take out just what's in the bag and isn't needed" (s
         :press_row(at) => if not rows.is_empty() {
           row = rows[at % rows.size]
           tab.click(row.title(row.name, row.count))
-          count = if row.count_in(bag) >= row.count { 0 } else { row.count }
-          put(edit bag, row, count)
+          count = if row.count_in(put_in) >= row.count { 0 } else { row.count }
+          put(edit put_in, row, count)
         }
-        :take_out_everything => for held in copy bag {
+        :take_out_everything => for held in copy put_in {
           if held.count <= held.count_in(rows) { continue }
           name = name_on(was.basket.lines, held)
           tab.click("I've taken out {held.title(name, held.count - held.count_in(rows))}")
-          put(edit bag, Held { ..held, name }, held.count_in(rows))
+          put(edit put_in, Held { ..held, name }, held.count_in(rows))
         }
         :rename(at, suffix) => relabel(juma, ids[at % 2], "{names[at % 2]} no. {suffix}", :other)
         :set_picture(at, picture) => relabel(juma, ids[at % 2], names[at % 2], picture)
@@ -300,14 +300,14 @@ test "the packer is told to take out just what's in the bag and isn't needed" (s
       wait(5s)
       lines = amina.send(Server.orders.one(id)).basket.lines
       needed = needed_for(lines)
-      warnings = bag.filter(it => it.count > it.count_in(needed)).map(it => {
+      warnings = put_in.filter(it => it.count > it.count_in(needed)).map(it => {
         Text("Take {it.title(name_on(lines, it), it.count - it.count_in(needed))} out of the bag.")
       })
 
       expect checklist(tab)
         == (
           needed.map(it => it.title(it.name, it.count)),
-          needed.map(it => it.count_in(bag) >= it.count),
+          needed.map(it => it.count_in(put_in) >= it.count),
           warnings,
         )
     }

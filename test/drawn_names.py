@@ -36,8 +36,8 @@ def expect_drawn(selector, wanted, having=""):
 
 
 with closing(Tab()) as tab, running("before_withdrawals.tar.gz") as (_, owner):
-    bag = next(it for it in owner("counter/open_orders") if it["status"] == "packed")
-    tab.visit(f"/counter/{bag['id']}")
+    eves_order = next(it for it in owner("counter/open_orders") if it["status"] == "packed")
+    tab.visit(f"/counter/{eves_order['id']}")
     tab.type("email", address_of("owner"))
     tab.type("password", PASSWORD)
     tab.click("Sign in")

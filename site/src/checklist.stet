@@ -1,4 +1,5 @@
-// What goes in a bag. The ticks are kept on this device, and the server doesn't know of them.
+// What to pack for an order. The ticks are kept on this device, and the server doesn't know of
+// them.
 import json { Json }
 import storage
 import widgets/toasts
@@ -46,11 +47,11 @@ Entry is Json {
 data EntryV1 { order_id: Text, staple_id: Text, size: PackSize, title: Text, picture: Picture }
 EntryV1 is Json
 
-// Every bag's, oldest first.
+// Every order's, oldest first.
 data Ticks { entries: List<Entry> = [] }
 Ticks is Json { is_saved = true }
 
-// That's ten of the fullest bags at once. Older ticks are for bags that have long been packed.
+// That's ten of the largest orders at once. Older ticks are for orders that have long been packed.
 const max_ticks = 600
 
 fn entries_for(order_id: Str, line: Line) -> List<Entry> {
@@ -73,32 +74,32 @@ fn count_in(entries: [Entry], row: Row) -> Int {
   entries.first_where(it => it.row.is_same_as(row))?.count else 0
 }
 
-// Records how many are in the bag, which may be none.
+// Records how many have been put in, which may be none.
 fn Ticks.set(edit self, row: Row, count: Int) {
   @entries.retain(it => not it.row.is_same_as(row))
   if count > 0 { @entries.push(Entry { row, count }) }
   if @entries.size > max_ticks { _ = @entries.remove(0) }
 }
 
-// One bag's ticks, under the names that `lines` has now. An earlier release could save a row under
-// several names, and then the last counts.
-fn Ticks.in_bag(self, order_id: Str, lines: [Line]) -> List<Entry> {
-  var bag = Ticks {}
+// One order's ticks, under the names that `lines` has now. An earlier release could save a row
+// under several names, and then the last counts.
+fn Ticks.for_order(self, order_id: Str, lines: [Line]) -> List<Entry> {
+  var found = Ticks {}
   for entry in @entries {
     if entry.row.order_id != order_id { continue }
     line = lines.first_where(it => it.want.staple_id == entry.row.staple_id)
-    bag.set(Row { ..entry.row, name: line?.label.name else entry.row.name }, entry.count)
+    found.set(Row { ..entry.row, name: line?.label.name else entry.row.name }, entry.count)
   }
 
-  bag.entries
+  found.entries
 }
 
 pub view Checklist(order_id: Text, lines: [Line]) {
   live ticks = storage.slot("ticks", Ticks {})
-  live ticked = @ticks.value.in_bag(order_id, lines)
+  live ticked = @ticks.value.for_order(order_id, lines)
   live needed = lines.flat_map(line => entries_for(order_id, line))
 
-  fn set_in_bag(row: Row, count: Int) { @ticks.change(it => it.set(row, count)) }
+  fn set_ticked(row: Row, count: Int) { @ticks.change(it => it.set(row, count)) }
 
   action sell_out(row: Row) {
     overlap if running
@@ -118,7 +119,7 @@ pub view Checklist(order_id: Text, lines: [Line]) {
       <button
         class="small end"
         aria-label="I've taken out {plain_spaces(extra)}"
-        on.click={set_in_bag(entry.row, to_keep)}
+        on.click={set_ticked(entry.row, to_keep)}
       >
         "Done"
       </button>
@@ -136,7 +137,7 @@ pub view Checklist(order_id: Text, lines: [Line]) {
             type="checkbox"
             aria-label={plain_spaces(row.title(count))}
             checked={count_in(@ticked, row) >= count}
-            on.change={set_in_bag(row, if checked { count } else { 0 })}
+            on.change={set_ticked(row, if checked { count } else { 0 })}
           />
           <StaplePicture picture={row.picture}/>
           <strong>"{row.name} "<span class="packs">{counted(count, row.size_name)}</span></strong>

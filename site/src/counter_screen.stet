@@ -1,4 +1,4 @@
-// The shopkeeper's counter, with the orders to pack and the bags that are waiting for pickup.
+// The shopkeeper's counter, with the orders to pack and those that are waiting for pickup.
 import ../../share/basket
 import ../../share/wording { shillings }
 import ../../src/counter
