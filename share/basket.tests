@@ -21,18 +21,18 @@ fn outcome(shelf: Shelf, limit: Limit) -> Outcome {
   figure(shelf, [flour], limit, none).lines[0].outcome
 }
 
-fn size_bought(shelf: Shelf, limit: Limit) -> Int {
+fn amount_bought(shelf: Shelf, limit: Limit) -> Int {
   if outcome(shelf, limit) is :bought(it) { it.packs.amount() } else { 0 }
 }
 
-test "a size is never below the smallest or above the preferred" {
-  expect size_bought(shelf_without([]), 1000) == 2000
+test "an amount is never below the smallest or above the preferred" {
+  expect amount_bought(shelf_without([]), 1000) == 2000
   expect outcome(shelf_without([]), 84) == :too_dear(85)
 }
 
 test "another size in the range stands in for one that's sold out" {
-  expect size_bought(shelf_without([2000]), 1000) == 1000
-  expect size_bought(shelf_without([1000]), 160) == 2000
+  expect amount_bought(shelf_without([2000]), 1000) == 1000
+  expect amount_bought(shelf_without([1000]), 160) == 2000
   expect outcome(shelf_without([1000]), 159) == :too_dear(160)
   expect outcome(shelf_without([1000, 2000]), 1000) == :unavailable
 }

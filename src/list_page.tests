@@ -86,7 +86,7 @@ test "moving an item up covers it first, and removing one frees its money" {
   })
 }
 
-test "the smallest and preferred sizes can't cross" {
+test "the smallest and preferred amounts can't cross" {
   play(() => {
     _ = open_shop()
     tab = write_weekly(joined("Amina"), "1000")
@@ -111,7 +111,7 @@ test "a list that's being written follows the shelf, and lasts through a reload"
   })
 }
 
-type ListEdit = limit | note | addition | removal | size | one_pack | rank
+type ListEdit = limit | note | addition | removal | amount | one_pack | rank
 
 fn make_edit(tab: BrowserTab, kind: ListEdit) {
   match kind {
@@ -119,7 +119,7 @@ fn make_edit(tab: BrowserTab, kind: ListEdit) {
     :note => tab.type("Note for the shop", "After 6")
     :addition => tab.click("Salt")
     :removal => tab.click("Remove Cooking oil")
-    :size => tab.type("Smallest size of Sugar", "1000")
+    :amount => tab.type("Smallest size of Sugar", "1000")
     :one_pack => tab.click("One pack only of Sugar")
     :rank => {
       tab.click("Move Sugar")
@@ -171,7 +171,7 @@ test "changes that are left as they were don't come back" {
   })
 }
 
-test "an item stays on the list if two phones' changes make its sizes cross" {
+test "an item stays on the list if two phones' changes make its amounts cross" {
   play(() => {
     (_, amina) = (open_shop(), joined("Amina"))
     (id, was) = (place_weekly(amina, 420), weekly_list(amina, 420))
@@ -209,7 +209,7 @@ test "whatever two phones do to a list at once, each item shows once, and what's
     expect names.all(name => names.count(it => it == name) == 1)
     expect names.has("Maize flour") and names.has("Sugar")
 
-    // This settles sizes that cross. The first Save may stop, to ask about the other's change.
+    // This settles amounts that cross. The first Save may stop, to ask about the other's change.
     here.type("Preferred size of Sugar", "2000")
     shown = receipt(here)
     for button in ["Save changes", "Keep mine", "Save changes"] {
@@ -220,7 +220,7 @@ test "whatever two phones do to a list at once, each item shows once, and what's
   })
 }
 
-test "the tiles and the sizes show what's on sale now" {
+test "the tiles and the amounts show what's on sale now" {
   play(() => {
     juma = open_shop()
     sell_out(juma, "Maize flour", 500)

@@ -116,7 +116,7 @@ pub view ListFields(
   </aside>
 }
 
-// Two phones' changes can merge into sizes that cross. The form isn't sent until that's settled,
+// Two phones' changes can merge into amounts that cross. The form isn't sent until that's settled,
 // so the item has to stay in view.
 fn previewed(want: Draft<Want>) -> Want? {
   (smallest, preferred) = (try want.smallest.value(), try want.preferred.value())

@@ -64,8 +64,8 @@ pub view Changes(order: ShownOrder) {
   }
 }
 
-// The sizes that the customer asked for, such as "1 kg to 2 kg".
-pub fn sizes_asked(line: Line) -> Text {
+// The amounts that the customer asked for, such as "1 kg to 2 kg".
+pub fn amounts_asked(line: Line) -> Text {
   (smallest, preferred) = (line.want.smallest, line.want.preferred)
   if smallest == preferred { return "{size_text(smallest, line.measure)} only" }
   "{size_text(smallest, line.measure)} to {size_text(preferred, line.measure)}"

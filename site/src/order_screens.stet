@@ -8,7 +8,7 @@ import ../../src/orders
 import ../../src/shop { Details }
 import ../../src/shown_order { ShownOrder }
 import ./layout { BackLink, Shell }
-import ./order_parts { Changes, OrderLink, StatusBadge, is_refigured, sizes_asked }
+import ./order_parts { Changes, OrderLink, StatusBadge, amounts_asked, is_refigured }
 import ./pictures { StaplePicture }
 import ./receipt { Receipt, verdict }
 import ./shop_details { PickupDetails }
@@ -59,7 +59,7 @@ view OrderScreen(id: Text) at "/orders/{id}" in Shell {
           for line in @order.basket.lines key line.want.staple_id {
             <li>
               <StaplePicture picture={line.label.picture}/>
-              <div>{line.label.name}<small>{sizes_asked(line)}</small></div>
+              <div>{line.label.name}<small>{amounts_asked(line)}</small></div>
               <span class="muted">{verdict(line)}</span>
             </li>
           }

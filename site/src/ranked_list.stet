@@ -44,7 +44,7 @@ pub view RankedList(edit wants: Draft<Wants>, lines: [Line], shelf: Shelf, has_l
           if has_limit { <Result line={line}/> }
         </div>
         if @wants.first_where(it => it.staple_id.text() == line.want.staple_id) is some(chosen) {
-          <SizeChoices chosen={chosen} line={line} shelf={shelf} on.change={replace_want(value)}/>
+          <AmountFields chosen={chosen} line={line} shelf={shelf} on.change={replace_want(value)}/>
         }
         <label class="one-pack">
           <input
@@ -83,8 +83,8 @@ view Result(line: Line) {
   }
 }
 
-// Moving one size past the other takes the other along, so they can't be the wrong way round.
-view SizeChoices(chosen: Draft<Want>, line: Line, shelf: Shelf, on.change: Want) {
+// Moving one amount past the other takes the other along, so they can't be the wrong way round.
+view AmountFields(chosen: Draft<Want>, line: Line, shelf: Shelf, on.change: Want) {
   smallest = chosen.smallest.value() else return
   preferred = chosen.preferred.value() else return
 
@@ -100,7 +100,7 @@ view SizeChoices(chosen: Draft<Want>, line: Line, shelf: Shelf, on.change: Want)
           preferred: max(value, preferred),
         })}
       >
-        <SizeOptions want={line.want} measure={line.measure} shelf={shelf}/>
+        <AmountOptions want={line.want} measure={line.measure} shelf={shelf}/>
       </select>
     </label>
     <label>
@@ -114,39 +114,39 @@ view SizeChoices(chosen: Draft<Want>, line: Line, shelf: Shelf, on.change: Want)
           preferred: value,
         })}
       >
-        <SizeOptions want={line.want} measure={line.measure} shelf={shelf}/>
+        <AmountOptions want={line.want} measure={line.measure} shelf={shelf}/>
       </select>
     </label>
   </div>
 }
 
-view SizeOptions(want: Want, measure: Measure, shelf: Shelf) {
+view AmountOptions(want: Want, measure: Measure, shelf: Shelf) {
   live options = if want.is_one_pack {
-    size_options(want, shelf)
+    one_pack_options(want, shelf)
   } else {
-    amount_options(want, shelf)
+    several_pack_options(want, shelf)
   }
 
-  for (size, offer) in @options key size {
-    <option value={size}>"{size_text(size, measure)} · {offer}"</option>
+  for (amount, offer) in @options key amount {
+    <option value={amount}>"{size_text(amount, measure)} · {offer}"</option>
   }
 }
 
-// A size that's on the list stays an option even if the shop has stopped selling it.
-fn size_options(want: Want, shelf: Shelf) -> List<(PackSize, Text)> {
+// Each pack's size, and the amounts that are on the list, even if no pack is that size.
+fn one_pack_options(want: Want, shelf: Shelf) -> List<(PackSize, Text)> {
   var options = Map<PackSize, Text>()
-  for size in [want.smallest, want.preferred] { options[size] = "not sold" }
+  for amount in [want.smallest, want.preferred] { options[amount] = "not sold" }
   if shelf.get(want.staple_id) is some(staple) and staple.is_listed {
     for pack in staple.packs {
       options[pack.size] = if pack.is_sold_out { "sold out" } else { price_tag(pack.price) }
     }
   }
 
-  options.map((size, offer) => (size, copy offer)).sorted()
+  options.map((amount, offer) => (amount, copy offer)).sorted()
 }
 
 // One to six of each pack, and the amounts that are on the list, each at its lowest price.
-fn amount_options(want: Want, shelf: Shelf) -> List<(PackSize, Text)> {
+fn several_pack_options(want: Want, shelf: Shelf) -> List<(PackSize, Text)> {
   var amounts = Set.of([want.smallest, want.preferred]), lowest = Map<Int, Int>()
   if shelf.get(want.staple_id) is some(staple) and staple.is_listed {
     for pack in staple.packs {
