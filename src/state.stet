@@ -8,9 +8,10 @@ import server/store
 import ../share/basket { Note }
 import ../share/staples { BagPrice, Shelf, Staple }
 import ./nairobi { midnight_before }
-import ./order { Order, OrderIndexes, pickup_code }
+import ./order { Order, OrderIndexes }
 import ./order_rules
 import ./roles { Role }
+import ./shop_rules
 
 // A form shows the message that follows each `where`.
 pub type UserName = Text
@@ -70,108 +71,28 @@ pub State is saved_state.Stored {
   staff_role = Role.shopkeeper.rank()  // The lowest rank for an export that takes `Staff`.
 
   // This runs after every change, whichever mutation, job or sign-up made it. If a rule is broken,
-  // nothing is saved. Each `proved require` has `stet prove` show that nothing can break its rule.
+  // nothing is saved. A rule's `proved require` has `stet prove` show that nothing can break it.
   fn rules(before: State, after: State, edit tx: saved_state.Tx) {
-    State { shop, names, staples, orders, joins } = after
-    is_shopkeeper = tx.role >= Role.shopkeeper.rank()
+    // A new table won't compile until it's listed here, as a reminder to give it rules.
+    State { shop: _, names: _, staples: _, orders: _, joins: _ } = after
 
-    only_own_name = names.all_changes(before.names, (member_id, _, _) => member_id == tx.user_id)
-    tx.guard_rule("only a shopkeeper can set someone else's name", only_own_name or is_shopkeeper)
+    shop_rules.only_a_shopkeeper_names_others(before, after, edit tx)
+    shop_rules.only_an_owner_changes_the_details(before, after, edit tx)
+    shop_rules.joins_count_up_to_the_daily_places(before, after, edit tx)
+    shop_rules.only_a_shopkeeper_changes_the_shelf(before, after, edit tx)
+    shop_rules.a_staple_stays_and_keeps_its_measure(before, after, edit tx)
 
-    shop_is_guarded = shop == before.shop or tx.role >= Role.owner.rank()
-    kept_shop = tx.keeps_rule("only the owner can change the shop's details", shop_is_guarded)
-    proved require kept_shop
+    order_rules.an_order_stays_and_is_its_senders(before, after, edit tx)
+    order_rules.only_the_customer_changes_the_list(before, after, edit tx)
+    order_rules.what_is_packed_is_fixed(before, after, edit tx)
+    order_rules.what_is_packed_is_the_lists_basket(before, after, edit tx)
+    order_rules.a_quote_is_the_saved_lists_basket(before, after, edit tx)
+    order_rules.an_order_moves_on_by_the_right_hands(before, after, edit tx)
+    order_rules.an_orders_times_are_true(before, after, edit tx)
+    order_rules.a_new_order_has_a_free_code(before, after, edit tx)
 
-    joins_fit = joins.all_changes(before.joins, (day, was, now) => {
-      day == midnight_before(tx.now)
-        and (was else 0) < before.shop.daily_places
-        and now == (was else 0) + 1
-    })
-
-    kept_joins = tx.keeps_rule("today's joins go up one at a time, to the shop's number", joins_fit)
-    proved require kept_joins
-
-    shelf_is_guarded = staples.all_changes(before.staples, (_, _, _) => is_shopkeeper)
-    kept_shelf = tx.keeps_rule("only a shopkeeper can change the shelf", shelf_is_guarded)
-    proved require kept_shelf
-
-    staples_last = staples.all_changes(before.staples, (_, old_staple, new_staple) => {
-      old_staple is none or old_staple?.measure == new_staple?.measure
-    })
-
-    kept_staples = tx.keeps_rule("a staple is never erased, and keeps its measure", staples_last)
-    proved require kept_staples
-
-    orders_last = orders.all_changes(before.orders, (_, was, now) => {
-      now?.owner == (was?.owner else tx.user_id)
-    })
-
-    kept_orders = tx.keeps_rule("an order is its sender's, and is never erased", orders_last)
-    proved require kept_orders
-
-    own_limits = orders.all_changes(before.orders, (_, was, now) => {
-      now?.owner == tx.user_id or contents(was)?.list == contents(now)?.list
-    })
-
-    kept_limits =
-      tx.keeps_rule("only the customer can change their limit or their list", own_limits)
-    proved require kept_limits
-
-    packed_is_fixed = orders.all_changes(before.orders, (_, was, now) => {
-      order_rules.keeps_what_is_packed(contents(was), contents(now))
-    })
-
-    kept_packed = tx.keeps_rule("a packed order's contents and total are fixed", packed_is_fixed)
-    proved require kept_packed
-
-    packed_as_figured = orders.all_changes(before.orders, (_, was, now) => {
-      order_rules.packs_what_is_figured(
-        contents(was),
-        contents(now),
-        before.shelf(),
-        before.shop.bag_price,
-      )
-    })
-
-    kept_figured =
-      tx.keeps_rule("what's packed is the list's basket, within its limit", packed_as_figured)
-    proved require kept_figured
-
-    quoted_as_figured = orders.all_changes(before.orders, (_, was, now) => {
-      order_rules.quotes_what_is_figured(
-        contents(was),
-        contents(now),
-        before.shelf(),
-        before.shop.bag_price,
-      )
-    })
-
-    kept_quotes =
-      tx.keeps_rule("a quote is the basket that its list gave when it was saved", quoted_as_figured)
-    proved require kept_quotes
-
-    steps_in_order = orders.all_changes(before.orders, (_, was, now) => {
-      is_customer = now?.owner == tx.user_id
-      order_rules.may_move(contents(was)?.status, contents(now)?.status, is_customer, is_shopkeeper)
-    })
-
-    kept_steps = tx.keeps_rule("an order only moves on, and by the right hands", steps_in_order)
-    proved require kept_steps
-
-    times_are_true = orders.all_changes(before.orders, (_, was, now) => {
-      order_rules.has_true_times(contents(was), contents(now), tx.now)
-    })
-
-    kept_times =
-      tx.keeps_rule("an order says when it was placed, and when it got its status", times_are_true)
-    proved require kept_times
-
-    codes_are_free = orders.all_changes(before.orders, (id, was, _) => {
-      was is not none or after.open_with_code(pickup_code(id)) <= 1
-    })
-
-    kept_codes = tx.keeps_rule("a new order's code isn't another open order's", codes_are_free)
-    proved require kept_codes
+    // Stet only passes those proofs on to each change if this function has such a line too.
+    proved require true
   }
 
   // This also runs on the orders that another release saved, each as if it were new.
@@ -193,8 +114,8 @@ pub State is saved_state.Stored {
   }
 }
 
-// The rules judge every order, whoever it belongs to.
-fn contents(row: Private<Order>?) -> Order? {
+// The rules judge every order, whoever it belongs to. main.stet claims that no export calls this.
+pub fn contents(row: Private<Order>?) -> Order? {
   stored = try row
   try stored.read(private_rows.read_as(stored.owner))
 }
