@@ -4,7 +4,6 @@
 //
 // Nothing here sets a password or an address, since whoever can do that can sign in as anyone, and
 // read what's private to them. People choose their own passwords, by a link that's mailed to them.
-import calls { Seen }
 import server/backend { After, Staff, Tx }
 import server/members
 import server/password_reset
@@ -13,7 +12,7 @@ import ./account
 import ./account { UserName }
 import ./account_mail
 import ./counter
-import ./order { Order }
+import ./disabling
 import ./roles
 import ./roles { Role }
 import ./state { database, State }
@@ -120,25 +119,10 @@ export mutation set_disabled(
   id: Text,
   is_disabled: Bool,
 ) {
-  // Each of their waiting orders is canceled by the shop, and no other order changes.
-  claim if succeeds {
-    every order_id: Text {
-      if is_disabled and is_waiting_for(old db, order_id, id) {
-        is_canceled_since(db, old db, order_id, tx.now)
-      } else {
-        identical(db.orders.row(order_id), (old db).orders.row(order_id))
-      }
-    }
-  }
-
-  // Nothing of theirs is left to pack, and nobody's packed order is lost.
-  claim if succeeds {
-    every order_id: Text {
-      (if is_disabled { not is_waiting_for(db, order_id, id) })
-        and if (old db).order(order_id)?.status is some(:packed) {
-          identical(db.order(order_id), (old db).order(order_id))
-        }
-    }
+  claim if succeeds and is_disabled {
+    disabling.has_canceled_just_theirs(db, old db, id, tx.now)
+  } else if succeeds {
+    identical(db.orders, old db.orders)
   }
 
   claim before counter.cancel(_) { members.disable(_, id) returned _ }
@@ -157,44 +141,10 @@ export mutation set_disabled(
   if is_disabled {
     ended = ended_by_removing(tx.members, id)
     members.disable(edit tx, id, members.as_staff(staff), database)
-    cancel_waiting_orders(staff, edit db, edit tx, id)
+    disabling.cancel_waiting_orders(staff, edit db, edit tx, id)
     withdraw_each(staff, edit db, edit tx, ended)
   } else {
     members.enable(edit tx, id, members.as_staff(staff), database)
-  }
-}
-
-fn cancel_waiting_orders(staff: Staff, edit db: State, edit tx: Tx, customer_id: Text) {
-  claim if succeeds {
-    every id: Text {
-      if is_waiting_for(old db, id, customer_id) {
-        is_canceled_since(db, old db, id, old tx.now)
-      } else {
-        identical(db.orders.row(id), (old db).orders.row(id))
-      }
-    }
-  }
-
-  ids = db.orders.all_with_key(it => it.waiting, customer_id).keys()
-  prove every id: Text { ids.has(id) == is_waiting_for(db, id, customer_id) }
-  for done, id in ids {
-    invariant tx.now == old tx.now
-    invariant every other: Text {
-      if ids[..done].has(other) {
-        is_canceled_since(db, old db, other, tx.now)
-      } else {
-        identical(db.orders.row(other), (old db).orders.row(other))
-      }
-    }
-
-    counter.cancel(
-      staff,
-      edit db,
-      edit tx,
-      id,
-      Seen.of(:waiting),
-      "Your account has been disabled.",
-    )
   }
 }
 
@@ -214,20 +164,4 @@ fn withdraw_each(staff: Staff, edit db: State, edit tx: Tx, ids: [Text]) {
 
     withdraw(staff, edit db, edit tx, id)
   }
-}
-
-// ## For the claims
-
-spec fn is_waiting_for(db: State, order_id: Str, customer_id: Str) -> Bool {
-  db.customer_of(order_id) == customer_id and db.order(order_id)?.status is some(:waiting)
-}
-
-spec fn is_canceled_since(db: State, before: State, id: Str, now: Moment) -> Bool {
-  was = before.order(id) else return false
-  if db.customer_of(id) != before.customer_of(id) { return false }
-  reason = "Your account has been disabled."
-  identical(
-    db.order(id),
-    some(Order { ..was, status: :canceled, moved_at: now, cancel_reason: reason }),
-  )
 }
