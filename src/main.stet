@@ -16,6 +16,7 @@ import server/saved_state
 import ./access
 import ./account
 import ./counter
+import ./invitations
 import ./order
 import ./order_mail
 import ./people
@@ -45,7 +46,7 @@ claim never uses members.sign_up
 claim never uses members.disable except [people.set_disabled]
 
 // These say in their claims that only an owner can make someone a shopkeeper or an owner.
-claim never uses members.set_role except [people.set_role, people.Invitation.save]
+claim never uses members.set_role except [people.set_role, invitations.Invitation.save]
 
 fn main() {
   system.private_file_modes()  // so that this machine's other users can't read what it saves

@@ -1,18 +1,19 @@
 // What shopkeepers and owners do to other people's accounts. Each can change those of a lower rank,
 // and owners can also demote or disable each other. Nobody can change their own, so an owner is
-// always left. Removing an owner withdraws every staff invitation, or they could come back by one.
+// always left.
 //
 // Nothing here sets a password or an address, since whoever can do that can sign in as anyone, and
 // read what's private to them. People choose their own passwords, by a link that's mailed to them.
 import server/backend { After, Staff, Tx }
 import server/members
-import server/password_reset
 import ../share/person_name { PersonName }
 import ./account
 import ./account { UserName }
 import ./account_mail
 import ./counter
 import ./disabling
+import ./invitations { Invitation }
+import ./removing_an_owner { withdrawing_invitations, withdrew_just_those_ended }
 import ./roles
 import ./roles { Role }
 import ./state { database, State }
@@ -60,45 +61,24 @@ export mutation invite(_: Staff, name: UserName, email: Text, role: Role) -> Aft
   After(Invitation { name, email, role })
 }
 
-data Invitation { name: UserName, email: Text, role: Role }
-
-Invitation is backend.Change {
-  fn save(self, staff: Staff, edit db: State, edit tx: Tx) {
-    claim before members.set_role(_, _, rank) {
-      rank == Role.customer.rank() or staff.role >= Role.owner.rank()
-    }
-
-    if @role is not :customer { roles.check_at_least(staff.role, :owner) }
-    member = password_reset.invite(edit tx, @email, members.as_staff(staff), database)
-    members.set_role(edit tx, member.id, @role.rank(), members.as_staff(staff), database)
-    db.names.put(member.id, @name)
-  }
-}
-
-// Removes someone who hasn't accepted, which ends their link and frees their address.
 export mutation withdraw(staff: Staff, edit db: State, edit tx: Tx, id: Text) {
-  members.withdraw_invitation(edit tx, id, members.as_staff(staff), database)
-  db.names.remove(id)
+  invitations.withdraw(staff, edit db, edit tx, id)
 }
 
 export mutation set_role(staff: Staff, edit db: State, edit tx: Tx, id: Text, role: Role) {
   claim before members.set_role(_) { staff.role >= Role.owner.rank() }
-
-  // Demoting an owner withdraws every staff invitation, and nothing else is ever withdrawn.
-  claim if succeeds and role is not :owner {
-    every invitee in ended_by_removing(old tx.members, id) {
-      members.withdraw_invitation(_, invitee) returned _
-    }
-  }
-
-  claim before members.withdraw_invitation(_, invitee) {
-    role is not :owner and ended_by_removing(old tx.members, id).has(invitee)
+  claim if succeeds {
+    withdrew_just_those_ended(old tx.members, id, role is not :owner)
   }
 
   roles.check_at_least(staff.role, :owner)
-  ended = ended_by_removing(tx.members, id)
-  members.set_role(edit tx, id, role.rank(), members.as_staff(staff), database)
-  if role is not :owner { withdraw_each(staff, edit db, edit tx, ended) }
+  if role is :owner {
+    members.set_role(edit tx, id, role.rank(), members.as_staff(staff), database)
+  } else {
+    withdrawing_invitations(staff, edit db, edit tx, id, (edit it) => {
+      members.set_role(edit it, id, role.rank(), members.as_staff(staff), database)
+    })
+  }
 }
 
 // How many orders disabling them would cancel.
@@ -126,42 +106,15 @@ export mutation set_disabled(
   }
 
   claim before counter.cancel(_) { members.disable(_, id) returned _ }
-
-  // Disabling an owner withdraws every staff invitation, and nothing else is ever withdrawn.
-  claim if succeeds and is_disabled {
-    every invitee in ended_by_removing(old tx.members, id) {
-      members.withdraw_invitation(_, invitee) returned _
-    }
-  }
-
-  claim before members.withdraw_invitation(_, invitee) {
-    is_disabled and ended_by_removing(old tx.members, id).has(invitee)
-  }
+  claim if succeeds { withdrew_just_those_ended(old tx.members, id, is_disabled) }
 
   if is_disabled {
-    ended = ended_by_removing(tx.members, id)
-    members.disable(edit tx, id, members.as_staff(staff), database)
+    withdrawing_invitations(staff, edit db, edit tx, id, (edit it) => {
+      members.disable(edit it, id, members.as_staff(staff), database)
+    })
+
     disabling.cancel_waiting_orders(staff, edit db, edit tx, id)
-    withdraw_each(staff, edit db, edit tx, ended)
   } else {
     members.enable(edit tx, id, members.as_staff(staff), database)
-  }
-}
-
-// The invitations that end if this member is disabled or demoted. Who sent one doesn't matter,
-// since an owner can also raise the role of an invitation that someone else sent.
-fn ended_by_removing(everyone: members.Members, id: Str) -> List<Text> {
-  member = everyone.get(id) else return []
-  if member.role < Role.owner.rank() or member.invited { return [] }
-  everyone.list().items
-    .filter(it => it.invited and it.role > Role.customer.rank())
-    .map(it => copy it.id)
-}
-
-fn withdraw_each(staff: Staff, edit db: State, edit tx: Tx, ids: [Text]) {
-  for done, id in ids {
-    invariant every earlier in ids[..done] { members.withdraw_invitation(_, earlier) returned _ }
-
-    withdraw(staff, edit db, edit tx, id)
   }
 }
