@@ -1,16 +1,40 @@
 # Shopping to the Last Shilling
 
-A minimart's order page. A customer gives a spending limit and a ranked list, with a smallest and a preferred amount for each staple. Up to six packs in two sizes can make that up, unless they ask for one pack only. The basket covers the smallest amounts in rank order, and upgrades them with what's left. A carrier bag, if they ask for one, comes out of the limit before the upgrades. If a pack sells out, every waiting basket is refigured. The shopkeeper packs the bag, which fixes it, and the customer pays by phone at pickup. The app takes no payments itself.
+This is the order page of a minimart in Nairobi, for customers who have a fixed sum to spend. A customer gives a spending limit and a ranked list, with a smallest and a preferred amount of each staple. The app fills a basket that never goes over that limit, and that shrinks to smaller amounts before it drops anything.
 
-NOTES.md has the rules.
+The basket covers the smallest amounts in rank order, then pays for a carrier bag if the customer asked for one, and then upgrades the items with what's left. An amount can be made of up to six packs in two sizes, unless the customer asks for "One pack only". If a pack sells out or a price changes, every waiting basket is refigured. Packing an order fixes it, and the customer pays by phone at pickup. The app takes no payments itself.
 
-## Starting it
-    ADMIN_EMAIL=you@example.com ADMIN_PASSWORD=a-long-password stet run --watch
+SPEC.md is the owner's brief, NOTES.md has the detailed rules, and AGENTS.md is for whoever changes the code.
 
-Open http://127.0.0.1:8081 and sign in with those, as the owner. On **Shelf**, add the twelve common staples or your own. On **Account**, set the shop's name, its M-Pesa till, the price of a carrier bag and how many new customers it takes a day, and invite shopkeepers from **People**. Any owner can demote or disable another. Customers join by themselves, with a mailed code, which `stet run` prints instead of sending. It needs Node 22.15 or later.
+## One order, from start to finish
+You need Stet, and Node 22.15 or later. Start the server from this folder, with no data saved yet:
 
-    stet prove --thorough
-    stet test --thorough --scripts    # This also needs Python 3, and Chromium.
+    ADMIN_EMAIL=owner@example.com ADMIN_PASSWORD=a-long-password stet run --watch
+
+1. **Stock the shelf.** Open http://127.0.0.1:8081, and sign in with that address and password. You're the owner. On **Shelf**, press "Add the common staples".
+2. **Join as a customer.** Open the same address in a private window, and press "Create an account". Enter amina@example.com, the name Amina and a password, and press "Join". The server prints its mail instead of sending it, so copy the code from the terminal, and press "Join" again.
+3. **Send a list.** As Amina, type a limit of 420. Tap Maize flour, Cooking oil and Sugar, in that order, and press "Send to the shop". The smallest amounts cost KSh 180, and upgrades bring the basket to KSh 415.
+4. **Have it refigured.** As the owner, open Amina's order on **Counter**, and press "Sold out" beside Maize flour 2 kg. Two packs of 1 kg cost more, so the sugar shrinks, and the basket comes to KSh 385. Amina's screen tells her of both changes.
+5. **Pack it.** Tick each row, and press "Mark packed". Amina's screen reads "Ready for pickup", with KSh 385 to pay, and her letter is printed in the terminal.
+6. **Take the payment.** Press "Paid and collected", which asks "Has Amina paid KSh 385?" Press "Yes, it's paid". **Counter** now shows KSh 385 under "Taken today", from 1 order.
+
+| Item | She asks for | As it's sent | Once it's refigured |
+|-|-|-|-|
+| Maize flour | 500 g to 2 kg | 2 kg for KSh 160 | 2 × 1 kg for KSh 170 |
+| Cooking oil | 250 ml to 1 L | 500 ml for KSh 170 | 500 ml for KSh 170 |
+| Sugar | 250 g to 1 kg | 500 g for KSh 85 | 250 g for KSh 45 |
+| **Total** | At most KSh 420 | **KSh 415** | **KSh 385** |
+
+For a real shop, go to **Account**, and set its name, its M-Pesa till, the price of a carrier bag and how many new customers it takes a day. Invite shopkeepers from **People**, which is linked from there.
+
+## Known limits
+- A search in "Past orders" finds "165", but not "KSh 165" or a time.
+- "Past orders" has only the latest 500 that ended, so canceled orders can push a paid one out. That order is still kept, and still counts in its day's takings.
+- Only the list's screen says that a carrier bag didn't fit. The order's screen and the letter just leave it out.
+- "Make owner" acts on one press, and doesn't ask first. Any owner can demote or disable any other.
+- Each of a staple's prices has its own Save, so press it for every price that you change.
+- With "One pack only" on, an amount that no single pack makes reads "Sold out", even if every size is in stock.
+- In a window that's about 800 px wide, a shopkeeper's name overlaps "Account" in the top bar.
 
 ## If there are too few of a size
 The app doesn't count stock. It only knows whether a size is sold out, so a basket may ask for 3 × 1 L when two are left. A packer who has too few can:
