@@ -59,86 +59,94 @@ A stranger with many addresses, such as a+1@ and a+2@, can still use up a day's 
 ## If an owner leaves
 Disable or demote them on **People**. That withdraws every invitation for a shopkeeper or an owner that hasn't been accepted, whoever sent it, so invite again those whom you still want. Accounts that were already accepted stay, so **look through People after removing an owner,** and disable any shopkeeper or owner whom you don't know.
 
-## What's proved
-A *choice* is one to six packs of a staple, in at most two sizes and all in stock. It *suits* an item if it adds up to between the customer's two amounts, and is a single pack if they asked for that. An item is *covered* once the limit pays for its cheapest choice that suits. An order's *quote* is the basket that its list gave when the customer last saved it. An owner counts as a shopkeeper.
+## What's proved, and what's only tested
+A rule that's proved holds for every input, while a test tries only some. These commands check both:
 
-These gaps apply to every rule below:
-- The proofs stop at what's figured, saved and sent. What the page draws and sends back, including a list's preview, is only tested.
-- A rule about a call says what happens if it succeeds. That it isn't refused is only proved where the rule says so. Even then Stet can turn it away first, as when an account has used up its 5,000 changes for the day.
-- The proofs trust Stet's store and its sign-in, which says who is calling. They say nothing of a call that panics.
+    stet prove --thorough
+    stet test --thorough --scripts    # This also needs Python 3, and Chromium.
+
+The proofs cover what's figured, saved and sent, and not what the page draws or sends back. They trust Stet's store and its sign-in, and say nothing of a call that panics. They say what a call does if it succeeds. Where they also say that it's accepted, Stet may still turn it away first, as when an account has used up its changes for the day.
+
+Below, an owner counts as a shopkeeper. The proofs on orders, people and privacy are about today's calls, so a new call needs claims of its own.
 
 ### The basket
-For every shelf, list and limit (share/):
+A *choice* for an item is one to six packs that are in stock, in at most two sizes. It adds up to between the customer's two amounts, and is a single pack if they asked for that. An order's *quote* is the basket that its list gave when it was last saved.
+
+These are proved for every shelf, list and limit:
 - A basket never costs more than its limit, with its carrier bag counted.
-- Items are covered in rank order. One is skipped only if no choice suits it, or if the items above leave too little.
-- A skipped item couldn't be afforded even with every upgrade undone and no carrier bag.
-- A basket has a carrier bag if, and only if, its list asks for one, the shop has a price, some item is bought, and the limit pays for the bag once the items are covered. It costs the shop's price.
-- What's left then upgrades the items in rank order. The money left over at the end couldn't have bought a larger amount that suits.
-- Whatever is bought is a choice that suits, at the sum of its packs' shelf prices. Its line has that staple's name, picture and measure.
-- Nobody overpays for an item: no other choice that suits gives as much or more for less money. If two tie in amount and price, the one with fewer packs wins, and then the one with larger packs.
-- An advised limit is the lowest that would cover every item in stock, or the lowest that would pay for every upgrade. It pays for a carrier bag too, if one is wanted and on sale. That advice is given at all is only tested.
-- There's a "refigured" notice to give if, and only if, an item's packs or price, or the carrier bag or its price, differ from the quote. Which changes it lists, and in what words, is only tested.
+- Items are covered in rank order, each by its cheapest choice. One is skipped only if it has no choice, or if the items above leave too little. Giving up every upgrade and the carrier bag wouldn't pay for it.
+- A basket has a carrier bag, at the shop's price, exactly when one is wanted and on sale, some item is bought, and the limit pays for it once the items are covered.
+- What's left upgrades the items in rank order, until the change can't buy a larger amount.
+- Each item that's bought is a choice, at the shelf's prices and under its staple's own name, picture and measure.
+- No other choice gives as much or more for less money. A tie goes to the fewest packs, and then to the larger ones, from the largest down.
+- An advised limit is the lowest that covers every item in stock, or that pays for every upgrade, with any carrier bag counted.
+- There's a "refigured" notice to give exactly when an item's packs or price, or the carrier bag or its price, differ from the quote.
+
+It's only tested that advice is given at all, and what a notice says.
 
 ### What's saved
-For every change that the server can make (src/state.stet). Each is also checked as it's saved:
-- Only the customer can change their limit, note or list, including "One pack only" and asking for a carrier bag.
-- A quote changes only when a waiting order's list is saved, and is then that list's basket.
-- What's packed is the list's basket, figured from the shelf and the carrier bag's price at that moment. After that, its sizes, counts, carrier bag, total and limit never change.
-- No quote or packed basket is over its limit, or has a carrier bag that its list doesn't ask for. Orders that an earlier release saved are checked for those two as the server starts, and for none of the other rules.
+These are proved of every change that the server can make, and are also checked as each is saved:
+- Only the customer can change their limit, note or list.
+- A quote changes only as a waiting order's list is saved, and is then that list's basket.
+- What's packed is the list's basket at that moment. Its contents, total and limit never change after that.
+- No quote or packed basket is over its limit, or has a carrier bag that wasn't asked for. This is the only rule that's also checked of an earlier release's orders.
 - An order is never erased or moved back, and its times are true. Only a shopkeeper can pack it, hand it over, or cancel it once it's packed.
-- A new order's code isn't that of another that's waiting or packed. Finding those by their code is only tested.
-- Only a shopkeeper can change the shelf. A staple is never erased, and keeps its measure.
-- Only an owner can change the till number, the carrier bag's price or the number of new customers a day.
-- The count of people who joined on a day in Nairobi changes only on that day. It goes up one at a time, and only while it's under the owner's number.
+- A new order's code isn't that of another that's waiting or packed.
+- Only a shopkeeper can change the shelf, and a staple is never erased or given another measure.
+- Only an owner can change the shop's details, such as its till number.
+- The count of people who have joined changes only for today, in Nairobi. It goes up one at a time, and only while it's under the owner's number.
+
+Finding the open orders that have a code is only tested. That only a shopkeeper can set someone else's name is checked on every save, and isn't proved.
 
 ### Orders and money
-These, and the rules about the shop and its people, are proved of today's calls. A new call needs claims of its own.
-- Sending or changing a list saves that list. A call about one order changes no other.
-- The customer and the counter are sent an order's packed basket if it has one. A waiting order's is figured from the stock and prices as they are now, and one that was canceled before packing has its quote. So none is over its limit.
-- An order is sent with its own code, customer's name and reason for being canceled. The counter's list misses no order that's waiting or packed.
-- "Mark packed" is accepted if, and only if, the order is waiting, its basket isn't empty, and the shopkeeper saw it as it is now. That covers each item's name, measure, sizes, counts and price, the carrier bag and its price, and the note. The ticks play no part.
-- A customer can always cancel a waiting order. A shopkeeper can always hand over a packed one, and cancel a waiting or packed one whose status is still what they saw.
-- The day's takings count each order collected since midnight in Nairobi once, at its packed total, and no other. A past order has that total if it was collected, and otherwise none.
-- Packing writes one letter for the order's customer, with a line for each item, then one for any carrier bag, and the packed total. Canceling by the shop saves the reason, and writes one letter that gives it.
+These are proved:
+- Sending or changing a list saves that list, and a call about one order changes no other.
+- The customer and the counter are sent an order's true basket, code, customer and reason for being canceled. That basket is the packed one if there is one, follows the shelf while it waits, and is otherwise the quote.
+- The counter's list misses no order that's waiting or packed.
+- "Mark packed" is accepted exactly when the order is waiting, its basket isn't empty, and the shopkeeper saw that basket and its note as they are now.
+- A customer can always cancel a waiting order. A shopkeeper can always hand over a packed one, and cancel a waiting or packed one whose status is what they saw.
+- The day's takings count each order that was collected since midnight in Nairobi once, at its packed total, and no other. "Past orders" is sent that total for a collected order, and nothing for a canceled one.
+- Packing writes the customer one letter, with a line for each item, any carrier bag and the packed total. The shop's canceling saves its reason, and writes one letter that gives it.
 
-So the letter, the takings, the customer and the counter all get the same total. The rest of a letter is only tested: the packs and price on each item's line, how an amount is written, the order's code, and that it's sent to the customer's address. It can arrive twice if the server stops while sending it.
+So the customer, the letter, the counter and the takings all get the same total. These are only tested:
+- A valid list is accepted, within the limits on how many one customer can send.
+- "My orders" and "Past orders" have the right orders, in the right order.
+- A letter has the right packs, prices and code, writes its amounts properly, and goes to the right address. It can arrive twice if the server stops while sending it.
+- An unsent "ready for pickup" letter is dropped when its order ends. One that the relay is already taking may still arrive.
 
 ### The shop and its people
-- Once a pack is marked sold out, no waiting basket has it. Changing a price, a name or the staple's other sizes, or putting the staple back on the shelf, leaves it sold out.
-- The carrier bag's price that an owner sends is the one that's saved, and the one that customers are sent. The same for the till number and for a pack's price is only tested.
-- Joining takes one of today's places, and there's a place if, and only if, today's count is under the owner's number. The owner is sent the true count and number. That the account and the count are saved together is only tested.
-- Disabling someone cancels each of their waiting orders, with the reason "Your account has been disabled.", and changes no other order. Nothing is canceled if the disabling is refused, and enabling changes no order. That they're then locked out, and get a letter for each order, is only tested.
-- Only an owner can make someone a shopkeeper or an owner, whether by invitation or by changing their role. The owner that ADMIN_EMAIL adds is the exception.
-- Disabling or demoting an owner withdraws each staff invitation that's found, and disabling or changing a role withdraws no other. Finding them, telling whether it's an owner who has accepted, and that their links are then refused, are only tested.
+These are proved:
+- Once a pack is marked sold out, no waiting basket has it. A change to its price, or to its staple's name, other sizes or place on the shelf, leaves it sold out.
+- The carrier bag's price that an owner sends is the one that's saved, and that customers are sent.
+- Joining takes one of today's places, and there's a place exactly when today's count is under the owner's number. The owner is sent the true count and number.
+- Disabling someone cancels their waiting orders, with the reason "Your account has been disabled.", and changes no other. Enabling them changes none, and nor does a disabling that's refused.
+- Only an owner can make someone a shopkeeper or an owner, apart from the owner that ADMIN_EMAIL adds.
+- Disabling or demoting an owner withdraws each staff invitation that's found. No disabling or change of role withdraws any other.
+
+These are only tested:
+- The till number and a pack's price are saved as they're sent.
+- An account and its place are saved together. A full day mails no code, and stops no invitation, sign-in or password reset. None of those takes a place.
+- Someone who is disabled is locked out, gets a letter for each order, and has an order that's still on its way refused.
+- Removing an owner is recognized as that, every staff invitation is found, and their links are then refused.
 
 ### Privacy
-These are in src/access.stet and src/privacy.stet:
-- A call can look inside a saved order only for its customer or a shopkeeper. "My orders" has only the caller's.
-- Other people's orders make no difference to what a customer is told as they open, change or cancel an order, or read the shelf, the shop's details or their account. This says nothing of how long a reply takes.
+These are proved:
+- A call can look inside a saved order only for its customer or a shopkeeper, and "My orders" has only the caller's.
+- Other people's orders make no difference to what a customer is told as they open, change or cancel an order, or read the shelf, the shop's details or their account. That says nothing of how long a reply takes.
 
-## What's checked at run time
-- That only a shopkeeper can set someone else's name is checked as each change is saved, and isn't proved.
+It's only tested that no other call gives away someone's order, and that only staff can use the counter, the takings and **People**.
 
-## What's only tested
-- Everything that the page shows, including the amounts on offer and their prices, the carrier bag's switch, the packer's ticks, and where text wraps. Page tests compare its figures with ones worked out by hand.
-- That the packer is only told to take out packs that the basket doesn't need. src/ticks.tests compares the checklist with a model of the bag, as the shelf and the list change.
-- That no name changes how the text around it reads, including the amount that a shopkeeper confirms. test/drawn_names.py reads back where Chromium draws each letter.
-- That a valid list is accepted, the limits on how many orders one customer can send, and which orders are in "My orders" and "Past orders", and in what order. src/shop_model.tests runs generated days on the server and on a plain model, and compares every basket and the takings after each step.
-- That no other call tells a customer about another's order, and that only staff can use the counter, the takings and the people's list.
-- That a "ready for pickup" letter which is still unsent is dropped when its order ends. One that the relay is already taking may still arrive after that.
-- The limit on how much one account can save in a day.
-- That no code is mailed once the day is full, the words of the refusals, and that invitations, signing in and resetting a password are never stopped or counted.
-- That an order which is on its way as its customer is disabled is refused. Stet's store does that.
-- That data from before there was a number of new customers opens as it was (test/before_daily_places.py), that orders from before there were several packs do, with "One pack only" on (test/before_several_packs.py), and that those from before there were carrier bags do, with none (test/before_carrier_bags.py).
-- That removing an owner also withdraws an invitation that an earlier release saved (test/before_withdrawals.py).
-- That the counter fetches 300 waiting orders, each of 30 staples in eight sizes and a carrier bag, in under a second (test/full_counter.py).
-- The rest of keeping the shelf, and of inviting and disabling people.
-- People acting at once, two phones on one list, lost replies, crashes and restarts.
+### Everything else is only tested
+- Page tests compare what the page shows with figures that were worked out by hand, and test/drawn_names.py reads where Chromium draws the text around a name.
+- src/shop_model.tests compares generated days at the shop with a plain model, and src/ticks.tests does that for what a packer is told to take out.
+- Other tests cover the rest of keeping the shelf and the accounts, the daily limit on saving, people acting at once, lost replies, crashes and restarts.
+- Each test/before_*.py opens data that an earlier release saved. test/full_counter.py checks that the counter fetches 300 waiting orders, each of 30 staples in eight sizes, in under a second.
 
 ## Where things are
 - share/ figures the basket. The server and the page both use it, so a customer's preview needs no network.
-- src/ is the server. Start at state.stet, which has the data and its rules, and access.stet. The .tests files are the tests.
+- src/ is the server. Start at state.stet, which has the data and lists its rules, and access.stet. The .tests files are the tests.
 - site/ is the page, which starts in site/src/app.stet.
+- test/ has the scripts that run the built server.
 
 The page uses Stet's look, sortable, data_table, dialog, toasts, icons and relative_time. It leaves out range_slider, since a pack's sizes are a few uneven steps that each need a price beside them, and combobox, since picture tiles need no typing on a phone. It leaves out tabs so that both of the counter's queues are in view. A receipt is a plain list and not a data_table, since its order is the customer's ranking.
 
