@@ -48,7 +48,7 @@ The app doesn't count stock. It only knows whether a size is sold out, so a bask
 No name is refused for its words. So someone can join as "Eve paid KSh 10?", and the shopkeeper is then asked "Has Eve paid KSh 10? paid KSh 610?" **The true total always comes last in that question.**
 
 ## If a staple becomes another product
-**Add a new staple for it,** and take the old one off the shelf. The app can't know whether a new name means another product. So a renamed staple stays on everyone's list, and a packer's ticks for it stay too.
+**Add a new staple for it,** and take the old one off the shelf. The app can't know whether a new name means another product. So a renamed staple stays on everyone's list under its new name, with no "refigured" notice, and a packer's ticks for it stay too.
 
 ## If a stranger floods the shop
 A stranger with many addresses, such as a+1@ and a+2@, can still use up a day's places, and keep three orders waiting on each account. They can do it again the next day, and keep the accounts that they have. Real newcomers are then told to ask at the counter, and those who already have an account can go on ordering. The shop can:
@@ -160,4 +160,11 @@ For a hosting service, run `stet release --verify --target x86_64-linux-gnu` and
 - ADMIN_EMAIL and ADMIN_PASSWORD add the owner. Use an address that's yours, since its mail can reset the password. If no owner can sign in, a new address adds another.
 - SMTP is the mail relay's HOST:PORT, and SMTP_LOGIN is user:password@HOST if it needs a login. MAIL_FROM is the sender's address, and SITE_URL is where a mail's links lead. Without them nobody can join, and no customer is emailed.
 
-A release from before there were carrier bags can't read the orders that this one saves, and going back to one takes a backup. So back up before you upgrade (`stet doc STORE-MIGRATIONS.back`).
+## Upgrading
+**Back up before you upgrade.** A release from before there were carrier bags can't read the orders that this one saves, so going back to one takes a backup (`stet doc STORE-MIGRATIONS.back`).
+
+This release opens every earlier one's data, and doesn't apply newer rules to what has already happened:
+- A list from before there was a "One pack only" switch has it on for every item, also under "Use this list again". One from before there were carrier bags asks for none.
+- A shop that had no number of new customers a day starts at 50, and the accounts that it already has don't count.
+- Disabling someone didn't always cancel their waiting orders. An account that was disabled back then still has them, until it's enabled and disabled again.
+- Removing an owner didn't always withdraw the staff invitations. If one was removed back then, look through **People** once.

@@ -1,5 +1,5 @@
 // Runs generated days at the shop on the real server, and on a plain model that's written from
-// SPEC.md and NOTES.md. The model shares no code with the server, so keep it that way.
+// SPEC.md, README.md and NOTES.md. The model shares no code with the server, so keep it that way.
 import calls { Edit, Seen }
 import server/scenarios { TestClient, kill, start, wait }
 import ../share/basket { Basket, ShoppingList, Want }
