@@ -18,6 +18,9 @@ AS_DRAWN = """element => {
   return firstLine.sort((a, b) => a.box.x - b.box.x).map(it => it.letter).join("")
 }"""
 
+# The server sends its drawing of a screen with #first-draw, which goes when the script takes over.
+HAS_STARTED = 'document.readyState == "complete" && !document.querySelector("#first-draw") || null'
+
 
 class Tab:
     """Skips the script if there's no Chromium."""
@@ -63,7 +66,9 @@ class Tab:
         raise TimeoutError(expression)
 
     def visit(self, path):
+        """Waits for the page's script, since a screen's buttons are disabled until then."""
         self.send("Page.navigate", url=os.environ["URL"] + path)
+        self.wait_for(HAS_STARTED)
 
     def on_element(self, selector, text, function):
         elements = f"[...document.querySelectorAll({json.dumps(selector)})]"
